@@ -1,0 +1,45 @@
+// One way to say an announcement, as a series of timed segments.
+
+pub data Segment {
+  text: Text,  // The package never reads this, so it can also name a recording.
+  length: Duration,
+  can_interrupt_after: Bool = true,
+}
+
+// A wording has at least one segment, and each segment takes some time.
+pub type Wording { pub readonly segments: List<Segment>, pub readonly length: Duration }
+
+pub type InvalidWording =
+  | no_segments
+  | length_not_positive(Int)  // This holds the segment's index.
+  | too_long
+
+InvalidWording is Shown {
+  fn text(self) -> Text {
+    match self {
+      :no_segments => "a wording needs at least one segment"
+      :length_not_positive(index) => "segment {index} needs a length above zero"
+      :too_long => "the segments add up to more than a Duration can hold"
+    }
+  }
+}
+
+pub fn Wording.new(take segments: List<Segment>) -> Wording fails InvalidWording {
+  if segments.is_empty() { fail :no_segments }
+
+  var length = 0s
+  for index, segment in segments {
+    if segment.length <= 0s { fail :length_not_positive(index) }
+
+    // Adding Durations would clamp, and a wording could then seem to fit a window that it overruns.
+    length =
+      Duration.checked_from_micros(length.micros() + segment.length.micros()) else fail :too_long
+  }
+
+  Wording { segments, length }
+}
+
+// Makes a wording of one segment, which can't be interrupted.
+pub fn Wording.single(text: Str, length: Duration) -> Wording fails InvalidWording {
+  Wording([Segment { text, length }])
+}
