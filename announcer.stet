@@ -3,8 +3,10 @@
 
 pub module
 
+import ./item
 import ./wording
 
+pub type Item = item.Item
 pub type Segment = wording.Segment
 pub type Wording = wording.Wording
 pub type InvalidWording = wording.InvalidWording

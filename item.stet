@@ -1,0 +1,34 @@
+// What a caller submits, and the rules that concern one item alone.
+
+import ./wording { Wording }
+
+pub data Item {
+  // The ways to say it, in any order. The longest one that fits the window is used.
+  wordings: List<Wording>,
+
+  // A higher number is more urgent.
+  urgency: Int = 0,
+
+  // The window of usefulness. Both ends are included, and either can be left open.
+  not_before: MonotonicTime = MonotonicTime.distant_past(),
+  finish_by: MonotonicTime = MonotonicTime.distant_future(),
+}
+
+pub fn Item.has_opened(self, now: MonotonicTime) -> Bool { @not_before <= now }
+
+// Returns how long the item could play for, if it started as soon as its window lets it.
+pub fn Item.time_left(self, now: MonotonicTime) -> Duration { @finish_by - max(now, @not_before) }
+
+// Returns the index of the longest wording that can still finish in the window. If several are
+// equally long, it's the first of them.
+pub fn Item.longest_fitting(self, now: MonotonicTime) -> Int? {
+  time_left = @time_left(now)
+  var best: Int? = none
+  for index, wording in @wordings {
+    if wording.length > time_left { continue }
+    if best is some(other) and @wordings[other].length >= wording.length { continue }
+    best = index
+  }
+
+  best
+}
