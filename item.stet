@@ -32,3 +32,5 @@ pub fn Item.longest_fitting(self, now: MonotonicTime) -> Int? {
 
   best
 }
+
+pub fn Item.could_ever_fit(self) -> Bool { @longest_fitting(@not_before) is not none }

@@ -1,0 +1,80 @@
+import ./helpers { at, words }
+
+fn saying(text: Str, urgency: Int = 0) -> Item { Item { wordings: [words(text)], urgency } }
+
+fn announcer_with(given: [Item]) -> Announcer {
+  var announcer = Announcer()
+  for item in given { _ = announcer.submit(item) }
+  announcer
+}
+
+// Advances to a time, and describes the Update. Items are named by their ids.
+fn Announcer.step(edit self, offset: Duration) -> Text {
+  result = @advance(at(offset))
+  var parts = List<Text>()
+  if result.stop is some(stop) { parts.push("stop {stop.id} {stop.reason}") }
+  for drop in result.dropped { parts.push("drop {drop.id} {drop.reason}") }
+  if result.start is some(start) {
+    parts.push("start {start.id}: {start.segments.map(segment => segment.text).join(" ")}")
+  }
+
+  parts.join("; ")
+}
+
+test "an item starts once, and stops when its time is up" {
+  var line = announcer_with([saying("turn left")])
+  expect line.step(0s) == "start 0: turn left"
+  expect line.step(2s - 1us) == ""
+  expect line.step(2s) == "stop 0 finished"
+  expect line.step(3s) == ""
+}
+
+test "the most urgent goes first, and equals go in order of arrival" {
+  var line = announcer_with([saying("a", -1), saying("b", 5), saying("c", 5)])
+  expect line.step(0s) == "start 1: b"
+  expect line.step(1s) == "stop 1 finished; start 2: c"
+  expect line.step(2s) == "stop 2 finished; start 0: a"
+}
+
+test "an item waits for its window without holding up the others" {
+  var line = announcer_with([Item { ..saying("later", 9), not_before: at(5s) }, saying("now")])
+  expect line.step(0s) == "start 1: now"
+  expect line.step(5s - 1us) == "stop 1 finished"
+  expect line.step(5s) == "start 0: later"
+}
+
+test "the wording is chosen when the item starts, and not when it's queued" {
+  turn = Item { wordings: [words("please turn left"), words("turn left")], finish_by: at(4s) }
+  var line = announcer_with([saying("good morning"), turn])
+  expect line.step(0s) == "start 0: good morning"
+  start = line.advance(at(2s)).start else panic("the turn should start")
+  expect start.wording == 1 and start.segments == words("turn left").segments
+}
+
+test "an item goes stale as soon as it can't finish" {
+  var line = announcer_with([saying("a b c"), Item { ..saying("d"), finish_by: at(2s) }])
+  expect line.step(0s) == "start 0: a b c"
+  expect line.step(1s) == ""
+  expect line.step(1s + 1us) == "drop 1 stale"
+  expect line.step(3s) == "stop 0 finished"
+}
+
+test "an item that could never fit is dropped without waiting for its window" {
+  cramped = Item { ..saying("a b"), not_before: at(60s), finish_by: at(61s) }
+  var line = announcer_with([cramped, Item { wordings: [] }])
+  expect line.step(0s) == "drop 0 window_too_short; drop 1 window_too_short"
+}
+
+test "a late call starts nothing in the past" {
+  var line = announcer_with([saying("a"), Item { ..saying("b"), finish_by: at(9s) }, saying("c")])
+  expect line.step(0s) == "start 0: a"
+  expect line.step(60s) == "stop 0 finished; drop 1 stale; start 2: c"
+  expect line.step(61s - 1us) == ""
+}
+
+test "time doesn't go back" {
+  var line = Announcer()
+  expect line.step(10s) == ""
+  _ = line.submit(Item { ..saying("a"), finish_by: at(9s) })
+  expect line.step(0s) == "drop 0 stale"
+}
