@@ -8,7 +8,7 @@ pub module
 
 import ./item as items
 import ./update
-import ./wording
+import ./wording { Boundary }
 
 pub type Item = items.Item
 pub type Segment = wording.Segment
@@ -23,9 +23,14 @@ pub type Drop = update.Drop
 pub type DropReason = update.DropReason
 
 type Entry { id: Id, item: Item }
-type Playing { entry: Entry, ends_at: MonotonicTime }
+type Playing { entry: Entry, boundaries: List<Boundary>, ends_at: MonotonicTime }
+
+// How long after a permitted boundary an item may still be interrupted. No timer is exact, so with
+// none at all, a caller on a real clock would miss every boundary.
+pub type Tolerance = Duration where it >= 0s
 
 pub type Announcer {
+  tolerance: Tolerance,
   now: MonotonicTime = MonotonicTime.distant_past(),
   submitted: Int = 0,
   playing: Playing? = none,
@@ -37,7 +42,7 @@ pub type Announcer {
   dropped: List<Drop> = [],
 }
 
-pub fn Announcer.new() -> Announcer { Announcer {} }
+pub fn Announcer.new(tolerance: Tolerance = 50ms) -> Announcer { Announcer { tolerance } }
 
 // Queues an item. Nothing starts until `advance`, so items that arrive together compete fairly.
 pub fn Announcer.submit(edit self, take item: Item) -> Id {
@@ -51,10 +56,31 @@ pub fn Announcer.submit(edit self, take item: Item) -> Id {
 // two tasks can read the clock in one order and call this in the other.
 pub fn Announcer.advance(edit self, now: MonotonicTime) -> Update {
   @now = max(@now, now)
-  @drop_stale()
   stop = @stop_if_due()
+  @drop_stale()
   start = if @playing is none { @start_next() } else { none }
   Update { stop, start, dropped: replace(edit @dropped, []) }
+}
+
+fn Announcer.stop_if_due(edit self) -> Stop? {
+  reason = try @stop_reason(try @playing)
+  playing = try @playing.take()
+  stop = Stop { id: playing.entry.id, reason }
+  match reason {
+    :finished => {}
+    :interrupted(_) => @waiting.insert(0, playing.entry)
+  }
+
+  stop
+}
+
+fn Announcer.stop_reason(self, playing: Playing) -> StopReason? {
+  if @now >= playing.ends_at { return :finished }
+
+  boundary = try playing.boundaries.last_where(boundary => boundary.at <= @now)
+  if @now - boundary.at > @tolerance { return none }
+  rival = @waiting[try next_in_line(@waiting, @now)]
+  if rival.item.urgency > playing.entry.item.urgency { :interrupted(rival.id) } else { none }
 }
 
 fn Announcer.drop_stale(edit self) {
@@ -68,29 +94,21 @@ fn Announcer.drop_stale(edit self) {
   @waiting.retain(entry => entry.item.longest_fitting(now) is not none)
 }
 
-fn Announcer.stop_if_due(edit self) -> Stop? {
-  playing = try @playing
-  if @now < playing.ends_at { return none }
-  stop = Stop { id: playing.entry.id, reason: :finished }
-  @playing = none
-  stop
-}
-
 fn Announcer.start_next(edit self) -> Start? {
   entry = @waiting.remove(try next_in_line(@waiting, @now))
-  index = entry.item.longest_fitting(@now) else panic("stale items have been dropped")
+  index = entry.item.longest_fitting(@now) else panic("the next in line can start")
   chosen = entry.item.wordings[index]
   start = Start { id: entry.id, wording: index, segments: chosen.segments }
   ends_at = @now + chosen.length
-  @playing = Playing { entry, ends_at }
+  @playing = Playing { entry, boundaries: chosen.boundaries(@now), ends_at }
   start
 }
 
-// Returns the index of the first of the most urgent entries whose windows have opened.
+// Returns the index of the first of the most urgent entries that could start now.
 fn next_in_line(waiting: [Entry], now: MonotonicTime) -> Int? {
   var best: Int? = none
   for index, entry in waiting {
-    if not entry.item.has_opened(now) { continue }
+    if not entry.item.has_opened(now) or entry.item.longest_fitting(now) is none { continue }
     if best is some(other) and waiting[other].item.urgency >= entry.item.urgency { continue }
     best = index
   }

@@ -78,3 +78,57 @@ test "time doesn't go back" {
   _ = line.submit(Item { ..saying("a"), finish_by: at(9s) })
   expect line.step(0s) == "drop 0 stale"
 }
+
+test "a more urgent item interrupts at the next boundary" {
+  var line = announcer_with([saying("a b c")])
+  expect line.step(0s) == "start 0: a b c"
+  _ = line.submit(saying("stop", 1))
+  expect line.step(0s) == ""
+  expect line.step(1s - 1us) == ""
+  expect line.step(1s) == "stop 0 interrupted(1); start 1: stop"
+}
+
+test "an item that's no more urgent waits for the end" {
+  var line = announcer_with([saying("a b")])
+  expect line.step(0s) == "start 0: a b"
+  _ = line.submit(saying("c", each(0, -1)))
+  expect line.step(1s) == ""
+  expect line.step(2s) == "stop 0 finished; start 1: c"
+}
+
+test "a boundary that isn't permitted is passed by" {
+  negation = Segment { text: "don't", length: 1s, can_interrupt_after: false }
+  var line =
+    announcer_with([Item { wordings: [Wording([negation] + words("cross yet").segments)] }])
+  expect line.step(0s) == "start 0: don't cross yet"
+  _ = line.submit(saying("tram", Int.max_value()))
+  expect line.step(1s) == ""
+  expect line.step(2s) == "stop 0 interrupted(1); start 1: tram"
+}
+
+test "a boundary can be used for as long as the tolerance, and no longer" {
+  tolerance = each(0s, 50ms)
+  var line = Announcer(tolerance)
+  _ = line.submit(saying("a b c"))
+  expect line.step(0s) == "start 0: a b c"
+  _ = line.submit(saying("stop", 1))
+  expect line.step(1s + tolerance + 1us) == ""
+  expect line.step(2s + tolerance) == "stop 0 interrupted(1); start 1: stop"
+}
+
+test "nothing is interrupted for an item that can't start" {
+  var line = announcer_with([saying("a b c")])
+  expect line.step(0s) == "start 0: a b c"
+  _ = line.submit(Item { ..saying("too late", 1), finish_by: at(2.5s) })
+  _ = line.submit(Item { ..saying("too early", 1), not_before: at(1.5s) })
+  expect line.step(1s) == "drop 1 stale"
+  expect line.step(2s) == "stop 0 interrupted(2); start 2: too early"
+}
+
+test "an interrupted item comes back ahead of its equals" {
+  var line = announcer_with([Item { ..saying("a"), not_before: at(1s) }, saying("b b")])
+  expect line.step(0s) == "start 1: b b"
+  _ = line.submit(saying("stop", 1))
+  expect line.step(1s) == "stop 1 interrupted(2); start 2: stop"
+  expect line.step(2s) == "stop 2 finished; start 1: b b"
+}

@@ -14,14 +14,16 @@ pub data Item {
   finish_by: MonotonicTime = MonotonicTime.distant_future(),
 }
 
-pub fn Item.has_opened(self, now: MonotonicTime) -> Bool { @not_before <= now }
+internal fn Item.has_opened(self, now: MonotonicTime) -> Bool { @not_before <= now }
 
 // Returns how long the item could play for, if it started as soon as its window lets it.
-pub fn Item.time_left(self, now: MonotonicTime) -> Duration { @finish_by - max(now, @not_before) }
+internal fn Item.time_left(self, now: MonotonicTime) -> Duration {
+  @finish_by - max(now, @not_before)
+}
 
 // Returns the index of the longest wording that can still finish in the window. If several are
 // equally long, it's the first of them.
-pub fn Item.longest_fitting(self, now: MonotonicTime) -> Int? {
+internal fn Item.longest_fitting(self, now: MonotonicTime) -> Int? {
   time_left = @time_left(now)
   var best: Int? = none
   for index, wording in @wordings {
@@ -33,4 +35,4 @@ pub fn Item.longest_fitting(self, now: MonotonicTime) -> Int? {
   best
 }
 
-pub fn Item.could_ever_fit(self) -> Bool { @longest_fitting(@not_before) is not none }
+internal fn Item.could_ever_fit(self) -> Bool { @longest_fitting(@not_before) is not none }

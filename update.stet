@@ -22,7 +22,10 @@ pub data Start {
 }
 
 pub data Stop { id: Id, reason: StopReason }
-pub type StopReason = | finished
+
+pub type StopReason =
+  | finished
+  | interrupted(Id)  // This more urgent item starts in the same Update.
 
 pub data Drop { id: Id, reason: DropReason }
 
