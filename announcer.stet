@@ -6,24 +6,27 @@
 
 pub module
 
-import ./item as items
+import ./item as items { Position }
 import ./update
 import ./wording { Boundary }
 
 pub type Item = items.Item
+pub type Recovery = items.Recovery
 pub type Segment = wording.Segment
 pub type Wording = wording.Wording
 pub type InvalidWording = wording.InvalidWording
 pub type Id = update.Id
 pub type Update = update.Update
 pub type Start = update.Start
+pub type StartKind = update.StartKind
 pub type Stop = update.Stop
 pub type StopReason = update.StopReason
 pub type Drop = update.Drop
 pub type DropReason = update.DropReason
 
-type Entry { id: Id, item: Item }
-type Playing { entry: Entry, boundaries: List<Boundary>, ends_at: MonotonicTime }
+type Entry { id: Id, item: Item, interrupted_at: Position? = none }
+
+type Playing { entry: Entry, wording: Size, boundaries: List<Boundary>, ends_at: MonotonicTime }
 
 // How long after a permitted boundary an item may still be interrupted. No timer is exact, so with
 // none at all, a caller on a real clock would miss every boundary.
@@ -63,52 +66,84 @@ pub fn Announcer.advance(edit self, now: MonotonicTime) -> Update {
 }
 
 fn Announcer.stop_if_due(edit self) -> Stop? {
-  reason = try @stop_reason(try @playing)
-  playing = try @playing.take()
-  stop = Stop { id: playing.entry.id, reason }
-  match reason {
-    :finished => {}
-    :interrupted(_) => @waiting.insert(0, playing.entry)
+  playing = try @playing
+  id = playing.entry.id
+  if @now >= playing.ends_at {
+    @playing = none
+    return Stop { id, reason: :finished }
   }
 
-  stop
+  boundary = try playing.usable_boundary(@now, @tolerance)
+  rival = @waiting[try next_in_line(@waiting, @now)]
+  if rival.item.urgency <= playing.entry.item.urgency { return none }
+  by = rival.id
+  @set_aside(try @playing.take(), boundary, by)
+  Stop { id, reason: :interrupted(by) }
 }
 
-fn Announcer.stop_reason(self, playing: Playing) -> StopReason? {
-  if @now >= playing.ends_at { return :finished }
-
-  boundary = try playing.boundaries.last_where(boundary => boundary.at <= @now)
-  if @now - boundary.at > @tolerance { return none }
-  rival = @waiting[try next_in_line(@waiting, @now)]
-  if rival.item.urgency > playing.entry.item.urgency { :interrupted(rival.id) } else { none }
+// Queues an interrupted item to play again, or drops it.
+fn Announcer.set_aside(edit self, take playing: Playing, boundary: Boundary, by: Id) {
+  var entry = take playing.entry
+  if entry.item.when_interrupted is :drop {
+    @dropped.push(Drop { id: entry.id, reason: :interrupted(by) })
+  } else {
+    entry.interrupted_at = Position { wording: playing.wording, segment: boundary.next_segment }
+    @waiting.insert(0, entry)
+  }
 }
 
 fn Announcer.drop_stale(edit self) {
   now = @now
   for entry in @waiting {
-    if entry.item.longest_fitting(now) is not none { continue }
+    if entry.plan(now) is not none { continue }
     reason: DropReason = if entry.item.could_ever_fit() { :stale } else { :window_too_short }
     @dropped.push(Drop { id: entry.id, reason })
   }
 
-  @waiting.retain(entry => entry.item.longest_fitting(now) is not none)
+  @waiting.retain(entry => entry.plan(now) is not none)
 }
 
 fn Announcer.start_next(edit self) -> Start? {
   entry = @waiting.remove(try next_in_line(@waiting, @now))
-  index = entry.item.longest_fitting(@now) else panic("the next in line can start")
-  chosen = entry.item.wordings[index]
-  start = Start { id: entry.id, wording: index, segments: chosen.segments }
-  ends_at = @now + chosen.length
-  @playing = Playing { entry, boundaries: chosen.boundaries(@now), ends_at }
+  position = entry.plan(@now) else panic("the next in line can start")
+  chosen = entry.item.wordings[position.wording]
+  start = Start {
+    id: entry.id,
+    kind: entry.start_kind(position),
+    segments: chosen.segments[position.segment..],
+    wording: position.wording,
+    first_segment: position.segment,
+  }
+
+  boundaries = chosen.boundaries(position.segment, @now)
+  ends_at = @now + chosen.length_from(position.segment)
+  @playing = Playing { entry, wording: position.wording, boundaries, ends_at }
   start
+}
+
+fn Entry.plan(self, now: MonotonicTime) -> Position? { @item.plan(@interrupted_at, now) }
+
+fn Entry.start_kind(self, position: Position) -> StartKind {
+  if @interrupted_at is none {
+    :first
+  } else if position.segment > 0 {
+    :resumed
+  } else {
+    :restarted
+  }
+}
+
+// Returns the boundary that was reached last, unless that was too long ago.
+fn Playing.usable_boundary(self, now: MonotonicTime, tolerance: Tolerance) -> Boundary? {
+  boundary = try @boundaries.last_where(boundary => boundary.at <= now)
+  if now - boundary.at <= tolerance { boundary } else { none }
 }
 
 // Returns the index of the first of the most urgent entries that could start now.
 fn next_in_line(waiting: [Entry], now: MonotonicTime) -> Int? {
   var best: Int? = none
   for index, entry in waiting {
-    if not entry.item.has_opened(now) or entry.item.longest_fitting(now) is none { continue }
+    if not entry.item.has_opened(now) or entry.plan(now) is none { continue }
     if best is some(other) and waiting[other].item.urgency >= entry.item.urgency { continue }
     best = index
   }

@@ -15,7 +15,13 @@ fn Announcer.step(edit self, offset: Duration) -> Text {
   if result.stop is some(stop) { parts.push("stop {stop.id} {stop.reason}") }
   for drop in result.dropped { parts.push("drop {drop.id} {drop.reason}") }
   if result.start is some(start) {
-    parts.push("start {start.id}: {start.segments.map(segment => segment.text).join(" ")}")
+    verb = match start.kind {
+      :first => "start"
+      :resumed => "resume"
+      :restarted => "restart"
+    }
+
+    parts.push("{verb} {start.id}: {start.segments.map(segment => segment.text).join(" ")}")
   }
 
   parts.join("; ")
@@ -130,5 +136,55 @@ test "an interrupted item comes back ahead of its equals" {
   expect line.step(0s) == "start 1: b b"
   _ = line.submit(saying("stop", 1))
   expect line.step(1s) == "stop 1 interrupted(2); start 2: stop"
-  expect line.step(2s) == "stop 2 finished; start 1: b b"
+  expect line.step(2s) == "stop 2 finished; resume 1: b"
+}
+
+// Starts the item, which is 0, and has item 1 interrupt it from 1 s to 4 s.
+fn interrupted(item: Item) -> Announcer {
+  var line = announcer_with([item, Item { ..saying("mind the gap", 1), not_before: at(1s) }])
+  expect line.advance(at(0s)).start?.id == Id(0)
+  expect line.step(1s) == "stop 0 interrupted(1); start 1: mind the gap"
+  line
+}
+
+test "an item resumes from its boundary, as often as it's interrupted" {
+  var line = interrupted(saying("a b c d"))
+  expect line.step(4s) == "stop 1 finished; resume 0: b c d"
+  _ = line.submit(saying("stop", 1))
+  expect line.step(4s) == ""
+  expect line.step(6s) == "stop 0 interrupted(2); start 2: stop"
+  expect line.advance(at(7s)).start?.first_segment == 3
+  expect line.step(8s) == "stop 0 finished"
+}
+
+test "an item resumes if the rest fits, shortens if it doesn't, and otherwise goes stale" {
+  (finish_by, expected) =
+    each((7s, "resume 0: b c d"), (7s - 1us, "restart 0: x y"), (6s - 1us, "drop 0 stale"))
+
+  var line =
+    interrupted(Item { wordings: [words("a b c d"), words("x y")], finish_by: at(finish_by) })
+  expect line.step(4s) == "stop 1 finished; {expected}"
+}
+
+test "an item that asks to restart uses the longest wording that fits by then" {
+  (finish_by, expected) = each((8s, "a b c d"), (7s, "x y"))
+  wordings: List<Wording> = [words("a b c d"), words("x y")]
+  var line = interrupted(Item { wordings, finish_by: at(finish_by), when_interrupted: :restart })
+  expect line.step(4s) == "stop 1 finished; restart 0: {expected}"
+}
+
+test "an item that asks to be dropped isn't heard again" {
+  var line = announcer_with([Item { ..saying("a b"), when_interrupted: :drop }])
+  expect line.step(0s) == "start 0: a b"
+  _ = line.submit(saying("stop", 1))
+  expect line.step(1s) == "stop 0 interrupted(1); drop 0 interrupted(1); start 1: stop"
+  expect line.step(2s) == "stop 1 finished"
+}
+
+test "nested interruptions unwind in order" {
+  var line = interrupted(saying("a b"))
+  _ = line.submit(saying("fire", 2))
+  expect line.step(2s) == "stop 1 interrupted(2); start 2: fire"
+  expect line.step(3s) == "stop 2 finished; resume 1: the gap"
+  expect line.step(5s) == "stop 1 finished; resume 0: b"
 }

@@ -12,7 +12,17 @@ pub data Item {
   // The window of usefulness. Both ends are included, and either can be left open.
   not_before: MonotonicTime = MonotonicTime.distant_past(),
   finish_by: MonotonicTime = MonotonicTime.distant_future(),
+
+  when_interrupted: Recovery = :resume,
 }
+
+pub type Recovery =
+  | resume  // Carry on from the boundary. If the rest no longer fits, restart in a shorter wording.
+  | restart  // Begin again, in the longest wording that fits by then.
+  | drop
+
+// Where an item's playing begins, as indexes into its wordings and that wording's segments.
+internal data Position { wording: Size, segment: Size }
 
 internal fn Item.has_opened(self, now: MonotonicTime) -> Bool { @not_before <= now }
 
@@ -33,6 +43,19 @@ internal fn Item.longest_fitting(self, now: MonotonicTime) -> Int? {
   }
 
   best
+}
+
+// Returns where the item would start from, or none if it can no longer finish in its window.
+internal fn Item.plan(self, interrupted_at: Position?, now: MonotonicTime) -> Position? {
+  if @when_interrupted is :resume and interrupted_at is some(position) {
+    if @length_from(position) <= @time_left(now) { return position }
+  }
+
+  Position { wording: try @longest_fitting(now), segment: 0 }
+}
+
+internal fn Item.length_from(self, position: Position) -> Duration {
+  @wordings[position.wording].length_from(position.segment)
 }
 
 internal fn Item.could_ever_fit(self) -> Bool { @longest_fitting(@not_before) is not none }

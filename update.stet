@@ -17,9 +17,15 @@ pub data Update {
 // Play these segments from now on, one straight after another.
 pub data Start {
   id: Id,
-  wording: Size,  // This is an index into the item's wordings.
+  kind: StartKind,
   segments: List<Segment>,
+
+  // Where those segments come from, as indexes into the item's wordings and that one's segments.
+  wording: Size,
+  first_segment: Size,
 }
+
+pub type StartKind = first | resumed | restarted
 
 pub data Stop { id: Id, reason: StopReason }
 
@@ -32,3 +38,4 @@ pub data Drop { id: Id, reason: DropReason }
 pub type DropReason =
   | stale             // It's too late for any wording to finish.
   | window_too_short  // No wording would have fitted, even with the whole window to itself.
+  | interrupted(Id)   // This item interrupted it, and it had asked to be dropped if one did.

@@ -44,14 +44,19 @@ pub fn Wording.single(text: Str, length: Duration) -> Wording fails InvalidWordi
   Wording([Segment { text, length }])
 }
 
+// Returns how long it takes to play this segment and all those after it.
+internal fn Wording.length_from(self, first: Size) -> Duration {
+  @length - @segments[..first].sum(segment => segment.length)
+}
+
 // A permitted boundary, which is reached at this time, just before this segment.
 internal data Boundary { at: MonotonicTime, next_segment: Size }
 
-// Lists the permitted boundaries in order, if the wording starts at this time. Its end isn't one,
-// since there's nothing left to interrupt.
-internal fn Wording.boundaries(self, start: MonotonicTime) -> List<Boundary> {
+// Lists the permitted boundaries in order, if segment `first` starts at this time. The end isn't
+// one, since there's nothing left to interrupt.
+internal fn Wording.boundaries(self, first: Size, start: MonotonicTime) -> List<Boundary> {
   var found = List<Boundary>(), at = start
-  for next_segment in 1..@segments.size {
+  for next_segment in first + 1..@segments.size {
     segment = @segments[next_segment - 1]
     at += segment.length
     if segment.can_interrupt_after { found.push(Boundary { at, next_segment }) }
