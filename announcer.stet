@@ -26,7 +26,15 @@ pub type DropReason = update.DropReason
 
 type Entry { id: Id, item: Item, interrupted_at: Position? = none }
 
-type Playing { entry: Entry, wording: Size, boundaries: List<Boundary>, ends_at: MonotonicTime }
+type Playing {
+  entry: Entry,
+  wording: Size,
+  boundaries: List<Boundary>,
+  ends_at: MonotonicTime,
+
+  // A newer item on the same subject doesn't stop this one, but does keep it from coming back.
+  replaced_by: Id? = none,
+}
 
 // How long after a permitted boundary an item may still be interrupted. No timer is exact, so with
 // none at all, a caller on a real clock would miss every boundary.
@@ -51,7 +59,18 @@ pub fn Announcer.new(tolerance: Tolerance = 50ms) -> Announcer { Announcer { tol
 pub fn Announcer.submit(edit self, take item: Item) -> Id {
   id = Id(@submitted)
   @submitted += 1
-  @waiting.push(Entry { id, item })
+  if edit @playing is some(playing) and playing.entry.item.shares_subject(item) {
+    playing.replaced_by = id
+  }
+
+  // A replacement keeps the old item's turn, or a subject that's often updated might never get one.
+  if @waiting.find_where(entry => entry.item.shares_subject(item)) is some(index) {
+    @dropped.push(Drop { id: @waiting[index].id, reason: :replaced(id) })
+    @waiting[index] = Entry { id, item }
+  } else {
+    @waiting.push(Entry { id, item })
+  }
+
   id
 }
 
@@ -84,7 +103,9 @@ fn Announcer.stop_if_due(edit self) -> Stop? {
 // Queues an interrupted item to play again, or drops it.
 fn Announcer.set_aside(edit self, take playing: Playing, boundary: Boundary, by: Id) {
   var entry = take playing.entry
-  if entry.item.when_interrupted is :drop {
+  if playing.replaced_by is some(newer) {
+    @dropped.push(Drop { id: entry.id, reason: :replaced(newer) })
+  } else if entry.item.when_interrupted is :drop {
     @dropped.push(Drop { id: entry.id, reason: :interrupted(by) })
   } else {
     entry.interrupted_at = Position { wording: playing.wording, segment: boundary.next_segment }

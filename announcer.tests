@@ -188,3 +188,41 @@ test "nested interruptions unwind in order" {
   expect line.step(3s) == "stop 2 finished; resume 1: the gap"
   expect line.step(5s) == "stop 1 finished; resume 0: b"
 }
+
+fn about(subject: Str, text: Str, urgency: Int = 0) -> Item {
+  Item { ..saying(text, urgency), subject }
+}
+
+test "a newer item on a subject takes the queued one's place" {
+  var line = announcer_with([about("eta", "5pm"), about("speed", "50"), about("eta", "6pm")])
+  expect line.step(0s) == "drop 0 replaced(2); start 2: 6pm"
+  expect line.step(1s) == "stop 2 finished; start 1: 50"
+}
+
+test "a newer item replaces even a more urgent one, and even if it can't play itself" {
+  hopeless = Item { ..about("platform", "four"), finish_by: at(0s) }
+  var line = announcer_with([about("platform", "three", 9), hopeless])
+  expect line.step(0s) == "drop 0 replaced(1); drop 1 stale"
+}
+
+test "an item that's playing is left to finish" {
+  var line = announcer_with([about("eta", "at 5pm")])
+  expect line.step(0s) == "start 0: at 5pm"
+  _ = line.submit(about("eta", "6pm"))
+  expect line.step(1s) == ""
+  expect line.step(2s) == "stop 0 finished; start 1: 6pm"
+}
+
+test "an item that was replaced as it played doesn't come back" {
+  var line = announcer_with([about("turn", "left in 200m")])
+  expect line.step(0s) == "start 0: left in 200m"
+  _ = line.submit(about("turn", "left", 1))
+  expect line.step(1s) == "stop 0 interrupted(1); drop 0 replaced(1); start 1: left"
+  expect line.step(2s) == "stop 1 finished"
+}
+
+test "an item that's waiting to resume is replaced, and the new one starts at its beginning" {
+  var line = interrupted(about("eta", "at 5pm"))
+  _ = line.submit(about("eta", "at 6pm"))
+  expect line.step(4s) == "stop 1 finished; drop 0 replaced(2); start 2: at 6pm"
+}

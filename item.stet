@@ -14,6 +14,9 @@ pub data Item {
   finish_by: MonotonicTime = MonotonicTime.distant_future(),
 
   when_interrupted: Recovery = :resume,
+
+  // A newer item with exactly the same subject replaces this one.
+  subject: Text? = none,
 }
 
 pub type Recovery =
@@ -23,6 +26,10 @@ pub type Recovery =
 
 // Where an item's playing begins, as indexes into its wordings and that wording's segments.
 internal data Position { wording: Size, segment: Size }
+
+internal fn Item.shares_subject(self, other: Item) -> Bool {
+  @subject is not none and @subject == other.subject
+}
 
 internal fn Item.has_opened(self, now: MonotonicTime) -> Bool { @not_before <= now }
 

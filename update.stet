@@ -39,3 +39,4 @@ pub type DropReason =
   | stale             // It's too late for any wording to finish.
   | window_too_short  // No wording would have fitted, even with the whole window to itself.
   | interrupted(Id)   // This item interrupted it, and it had asked to be dropped if one did.
+  | replaced(Id)      // This newer item has the same subject.
