@@ -81,7 +81,7 @@ pub fn Announcer.advance(edit self, now: MonotonicTime) -> Update {
   stop = @stop_if_due()
   @drop_stale()
   start = if @playing is none { @start_next() } else { none }
-  Update { stop, start, dropped: replace(edit @dropped, []) }
+  Update { stop, start, dropped: replace(edit @dropped, []), wake_at: @wake_at() }
 }
 
 fn Announcer.stop_if_due(edit self) -> Stop? {
@@ -93,9 +93,7 @@ fn Announcer.stop_if_due(edit self) -> Stop? {
   }
 
   boundary = try playing.usable_boundary(@now, @tolerance)
-  rival = @waiting[try next_in_line(@waiting, @now)]
-  if rival.item.urgency <= playing.entry.item.urgency { return none }
-  by = rival.id
+  by = try @rival(playing)
   @set_aside(try @playing.take(), boundary, by)
   Stop { id, reason: :interrupted(by) }
 }
@@ -140,6 +138,32 @@ fn Announcer.start_next(edit self) -> Start? {
   ends_at = @now + chosen.length_from(position.segment)
   @playing = Playing { entry, wording: position.wording, boundaries, ends_at }
   start
+}
+
+// Returns the earliest time at which there could be something to report.
+fn Announcer.wake_at(self) -> MonotonicTime? {
+  var times = @waiting.map(entry => entry.next_change(@now))
+  if @playing is some(playing) {
+    times.push(playing.ends_at)
+    if @rival(playing) is not none {
+      if playing.boundaries.first_where(boundary => boundary.at > @now) is some(boundary) {
+        times.push(boundary.at)
+      }
+    }
+  }
+
+  times.min()
+}
+
+// Returns the item that would interrupt the playing one, if that were at a boundary.
+fn Announcer.rival(self, playing: Playing) -> Id? {
+  next = @waiting[try next_in_line(@waiting, @now)]
+  if next.item.urgency > playing.entry.item.urgency { next.id } else { none }
+}
+
+// Returns when the entry's window opens, or if it has opened, when the entry goes stale.
+fn Entry.next_change(self, now: MonotonicTime) -> MonotonicTime {
+  if @item.has_opened(now) { @item.stale_at(@interrupted_at) } else { @item.not_before }
 }
 
 fn Entry.plan(self, now: MonotonicTime) -> Position? { @item.plan(@interrupted_at, now) }

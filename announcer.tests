@@ -226,3 +226,40 @@ test "an item that's waiting to resume is replaced, and the new one starts at it
   _ = line.submit(about("eta", "at 6pm"))
   expect line.step(4s) == "stop 1 finished; drop 0 replaced(2); start 2: at 6pm"
 }
+
+fn Announcer.wake_after(edit self, offset: Duration) -> Duration? {
+  @advance(at(offset)).wake_at.map(time => time - at(0s))
+}
+
+test "the caller is woken for a window, an end, and then no more" {
+  var line = announcer_with([Item { ..saying("a b"), not_before: at(5s) }])
+  expect line.wake_after(0s) == 5s
+  expect line.wake_after(5s) == 7s
+  expect line.wake_after(7s) is none
+}
+
+test "the caller is only woken for a boundary if something could interrupt there" {
+  var line = announcer_with([saying("a b c"), saying("d")])
+  expect line.wake_after(0s) == 3s
+  _ = line.submit(saying("stop", 1))
+  expect line.wake_after(0.5s) == 1s
+  expect line.wake_after(1.5s) == 2s
+  expect line.wake_after(2.5s) == 3s
+}
+
+test "the caller is woken when an item goes stale, counting only what's left of it" {
+  var line = interrupted(Item { ..saying("a b c"), finish_by: at(5s) })
+  expect line.wake_after(1s) == 3s + 1us
+  expect line.step(3s) == ""
+  expect line.step(3s + 1us) == "drop 0 stale"
+}
+
+test "the ends of time are handled exactly" {
+  (first, last) = (MonotonicTime.distant_past(), MonotonicTime.distant_future())
+  forever = Item { wordings: [Wording.single("hum", last - first)] }
+  var line = announcer_with([forever, forever])
+  expect line.advance(first).wake_at == first + 1us
+  expect line.advance(first + 1us).dropped == [Drop { id: Id(1), reason: :stale }]
+  end = line.advance(last)
+  expect end.stop == Stop { id: Id(0), reason: :finished } and end.wake_at is none
+}

@@ -54,7 +54,7 @@ internal fn Item.longest_fitting(self, now: MonotonicTime) -> Int? {
 
 // Returns where the item would start from, or none if it can no longer finish in its window.
 internal fn Item.plan(self, interrupted_at: Position?, now: MonotonicTime) -> Position? {
-  if @when_interrupted is :resume and interrupted_at is some(position) {
+  if @resume_point(interrupted_at) is some(position) {
     if @length_from(position) <= @time_left(now) { return position }
   }
 
@@ -66,3 +66,19 @@ internal fn Item.length_from(self, position: Position) -> Duration {
 }
 
 internal fn Item.could_ever_fit(self) -> Bool { @longest_fitting(@not_before) is not none }
+
+// Returns the first time at which `plan` gives none, for an item that isn't stale yet.
+internal fn Item.stale_at(self, interrupted_at: Position?) -> MonotonicTime {
+  var shortest = @wordings.min_by(wording => wording.length)?.length
+    else panic("an item with no wordings is stale from the start")
+
+  if @resume_point(interrupted_at) is some(position) {
+    shortest = min(shortest, @length_from(position))
+  }
+
+  @finish_by - shortest + 1us
+}
+
+fn Item.resume_point(self, interrupted_at: Position?) -> Position? {
+  if @when_interrupted is :resume { interrupted_at } else { none }
+}

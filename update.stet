@@ -12,6 +12,10 @@ pub data Update {
 
   // These items won't be heard again, and didn't finish.
   dropped: List<Drop>,
+
+  // Advance again at this time, or sooner if you submit something. It's none if the line is silent
+  // and nothing is waiting.
+  wake_at: MonotonicTime?,
 }
 
 // Play these segments from now on, one straight after another.
