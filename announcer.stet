@@ -32,8 +32,8 @@ type Playing {
   boundaries: List<Boundary>,
   ends_at: MonotonicTime,
 
-  // A newer item on the same subject doesn't stop this one, but does keep it from coming back.
-  replaced_by: Id? = none,
+  // Being replaced or withdrawn doesn't stop an item, but does keep it from coming back.
+  outdated: DropReason? = none,
 }
 
 // How long after a permitted boundary an item may still be interrupted. No timer is exact, so with
@@ -60,7 +60,7 @@ pub fn Announcer.submit(edit self, take item: Item) -> Id {
   id = Id(@submitted)
   @submitted += 1
   if edit @playing is some(playing) and playing.entry.item.shares_subject(item) {
-    playing.replaced_by = id
+    playing.outdated = :replaced(id)
   }
 
   // A replacement keeps the old item's turn, or a subject that's often updated might never get one.
@@ -72,6 +72,16 @@ pub fn Announcer.submit(edit self, take item: Item) -> Id {
   }
 
   id
+}
+
+// Takes back an item that's no longer wanted. If it's playing, it carries on, but won't come back
+// from an interruption. If it has already finished or been dropped, this does nothing.
+pub fn Announcer.withdraw(edit self, id: Id) {
+  if edit @playing is some(playing) and playing.entry.id == id { playing.outdated = :withdrawn }
+  if @waiting.find_where(entry => entry.id == id) is some(index) {
+    @waiting.remove(index)
+    @dropped.push(Drop { id, reason: :withdrawn })
+  }
 }
 
 // Decides what happens now. A time earlier than one already given counts as that later time, since
@@ -101,8 +111,8 @@ fn Announcer.stop_if_due(edit self) -> Stop? {
 // Queues an interrupted item to play again, or drops it.
 fn Announcer.set_aside(edit self, take playing: Playing, boundary: Boundary, by: Id) {
   var entry = take playing.entry
-  if playing.replaced_by is some(newer) {
-    @dropped.push(Drop { id: entry.id, reason: :replaced(newer) })
+  if playing.outdated is some(reason) {
+    @dropped.push(Drop { id: entry.id, reason })
   } else if entry.item.when_interrupted is :drop {
     @dropped.push(Drop { id: entry.id, reason: :interrupted(by) })
   } else {

@@ -263,3 +263,21 @@ test "the ends of time are handled exactly" {
   end = line.advance(last)
   expect end.stop == Stop { id: Id(0), reason: :finished } and end.wake_at is none
 }
+
+test "a withdrawn item is dropped once" {
+  var line = announcer_with([saying("a"), saying("b")])
+  line.withdraw(Id(0))
+  line.withdraw(Id(0))
+  expect line.step(0s) == "drop 0 withdrawn; start 1: b"
+  line.withdraw(each(Id(0), Id(7)))
+  expect line.step(1s) == "stop 1 finished"
+}
+
+test "an item that's withdrawn as it plays carries on, but doesn't come back" {
+  var line = announcer_with([saying("a b c")])
+  expect line.step(0s) == "start 0: a b c"
+  line.withdraw(Id(0))
+  expect line.step(1s) == ""
+  _ = line.submit(saying("stop", 1))
+  expect line.step(2s) == "stop 0 interrupted(1); drop 0 withdrawn; start 1: stop"
+}

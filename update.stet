@@ -13,8 +13,8 @@ pub data Update {
   // These items won't be heard again, and didn't finish.
   dropped: List<Drop>,
 
-  // Advance again at this time, or sooner if you submit something. It's none if the line is silent
-  // and nothing is waiting.
+  // Advance again at this time, or sooner if you submit or withdraw something. It's none if the
+  // line is silent and nothing is waiting.
   wake_at: MonotonicTime?,
 }
 
@@ -44,3 +44,4 @@ pub type DropReason =
   | window_too_short  // No wording would have fitted, even with the whole window to itself.
   | interrupted(Id)   // This item interrupted it, and it had asked to be dropped if one did.
   | replaced(Id)      // This newer item has the same subject.
+  | withdrawn
