@@ -41,6 +41,15 @@ internal fn Item.time_left(self, now: MonotonicTime) -> Duration {
 // Returns the index of the longest wording that can still finish in the window. If several are
 // equally long, it's the first of them.
 internal fn Item.longest_fitting(self, now: MonotonicTime) -> Int? {
+  claim (result is none) == @wordings.all(wording => wording.length > @time_left(now))
+  claim if result is some(index) {
+    0 <= index < @wordings.size
+      and @wordings[index].length <= @time_left(now)
+      and every other in @wordings {
+        other.length <= @wordings[index].length or other.length > @time_left(now)
+      }
+  }
+
   time_left = @time_left(now)
   var best: Int? = none
   for index, wording in @wordings {

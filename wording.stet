@@ -8,6 +8,8 @@ pub data Segment {
 
 // A wording has at least one segment, and each segment takes some time.
 pub type Wording { pub readonly segments: List<Segment>, pub readonly length: Duration }
+  claim @segments.size > 0 and every segment in @segments { segment.length > 0s }
+  claim @length.micros() == playing_time(@segments) and @length > 0s
 
 pub type InvalidWording =
   | no_segments
@@ -25,10 +27,14 @@ InvalidWording is Shown {
 }
 
 pub fn Wording.new(take segments: List<Segment>) -> Wording fails InvalidWording {
+  claim if succeeds { result.segments == old segments }
+
   if segments.is_empty() { fail :no_segments }
 
   var length = 0s
   for index, segment in segments {
+    invariant length.micros() == playing_time(segments[..index])
+
     if segment.length <= 0s { fail :length_not_positive(index) }
 
     // Adding Durations would clamp, and a wording could then seem to fit a window that it overruns.
@@ -46,6 +52,9 @@ pub fn Wording.single(text: Str, length: Duration) -> Wording fails InvalidWordi
 
 // Returns how long it takes to play this segment and all those after it.
 internal fn Wording.length_from(self, first: Size) -> Duration {
+  require first < @segments.size
+  claim result.micros() == playing_time(@segments[first..]) and 0s < result <= @length
+
   @length - @segments[..first].sum(segment => segment.length)
 }
 
@@ -63,4 +72,9 @@ internal fn Wording.boundaries(self, first: Size, start: MonotonicTime) -> List<
   }
 
   found
+}
+
+// How many microseconds these segments take. Unlike a sum of Durations, it's never clamped.
+internal spec fn playing_time(segments: [Segment]) -> Int {
+  segments.sum(segment => segment.length.micros())
 }
