@@ -6,9 +6,10 @@
 
 pub module
 
-import ./item as items { Position }
+import ./entry { Entry, Playing }
+import ./item as items
 import ./update
-import ./wording { Boundary }
+import ./wording
 
 pub type Item = items.Item
 pub type Recovery = items.Recovery
@@ -23,18 +24,6 @@ pub type Stop = update.Stop
 pub type StopReason = update.StopReason
 pub type Drop = update.Drop
 pub type DropReason = update.DropReason
-
-type Entry { id: Id, item: Item, interrupted_at: Position? = none }
-
-type Playing {
-  entry: Entry,
-  wording: Size,
-  boundaries: List<Boundary>,
-  ends_at: MonotonicTime,
-
-  // Being replaced or withdrawn doesn't stop an item, but does keep it from coming back.
-  outdated: DropReason? = none,
-}
 
 // How long after a permitted boundary an item may still be interrupted. No timer is exact, so with
 // none at all, a caller on a real clock would miss every boundary.
@@ -66,9 +55,9 @@ pub fn Announcer.submit(edit self, take item: Item) -> Id {
   // A replacement keeps the old item's turn, or a subject that's often updated might never get one.
   if @waiting.find_where(entry => entry.item.shares_subject(item)) is some(index) {
     @dropped.push(Drop { id: @waiting[index].id, reason: :replaced(id) })
-    @waiting[index] = Entry { id, item }
+    @waiting[index] = Entry(id, item)
   } else {
-    @waiting.push(Entry { id, item })
+    @waiting.push(Entry(id, item))
   }
 
   id
@@ -102,51 +91,39 @@ fn Announcer.stop_if_due(edit self) -> Stop? {
     return Stop { id, reason: :finished }
   }
 
-  boundary = try playing.usable_boundary(@now, @tolerance)
+  segment = try playing.cut_point(@now, @tolerance)
   by = try @rival(playing)
-  @set_aside(try @playing.take(), boundary, by)
+  @set_aside(try @playing.take(), segment, by)
   Stop { id, reason: :interrupted(by) }
 }
 
-// Queues an interrupted item to play again, or drops it.
-fn Announcer.set_aside(edit self, take playing: Playing, boundary: Boundary, by: Id) {
-  var entry = take playing.entry
+// Drops an item that was interrupted just before this segment, or queues it ahead of its equals.
+fn Announcer.set_aside(edit self, take playing: Playing, segment: Size, by: Id) {
+  id = playing.entry.id
   if playing.outdated is some(reason) {
-    @dropped.push(Drop { id: entry.id, reason })
-  } else if entry.item.when_interrupted is :drop {
-    @dropped.push(Drop { id: entry.id, reason: :interrupted(by) })
+    @dropped.push(Drop { id, reason })
+  } else if playing.entry.item.when_interrupted is :drop {
+    @dropped.push(Drop { id, reason: :interrupted(by) })
   } else {
-    entry.interrupted_at = Position { wording: playing.wording, segment: boundary.next_segment }
-    @waiting.insert(0, entry)
+    @waiting.insert(0, playing.interrupted_before(segment))
   }
 }
 
 fn Announcer.drop_stale(edit self) {
   now = @now
   for entry in @waiting {
-    if entry.plan(now) is not none { continue }
+    if not entry.is_stale(now) { continue }
     reason: DropReason = if entry.item.could_ever_fit() { :stale } else { :window_too_short }
     @dropped.push(Drop { id: entry.id, reason })
   }
 
-  @waiting.retain(entry => entry.plan(now) is not none)
+  @waiting.retain(entry => not entry.is_stale(now))
 }
 
 fn Announcer.start_next(edit self) -> Start? {
-  entry = @waiting.remove(try next_in_line(@waiting, @now))
-  position = entry.plan(@now) else panic("the next in line can start")
-  chosen = entry.item.wordings[position.wording]
-  start = Start {
-    id: entry.id,
-    kind: entry.start_kind(position),
-    segments: chosen.segments[position.segment..],
-    wording: position.wording,
-    first_segment: position.segment,
-  }
-
-  boundaries = chosen.boundaries(position.segment, @now)
-  ends_at = @now + chosen.length_from(position.segment)
-  @playing = Playing { entry, wording: position.wording, boundaries, ends_at }
+  playing = Playing(@waiting.remove(try next_in_line(@waiting, @now)), @now)
+  start = playing.start_instruction()
+  @playing = playing
   start
 }
 
@@ -155,11 +132,7 @@ fn Announcer.wake_at(self) -> MonotonicTime? {
   var times = @waiting.map(entry => entry.next_change(@now))
   if @playing is some(playing) {
     times.push(playing.ends_at)
-    if @rival(playing) is not none {
-      if playing.boundaries.first_where(boundary => boundary.at > @now) is some(boundary) {
-        times.push(boundary.at)
-      }
-    }
+    if @rival(playing) is not none and playing.next_boundary(@now) is some(at) { times.push(at) }
   }
 
   times.min()
@@ -171,34 +144,11 @@ fn Announcer.rival(self, playing: Playing) -> Id? {
   if next.item.urgency > playing.entry.item.urgency { next.id } else { none }
 }
 
-// Returns when the entry's window opens, or if it has opened, when the entry goes stale.
-fn Entry.next_change(self, now: MonotonicTime) -> MonotonicTime {
-  if @item.has_opened(now) { @item.stale_at(@interrupted_at) } else { @item.not_before }
-}
-
-fn Entry.plan(self, now: MonotonicTime) -> Position? { @item.plan(@interrupted_at, now) }
-
-fn Entry.start_kind(self, position: Position) -> StartKind {
-  if @interrupted_at is none {
-    :first
-  } else if position.segment > 0 {
-    :resumed
-  } else {
-    :restarted
-  }
-}
-
-// Returns the boundary that was reached last, unless that was too long ago.
-fn Playing.usable_boundary(self, now: MonotonicTime, tolerance: Tolerance) -> Boundary? {
-  boundary = try @boundaries.last_where(boundary => boundary.at <= now)
-  if now - boundary.at <= tolerance { boundary } else { none }
-}
-
 // Returns the index of the first of the most urgent entries that could start now.
 fn next_in_line(waiting: [Entry], now: MonotonicTime) -> Int? {
   var best: Int? = none
   for index, entry in waiting {
-    if not entry.item.has_opened(now) or entry.plan(now) is none { continue }
+    if not entry.can_start(now) { continue }
     if best is some(other) and waiting[other].item.urgency >= entry.item.urgency { continue }
     best = index
   }

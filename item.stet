@@ -24,9 +24,6 @@ pub type Recovery =
   | restart  // Begin again, in the longest wording that fits by then.
   | drop
 
-// Where an item's playing begins, as indexes into its wordings and that wording's segments.
-internal data Position { wording: Size, segment: Size }
-
 internal fn Item.shares_subject(self, other: Item) -> Bool {
   @subject is not none and @subject == other.subject
 }
@@ -61,33 +58,4 @@ internal fn Item.longest_fitting(self, now: MonotonicTime) -> Int? {
   best
 }
 
-// Returns where the item would start from, or none if it can no longer finish in its window.
-internal fn Item.plan(self, interrupted_at: Position?, now: MonotonicTime) -> Position? {
-  if @resume_point(interrupted_at) is some(position) {
-    if @length_from(position) <= @time_left(now) { return position }
-  }
-
-  Position { wording: try @longest_fitting(now), segment: 0 }
-}
-
-internal fn Item.length_from(self, position: Position) -> Duration {
-  @wordings[position.wording].length_from(position.segment)
-}
-
 internal fn Item.could_ever_fit(self) -> Bool { @longest_fitting(@not_before) is not none }
-
-// Returns the first time at which `plan` gives none, for an item that isn't stale yet.
-internal fn Item.stale_at(self, interrupted_at: Position?) -> MonotonicTime {
-  var shortest = @wordings.min_by(wording => wording.length)?.length
-    else panic("an item with no wordings is stale from the start")
-
-  if @resume_point(interrupted_at) is some(position) {
-    shortest = min(shortest, @length_from(position))
-  }
-
-  @finish_by - shortest + 1us
-}
-
-fn Item.resume_point(self, interrupted_at: Position?) -> Position? {
-  if @when_interrupted is :resume { interrupted_at } else { none }
-}

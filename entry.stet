@@ -1,0 +1,98 @@
+// An item's progress after it's submitted. It's an Entry while it waits, and a Playing as it plays.
+
+import ./item { Item }
+import ./update { DropReason, Id, Start, StartKind }
+import ./wording { Boundary }
+
+// Where playing begins, as indexes into an item's wordings and that wording's segments.
+internal data Position { wording: Size, segment: Size }
+
+internal type Entry {
+  pub readonly id: Id,
+  pub readonly item: Item,
+  pub readonly interrupted_at: Position?,
+}
+
+internal fn Entry.new(id: Id, take item: Item) -> Entry { Entry { id, item, interrupted_at: none } }
+
+internal fn Entry.is_stale(self, now: MonotonicTime) -> Bool { @plan(now) is none }
+
+internal fn Entry.can_start(self, now: MonotonicTime) -> Bool {
+  @item.has_opened(now) and not @is_stale(now)
+}
+
+// Returns when the window opens, or if it has opened, when the entry goes stale.
+internal fn Entry.next_change(self, now: MonotonicTime) -> MonotonicTime {
+  if not @item.has_opened(now) { return @item.not_before }
+
+  var shortest = @item.wordings.min_by(wording => wording.length)?.length
+    else panic("an item with no wordings is dropped at once")
+
+  if @resume_point() is some(position) { shortest = min(shortest, @length_from(position)) }
+  @item.finish_by - shortest + 1us
+}
+
+// Returns where the item would start from, or none if it can no longer finish in its window.
+fn Entry.plan(self, now: MonotonicTime) -> Position? {
+  if @resume_point() is some(position) and @length_from(position) <= @item.time_left(now) {
+    return position
+  }
+
+  Position { wording: try @item.longest_fitting(now), segment: 0 }
+}
+
+fn Entry.resume_point(self) -> Position? {
+  if @item.when_interrupted is :resume { @interrupted_at } else { none }
+}
+
+fn Entry.length_from(self, position: Position) -> Duration {
+  @item.wordings[position.wording].length_from(position.segment)
+}
+
+internal type Playing {
+  pub readonly entry: Entry,
+  pub readonly from: Position,
+  pub readonly ends_at: MonotonicTime,
+  boundaries: List<Boundary>,
+
+  // Being replaced or withdrawn doesn't stop an item, but does keep it from coming back.
+  pub outdated: DropReason? = none,
+}
+
+internal fn Playing.new(take entry: Entry, now: MonotonicTime) -> Playing {
+  from = entry.plan(now) else panic("only an entry that can start is played")
+  ends_at = now + entry.length_from(from)
+  boundaries = entry.item.wordings[from.wording].boundaries(from.segment, now)
+  Playing { entry, from, ends_at, boundaries }
+}
+
+internal fn Playing.start_instruction(self) -> Start {
+  Start {
+    id: @entry.id,
+    kind: @start_kind(),
+    segments: @entry.item.wordings[@from.wording].segments[@from.segment..],
+    wording: @from.wording,
+    first_segment: @from.segment,
+  }
+}
+
+fn Playing.start_kind(self) -> StartKind {
+  if @from.segment > 0 { return :resumed }
+  if @entry.interrupted_at is none { :first } else { :restarted }
+}
+
+// Returns the segment that follows the boundary that was reached last, unless that was too long
+// ago.
+internal fn Playing.cut_point(self, now: MonotonicTime, tolerance: Duration) -> Size? {
+  boundary = try @boundaries.last_where(boundary => boundary.at <= now)
+  if now - boundary.at <= tolerance { boundary.next_segment } else { none }
+}
+
+internal fn Playing.next_boundary(self, now: MonotonicTime) -> MonotonicTime? {
+  @boundaries.first_where(boundary => boundary.at > now)?.at
+}
+
+internal fn Playing.interrupted_before(take self, segment: Size) -> Entry {
+  interrupted_at = Position { wording: @from.wording, segment }
+  Entry { ..take @entry, interrupted_at }
+}
