@@ -44,8 +44,13 @@ pub type Announcer {
 
 pub fn Announcer.new(tolerance: Tolerance = 50ms) -> Announcer { Announcer { tolerance } }
 
+// Returns the item that has been started and not yet stopped.
+pub fn Announcer.playing_id(self) -> Id? { @playing?.entry.id }
+
 // Queues an item. Nothing starts until `advance`, so items that arrive together compete fairly.
 pub fn Announcer.submit(edit self, take item: Item) -> Id {
+  claim @playing_id() == (old self).playing_id()
+
   id = Id(@submitted)
   @submitted += 1
   if edit @playing is some(playing) and playing.entry.item.shares_subject(item) {
@@ -66,6 +71,8 @@ pub fn Announcer.submit(edit self, take item: Item) -> Id {
 // Takes back an item that's no longer wanted. If it's playing, it carries on, but won't come back
 // from an interruption. If it has already finished or been dropped, this does nothing.
 pub fn Announcer.withdraw(edit self, id: Id) {
+  claim @playing_id() == (old self).playing_id()
+
   if edit @playing is some(playing) and playing.entry.id == id { playing.outdated = :withdrawn }
   if @waiting.find_where(entry => entry.id == id) is some(index) {
     @waiting.remove(index)
@@ -76,6 +83,18 @@ pub fn Announcer.withdraw(edit self, id: Id) {
 // Decides what happens now. A time earlier than one already given counts as that later time, since
 // two tasks can read the clock in one order and call this in the other.
 pub fn Announcer.advance(edit self, now: MonotonicTime) -> Update {
+  // A stop is for the item that was playing, and nothing starts on top of that item.
+  claim if result.stop is some(stop) { (old self).playing_id() == stop.id }
+  claim if result.stop is none and (old self).playing_id() is not none {
+    result.start is none and @playing_id() == (old self).playing_id()
+  } else {
+    @playing_id() == result.start?.id
+  }
+
+  // The caller is asked back no later than the end of what's playing, and gets its stop then.
+  claim if @playing is some(playing) { result.wake_at is some(time) and time <= playing.ends_at }
+  claim if old @playing is some(playing) and now >= playing.ends_at { result.stop is not none }
+
   @now = max(@now, now)
   stop = @stop_if_due()
   @drop_stale()
