@@ -8,6 +8,7 @@ pub module
 
 import ./entry { Entry, Playing }
 import ./item as items
+import ./rules
 import ./update
 import ./wording
 
@@ -95,6 +96,20 @@ pub fn Announcer.advance(edit self, now: MonotonicTime) -> Update {
   claim if @playing is some(playing) { result.wake_at is some(time) and time <= playing.ends_at }
   claim if old @playing is some(playing) and now >= playing.ends_at { result.stop is not none }
 
+  claim @now == max(old @now, now)
+  claim if result.start is some(start) {
+    @playing is some(playing) and rules.is_right_start(start, playing.entry.item, @now)
+  }
+
+  // The line isn't silent while something could start, and nothing more urgent was passed over.
+  claim if @playing is none or result.start is not none {
+    every entry in @waiting {
+      if entry.item.not_before <= @now {
+        @playing is some(playing) and entry.item.urgency <= playing.entry.item.urgency
+      }
+    }
+  }
+
   @now = max(@now, now)
   stop = @stop_if_due()
   @drop_stale()
@@ -165,6 +180,13 @@ fn Announcer.rival(self, playing: Playing) -> Id? {
 
 // Returns the index of the first of the most urgent entries that could start now.
 fn next_in_line(waiting: [Entry], now: MonotonicTime) -> Int? {
+  claim if result is some(index) { 0 <= index < waiting.size and waiting[index].can_start(now) }
+  claim every entry in waiting {
+    if entry.can_start(now) {
+      result is some(index) and entry.item.urgency <= waiting[index].item.urgency
+    }
+  }
+
   var best: Int? = none
   for index, entry in waiting {
     if not entry.can_start(now) { continue }

@@ -12,6 +12,7 @@ internal type Entry {
   pub readonly item: Item,
   pub readonly interrupted_at: Position?,
 }
+  claim if @interrupted_at is some(position) { is_inside(position, @item) and position.segment > 0 }
 
 internal fn Entry.new(id: Id, take item: Item) -> Entry { Entry { id, item, interrupted_at: none } }
 
@@ -58,6 +59,7 @@ internal type Playing {
   // Being replaced or withdrawn doesn't stop an item, but does keep it from coming back.
   pub outdated: DropReason? = none,
 }
+  claim is_inside(@from, @entry.item)
 
 internal fn Playing.new(take entry: Entry, now: MonotonicTime) -> Playing {
   from = entry.plan(now) else panic("only an entry that can start is played")
@@ -93,6 +95,12 @@ internal fn Playing.next_boundary(self, now: MonotonicTime) -> MonotonicTime? {
 }
 
 internal fn Playing.interrupted_before(take self, segment: Size) -> Entry {
+  require 0 < segment < @entry.item.wordings[@from.wording].segments.size
+
   interrupted_at = Position { wording: @from.wording, segment }
   Entry { ..take @entry, interrupted_at }
+}
+
+spec fn is_inside(position: Position, item: Item) -> Bool {
+  item.wordings.get(position.wording) is some(wording) and position.segment < wording.segments.size
 }
