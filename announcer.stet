@@ -98,7 +98,21 @@ pub fn Announcer.advance(edit self, now: MonotonicTime) -> Update {
 
   claim @now == max(old @now, now)
   claim if result.start is some(start) {
-    @playing is some(playing) and rules.is_right_start(start, playing.entry.item, @now)
+    @playing is some(playing)
+      and rules.is_right_start(start, playing.entry.item, @now)
+      and playing.started_at == @now
+      and (playing.ends_at - @now).micros() == wording.playing_time(start.segments)
+  }
+
+  // An item stops early only at a permitted boundary, for a strictly more urgent one that starts.
+  claim if result.stop is some(stop) and old @playing is some(stopped) {
+    match stop.reason {
+      :finished => stopped.ends_at <= @now
+      :interrupted(by) => result.start?.id == by
+        and @playing is some(playing)
+        and playing.entry.item.urgency > stopped.entry.item.urgency
+        and any segment: Int { stopped.is_at_boundary(segment, @now, @tolerance) }
+    }
   }
 
   // The line isn't silent while something could start, and nothing more urgent was passed over.
@@ -111,28 +125,39 @@ pub fn Announcer.advance(edit self, now: MonotonicTime) -> Update {
   }
 
   @now = max(@now, now)
-  stop = @stop_if_due()
+  var stop = @stop_if_finished(), start: Start? = none
+  if next_in_line(@waiting, @now) is some(index) {
+    if @playing is none {
+      start = @play(@waiting.remove(index))
+    } else if @cut_point_for(@waiting[index]) is some(segment) {
+      rival = @waiting.remove(index)
+      stop = @interrupt(segment, rival.id)
+      start = @play(rival)
+    }
+  }
+
+  // This comes last, since an item that was just interrupted may already be stale.
   @drop_stale()
-  start = if @playing is none { @start_next() } else { none }
   Update { stop, start, dropped: replace(edit @dropped, []), wake_at: @wake_at() }
 }
 
-fn Announcer.stop_if_due(edit self) -> Stop? {
+fn Announcer.stop_if_finished(edit self) -> Stop? {
   playing = try @playing
-  id = playing.entry.id
-  if @now >= playing.ends_at {
-    @playing = none
-    return Stop { id, reason: :finished }
-  }
-
-  segment = try playing.cut_point(@now, @tolerance)
-  by = try @rival(playing)
-  @set_aside(try @playing.take(), segment, by)
-  Stop { id, reason: :interrupted(by) }
+  if @now < playing.ends_at { return none }
+  stop = Stop { id: playing.entry.id, reason: :finished }
+  @playing = none
+  stop
 }
 
-// Drops an item that was interrupted just before this segment, or queues it ahead of its equals.
-fn Announcer.set_aside(edit self, take playing: Playing, segment: Size, by: Id) {
+// Returns the segment before which the playing item would stop, if this rival may interrupt it now.
+fn Announcer.cut_point_for(self, rival: Entry) -> Size? {
+  playing = try @playing
+  if playing.yields_to(rival) { playing.cut_point(@now, @tolerance) } else { none }
+}
+
+// Stops the playing item before this segment, and drops it or queues it ahead of its equals.
+fn Announcer.interrupt(edit self, segment: Size, by: Id) -> Stop {
+  playing = @playing.take() else panic("only a playing item has a cut point")
   id = playing.entry.id
   if playing.outdated is some(reason) {
     @dropped.push(Drop { id, reason })
@@ -141,6 +166,15 @@ fn Announcer.set_aside(edit self, take playing: Playing, segment: Size, by: Id) 
   } else {
     @waiting.insert(0, playing.interrupted_before(segment))
   }
+
+  Stop { id, reason: :interrupted(by) }
+}
+
+fn Announcer.play(edit self, take entry: Entry) -> Start {
+  playing = Playing(entry, @now)
+  start = playing.start_instruction()
+  @playing = playing
+  start
 }
 
 fn Announcer.drop_stale(edit self) {
@@ -154,28 +188,16 @@ fn Announcer.drop_stale(edit self) {
   @waiting.retain(entry => not entry.is_stale(now))
 }
 
-fn Announcer.start_next(edit self) -> Start? {
-  playing = Playing(@waiting.remove(try next_in_line(@waiting, @now)), @now)
-  start = playing.start_instruction()
-  @playing = playing
-  start
-}
-
 // Returns the earliest time at which there could be something to report.
 fn Announcer.wake_at(self) -> MonotonicTime? {
   var times = @waiting.map(entry => entry.next_change(@now))
   if @playing is some(playing) {
     times.push(playing.ends_at)
-    if @rival(playing) is not none and playing.next_boundary(@now) is some(at) { times.push(at) }
+    has_rival = @waiting.any(entry => entry.item.has_opened(@now) and playing.yields_to(entry))
+    if has_rival and playing.next_boundary(@now) is some(at) { times.push(at) }
   }
 
   times.min()
-}
-
-// Returns the item that would interrupt the playing one, if that were at a boundary.
-fn Announcer.rival(self, playing: Playing) -> Id? {
-  next = @waiting[try next_in_line(@waiting, @now)]
-  if next.item.urgency > playing.entry.item.urgency { next.id } else { none }
 }
 
 // Returns the index of the first of the most urgent entries that could start now.

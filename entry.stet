@@ -2,7 +2,7 @@
 
 import ./item { Item }
 import ./update { DropReason, Id, Start, StartKind }
-import ./wording { Boundary }
+import ./wording { Boundary, is_permitted, playing_time }
 
 // Where playing begins, as indexes into an item's wordings and that wording's segments.
 internal data Position { wording: Size, segment: Size }
@@ -53,6 +53,7 @@ fn Entry.length_from(self, position: Position) -> Duration {
 internal type Playing {
   pub readonly entry: Entry,
   pub readonly from: Position,
+  pub readonly started_at: ProofOnly<MonotonicTime>,
   pub readonly ends_at: MonotonicTime,
   boundaries: List<Boundary>,
 
@@ -60,12 +61,19 @@ internal type Playing {
   pub outdated: DropReason? = none,
 }
   claim is_inside(@from, @entry.item)
+  claim (@ends_at - @started_at).micros()
+    == playing_time(@entry.item.wordings[@from.wording].segments[@from.segment..])
+  claim every boundary in @boundaries {
+    is_permitted(boundary, @entry.item.wordings[@from.wording].segments, @from.segment, @started_at)
+  }
 
 internal fn Playing.new(take entry: Entry, now: MonotonicTime) -> Playing {
+  require entry.can_start(now)
+
   from = entry.plan(now) else panic("only an entry that can start is played")
   ends_at = now + entry.length_from(from)
   boundaries = entry.item.wordings[from.wording].boundaries(from.segment, now)
-  Playing { entry, from, ends_at, boundaries }
+  Playing { entry, from, started_at: proof_only(now), ends_at, boundaries }
 }
 
 internal fn Playing.start_instruction(self) -> Start {
@@ -83,9 +91,15 @@ fn Playing.start_kind(self) -> StartKind {
   if @entry.interrupted_at is none { :first } else { :restarted }
 }
 
+internal fn Playing.yields_to(self, rival: Entry) -> Bool {
+  rival.item.urgency > @entry.item.urgency
+}
+
 // Returns the segment that follows the boundary that was reached last, unless that was too long
 // ago.
 internal fn Playing.cut_point(self, now: MonotonicTime, tolerance: Duration) -> Size? {
+  claim if result is some(segment) { @is_at_boundary(segment, now, tolerance) }
+
   boundary = try @boundaries.last_where(boundary => boundary.at <= now)
   if now - boundary.at <= tolerance { boundary.next_segment } else { none }
 }
@@ -103,4 +117,19 @@ internal fn Playing.interrupted_before(take self, segment: Size) -> Entry {
 
 spec fn is_inside(position: Position, item: Item) -> Bool {
   item.wordings.get(position.wording) is some(wording) and position.segment < wording.segments.size
+}
+
+// Whether the item reached a permitted boundary before this segment, no more than `tolerance` ago.
+internal spec fn Playing.is_at_boundary(
+  self,
+  segment: Int,
+  now: MonotonicTime,
+  tolerance: Duration,
+) -> Bool {
+  segments = @entry.item.wordings[@from.wording].segments
+  @from.segment < segment < segments.size
+    and segments[segment - 1].can_interrupt_after
+    and 0
+      <= (now - @started_at).micros() - playing_time(segments[@from.segment..segment])
+      <= tolerance.micros()
 }

@@ -64,8 +64,14 @@ internal data Boundary { at: MonotonicTime, next_segment: Size }
 // Lists the permitted boundaries in order, if segment `first` starts at this time. The end isn't
 // one, since there's nothing left to interrupt.
 internal fn Wording.boundaries(self, first: Size, start: MonotonicTime) -> List<Boundary> {
+  require first < @segments.size and @length_from(first) <= MonotonicTime.distant_future() - start
+  claim every boundary in result { is_permitted(boundary, @segments, first, start) }
+
   var found = List<Boundary>(), at = start
   for next_segment in first + 1..@segments.size {
+    invariant (at - start).micros() == playing_time(@segments[first..next_segment - 1])
+    invariant every boundary in found { is_permitted(boundary, @segments, first, start) }
+
     segment = @segments[next_segment - 1]
     at += segment.length
     if segment.can_interrupt_after { found.push(Boundary { at, next_segment }) }
@@ -77,4 +83,16 @@ internal fn Wording.boundaries(self, first: Size, start: MonotonicTime) -> List<
 // How many microseconds these segments take. Unlike a sum of Durations, it's never clamped.
 internal spec fn playing_time(segments: [Segment]) -> Int {
   segments.sum(segment => segment.length.micros())
+}
+
+// Whether a boundary is permitted and has the right time, if segment `first` starts at `start`.
+internal spec fn is_permitted(
+  boundary: Boundary,
+  segments: [Segment],
+  first: Int,
+  start: MonotonicTime,
+) -> Bool {
+  0 <= first < boundary.next_segment < segments.size
+    and segments[boundary.next_segment - 1].can_interrupt_after
+    and (boundary.at - start).micros() == playing_time(segments[first..boundary.next_segment])
 }
