@@ -33,7 +33,7 @@ pub type Tolerance = Duration where it >= 0s
 pub type Announcer {
   tolerance: Tolerance,
   now: MonotonicTime = MonotonicTime.distant_past(),
-  submitted: Int = 0,
+  pub readonly submitted: Int = 0,
   playing: Playing? = none,
 
   // Equally urgent items play in this order.
@@ -51,6 +51,10 @@ pub fn Announcer.playing_id(self) -> Id? { @playing?.entry.id }
 // Queues an item. Nothing starts until `advance`, so items that arrive together compete fairly.
 pub fn Announcer.submit(edit self, take item: Item) -> Id {
   claim @playing_id() == (old self).playing_id()
+  claim result == Id(old @submitted) and @submitted == old @submitted + 1
+  claim every id: Id {
+    @copies(id) == (old self).copies(id) + if id == result { 1 } else { 0 }
+  }
 
   id = Id(@submitted)
   @submitted += 1
@@ -73,6 +77,7 @@ pub fn Announcer.submit(edit self, take item: Item) -> Id {
 // from an interruption. If it has already finished or been dropped, this does nothing.
 pub fn Announcer.withdraw(edit self, id: Id) {
   claim @playing_id() == (old self).playing_id()
+  claim every other: Id { @copies(other) == (old self).copies(other) }
 
   if edit @playing is some(playing) and playing.entry.id == id { playing.outdated = :withdrawn }
   if @waiting.find_where(entry => entry.id == id) is some(index) {
@@ -124,6 +129,15 @@ pub fn Announcer.advance(edit self, now: MonotonicTime) -> Update {
     }
   }
 
+  // An item only leaves by being reported, and the caller is asked back while any are left.
+  claim every id: Id {
+    (old self).copies(id) == @copies(id) + rules.endings(result, id)
+  }
+
+  claim if result.wake_at is none {
+    every id: Id { @copies(id) == 0 }
+  }
+
   @now = max(@now, now)
   var stop = @stop_if_finished(), start: Start? = none
   if next_in_line(@waiting, @now) is some(index) {
@@ -133,6 +147,18 @@ pub fn Announcer.advance(edit self, now: MonotonicTime) -> Update {
       rival = @waiting.remove(index)
       stop = @interrupt(segment, rival.id)
       start = @play(rival)
+    }
+  }
+
+  prove every id: Id {
+    (old self).copies(id) == @copies(id) + rules.finishes(stop, id)
+  }
+
+  prove if @playing is none or start is not none {
+    every entry in @waiting {
+      if entry.can_start(@now) {
+        @playing is some(playing) and entry.item.urgency <= playing.entry.item.urgency
+      }
     }
   }
 
@@ -178,8 +204,18 @@ fn Announcer.play(edit self, take entry: Entry) -> Start {
 }
 
 fn Announcer.drop_stale(edit self) {
+  claim identical(self, Announcer { ..old self, waiting: @waiting, dropped: @dropped })
+  claim every entry in @waiting { (old @waiting).has(entry) and not entry.is_stale(@now) }
+  claim every id: Id { @copies(id) == (old self).copies(id) }
+
   now = @now
-  for entry in @waiting {
+  for at, entry in @waiting {
+    invariant every id: Id {
+      @dropped.count(drop => drop.id == id)
+        == (old @dropped).count(drop => drop.id == id)
+          + @waiting[..at].count(other => other.id == id and other.is_stale(now))
+    }
+
     if not entry.is_stale(now) { continue }
     reason: DropReason = if entry.item.could_ever_fit() { :stale } else { :window_too_short }
     @dropped.push(Drop { id: entry.id, reason })
@@ -217,4 +253,11 @@ fn next_in_line(waiting: [Entry], now: MonotonicTime) -> Int? {
   }
 
   best
+}
+
+// How many times the announcer holds this id, as playing, waiting, or dropped but not yet reported.
+internal spec fn Announcer.copies(self, id: Id) -> Int {
+  @waiting.count(entry => entry.id == id)
+    + @dropped.count(drop => drop.id == id)
+    + if @playing_id() == id { 1 } else { 0 }
 }

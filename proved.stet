@@ -36,3 +36,30 @@ pub fn starts_and_stops_pair_up(tolerance: Tolerance, calls: [Call]) -> Bool {
 
   true
 }
+
+// No item is reported as over twice, or unless it was submitted. Once the announcer no longer asks
+// to be woken, every item has been reported.
+pub fn each_item_ends_once(tolerance: Tolerance, calls: [Call], id: Id) -> Bool {
+  claim result
+
+  var line = Announcer(tolerance), endings = 0
+  for call in calls {
+    invariant line.submitted >= 0 and endings >= 0
+    invariant endings + line.copies(id) == if 0 <= Int(id) < line.submitted { 1 } else { 0 }
+
+    match call {
+      :submit(item) => _ = line.submit(item)
+      :withdraw(other) => line.withdraw(other)
+      :advance(now) => {
+        update = line.advance(now)
+        endings += update.dropped.count(drop => drop.id == id)
+        if update.stop is some(stop) and stop.id == id and stop.reason is :finished { endings += 1 }
+
+        expected = if 0 <= Int(id) < line.submitted { 1 } else { 0 }
+        if endings > expected or (update.wake_at is none and endings < expected) { return false }
+      }
+    }
+  }
+
+  true
+}

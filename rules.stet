@@ -2,7 +2,7 @@
 // the code that they judge. Times are in whole microseconds, so nothing here is clamped.
 
 import ./item { Item }
-import ./update { Start }
+import ./update { Id, Start, Stop, Update }
 import ./wording { Segment, playing_time }
 
 // Whether these segments stay inside the item's window, if they start now.
@@ -26,4 +26,13 @@ internal spec fn is_right_start(start: Start, item: Item, now: MonotonicTime) ->
         }
       }
     }
+}
+
+// How many times an Update says that this item is over, as finished or as dropped.
+internal spec fn endings(update: Update, id: Id) -> Int {
+  update.dropped.count(drop => drop.id == id) + finishes(update.stop, id)
+}
+
+internal spec fn finishes(stop: Stop?, id: Id) -> Int {
+  if stop == (Stop { id, reason: :finished }) { 1 } else { 0 }
 }
