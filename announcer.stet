@@ -32,8 +32,8 @@ pub type Tolerance = Duration where it >= 0s
 
 pub type Announcer {
   tolerance: Tolerance,
-  now: MonotonicTime = MonotonicTime.distant_past(),
-  pub readonly submitted: Int = 0,
+  internal readonly now: MonotonicTime = MonotonicTime.distant_past(),
+  internal readonly submitted: Int = 0,
   playing: Playing? = none,
 
   // Equally urgent items play in this order.
@@ -42,6 +42,9 @@ pub type Announcer {
   // The next Update reports these.
   dropped: List<Drop> = [],
 }
+  claim every pub method {
+    if (old self).has_one_per_subject() { @has_one_per_subject() }
+  }
 
 pub fn Announcer.new(tolerance: Tolerance = 50ms) -> Announcer { Announcer { tolerance } }
 
@@ -56,6 +59,17 @@ pub fn Announcer.submit(edit self, take item: Item) -> Id {
     @copies(id) == (old self).copies(id) + if id == result { 1 } else { 0 }
   }
 
+  // The new item is queued, and nothing older on its subject can start any more.
+  claim @may_start(result, old item)
+  claim if (old self).has_one_per_subject() {
+    every id: Id, other: Item {
+      if @may_start(id, other) {
+        (id == result and other == old item)
+          or ((old self).may_start(id, other) and not rules.same_subject(other, old item))
+      }
+    }
+  }
+
   id = Id(@submitted)
   @submitted += 1
   if edit @playing is some(playing) and playing.entry.item.shares_subject(item) {
@@ -64,6 +78,11 @@ pub fn Announcer.submit(edit self, take item: Item) -> Id {
 
   // A replacement keeps the old item's turn, or a subject that's often updated might never get one.
   if @waiting.find_where(entry => entry.item.shares_subject(item)) is some(index) {
+    spec subject = item.subject else ""
+    prove @waiting[index].item.subject == subject
+    prove if (old self).has_one_per_subject() { @waiting_on(subject) <= 1 }
+    proof only_match(@waiting, index, subject)
+
     @dropped.push(Drop { id: @waiting[index].id, reason: :replaced(id) })
     @waiting[index] = Entry(id, item)
   } else {
@@ -78,6 +97,9 @@ pub fn Announcer.submit(edit self, take item: Item) -> Id {
 pub fn Announcer.withdraw(edit self, id: Id) {
   claim @playing_id() == (old self).playing_id()
   claim every other: Id { @copies(other) == (old self).copies(other) }
+  claim every other: Id, item: Item {
+    if @may_start(other, item) { (old self).may_start(other, item) }
+  }
 
   if edit @playing is some(playing) and playing.entry.id == id { playing.outdated = :withdrawn }
   if @waiting.find_where(entry => entry.id == id) is some(index) {
@@ -136,6 +158,15 @@ pub fn Announcer.advance(edit self, now: MonotonicTime) -> Update {
 
   claim if result.wake_at is none {
     every id: Id { @copies(id) == 0 }
+  }
+
+  // What starts was queued under that id, and nothing that was ruled out comes back.
+  claim if result.start is some(start) and @playing is some(playing) {
+    (old self).may_start(start.id, playing.entry.item)
+  }
+
+  claim every id: Id, item: Item {
+    if @may_start(id, item) { (old self).may_start(id, item) }
   }
 
   @now = max(@now, now)
@@ -204,6 +235,7 @@ fn Announcer.play(edit self, take entry: Entry) -> Start {
 }
 
 fn Announcer.drop_stale(edit self) {
+  claim every subject: Text { @waiting_on(subject) <= (old self).waiting_on(subject) }
   claim identical(self, Announcer { ..old self, waiting: @waiting, dropped: @dropped })
   claim every entry in @waiting { (old @waiting).has(entry) and not entry.is_stale(@now) }
   claim every id: Id { @copies(id) == (old self).copies(id) }
@@ -260,4 +292,38 @@ internal spec fn Announcer.copies(self, id: Id) -> Int {
   @waiting.count(entry => entry.id == id)
     + @dropped.count(drop => drop.id == id)
     + if @playing_id() == id { 1 } else { 0 }
+}
+
+// Whether this item is held under this id, and could yet start, resume or restart.
+internal spec fn Announcer.may_start(self, id: Id, item: Item) -> Bool {
+  (any entry in @waiting { entry.id == id and entry.item == item })
+    or (@playing is some(playing)
+      and playing.outdated is none
+      and playing.entry.id == id
+      and playing.entry.item == item)
+}
+
+// Whether each subject has at most one item that could yet start, resume or restart.
+internal spec fn Announcer.has_one_per_subject(self) -> Bool {
+  every subject: Text {
+    @waiting_on(subject)
+      <= if @playing is some(playing)
+          and playing.outdated is none
+          and playing.entry.item.subject == subject {
+            0
+          } else {
+            1
+          }
+  }
+}
+
+spec fn Announcer.waiting_on(self, subject: Text) -> Int {
+  @waiting.count(entry => entry.item.subject == subject)
+}
+
+proof fn only_match(waiting: [Entry], index: Int, subject: Text) {
+  require 0 <= index < waiting.size and waiting[index].item.subject == subject
+  claim if waiting.count(entry => entry.item.subject == subject) <= 1 {
+    every other in 0..waiting.size { other == index or waiting[other].item.subject != subject }
+  }
 }

@@ -1,6 +1,7 @@
 // Rules about any series of calls. This file is only here for its proofs.
 
-import ./announcer { Announcer, Id, Item, Tolerance }
+import ./announcer { Announcer, Id, Item, Start, Tolerance }
+import ./rules
 
 pub type Call = submit(Item) | withdraw(Id) | advance(MonotonicTime)
 
@@ -62,4 +63,48 @@ pub fn each_item_ends_once(tolerance: Tolerance, calls: [Call], id: Id) -> Bool 
   }
 
   true
+}
+
+// The items that were submitted, in order, and then the time and the start of one more `advance`.
+pub data Outcome { items: List<Item>, now: MonotonicTime, start: Start? }
+
+// Whatever came before, a start is right for the item that was submitted under its id, and no later
+// item has that item's subject.
+pub fn starts_are_right_and_current(
+  tolerance: Tolerance,
+  calls: [Call],
+  now: MonotonicTime,
+) -> Outcome {
+  claim if result.start is some(start) {
+    is_current(result.items, start.id)
+      and rules.is_right_start(start, result.items[Int(start.id)], result.now)
+  }
+
+  var line = Announcer(tolerance), items = List<Item>(), latest = MonotonicTime.distant_past()
+  for call in calls {
+    invariant line.submitted == items.size and line.now == latest and line.has_one_per_subject()
+    invariant every id: Id, item: Item {
+      if line.may_start(id, item) { is_current(items, id) and items[Int(id)] == item }
+    }
+
+    match call {
+      :submit(item) => {
+        _ = line.submit(item)
+        items.push(item)
+      }
+      :withdraw(id) => line.withdraw(id)
+      :advance(time) => {
+        _ = line.advance(time)
+        latest = max(latest, time)
+      }
+    }
+  }
+
+  Outcome { items, now: max(latest, now), start: line.advance(now).start }
+}
+
+spec fn is_current(items: [Item], id: Id) -> Bool {
+  0 <= Int(id) < items.size and every later in Int(id) + 1..items.size {
+    not rules.same_subject(items[Int(id)], items[later])
+  }
 }

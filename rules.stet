@@ -36,3 +36,7 @@ internal spec fn endings(update: Update, id: Id) -> Int {
 internal spec fn finishes(stop: Stop?, id: Id) -> Int {
   if stop == (Stop { id, reason: :finished }) { 1 } else { 0 }
 }
+
+internal spec fn same_subject(a: Item, b: Item) -> Bool {
+  a.subject is some(subject) and b.subject == subject
+}
