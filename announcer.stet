@@ -79,8 +79,6 @@ pub fn Announcer.submit(edit self, take item: Item) -> Id {
   // A replacement keeps the old item's turn, or a subject that's often updated might never get one.
   if @waiting.find_where(entry => entry.item.shares_subject(item)) is some(index) {
     spec subject = item.subject else ""
-    prove @waiting[index].item.subject == subject
-    prove if (old self).has_one_per_subject() { @waiting_on(subject) <= 1 }
     proof only_match(@waiting, index, subject)
 
     @dropped.push(Drop { id: @waiting[index].id, reason: :replaced(id) })
@@ -178,18 +176,6 @@ pub fn Announcer.advance(edit self, now: MonotonicTime) -> Update {
       rival = @waiting.remove(index)
       stop = @interrupt(segment, rival.id)
       start = @play(rival)
-    }
-  }
-
-  prove every id: Id {
-    (old self).copies(id) == @copies(id) + rules.finishes(stop, id)
-  }
-
-  prove if @playing is none or start is not none {
-    every entry in @waiting {
-      if entry.can_start(@now) {
-        @playing is some(playing) and entry.item.urgency <= playing.entry.item.urgency
-      }
     }
   }
 

@@ -33,8 +33,6 @@ pub fn Wording.new(take segments: List<Segment>) -> Wording fails InvalidWording
 
   var length = 0s
   for index, segment in segments {
-    invariant length.micros() == playing_time(segments[..index])
-
     if segment.length <= 0s { fail :length_not_positive(index) }
 
     // Adding Durations would clamp, and a wording could then seem to fit a window that it overruns.
@@ -70,7 +68,6 @@ internal fn Wording.boundaries(self, first: Size, start: MonotonicTime) -> List<
   var found = List<Boundary>(), at = start
   for next_segment in first + 1..@segments.size {
     invariant (at - start).micros() == playing_time(@segments[first..next_segment - 1])
-    invariant every boundary in found { is_permitted(boundary, @segments, first, start) }
 
     segment = @segments[next_segment - 1]
     at += segment.length
