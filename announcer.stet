@@ -6,6 +6,8 @@
 
 pub module
 
+must only panic explicitly
+
 import ./entry { Entry, Playing }
 import ./item as items
 import ./rules
@@ -200,6 +202,8 @@ fn Announcer.cut_point_for(self, rival: Entry) -> Size? {
 
 // Stops the playing item before this segment, and drops it or queues it ahead of its equals.
 fn Announcer.interrupt(edit self, segment: Size, by: Id) -> Stop {
+  proved require @playing is some(playing) and playing.has_segment_after_first(segment)
+
   playing = @playing.take() else panic("only a playing item has a cut point")
   id = playing.entry.id
   if playing.outdated is some(reason) {
@@ -214,6 +218,8 @@ fn Announcer.interrupt(edit self, segment: Size, by: Id) -> Stop {
 }
 
 fn Announcer.play(edit self, take entry: Entry) -> Start {
+  proved require entry.can_start(@now)
+
   playing = Playing(entry, @now)
   start = playing.start_instruction()
   @playing = playing

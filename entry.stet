@@ -47,6 +47,8 @@ fn Entry.resume_point(self) -> Position? {
 }
 
 fn Entry.length_from(self, position: Position) -> Duration {
+  proved require is_inside(position, @item)
+
   @item.wordings[position.wording].length_from(position.segment)
 }
 
@@ -68,7 +70,7 @@ internal type Playing {
   }
 
 internal fn Playing.new(take entry: Entry, now: MonotonicTime) -> Playing {
-  require entry.can_start(now)
+  proved require entry.can_start(now)
 
   from = entry.plan(now) else panic("only an entry that can start is played")
   ends_at = now + entry.length_from(from)
@@ -109,10 +111,14 @@ internal fn Playing.next_boundary(self, now: MonotonicTime) -> MonotonicTime? {
 }
 
 internal fn Playing.interrupted_before(take self, segment: Size) -> Entry {
-  require 0 < segment < @entry.item.wordings[@from.wording].segments.size
+  proved require @has_segment_after_first(segment)
 
   interrupted_at = Position { wording: @from.wording, segment }
   Entry { ..take @entry, interrupted_at }
+}
+
+internal spec fn Playing.has_segment_after_first(self, segment: Int) -> Bool {
+  0 < segment < @entry.item.wordings[@from.wording].segments.size
 }
 
 spec fn is_inside(position: Position, item: Item) -> Bool {

@@ -62,7 +62,8 @@ internal data Boundary { at: MonotonicTime, next_segment: Size }
 // Lists the permitted boundaries in order, if segment `first` starts at this time. The end isn't
 // one, since there's nothing left to interrupt.
 internal fn Wording.boundaries(self, first: Size, start: MonotonicTime) -> List<Boundary> {
-  require first < @segments.size and @length_from(first) <= MonotonicTime.distant_future() - start
+  proved require first < @segments.size
+    and @length_from(first) <= MonotonicTime.distant_future() - start
   claim every boundary in result { is_permitted(boundary, @segments, first, start) }
 
   var found = List<Boundary>(), at = start
