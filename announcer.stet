@@ -72,6 +72,13 @@ pub fn Announcer.submit(edit self, take item: Item) -> Id {
     }
   }
 
+  // Items on other subjects are left alone.
+  claim every id: Id, other: Item {
+    if (old self).may_start(id, other) and not rules.same_subject(other, old item) {
+      @may_start(id, other)
+    }
+  }
+
   id = Id(@submitted)
   @submitted += 1
   if edit @playing is some(playing) and playing.entry.item.shares_subject(item) {
@@ -123,6 +130,7 @@ pub fn Announcer.advance(edit self, now: MonotonicTime) -> Update {
   claim if @playing is some(playing) { result.wake_at is some(time) and time <= playing.ends_at }
   claim if old @playing is some(playing) and now >= playing.ends_at { result.stop is not none }
 
+  // What starts suits its window, and is timed from now.
   claim @now == max(old @now, now)
   claim if result.start is some(start) {
     @playing is some(playing)
@@ -158,6 +166,11 @@ pub fn Announcer.advance(edit self, now: MonotonicTime) -> Update {
 
   claim if result.wake_at is none {
     every id: Id { @copies(id) == 0 }
+  }
+
+  // A waiting item is never given up on while one of its wordings could still finish.
+  claim every entry in old @waiting {
+    if rules.has_time(entry.item, @now) { @may_start(entry.id, entry.item) }
   }
 
   // What starts was queued under that id, and nothing that was ruled out comes back.
@@ -230,6 +243,7 @@ fn Announcer.drop_stale(edit self) {
   claim every subject: Text { @waiting_on(subject) <= (old self).waiting_on(subject) }
   claim identical(self, Announcer { ..old self, waiting: @waiting, dropped: @dropped })
   claim every entry in @waiting { (old @waiting).has(entry) and not entry.is_stale(@now) }
+  claim every entry in old @waiting { entry.is_stale(@now) or @waiting.has(entry) }
   claim every id: Id { @copies(id) == (old self).copies(id) }
 
   now = @now
@@ -279,6 +293,8 @@ fn next_in_line(waiting: [Entry], now: MonotonicTime) -> Int? {
   best
 }
 
+// The claims above are written in terms of these definitions, which are never compiled.
+
 // How many times the announcer holds this id, as playing, waiting, or dropped but not yet reported.
 internal spec fn Announcer.copies(self, id: Id) -> Int {
   @waiting.count(entry => entry.id == id)
@@ -289,24 +305,20 @@ internal spec fn Announcer.copies(self, id: Id) -> Int {
 // Whether this item is held under this id, and could yet start, resume or restart.
 internal spec fn Announcer.may_start(self, id: Id, item: Item) -> Bool {
   (any entry in @waiting { entry.id == id and entry.item == item })
-    or (@playing is some(playing)
-      and playing.outdated is none
-      and playing.entry.id == id
-      and playing.entry.item == item)
+    or (@returning() is some(entry) and entry.id == id and entry.item == item)
 }
 
 // Whether each subject has at most one item that could yet start, resume or restart.
 internal spec fn Announcer.has_one_per_subject(self) -> Bool {
   every subject: Text {
-    @waiting_on(subject)
-      <= if @playing is some(playing)
-          and playing.outdated is none
-          and playing.entry.item.subject == subject {
-            0
-          } else {
-            1
-          }
+    @waiting_on(subject) + Int(@returning()?.item.subject == subject) <= 1
   }
+}
+
+// The playing entry, unless it has been replaced or withdrawn.
+spec fn Announcer.returning(self) -> Entry? {
+  playing = try @playing
+  if playing.outdated is none { playing.entry } else { none }
 }
 
 spec fn Announcer.waiting_on(self, subject: Text) -> Int {

@@ -2,12 +2,17 @@
 // the code that they judge. Times are in whole microseconds, so nothing here is clamped.
 
 import ./item { Item }
-import ./update { Id, Start, Stop, Update }
+import ./update { Id, Start, Update }
 import ./wording { Segment, playing_time }
 
 // Whether these segments stay inside the item's window, if they start now.
 internal spec fn fits(item: Item, segments: [Segment], now: MonotonicTime) -> Bool {
   item.not_before <= now and playing_time(segments) <= (item.finish_by - now).micros()
+}
+
+// Whether some wording would fit, if it started as soon as the window allows.
+internal spec fn has_time(item: Item, now: MonotonicTime) -> Bool {
+  any wording in item.wordings { fits(item, wording.segments, max(now, item.not_before)) }
 }
 
 // Whether a start plays one of the item's wordings to its end, inside the window. Unless it
@@ -30,11 +35,8 @@ internal spec fn is_right_start(start: Start, item: Item, now: MonotonicTime) ->
 
 // How many times an Update says that this item is over, as finished or as dropped.
 internal spec fn endings(update: Update, id: Id) -> Int {
-  update.dropped.count(drop => drop.id == id) + finishes(update.stop, id)
-}
-
-internal spec fn finishes(stop: Stop?, id: Id) -> Int {
-  if stop == (Stop { id, reason: :finished }) { 1 } else { 0 }
+  has_finished = update.stop is some(stop) and stop.id == id and stop.reason is :finished
+  update.dropped.count(drop => drop.id == id) + Int(has_finished)
 }
 
 internal spec fn same_subject(a: Item, b: Item) -> Bool {
