@@ -12,3 +12,16 @@
 4. Nothing vanishes. Each announcement either finishes or is dropped with a reason, once.
 5. The line is never silent while something could play, and the most urgent announcement goes first.
 6. Once there's newer word on a subject, the older word never starts or resumes.
+
+## Other rules that a user would notice
+- An interrupted item goes ahead of the waiting items that are as urgent as it is.
+- A replacement takes the old item's place among its equals, so a subject that's often updated still gets a turn.
+- Replacing an item that's playing doesn't stop it. If it's then interrupted, it's dropped as replaced.
+- Subjects are compared exactly, and empty text is a subject like any other.
+- An item that can interrupt does so at the first usable boundary, even if it had time to wait.
+- A segment that had just begun, within the tolerance, is played in full when its item resumes.
+- Of two equally long wordings, the one that's listed first is used.
+- An item with no wordings is dropped as `:window_too_short`.
+- A waiting item is dropped when it can no longer finish, and not earlier because the line looks busy.
+- A late `advance` doesn't catch up. Whatever starts is timed from that call.
+- A time earlier than one already given to `advance` counts as that later time.

@@ -1,3 +1,100 @@
 # announcer
 
-A queue for a single voice or display line. It decides which announcements interrupt, wait, resume, shorten or go stale.
+A queue for a single voice or display line. It decides which announcements interrupt, wait, resume, shorten or go stale, and tells you when to start and stop each one. It has no clock and makes no sound: you pass in the time, and carry out what it returns.
+
+Add it to a Stet project with `stet add DIR local/announcer`, where DIR is this folder.
+
+```stet
+import local/announcer { Announcer, Item, Segment, Wording }
+import tasks
+
+fn main() {
+  began = Clock.monotonic()
+  var voice = Announcer()
+
+  traffic = Wording([
+    Segment { text: "Traffic is slow.", length: 1s },
+    Segment { text: "Expect a delay.", length: 1s },
+  ])
+
+  _ = voice.submit(Item { wordings: [traffic], subject: "traffic" })
+  _ = voice.submit(Item {
+    wordings: [Wording.single("At the lights, turn left.", 2s), Wording.single("Turn left.", 0.5s)],
+    urgency: 1,
+    not_before: began + 0.5s,
+    finish_by: began + 2s,
+  })
+
+  loop {
+    update = voice.advance(Clock.monotonic())
+    if update.stop is some(stop) { Console.print("stop {stop.id}: {stop.reason}") }
+    for drop in update.dropped { Console.print("drop {drop.id}: {drop.reason}") }
+    if update.start is some(start) {
+      Console.print("start {start.id}: {start.segments.map(segment => segment.text).join(" ")}")
+    }
+
+    wake_at = update.wake_at else return
+    if tasks.sleep(wake_at - Clock.monotonic()) is not :woke { return }
+  }
+}
+```
+
+The turn waits for the end of the first sentence, by when only its short wording fits:
+
+    start 0: Traffic is slow. Expect a delay.
+    stop 0: interrupted(1)
+    start 1: Turn left.
+    stop 1: finished
+    start 0: Expect a delay.
+    stop 0: finished
+
+demo/main.stet is a longer example, in which items arrive while others play. Run it with `stet run demo/main.stet`.
+
+## Using it
+
+| Call | What it does |
+|-|-|
+| `Announcer(tolerance)` | Makes an empty queue. A boundary can be used for `tolerance` after it passes, 50 ms by default. Set that above your timer's usual lateness, or interruptions will be put off. |
+| `submit(item)` | Queues an item, and returns its `Id`. |
+| `withdraw(id)` | Drops a waiting item. One that's playing carries on, but won't come back from an interruption. |
+| `advance(now)` | Returns an `Update`: a `stop`, a `start`, the `dropped` items and `wake_at`. Carry out the stop before the start. |
+| `playing_id()` | Returns the item that has been started and not yet stopped. |
+
+**Only `advance` starts, stops or reports anything.** Call it after you submit or withdraw, and again at `wake_at`.
+
+| An `Item` has | Default | Meaning |
+|-|-|-|
+| `wordings` | | The ways to say it, in any order. Each is a series of timed segments. A segment with `can_interrupt_after: false` is tied to the next one. |
+| `urgency` | 0 | Higher is more urgent. Equals play in order of arrival. |
+| `not_before`, `finish_by` | open | Its window. Leave some slack, since an item that fits exactly is lost to a late timer. |
+| `when_interrupted` | `:resume` | `:resume` carries on from the boundary, or restarts in a shorter wording if the rest no longer fits. `:restart` begins again, and `:drop` gives up. |
+| `subject` | none | A newer item with the same subject replaces it. |
+
+An item is dropped as `:stale`, `:window_too_short` (it could never have fitted), `:interrupted(by)`, `:replaced(by)` or `:withdrawn`. Making a `Wording` fails if it has no segments, or one whose length isn't above zero.
+
+Each call looks through the whole queue. With 10,000 items queued, `advance` takes about 0.1 ms.
+
+## What's proved
+
+For any items, and any series of calls:
+
+- Starts and stops alternate, and each stop is for the item that was started. You're asked to come back by the end of what's playing, and get its stop then.
+- An item only stops early for a strictly more urgent one, which starts in the same update, and only within the tolerance after a boundary that it permits.
+- What starts can finish inside the item's window. Unless it's resuming, it's the whole of the longest wording that can.
+- After `advance`, the line isn't silent while an item could start, and no item starts ahead of a more urgent one that could.
+- No item is reported as finished or dropped twice, and once `wake_at` is none, every item has been reported.
+- `advance` never drops a waiting item while one of its wordings could still finish, and `submit` only replaces items on the new one's subject.
+- An item never starts, resumes or restarts after a newer one on its subject has been submitted.
+- No index is out of range.
+
+## What's only tested
+
+These are checked by examples, and against a model that plays random queues a microsecond at a time:
+
+- An urgent item interrupts at the first boundary that it can, and sleeping until `wake_at` misses nothing.
+- The choice among resuming, restarting and dropping, and the segment that an item resumes from.
+- The order among equally urgent items, the reason that's given for a drop, and that a withdrawn item stays silent.
+
+The package also checks three of its own assumptions at run time, such as that a waiting item has a wording, and panics if one is wrong.
+
+All of this rests on the segments' lengths. The package can't know if your speech runs longer than you said.
