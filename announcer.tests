@@ -113,13 +113,46 @@ test "a boundary that isn't permitted is passed by" {
 }
 
 test "a boundary can be used for as long as the tolerance, and no longer" {
-  tolerance = each(0s, 50ms)
+  tolerance = each(0s, 50ms, 400ms)
   var line = Announcer(tolerance)
   _ = line.submit(saying("a b c"))
   expect line.step(0s) == "start 0: a b c"
   _ = line.submit(saying("stop", 1))
   expect line.step(1s + tolerance + 1us) == ""
   expect line.step(2s + tolerance) == "stop 0 interrupted(1); start 1: stop"
+}
+
+test "the tolerance is 50 ms by default" {
+  var line = announcer_with([saying("a b c")])
+  expect line.step(0s) == "start 0: a b c"
+  _ = line.submit(saying("stop", 1))
+  expect line.step(1.05s + 1us) == ""
+  expect line.step(2.05s) == "stop 0 interrupted(1); start 1: stop"
+}
+
+test "a caller whose timer is always late still interrupts at the first boundary" {
+  lateness = each(1us, 1ms, 16ms, 50ms)
+  var line = announcer_with([saying("a b c"), Item { ..saying("stop", 1), not_before: at(0.5s) }])
+  var heard = List<Text>(), now = at(0s)
+  loop {
+    update = line.advance(now)
+    if update.start is some(start) {
+      heard.push(start.segments.map(segment => segment.text).join(" "))
+    }
+
+    now = (update.wake_at else break) + lateness
+  }
+
+  expect heard == ["a b c", "stop", "b c"]
+}
+
+test "a tolerance that covers several boundaries resumes from the last of them" {
+  var line = Announcer(5s)
+  _ = line.submit(saying("a b c d"))
+  expect line.step(0s) == "start 0: a b c d"
+  _ = line.submit(saying("stop", 1))
+  expect line.step(2.5s) == "stop 0 interrupted(1); start 1: stop"
+  expect line.step(3.5s) == "stop 1 finished; resume 0: c d"
 }
 
 test "nothing is interrupted for an item that can't start" {
