@@ -47,6 +47,9 @@ pub type Announcer {
   claim every pub method {
     if (old self).has_one_per_subject() { @has_one_per_subject() }
   }
+  claim every pub method {
+    if (old self).has_distinct_ids() { @has_distinct_ids() }
+  }
 
 pub fn Announcer.new(tolerance: Tolerance = 50ms) -> Announcer { Announcer { tolerance } }
 
@@ -108,11 +111,23 @@ pub fn Announcer.withdraw(edit self, id: Id) {
     if @may_start(other, item) { (old self).may_start(other, item) }
   }
 
+  // That item can't start any more, and every other one still can.
+  claim if (old self).has_distinct_ids() {
+    every item: Item { not @may_start(id, item) }
+  }
+
+  claim every other: Id, item: Item {
+    if other != id and (old self).may_start(other, item) { @may_start(other, item) }
+  }
+
   if edit @playing is some(playing) and playing.entry.id == id { playing.outdated = :withdrawn }
   if @waiting.find_where(entry => entry.id == id) is some(index) {
     @waiting.remove(index)
     @dropped.push(Drop { id, reason: :withdrawn })
   }
+
+  prove if (old self).has_distinct_ids() { @copies(id) <= 1 }
+  prove if (old self).has_distinct_ids() { @waiting.count(entry => entry.id == id) == 0 }
 }
 
 // Decides what happens now. A time earlier than one already given counts as that later time, since
@@ -300,6 +315,11 @@ internal spec fn Announcer.copies(self, id: Id) -> Int {
   @waiting.count(entry => entry.id == id)
     + @dropped.count(drop => drop.id == id)
     + if @playing_id() == id { 1 } else { 0 }
+}
+
+// Whether each id is held at most once, and only if it has been given out.
+internal spec fn Announcer.has_distinct_ids(self) -> Bool {
+  @submitted >= 0 and every id: Id { @copies(id) <= Int(0 <= Int(id) < @submitted) }
 }
 
 // Whether this item is held under this id, and could yet start, resume or restart.

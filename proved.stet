@@ -103,6 +103,30 @@ pub fn starts_are_right_and_current(
   Outcome { items, now: max(latest, now), start: line.advance(now).start }
 }
 
+// Once an item has been withdrawn, it never starts, resumes or restarts.
+pub fn withdrawn_items_stay_silent(tolerance: Tolerance, calls: [Call], id: Id) -> Bool {
+  claim result
+
+  var line = Announcer(tolerance), is_submitted = false, is_withdrawn = false
+  for call in calls {
+    invariant line.has_distinct_ids() and is_submitted == (0 <= Int(id) < line.submitted)
+    invariant if is_withdrawn {
+      is_submitted and every item: Item { not line.may_start(id, item) }
+    }
+
+    match call {
+      :submit(item) => if line.submit(item) == id { is_submitted = true }
+      :withdraw(other) => {
+        line.withdraw(other)
+        if other == id and is_submitted { is_withdrawn = true }
+      }
+      :advance(now) => if line.advance(now).start?.id == id and is_withdrawn { return false }
+    }
+  }
+
+  true
+}
+
 spec fn is_current(items: [Item], id: Id) -> Bool {
   0 <= Int(id) < items.size and every later in Int(id) + 1..items.size {
     not rules.same_subject(items[Int(id)], items[later])
