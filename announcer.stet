@@ -165,6 +165,17 @@ pub fn Announcer.advance(edit self, now: MonotonicTime) -> Update {
     }
   }
 
+  // At a permitted boundary, a more urgent item that could start does stop the one that's playing.
+  claim if old @playing is some(playing) {
+    every rival in old @waiting, segment: Int {
+      if rival.can_start(@now)
+          and rival.item.urgency > playing.entry.item.urgency
+          and playing.is_at_boundary(segment, @now, @tolerance) {
+        result.stop is not none and result.start is not none
+      }
+    }
+  }
+
   // The line isn't silent while something could start, and nothing more urgent was passed over.
   claim if @playing is none or result.start is not none {
     every entry in @waiting {

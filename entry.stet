@@ -2,7 +2,7 @@
 
 import ./item { Item }
 import ./update { DropReason, Id, Start, StartKind }
-import ./wording { Boundary, is_permitted, playing_time }
+import ./wording { Boundary, has_every_boundary, is_in_order, is_permitted, playing_time }
 
 // Where playing begins, as indexes into an item's wordings and that wording's segments.
 internal data Position { wording: Size, segment: Size }
@@ -68,6 +68,8 @@ internal type Playing {
   claim every boundary in @boundaries {
     is_permitted(boundary, @entry.item.wordings[@from.wording].segments, @from.segment, @started_at)
   }
+  claim is_in_order(@boundaries)
+  claim has_every_boundary(@boundaries, @entry.item.wordings[@from.wording].segments, @from.segment)
 
 internal fn Playing.new(take entry: Entry, now: MonotonicTime) -> Playing {
   proved require entry.can_start(now)
@@ -101,6 +103,9 @@ internal fn Playing.yields_to(self, rival: Entry) -> Bool {
 // ago.
 internal fn Playing.cut_point(self, now: MonotonicTime, tolerance: Duration) -> Size? {
   claim if result is some(segment) { @is_at_boundary(segment, now, tolerance) }
+  claim every segment: Int {
+    if @is_at_boundary(segment, now, tolerance) { result is some(latest) and segment <= latest }
+  }
 
   boundary = try @boundaries.last_where(boundary => boundary.at <= now)
   if now - boundary.at <= tolerance { boundary.next_segment } else { none }

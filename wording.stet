@@ -65,10 +65,13 @@ internal fn Wording.boundaries(self, first: Size, start: MonotonicTime) -> List<
   proved require first < @segments.size
     and @length_from(first) <= MonotonicTime.distant_future() - start
   claim every boundary in result { is_permitted(boundary, @segments, first, start) }
+  claim is_in_order(result) and has_every_boundary(result, @segments, first)
 
   var found = List<Boundary>(), at = start
   for next_segment in first + 1..@segments.size {
     invariant (at - start).micros() == playing_time(@segments[first..next_segment - 1])
+    invariant every boundary in found { boundary.at <= at and boundary.next_segment < next_segment }
+    invariant is_in_order(found) and has_every_boundary(found, @segments[..next_segment], first)
 
     segment = @segments[next_segment - 1]
     at += segment.length
@@ -93,4 +96,24 @@ internal spec fn is_permitted(
   0 <= first < boundary.next_segment < segments.size
     and segments[boundary.next_segment - 1].can_interrupt_after
     and (boundary.at - start).micros() == playing_time(segments[first..boundary.next_segment])
+}
+
+internal spec fn is_in_order(boundaries: [Boundary]) -> Bool {
+  every later in 0..boundaries.size, earlier in 0..later {
+    boundaries[earlier].at <= boundaries[later].at
+      and boundaries[earlier].next_segment < boundaries[later].next_segment
+  }
+}
+
+// Whether no permitted boundary is missing, from segment `first` on.
+internal spec fn has_every_boundary(
+  boundaries: [Boundary],
+  segments: [Segment],
+  first: Int,
+) -> Bool {
+  every index, segment in segments {
+    if first <= index and index + 1 < segments.size and segment.can_interrupt_after {
+      any boundary in boundaries { boundary.next_segment == index + 1 }
+    }
+  }
 }
