@@ -154,6 +154,13 @@ pub fn Announcer.advance(edit self, now: MonotonicTime) -> Update {
       and (playing.ends_at - @now).micros() == wording.playing_time(start.segments)
   }
 
+  // What starts was waiting. It resumes from where it was cut if it can, and otherwise restarts.
+  claim if result.start is some(start) {
+    @returning() is some(entry)
+      and (old @waiting).has(entry)
+      and rules.picks_up_right(start, entry.item, entry.interrupted_at, @now)
+  }
+
   // An item stops early only at a permitted boundary, for a strictly more urgent one that starts.
   claim if result.stop is some(stop) and old @playing is some(stopped) {
     match stop.reason {
@@ -168,7 +175,7 @@ pub fn Announcer.advance(edit self, now: MonotonicTime) -> Update {
   // At a permitted boundary, a more urgent item that could start does stop the one that's playing.
   claim if old @playing is some(playing) {
     every rival in old @waiting, segment: Int {
-      if rival.can_start(@now)
+      if rules.is_ready(rival.item, rival.interrupted_at, @now)
           and rival.item.urgency > playing.entry.item.urgency
           and playing.is_at_boundary(segment, @now, @tolerance) {
         result.stop is not none and result.start is not none
@@ -194,9 +201,11 @@ pub fn Announcer.advance(edit self, now: MonotonicTime) -> Update {
     every id: Id { @copies(id) == 0 }
   }
 
-  // A waiting item is never given up on while one of its wordings could still finish.
+  // A waiting item is never given up on while it could still finish, and keeps its progress.
   claim every entry in old @waiting {
-    if rules.has_time(entry.item, @now) { @may_start(entry.id, entry.item) }
+    if rules.has_time(entry.item, entry.interrupted_at, @now) {
+      @waiting.has(entry) or (result.start is not none and @returning() == entry)
+    }
   }
 
   // What starts was queued under that id, and nothing that was ruled out comes back.

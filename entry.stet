@@ -1,11 +1,9 @@
 // An item's progress after it's submitted. It's an Entry while it waits, and a Playing as it plays.
 
-import ./item { Item }
+import ./item { Item, Position }
+import ./rules
 import ./update { DropReason, Id, Start, StartKind }
 import ./wording { Boundary, has_every_boundary, is_in_order, is_permitted, playing_time }
-
-// Where playing begins, as indexes into an item's wordings and that wording's segments.
-internal data Position { wording: Size, segment: Size }
 
 internal type Entry {
   pub readonly id: Id,
@@ -16,9 +14,15 @@ internal type Entry {
 
 internal fn Entry.new(id: Id, take item: Item) -> Entry { Entry { id, item, interrupted_at: none } }
 
-internal fn Entry.is_stale(self, now: MonotonicTime) -> Bool { @plan(now) is none }
+internal fn Entry.is_stale(self, now: MonotonicTime) -> Bool {
+  claim result == not rules.has_time(@item, @interrupted_at, now)
+
+  @plan(now) is none
+}
 
 internal fn Entry.can_start(self, now: MonotonicTime) -> Bool {
+  claim result == rules.is_ready(@item, @interrupted_at, now)
+
   @item.has_opened(now) and not @is_stale(now)
 }
 

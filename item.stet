@@ -24,6 +24,9 @@ pub type Recovery =
   | restart  // Begin again, in the longest wording that fits by then.
   | drop
 
+// Where playing begins, as indexes into an item's wordings and that wording's segments.
+internal data Position { wording: Size, segment: Size }
+
 internal fn Item.shares_subject(self, other: Item) -> Bool {
   @subject is not none and @subject == other.subject
 }

@@ -1,7 +1,7 @@
 // The spec's rules, in the terms that a caller sees. They're only used by claims, and call none of
 // the code that they judge. Times are in whole microseconds, so nothing here is clamped.
 
-import ./item { Item }
+import ./item { Item, Position }
 import ./update { Id, Start, Update }
 import ./wording { Segment, playing_time }
 
@@ -10,9 +10,39 @@ internal spec fn fits(item: Item, segments: [Segment], now: MonotonicTime) -> Bo
   item.not_before <= now and playing_time(segments) <= (item.finish_by - now).micros()
 }
 
-// Whether some wording would fit, if it started as soon as the window allows.
-internal spec fn has_time(item: Item, now: MonotonicTime) -> Bool {
-  any wording in item.wordings { fits(item, wording.segments, max(now, item.not_before)) }
+// Whether the item asked to resume, and the rest of it would fit. Here and below, `cut` is where
+// the item was last interrupted, or none if it hasn't been.
+internal spec fn can_resume(item: Item, cut: Position?, now: MonotonicTime) -> Bool {
+  item.when_interrupted is :resume
+    and cut is some(position)
+    and item.wordings.get(position.wording) is some(wording)
+    and position.segment < wording.segments.size
+    and fits(item, wording.segments[position.segment..], max(now, item.not_before))
+}
+
+// Whether the item could still finish, if it started as soon as the window allows.
+internal spec fn has_time(item: Item, cut: Position?, now: MonotonicTime) -> Bool {
+  can_resume(item, cut, now)
+    or any wording in item.wordings { fits(item, wording.segments, max(now, item.not_before)) }
+}
+
+// Whether the item could start now.
+internal spec fn is_ready(item: Item, cut: Position?, now: MonotonicTime) -> Bool {
+  item.not_before <= now and has_time(item, cut, now)
+}
+
+// Whether a start resumes if it can, exactly where the item was cut, and otherwise begins afresh.
+internal spec fn picks_up_right(
+  start: Start,
+  item: Item,
+  cut: Position?,
+  now: MonotonicTime,
+) -> Bool {
+  position = cut else return start.kind is :first
+  if not can_resume(item, cut, now) { return start.kind is :restarted }
+  start.kind is :resumed
+    and start.wording == position.wording
+    and start.first_segment == position.segment
 }
 
 // Whether a start plays one of the item's wordings to its end, inside the window. Unless it
