@@ -9,7 +9,7 @@ pub module
 must only panic explicitly
 
 import ./entry { Entry, Playing }
-import ./item as items
+import ./item as items { Position }
 import ./rules
 import ./update
 import ./wording
@@ -168,7 +168,7 @@ pub fn Announcer.advance(edit self, now: MonotonicTime) -> Update {
       :interrupted(by) => result.start?.id == by
         and @playing is some(playing)
         and playing.entry.item.urgency > stopped.entry.item.urgency
-        and any segment: Int { stopped.is_at_boundary(segment, @now, @tolerance) }
+        and any segment: Int { stopped.turn().is_at_boundary(segment, @now, @tolerance) }
     }
   }
 
@@ -177,9 +177,20 @@ pub fn Announcer.advance(edit self, now: MonotonicTime) -> Update {
     every rival in old @waiting, segment: Int {
       if rules.is_ready(rival.item, rival.interrupted_at, @now)
           and rival.item.urgency > playing.entry.item.urgency
-          and playing.is_at_boundary(segment, @now, @tolerance) {
+          and playing.turn().is_at_boundary(segment, @now, @tolerance) {
         result.stop is not none and result.start is not none
       }
+    }
+  }
+
+  // An interrupted item waits, from that boundary, if it's wanted back and could still finish.
+  claim if result.stop?.reason is some(:interrupted(_)) and old @playing is some(stopped) {
+    spec item = stopped.entry.item
+    spec cut = stopped.turn().cut_point(@now, @tolerance)
+    if stopped.outdated is none
+        and item.when_interrupted is not :drop
+        and rules.has_time(item, cut, @now) {
+      @is_waiting(stopped.entry.id, item, cut)
     }
   }
 
@@ -346,6 +357,13 @@ internal spec fn Announcer.has_distinct_ids(self) -> Bool {
 internal spec fn Announcer.may_start(self, id: Id, item: Item) -> Bool {
   (any entry in @waiting { entry.id == id and entry.item == item })
     or (@returning() is some(entry) and entry.id == id and entry.item == item)
+}
+
+// Whether this item is in the queue, having been cut there.
+internal spec fn Announcer.is_waiting(self, id: Id, item: Item, cut: Position?) -> Bool {
+  any entry in @waiting {
+    entry.id == id and entry.item == item and entry.interrupted_at == cut
+  }
 }
 
 // Whether each subject has at most one item that could yet start, resume or restart.

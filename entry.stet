@@ -1,7 +1,7 @@
 // An item's progress after it's submitted. It's an Entry while it waits, and a Playing as it plays.
 
 import ./item { Item, Position }
-import ./rules
+import ./rules { Turn }
 import ./update { DropReason, Id, Start, StartKind }
 import ./wording { Boundary, has_every_boundary, is_in_order, is_permitted, playing_time }
 
@@ -106,10 +106,12 @@ internal fn Playing.yields_to(self, rival: Entry) -> Bool {
 // Returns the segment that follows the boundary that was reached last, unless that was too long
 // ago.
 internal fn Playing.cut_point(self, now: MonotonicTime, tolerance: Duration) -> Size? {
-  claim if result is some(segment) { @is_at_boundary(segment, now, tolerance) }
+  claim if result is some(segment) { @turn().is_at_boundary(segment, now, tolerance) }
   claim every segment: Int {
-    if @is_at_boundary(segment, now, tolerance) { result is some(latest) and segment <= latest }
+    if @turn().is_at_boundary(segment, now, tolerance) { result is some(last) and segment <= last }
   }
+
+  claim result == @turn().cut_point(now, tolerance)?.segment
 
   boundary = try @boundaries.last_where(boundary => boundary.at <= now)
   if now - boundary.at <= tolerance { boundary.next_segment } else { none }
@@ -134,17 +136,6 @@ spec fn is_inside(position: Position, item: Item) -> Bool {
   item.wordings.get(position.wording) is some(wording) and position.segment < wording.segments.size
 }
 
-// Whether the item reached a permitted boundary before this segment, no more than `tolerance` ago.
-internal spec fn Playing.is_at_boundary(
-  self,
-  segment: Int,
-  now: MonotonicTime,
-  tolerance: Duration,
-) -> Bool {
-  segments = @entry.item.wordings[@from.wording].segments
-  @from.segment < segment < segments.size
-    and segments[segment - 1].can_interrupt_after
-    and 0
-      <= (now - @started_at).micros() - playing_time(segments[@from.segment..segment])
-      <= tolerance.micros()
+internal spec fn Playing.turn(self) -> Turn {
+  Turn { id: @entry.id, item: @entry.item, from: @from, began: @started_at }
 }

@@ -63,6 +63,44 @@ internal spec fn is_right_start(start: Start, item: Item, now: MonotonicTime) ->
     }
 }
 
+// One item's time on the line, from its start to its stop.
+internal spec data Turn { id: Id, item: Item, from: Position, began: MonotonicTime }
+
+// Returns all the segments of the wording that's playing.
+spec fn Turn.segments(self) -> [Segment] {
+  wording = @item.wordings.get(@from.wording) else return []
+  wording.segments
+}
+
+// Whether the item reached a permitted boundary before this segment, no more than `tolerance` ago.
+internal spec fn Turn.is_at_boundary(
+  self,
+  segment: Int,
+  now: MonotonicTime,
+  tolerance: Duration,
+) -> Bool {
+  @from.segment < segment < @segments().size
+    and @segments()[segment - 1].can_interrupt_after
+    and 0
+      <= (now - @began).micros() - playing_time(@segments()[@from.segment..segment])
+      <= tolerance.micros()
+}
+
+// Returns the last such boundary, which is where an interruption would cut the item.
+internal spec fn Turn.cut_point(self, now: MonotonicTime, tolerance: Duration) -> Position? {
+  claim if result is some(cut) {
+    cut.wording == @from.wording and @is_at_boundary(cut.segment, now, tolerance)
+  }
+
+  claim every segment: Int {
+    if @is_at_boundary(segment, now, tolerance) { result is some(cut) and segment <= cut.segment }
+  }
+
+  segments = range_list(0, @segments().size)
+  segment = try segments.find_last_where(segment => @is_at_boundary(segment, now, tolerance))
+  Position { wording: @from.wording, segment }
+}
+
 // How many times an Update says that this item is over, as finished or as dropped.
 internal spec fn endings(update: Update, id: Id) -> Int {
   has_finished = update.stop is some(stop) and stop.id == id and stop.reason is :finished
