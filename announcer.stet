@@ -75,6 +75,22 @@ pub fn Announcer.submit(edit self, take item: Item) -> Id {
     }
   }
 
+  // An item on that subject is dropped as replaced: at once if it's waiting, or if it's
+  // interrupted.
+  claim every drop in old @dropped { @dropped.has(drop) }
+  claim if (old self).has_one_per_subject() {
+    every entry in old @waiting {
+      if rules.same_subject(entry.item, old item) {
+        @dropped.has(Drop { id: entry.id, reason: :replaced(result) })
+      }
+    }
+  }
+
+  claim if old @playing is some(playing) {
+    spec is_replaced = rules.same_subject(playing.entry.item, old item)
+    @outdated() == if is_replaced { :replaced(result) } else { playing.outdated }
+  }
+
   // Items on other subjects are left alone.
   claim every id: Id, other: Item {
     if (old self).may_start(id, other) and not rules.same_subject(other, old item) {
@@ -111,11 +127,20 @@ pub fn Announcer.withdraw(edit self, id: Id) {
     if @may_start(other, item) { (old self).may_start(other, item) }
   }
 
-  // That item can't start any more, and every other one still can.
+  // That item can't start any more.
   claim if (old self).has_distinct_ids() {
     every item: Item { not @may_start(id, item) }
   }
 
+  // It's dropped as withdrawn: at once if it's waiting, or else if it's interrupted.
+  claim every drop in old @dropped { @dropped.has(drop) }
+  claim if any entry in old @waiting { entry.id == id } {
+    @dropped.has(Drop { id, reason: :withdrawn })
+  }
+
+  claim @outdated() == if @playing_id() == id { :withdrawn } else { (old self).outdated() }
+
+  // Other items are left alone.
   claim every other: Id, item: Item {
     if other != id and (old self).may_start(other, item) { @may_start(other, item) }
   }
@@ -183,14 +208,15 @@ pub fn Announcer.advance(edit self, now: MonotonicTime) -> Update {
     }
   }
 
-  // An interrupted item waits, from that boundary, if it's wanted back and could still finish.
-  claim if result.stop?.reason is some(:interrupted(_)) and old @playing is some(stopped) {
+  // An interrupted item waits, from that boundary, unless there's a reason to drop it.
+  claim if result.stop?.reason is some(:interrupted(by)) and old @playing is some(stopped) {
+    spec id = stopped.entry.id
     spec item = stopped.entry.item
     spec cut = stopped.turn().cut_point(@now, @tolerance)
-    if stopped.outdated is none
-        and item.when_interrupted is not :drop
-        and rules.has_time(item, cut, @now) {
-      @is_waiting(stopped.entry.id, item, cut)
+    if rules.reason_not_to_return(item, stopped.outdated, by, cut, @now) is some(reason) {
+      result.dropped.has(Drop { id, reason })
+    } else {
+      @is_waiting(id, item, cut)
     }
   }
 
@@ -212,9 +238,14 @@ pub fn Announcer.advance(edit self, now: MonotonicTime) -> Update {
     every id: Id { @copies(id) == 0 }
   }
 
-  // A waiting item is never given up on while it could still finish, and keeps its progress.
+  // What was replaced or withdrawn since the last call is reported now.
+  claim @dropped.is_empty() and every drop in old @dropped { result.dropped.has(drop) }
+
+  // A waiting item is dropped once it can't finish. Until then it keeps its progress.
   claim every entry in old @waiting {
-    if rules.has_time(entry.item, entry.interrupted_at, @now) {
+    if rules.lapse(entry.item, entry.interrupted_at, @now) is some(reason) {
+      result.dropped.has(Drop { id: entry.id, reason })
+    } else {
       @waiting.has(entry) or (result.start is not none and @returning() == entry)
     }
   }
@@ -291,9 +322,22 @@ fn Announcer.drop_stale(edit self) {
   claim every entry in @waiting { (old @waiting).has(entry) and not entry.is_stale(@now) }
   claim every entry in old @waiting { entry.is_stale(@now) or @waiting.has(entry) }
   claim every id: Id { @copies(id) == (old self).copies(id) }
+  claim every drop in old @dropped { @dropped.has(drop) }
+  claim every entry in old @waiting {
+    if rules.lapse(entry.item, entry.interrupted_at, @now) is some(reason) {
+      @dropped.has(Drop { id: entry.id, reason })
+    }
+  }
 
   now = @now
   for at, entry in @waiting {
+    invariant every drop in old @dropped { @dropped.has(drop) }
+    invariant every other in @waiting[..at] {
+      if rules.lapse(other.item, other.interrupted_at, now) is some(reason) {
+        @dropped.has(Drop { id: other.id, reason })
+      }
+    }
+
     invariant every id: Id {
       @dropped.count(drop => drop.id == id)
         == (old @dropped).count(drop => drop.id == id)
@@ -378,6 +422,9 @@ spec fn Announcer.returning(self) -> Entry? {
   playing = try @playing
   if playing.outdated is none { playing.entry } else { none }
 }
+
+// Why the playing item won't come back from an interruption, if it was replaced or withdrawn.
+internal spec fn Announcer.outdated(self) -> DropReason? { @playing?.outdated }
 
 spec fn Announcer.waiting_on(self, subject: Text) -> Int {
   @waiting.count(entry => entry.item.subject == subject)

@@ -2,7 +2,7 @@
 // the code that they judge. Times are in whole microseconds, so nothing here is clamped.
 
 import ./item { Item, Position }
-import ./update { Id, Start, Update }
+import ./update { DropReason, Id, Start, Update }
 import ./wording { Segment, playing_time }
 
 // Whether these segments stay inside the item's window, if they start now.
@@ -29,6 +29,25 @@ internal spec fn has_time(item: Item, cut: Position?, now: MonotonicTime) -> Boo
 // Whether the item could start now.
 internal spec fn is_ready(item: Item, cut: Position?, now: MonotonicTime) -> Bool {
   item.not_before <= now and has_time(item, cut, now)
+}
+
+// Returns why an item is dropped for lack of time, or none if it still has some.
+internal spec fn lapse(item: Item, cut: Position?, now: MonotonicTime) -> DropReason? {
+  if has_time(item, cut, now) { return none }
+  if has_time(item, none, item.not_before) { :stale } else { :window_too_short }
+}
+
+// Returns why an item that has just been interrupted is dropped, or none if it waits to come back.
+// `outdated` says whether it was replaced or withdrawn as it played.
+internal spec fn reason_not_to_return(
+  item: Item,
+  outdated: DropReason?,
+  by: Id,
+  cut: Position?,
+  now: MonotonicTime,
+) -> DropReason? {
+  if outdated is not none { return outdated }
+  if item.when_interrupted is :drop { :interrupted(by) } else { lapse(item, cut, now) }
 }
 
 // Whether a start resumes if it can, exactly where the item was cut, and otherwise begins afresh.
