@@ -170,6 +170,16 @@ pub fn Announcer.advance(edit self, now: MonotonicTime) -> Update {
   claim if @playing is some(playing) { result.wake_at is some(time) and time <= playing.ends_at }
   claim if old @playing is some(playing) and now >= playing.ends_at { result.stop is not none }
 
+  // The wake time is in the future, and nothing falls due before it.
+  claim rules.is_before(@now, result.wake_at)
+  claim every later: MonotonicTime {
+    if @now <= later and rules.is_before(later, result.wake_at) { @is_quiet_at(later) }
+  }
+
+  claim if (old self).is_quiet_at(@now) {
+    result.stop is none and result.start is none and result.dropped.is_empty()
+  }
+
   // What starts suits its window, and is timed from now.
   claim @now == max(old @now, now)
   claim if result.start is some(start) {
@@ -271,9 +281,16 @@ pub fn Announcer.advance(edit self, now: MonotonicTime) -> Update {
     }
   }
 
+  // Only an item that finished has left so far. The proof is slow without this step.
+  prove every id: Id {
+    (old self).copies(id) == @copies(id) + Int(stop == Stop { id, reason: :finished })
+  }
+
   // This comes last, since an item that was just interrupted may already be stale.
   @drop_stale()
-  Update { stop, start, dropped: replace(edit @dropped, []), wake_at: @wake_at() }
+  dropped = replace(edit @dropped, [])
+  prove @is_quiet_at(@now)
+  Update { stop, start, dropped, wake_at: @wake_at() }
 }
 
 fn Announcer.stop_if_finished(edit self) -> Stop? {
@@ -293,6 +310,7 @@ fn Announcer.cut_point_for(self, rival: Entry) -> Size? {
 // Stops the playing item before this segment, and drops it or queues it ahead of its equals.
 fn Announcer.interrupt(edit self, segment: Size, by: Id) -> Stop {
   proved require @playing is some(playing) and playing.has_segment_after_first(segment)
+  claim every id: Id { @copies(id) == (old self).copies(id) }
 
   playing = @playing.take() else panic("only a playing item has a cut point")
   id = playing.entry.id
@@ -354,6 +372,14 @@ fn Announcer.drop_stale(edit self) {
 
 // Returns the earliest time at which there could be something to report.
 fn Announcer.wake_at(self) -> MonotonicTime? {
+  proved require every entry in @waiting { not entry.is_stale(@now) }
+  claim if @is_quiet_at(@now) { rules.is_before(@now, result) }
+  claim every later: MonotonicTime {
+    if @is_quiet_at(@now) and @now <= later and rules.is_before(later, result) {
+      @is_quiet_at(later)
+    }
+  }
+
   var times = @waiting.map(entry => entry.next_change(@now))
   if @playing is some(playing) {
     times.push(playing.ends_at)
@@ -408,6 +434,21 @@ internal spec fn Announcer.is_waiting(self, id: Id, item: Item, cut: Position?) 
   any entry in @waiting {
     entry.id == id and entry.item == item and entry.interrupted_at == cut
   }
+}
+
+// Whether there would be nothing to stop, start or drop at this time.
+internal spec fn Announcer.is_quiet_at(self, time: MonotonicTime) -> Bool {
+  @dropped.is_empty() and rules.is_before(time, @playing?.ends_at) and every entry in @waiting {
+    rules.has_time(entry.item, entry.interrupted_at, time)
+      and not (entry.item.not_before <= time and @is_open_to(entry.item, time))
+  }
+}
+
+// Whether the line is free, or at a boundary where this item is urgent enough to interrupt.
+spec fn Announcer.is_open_to(self, item: Item, time: MonotonicTime) -> Bool {
+  playing = @playing else return true
+  item.urgency > playing.entry.item.urgency
+    and any segment: Int { playing.turn().is_at_boundary(segment, time, @tolerance) }
 }
 
 // Whether each subject has at most one item that could yet start, resume or restart.

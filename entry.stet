@@ -28,6 +28,14 @@ internal fn Entry.can_start(self, now: MonotonicTime) -> Bool {
 
 // Returns when the window opens, or if it has opened, when the entry goes stale.
 internal fn Entry.next_change(self, now: MonotonicTime) -> MonotonicTime {
+  proved require not @is_stale(now)
+  claim result > now
+  claim every later: MonotonicTime {
+    if now <= later < result {
+      not @is_stale(later) and @item.has_opened(later) == @item.has_opened(now)
+    }
+  }
+
   if not @item.has_opened(now) { return @item.not_before }
 
   var shortest = @item.wordings.min_by(wording => wording.length)?.length
@@ -118,6 +126,15 @@ internal fn Playing.cut_point(self, now: MonotonicTime, tolerance: Duration) -> 
 }
 
 internal fn Playing.next_boundary(self, now: MonotonicTime) -> MonotonicTime? {
+  claim if result is some(time) { time > now }
+  claim every later: MonotonicTime, segment: Int, tolerance: Duration {
+    if now <= later
+        and rules.is_before(later, result)
+        and @turn().is_at_boundary(segment, later, tolerance) {
+      @turn().is_at_boundary(segment, now, tolerance)
+    }
+  }
+
   @boundaries.first_where(boundary => boundary.at > now)?.at
 }
 

@@ -127,6 +127,24 @@ pub fn withdrawn_items_stay_silent(tolerance: Tolerance, calls: [Call], id: Id) 
   true
 }
 
+// Whatever state the announcer is in, the wake time is later than now, so a caller never spins. A
+// call before that time would have had nothing to report, so a caller who sleeps misses nothing.
+pub fn sleeping_misses_nothing(
+  take line: Announcer,
+  now: MonotonicTime,
+  later: MonotonicTime,
+) -> Bool {
+  claim result
+
+  if line.advance(now).wake_at is some(wake_at) {
+    if wake_at <= now { return false }
+    if later >= wake_at { return true }
+  }
+
+  update = line.advance(later)
+  update.stop is none and update.start is none and update.dropped.is_empty()
+}
+
 spec fn is_current(items: [Item], id: Id) -> Bool {
   0 <= Int(id) < items.size and every later in Int(id) + 1..items.size {
     not rules.same_subject(items[Int(id)], items[later])

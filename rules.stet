@@ -126,6 +126,11 @@ internal spec fn endings(update: Update, id: Id) -> Int {
   update.dropped.count(drop => drop.id == id) + Int(has_finished)
 }
 
+// A limit of none is never reached.
+internal spec fn is_before(time: MonotonicTime, limit: MonotonicTime?) -> Bool {
+  if limit is some(end) { time < end } else { true }
+}
+
 internal spec fn same_subject(a: Item, b: Item) -> Bool {
   a.subject is some(subject) and b.subject == subject
 }
