@@ -58,6 +58,7 @@ pub fn Announcer.playing_id(self) -> Id? { @playing?.entry.id }
 
 // Queues an item. Nothing starts until `advance`, so items that arrive together compete fairly.
 pub fn Announcer.submit(edit self, take item: Item) -> Id {
+  claim never panics except [out_of_ids]
   claim @playing_id() == (old self).playing_id()
   claim result == Id(old @submitted) and @submitted == old @submitted + 1
   claim every id: Id {
@@ -99,7 +100,7 @@ pub fn Announcer.submit(edit self, take item: Item) -> Id {
   }
 
   id = Id(@submitted)
-  @submitted += 1
+  @submitted = @submitted.checked_add(1) else out_of_ids()
   if edit @playing is some(playing) and playing.entry.item.shares_subject(item) {
     playing.outdated = :replaced(id)
   }
@@ -118,9 +119,12 @@ pub fn Announcer.submit(edit self, take item: Item) -> Id {
   id
 }
 
+fn out_of_ids() -> never { panic("every Id has been used") }
+
 // Takes back an item that's no longer wanted. If it's playing, it carries on, but won't come back
 // from an interruption. If it has already finished or been dropped, this does nothing.
 pub fn Announcer.withdraw(edit self, id: Id) {
+  claim never panics
   claim @playing_id() == (old self).playing_id()
   claim every other: Id { @copies(other) == (old self).copies(other) }
   claim every other: Id, item: Item {
@@ -158,6 +162,9 @@ pub fn Announcer.withdraw(edit self, id: Id) {
 // Decides what happens now. A time earlier than one already given counts as that later time, since
 // two tasks can read the clock in one order and call this in the other.
 pub fn Announcer.advance(edit self, now: MonotonicTime) -> Update {
+  claim never panics
+  claim terminates
+
   // A stop is for the item that was playing, and nothing starts on top of that item.
   claim if result.stop is some(stop) { (old self).playing_id() == stop.id }
   claim if result.stop is none and (old self).playing_id() is not none {

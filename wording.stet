@@ -27,7 +27,14 @@ InvalidWording is Shown {
 }
 
 pub fn Wording.new(take segments: List<Segment>) -> Wording fails InvalidWording {
+  claim never panics
   claim if succeeds { result.segments == old segments }
+
+  // Only what's invalid is refused. The longest Duration is 2^60 microseconds.
+  claim succeeds
+    == ((old segments).size > 0
+      and (every segment in old segments { segment.length > 0s })
+      and playing_time(old segments) <= 1 << 60)
 
   if segments.is_empty() { fail :no_segments }
 
@@ -45,6 +52,9 @@ pub fn Wording.new(take segments: List<Segment>) -> Wording fails InvalidWording
 
 // Makes a wording of one segment, which can't be interrupted.
 pub fn Wording.single(text: Str, length: Duration) -> Wording fails InvalidWording {
+  claim succeeds == (length > 0s)
+  claim if succeeds { result.segments == [Segment { text, length }] }
+
   Wording([Segment { text, length }])
 }
 
