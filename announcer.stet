@@ -10,7 +10,7 @@ must only panic explicitly
 
 import ./entry { Entry, Playing }
 import ./item as items { Position }
-import ./rules
+import ./rules { Turn }
 import ./update
 import ./wording
 
@@ -33,7 +33,7 @@ pub type DropReason = update.DropReason
 pub type Tolerance = Duration where it >= 0s
 
 pub type Announcer {
-  tolerance: Tolerance,
+  internal readonly tolerance: Tolerance,
   internal readonly now: MonotonicTime = MonotonicTime.distant_past(),
   internal readonly submitted: Int = 0,
   playing: Playing? = none,
@@ -44,6 +44,7 @@ pub type Announcer {
   // The next Update reports these.
   dropped: List<Drop> = [],
 }
+  claim every pub method { @tolerance == old @tolerance }
   claim every pub method {
     if (old self).has_one_per_subject() { @has_one_per_subject() }
   }
@@ -59,7 +60,7 @@ pub fn Announcer.playing_id(self) -> Id? { @playing?.entry.id }
 // Queues an item. Nothing starts until `advance`, so items that arrive together compete fairly.
 pub fn Announcer.submit(edit self, take item: Item) -> Id {
   claim never panics except [out_of_ids]
-  claim @playing_id() == (old self).playing_id()
+  claim @playing_id() == (old self).playing_id() and @turn() == (old self).turn()
   claim result == Id(old @submitted) and @submitted == old @submitted + 1
   claim every id: Id {
     @copies(id) == (old self).copies(id) + if id == result { 1 } else { 0 }
@@ -125,7 +126,7 @@ fn out_of_ids() -> never { panic("every Id has been used") }
 // from an interruption. If it has already finished or been dropped, this does nothing.
 pub fn Announcer.withdraw(edit self, id: Id) {
   claim never panics
-  claim @playing_id() == (old self).playing_id()
+  claim @playing_id() == (old self).playing_id() and @turn() == (old self).turn()
   claim every other: Id { @copies(other) == (old self).copies(other) }
   claim every other: Id, item: Item {
     if @may_start(other, item) { (old self).may_start(other, item) }
@@ -173,6 +174,11 @@ pub fn Announcer.advance(edit self, now: MonotonicTime) -> Update {
     @playing_id() == result.start?.id
   }
 
+  // What carries on playing isn't touched.
+  claim if result.stop is none and result.start is none {
+    @turn() == (old self).turn() and @outdated() == (old self).outdated()
+  }
+
   // The caller is asked back no later than the end of what's playing, and gets its stop then.
   claim if @playing is some(playing) { result.wake_at is some(time) and time <= playing.ends_at }
   claim if old @playing is some(playing) and now >= playing.ends_at { result.stop is not none }
@@ -193,6 +199,7 @@ pub fn Announcer.advance(edit self, now: MonotonicTime) -> Update {
     @playing is some(playing)
       and rules.is_right_start(start, playing.entry.item, @now)
       and playing.started_at == @now
+      and playing.from == Position { wording: start.wording, segment: start.first_segment }
       and (playing.ends_at - @now).micros() == wording.playing_time(start.segments)
   }
 
@@ -208,6 +215,7 @@ pub fn Announcer.advance(edit self, now: MonotonicTime) -> Update {
     match stop.reason {
       :finished => stopped.ends_at <= @now
       :interrupted(by) => result.start?.id == by
+        and @now < stopped.ends_at
         and @playing is some(playing)
         and playing.entry.item.urgency > stopped.entry.item.urgency
         and any segment: Int { stopped.turn().is_at_boundary(segment, @now, @tolerance) }
@@ -470,6 +478,8 @@ spec fn Announcer.returning(self) -> Entry? {
   playing = try @playing
   if playing.outdated is none { playing.entry } else { none }
 }
+
+internal spec fn Announcer.turn(self) -> Turn? { (try @playing).turn() }
 
 // Why the playing item won't come back from an interruption, if it was replaced or withdrawn.
 internal spec fn Announcer.outdated(self) -> DropReason? { @playing?.outdated }

@@ -154,5 +154,7 @@ spec fn is_inside(position: Position, item: Item) -> Bool {
 }
 
 internal spec fn Playing.turn(self) -> Turn {
+  claim every now: MonotonicTime { result.micros_left(now) == (@ends_at - now).micros() }
+
   Turn { id: @entry.id, item: @entry.item, from: @from, began: @started_at }
 }

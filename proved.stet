@@ -1,6 +1,7 @@
 // Rules about any series of calls. This file is only here for its proofs.
 
-import ./announcer { Announcer, Id, Item, Start, Tolerance }
+import ./announcer { Announcer, Id, Item, Start, Tolerance, Update }
+import ./diary { Diary }
 import ./rules
 
 pub type Call = submit(Item) | withdraw(Id) | advance(MonotonicTime)
@@ -143,6 +144,52 @@ pub fn sleeping_misses_nothing(
 
   update = line.advance(later)
   update.stop is none and update.start is none and update.dropped.is_empty()
+}
+
+// An Update, and what the caller knew when it asked for it.
+pub spec data Scene { diary: Diary, update: Update }
+
+// Whatever came before, one more Update follows the rules, going only by what the caller has seen.
+pub fn updates_follow_the_rules(
+  tolerance: Tolerance,
+  calls: [Call],
+  now: MonotonicTime,
+) -> ProofOnly<Scene> {
+  claim result.diary.is_right_stop(result.update)
+  claim result.diary.after_update(result.update).is_right_wake(result.update.wake_at)
+
+  var line = Announcer(tolerance)
+  spec var diary = Diary { tolerance }
+  for call in calls {
+    invariant agrees(line, diary)
+
+    match call {
+      :submit(item) => {
+        _ = line.submit(item)
+        spec diary = diary.after_submit(item)
+      }
+      :withdraw(id) => line.withdraw(id)
+      :advance(time) => {
+        update = line.advance(time)
+        spec diary = diary.at(time).after_update(update)
+      }
+    }
+  }
+
+  update = line.advance(now)
+  proof_only(Scene { diary: diary.at(now), update })
+}
+
+// Whether the announcer's state is what the diary says.
+spec fn agrees(line: Announcer, diary: Diary) -> Bool {
+  line.tolerance == diary.tolerance
+    and line.now == diary.now
+    and line.submitted == diary.items.size
+    and line.turn() == diary.turn
+    and line.has_one_per_subject()
+    and every id: Id, item: Item {
+      if line.may_start(id, item) { diary.items.get(Int(id)) == item }
+    }
 }
 
 spec fn is_current(items: [Item], id: Id) -> Bool {

@@ -91,6 +91,12 @@ spec fn Turn.segments(self) -> [Segment] {
   wording.segments
 }
 
+// Returns how long the item still has to play. That's zero or less once its time is up.
+internal spec fn Turn.micros_left(self, now: MonotonicTime) -> Int {
+  first = min(@from.segment, @segments().size)
+  playing_time(@segments()[first..]) - (now - @began).micros()
+}
+
 // Whether the item reached a permitted boundary before this segment, no more than `tolerance` ago.
 internal spec fn Turn.is_at_boundary(
   self,
