@@ -67,7 +67,7 @@ pub fn Announcer.submit(edit self, take item: Item) -> Id {
   }
 
   // The new item is queued, and nothing older on its subject can start any more.
-  claim @may_start(result, old item)
+  claim @is_waiting(result, old item, none)
   claim if (old self).has_one_per_subject() {
     every id: Id, other: Item {
       if @may_start(id, other) {
@@ -94,6 +94,10 @@ pub fn Announcer.submit(edit self, take item: Item) -> Id {
   }
 
   // Items on other subjects are left alone.
+  claim every entry in old @waiting {
+    rules.same_subject(entry.item, old item) or @waiting.has(entry)
+  }
+
   claim every id: Id, other: Item {
     if (old self).may_start(id, other) and not rules.same_subject(other, old item) {
       @may_start(id, other)
@@ -146,6 +150,7 @@ pub fn Announcer.withdraw(edit self, id: Id) {
   claim @outdated() == if @playing_id() == id { :withdrawn } else { (old self).outdated() }
 
   // Other items are left alone.
+  claim every entry in old @waiting { entry.id == id or @waiting.has(entry) }
   claim every other: Id, item: Item {
     if other != id and (old self).may_start(other, item) { @may_start(other, item) }
   }
@@ -451,6 +456,11 @@ internal spec fn Announcer.is_waiting(self, id: Id, item: Item, cut: Position?) 
   }
 }
 
+// Whether the next Update will report this drop.
+internal spec fn Announcer.is_leaving(self, id: Id, reason: DropReason) -> Bool {
+  @dropped.has(Drop { id, reason })
+}
+
 // Whether there would be nothing to stop, start or drop at this time.
 internal spec fn Announcer.is_quiet_at(self, time: MonotonicTime) -> Bool {
   @dropped.is_empty() and rules.is_before(time, @playing?.ends_at) and every entry in @waiting {
@@ -486,6 +496,21 @@ internal spec fn Announcer.outdated(self) -> DropReason? { @playing?.outdated }
 
 spec fn Announcer.waiting_on(self, subject: Text) -> Int {
   @waiting.count(entry => entry.item.subject == subject)
+}
+
+// An item that's in the queue is nowhere else.
+internal proof fn waits_in_one_place(line: Announcer, id: Id) {
+  require line.has_distinct_ids()
+  claim every entry in line.waiting {
+    if entry.id == id {
+      line.copies(id) == 1
+        and line.playing_id() != id
+        and (every drop in line.dropped { drop.id != id })
+        and every other in line.waiting { other.id != id or other == entry }
+    }
+  }
+
+  prove line.copies(id) <= 1
 }
 
 proof fn only_match(waiting: [Entry], index: Int, subject: Text) {

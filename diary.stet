@@ -3,17 +3,46 @@
 
 import ./item { Item, Position }
 import ./rules { Turn }
-import ./update { Update }
+import ./update { Drop, DropReason, Id, Update }
 
 internal spec data Diary {
   tolerance: Duration,
   now: MonotonicTime = MonotonicTime.distant_past(),
   items: List<Item> = [],  // An item's index is its id.
   turn: Turn? = none,
+
+  // The diary follows one item closely. The claims hold whichever item that is.
+  watched: Id,
+  standing: Standing = :absent,
 }
 
+internal spec type Standing =
+  | absent                // It hasn't been submitted, or it has been reported as over.
+  | waiting(Position?)    // This is where it was last interrupted.
+  | playing(DropReason?)  // This says whether it has been replaced or withdrawn since it started.
+  | leaving(DropReason)   // It was replaced or withdrawn as it waited, which isn't reported yet.
+
+internal spec fn Diary.item(self) -> Item? { @items.get(Int(@watched)) }
+
 internal spec fn Diary.after_submit(self, item: Item) -> Diary {
-  Diary { ..self, items: @items + [item] }
+  is_replaced = @item() is some(older) and rules.same_subject(older, item)
+  id = Id(min(@items.size, Int.max_value()))
+  var standing = @standing
+  if Int(@watched) == @items.size { standing = :waiting(none) }
+  if is_replaced { standing = standing.outdated(:replaced(id)) }
+  Diary { ..self, items: @items + [item], standing }
+}
+
+internal spec fn Diary.after_withdraw(self, id: Id) -> Diary {
+  if id == @watched { Diary { ..self, standing: @standing.outdated(:withdrawn) } } else { self }
+}
+
+spec fn Standing.outdated(self, reason: DropReason) -> Standing {
+  match self {
+    :waiting(_) => :leaving(reason)
+    :playing(_) => :playing(reason)
+    :absent | :leaving(_) => self
+  }
 }
 
 internal spec fn Diary.at(self, time: MonotonicTime) -> Diary {
@@ -21,8 +50,16 @@ internal spec fn Diary.at(self, time: MonotonicTime) -> Diary {
 }
 
 internal spec fn Diary.after_update(self, update: Update) -> Diary {
-  Diary { ..self, turn: @turn_after(update) }
+  Diary { ..self, turn: @turn_after(update), standing: @standing_after(update) }
 }
+
+spec fn Diary.standing_after(self, update: Update) -> Standing {
+  if rules.endings(update, @watched) > 0 { return :absent }
+  if update.start?.id == @watched { return :playing(none) }
+  if update.stop?.id == @watched { :waiting(@cut_point()) } else { @standing }
+}
+
+spec fn Diary.cut_point(self) -> Position? { (try @turn).cut_point(@now, @tolerance) }
 
 spec fn Diary.turn_after(self, update: Update) -> Turn? {
   start = update.start else return if update.stop is none { @turn } else { none }
@@ -38,10 +75,58 @@ internal spec fn Diary.is_right_stop(self, update: Update) -> Bool {
   stop.id == turn.id and match stop.reason {
     :finished => turn.micros_left(@now) <= 0
     :interrupted(by) => turn.micros_left(@now) > 0
-      and turn.cut_point(@now, @tolerance) is not none
+      and @cut_point() is not none
       and update.start?.id == by
       and @items.get(Int(by)) is some(rival)
       and rival.urgency > turn.item.urgency
+  }
+}
+
+// Whether the item only starts if it's waiting, and from the right place in the right wording.
+internal spec fn Diary.is_right_start(self, update: Update) -> Bool {
+  start = update.start else return true
+  start.id != @watched
+    or (@standing is :waiting(cut)
+      and @item() is some(item)
+      and rules.is_right_start(start, item, @now)
+      and rules.picks_up_right(start, item, cut, @now))
+}
+
+// Whether the item gets the line when it's due to. If it's ready, and the line is free or at a
+// boundary that it may use, then it starts, or else one that's at least as urgent does.
+internal spec fn Diary.is_not_passed_over(self, update: Update) -> Bool {
+  :waiting(cut) = @standing else return true
+  item = @item() else return false
+  has_chance = if @turn is some(turn) {
+    turn.micros_left(@now) <= 0 or (item.urgency > turn.item.urgency and @cut_point() is not none)
+  } else {
+    true
+  }
+
+  if not (has_chance and rules.is_ready(item, cut, @now)) { return true }
+  update.start is some(start)
+    and @items.get(Int(start.id)) is some(chosen)
+    and chosen.urgency >= item.urgency
+}
+
+// Whether the item is dropped exactly if there's a reason to, and is given that reason.
+internal spec fn Diary.is_right_drop(self, update: Update) -> Bool {
+  if @reason_to_drop(update) is some(reason) {
+    update.dropped.has(Drop { id: @watched, reason })
+  } else {
+    update.dropped.count(drop => drop.id == @watched) == 0
+  }
+}
+
+spec fn Diary.reason_to_drop(self, update: Update) -> DropReason? {
+  match @standing {
+    :absent => none
+    :leaving(reason) => reason
+    :waiting(cut) => rules.lapse(try @item(), cut, @now)
+    :playing(outdated) => {
+      :interrupted(by) = try update.stop?.reason else return none
+      rules.reason_not_to_return(try @item(), outdated, by, @cut_point(), @now)
+    }
   }
 }
 

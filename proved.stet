@@ -1,6 +1,6 @@
 // Rules about any series of calls. This file is only here for its proofs.
 
-import ./announcer { Announcer, Id, Item, Start, Tolerance, Update }
+import ./announcer { Announcer, Id, Item, Start, Tolerance, Update, waits_in_one_place }
 import ./diary { Diary }
 import ./rules
 
@@ -154,21 +154,28 @@ pub fn updates_follow_the_rules(
   tolerance: Tolerance,
   calls: [Call],
   now: MonotonicTime,
+  watched: Id,
 ) -> ProofOnly<Scene> {
+  claim result.diary.is_right_start(result.update)
+  claim result.diary.is_not_passed_over(result.update)
+  claim result.diary.is_right_drop(result.update)
   claim result.diary.is_right_stop(result.update)
   claim result.diary.after_update(result.update).is_right_wake(result.update.wake_at)
 
   var line = Announcer(tolerance)
-  spec var diary = Diary { tolerance }
+  spec var diary = Diary { tolerance, watched }
   for call in calls {
-    invariant agrees(line, diary)
+    invariant diary.watched == watched and agrees(line, diary) and agrees_on_watched(line, diary)
 
     match call {
       :submit(item) => {
         _ = line.submit(item)
         spec diary = diary.after_submit(item)
       }
-      :withdraw(id) => line.withdraw(id)
+      :withdraw(id) => {
+        line.withdraw(id)
+        spec diary = diary.after_withdraw(id)
+      }
       :advance(time) => {
         update = line.advance(time)
         spec diary = diary.at(time).after_update(update)
@@ -176,7 +183,12 @@ pub fn updates_follow_the_rules(
     }
   }
 
+  proof waits_in_one_place(line, watched)
+  spec before = line
   update = line.advance(now)
+  proof waits_in_one_place(line, watched)
+  prove before.copies(watched) == line.copies(watched) + rules.endings(update, watched)
+  prove before.copies(watched) <= 1
   proof_only(Scene { diary: diary.at(now), update })
 }
 
@@ -187,9 +199,23 @@ spec fn agrees(line: Announcer, diary: Diary) -> Bool {
     and line.submitted == diary.items.size
     and line.turn() == diary.turn
     and line.has_one_per_subject()
+    and line.has_distinct_ids()
     and every id: Id, item: Item {
       if line.may_start(id, item) { diary.items.get(Int(id)) == item }
     }
+}
+
+spec fn agrees_on_watched(line: Announcer, diary: Diary) -> Bool {
+  id = diary.watched
+  match diary.standing {
+    :absent => line.copies(id) == 0
+    :waiting(cut) => diary.item() is some(item) and line.is_waiting(id, item, cut)
+    :playing(outdated) => line.turn() is some(turn)
+      and turn.id == id
+      and diary.item() == turn.item
+      and line.outdated() == outdated
+    :leaving(reason) => line.is_leaving(id, reason)
+  }
 }
 
 spec fn is_current(items: [Item], id: Id) -> Bool {
