@@ -42,6 +42,16 @@ test "the most urgent goes first, and equals go in order of arrival" {
   expect line.step(2s) == "stop 2 finished; start 0: a"
 }
 
+test "a long queue keeps that order" {
+  var line = announcer_with(List.filled_by(600, index => saying("a", index % 3)))
+  for second in 0..600 {
+    urgency = 2 - second / 200
+    expect line.advance(at(second * 1s)).start?.id == Id(second % 200 * 3 + urgency)
+  }
+
+  expect line.wake_after(600s) is none
+}
+
 test "an item waits for its window without holding up the others" {
   var line = announcer_with([Item { ..saying("later", 9), not_before: at(5s) }, saying("now")])
   expect line.step(0s) == "start 1: now"
@@ -190,6 +200,20 @@ test "an item resumes from its boundary, as often as it's interrupted" {
   expect line.step(8s) == "stop 0 finished"
 }
 
+test "a long item that's interrupted at every boundary has each segment heard once" {
+  story = List.filled_by(100, index => "word{index}")
+  var line = announcer_with([saying(story.join(" "))]), heard = List<Text>()
+  for round in 0..100 {
+    start = line.advance(at(round * 2s)).start else panic("the story should carry on")
+    heard.push(start.segments[0].text)
+    beep = line.submit(saying("beep", 1))
+    expect line.advance(at(round * 2s + 1s)).start?.id == beep
+  }
+
+  expect heard == story
+  expect line.wake_after(200s) is none
+}
+
 test "an item resumes if the rest fits, shortens if it doesn't, and otherwise goes stale" {
   (finish_by, expected) =
     each((7s, "resume 0: b c d"), (7s - 1us, "restart 0: x y"), (6s - 1us, "drop 0 stale"))
@@ -238,6 +262,11 @@ test "a newer item replaces even a more urgent one, and even if it can't play it
   expect line.step(0s) == "drop 0 replaced(1); drop 1 stale"
 }
 
+test "subjects are compared exactly, and empty text is one too" {
+  var line = announcer_with(["eta", "ETA", "eta ", "", ""].map(subject => about(subject, "a")))
+  expect line.step(0s) == "drop 3 replaced(4); start 0: a"
+}
+
 test "an item that's playing is left to finish" {
   var line = announcer_with([about("eta", "at 5pm")])
   expect line.step(0s) == "start 0: at 5pm"
@@ -269,6 +298,13 @@ test "the caller is woken for a window, an end, and then no more" {
   expect line.wake_after(0s) == 5s
   expect line.wake_after(5s) == 7s
   expect line.wake_after(7s) is none
+}
+
+test "the caller isn't woken during a long wait or a long item" {
+  hum = Item { wordings: [Wording.single("hum", 24h)], not_before: at(8760h) }
+  var line = announcer_with([hum])
+  expect line.wake_after(0s) == 8760h
+  expect line.wake_after(8760h) == 8784h
 }
 
 test "the caller is only woken for a boundary if something could interrupt there" {
@@ -313,4 +349,14 @@ test "an item that's withdrawn as it plays carries on, but doesn't come back" {
   expect line.step(1s) == ""
   _ = line.submit(saying("stop", 1))
   expect line.step(2s) == "stop 0 interrupted(1); drop 0 withdrawn; start 1: stop"
+}
+
+test "an item that's both replaced and withdrawn as it plays is dropped for the later reason" {
+  var line = announcer_with([about("eta", "at 5pm")])
+  expect line.step(0s) == "start 0: at 5pm"
+  line.withdraw(Id(0))
+  _ = line.submit(about("eta", "6pm", 1))
+  (is_withdrawn_again, reason) = each((false, "replaced(1)"), (true, "withdrawn"))
+  if is_withdrawn_again { line.withdraw(Id(0)) }
+  expect line.step(1s) == "stop 0 interrupted(1); drop 0 {reason}; start 1: 6pm"
 }

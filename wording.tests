@@ -17,3 +17,9 @@ test "a length that can't be held exactly is refused" {
   expect lasting([longest - 1us, 1us]).length == longest
   expect lasting([longest, 1us]) fails :too_long
 }
+
+test "a refusal says what's wrong" {
+  expect "{InvalidWording.no_segments}" == "a wording needs at least one segment"
+  expect "{InvalidWording.length_not_positive(3)}" == "segment 3 needs a length above zero"
+  expect "{InvalidWording.too_long}" == "the segments add up to more than a Duration can hold"
+}

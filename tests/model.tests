@@ -214,6 +214,18 @@ test "a caller who advances at any times sees what the model does" (seed: u32) {
   }
 }
 
+test "a time that's out of order counts as the latest one, in a long and crowded run" (seed: u32) {
+  var rng = random.new(seed), model = Model { tolerance: rng.below(12) }
+  var line = Announcer(model.tolerance * 1us)
+  for _ in 0..150 {
+    expect comparable(line.advance(model.now())) == comparable(model.advance())
+    _ = random_calls(edit rng, edit line, edit model, 2)
+    earlier = model.now() - rng.below(20) * 1us
+    expect comparable(line.advance(earlier)) == comparable(model.advance())
+    model.tick()
+  }
+}
+
 test "a caller who sleeps until the wake time misses nothing, and every item ends once" (
   seed: u32,
 ) {
