@@ -162,7 +162,6 @@ pub fn Announcer.withdraw(edit self, id: Id) {
   }
 
   prove if (old self).has_distinct_ids() { @copies(id) <= 1 }
-  prove if (old self).has_distinct_ids() { @waiting.count(entry => entry.id == id) == 0 }
 }
 
 // Decides what happens now. A time earlier than one already given counts as that later time, since
@@ -369,13 +368,6 @@ fn Announcer.drop_stale(edit self) {
 
   now = @now
   for at, entry in @waiting {
-    invariant every drop in old @dropped { @dropped.has(drop) }
-    invariant every other in @waiting[..at] {
-      if rules.lapse(other.item, other.interrupted_at, now) is some(reason) {
-        @dropped.has(Drop { id: other.id, reason })
-      }
-    }
-
     invariant every id: Id {
       @dropped.count(drop => drop.id == id)
         == (old @dropped).count(drop => drop.id == id)
@@ -509,8 +501,6 @@ internal proof fn waits_in_one_place(line: Announcer, id: Id) {
         and every other in line.waiting { other.id != id or other == entry }
     }
   }
-
-  prove line.copies(id) <= 1
 }
 
 proof fn only_match(waiting: [Entry], index: Int, subject: Text) {

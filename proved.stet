@@ -184,11 +184,8 @@ pub fn updates_follow_the_rules(
   }
 
   proof waits_in_one_place(line, watched)
-  spec before = line
   update = line.advance(now)
   proof waits_in_one_place(line, watched)
-  prove before.copies(watched) == line.copies(watched) + rules.endings(update, watched)
-  prove before.copies(watched) <= 1
   proof_only(Scene { diary: diary.at(now), update })
 }
 

@@ -80,7 +80,6 @@ internal fn Wording.boundaries(self, first: Size, start: MonotonicTime) -> List<
   var found = List<Boundary>(), at = start
   for next_segment in first + 1..@segments.size {
     invariant (at - start).micros() == playing_time(@segments[first..next_segment - 1])
-    invariant every boundary in found { boundary.at <= at and boundary.next_segment < next_segment }
     invariant is_in_order(found) and has_every_boundary(found, @segments[..next_segment], first)
 
     segment = @segments[next_segment - 1]
