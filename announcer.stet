@@ -77,8 +77,7 @@ pub fn Announcer.submit(edit self, take item: Item) -> Id {
     }
   }
 
-  // An item on that subject is dropped as replaced: at once if it's waiting, or if it's
-  // interrupted.
+  // The older item is dropped as replaced. If it's playing, that waits for an interruption.
   claim every drop in old @dropped { @dropped.has(drop) }
   claim if (old self).has_one_per_subject() {
     every entry in old @waiting {
@@ -141,7 +140,7 @@ pub fn Announcer.withdraw(edit self, id: Id) {
     every item: Item { not @may_start(id, item) }
   }
 
-  // It's dropped as withdrawn: at once if it's waiting, or else if it's interrupted.
+  // It's dropped as withdrawn. If it's playing, that waits for an interruption.
   claim every drop in old @dropped { @dropped.has(drop) }
   claim if any entry in old @waiting { entry.id == id } {
     @dropped.has(Drop { id, reason: :withdrawn })
@@ -305,6 +304,11 @@ pub fn Announcer.advance(edit self, now: MonotonicTime) -> Update {
     (old self).copies(id) == @copies(id) + Int(stop == Stop { id, reason: :finished })
   }
 
+  // If nothing was due, nothing has changed but the time. This too makes the proof quicker.
+  prove if (old self).is_quiet_at(@now) {
+    stop is none and start is none and @waiting == old @waiting and @dropped.is_empty()
+  }
+
   // This comes last, since an item that was just interrupted may already be stale.
   @drop_stale()
   dropped = replace(edit @dropped, [])
@@ -360,6 +364,7 @@ fn Announcer.drop_stale(edit self) {
   claim every entry in old @waiting { entry.is_stale(@now) or @waiting.has(entry) }
   claim every id: Id { @copies(id) == (old self).copies(id) }
   claim every drop in old @dropped { @dropped.has(drop) }
+  claim @dropped == old @dropped or any entry in old @waiting { entry.is_stale(@now) }
   claim every entry in old @waiting {
     if rules.lapse(entry.item, entry.interrupted_at, @now) is some(reason) {
       @dropped.has(Drop { id: entry.id, reason })

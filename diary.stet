@@ -26,7 +26,7 @@ internal spec fn Diary.item(self) -> Item? { @items.get(Int(@watched)) }
 
 internal spec fn Diary.after_submit(self, item: Item) -> Diary {
   is_replaced = @item() is some(older) and rules.same_subject(older, item)
-  id = Id(min(@items.size, Int.max_value()))
+  id = Id(min(@items.size, Int.max_value()))  // A proof's lists have no limit, but ids do.
   var standing = @standing
   if Int(@watched) == @items.size { standing = :waiting(none) }
   if is_replaced { standing = standing.outdated(:replaced(id)) }
