@@ -11,15 +11,17 @@
 3. An announcement starts in the longest wording that can finish within its window, and never starts too early or too late for that window.
 4. Nothing vanishes. Each announcement either finishes or is dropped with a reason, once.
 5. The line is never silent while something could play, and the most urgent announcement goes first.
-6. Once there's newer word on a subject, the older word never starts or resumes.
+6. Once there's newer word on a subject, the older word never starts or resumes. Nor does an announcement that has been withdrawn.
+7. An announcement that resumes skips nothing, and none is dropped while it has time, unless it's replaced, withdrawn, or asked to be dropped if it's interrupted.
+8. A caller who sleeps until `wake_at` misses nothing, and `wake_at` is always later than the time that it gave.
 
 ## Other rules that a user would notice
 - An interrupted item goes ahead of the waiting items that are as urgent as it is.
 - A replacement takes the old item's place among its equals, so a subject that's often updated still gets a turn.
-- Replacing an item that's playing doesn't stop it. If it's then interrupted, it's dropped as replaced.
+- Replacing an item that's playing doesn't stop it. If it's then interrupted, it's dropped as replaced. If it's replaced or withdrawn more than once as it plays, the last of those is the reason.
 - Subjects are compared exactly, and empty text is a subject like any other.
 - An item that can interrupt does so at the first usable boundary, even if it had time to wait.
-- A segment that had just begun, within the tolerance, is played in full when its item resumes.
+- A segment that had just begun, within the tolerance, is played in full when its item resumes. If the tolerance covers several permitted boundaries, the item resumes from the last of them.
 - Of two equally long wordings, the one that's listed first is used.
 - An item with no wordings is dropped as `:window_too_short`.
 - A waiting item is dropped when it can no longer finish, and not earlier because the line looks busy.

@@ -76,25 +76,35 @@ Each call looks through the whole queue. With 10,000 items queued, `advance` tak
 
 ## What's proved
 
-For any items, and any series of calls:
+For any items, any tolerance and any series of calls:
 
-- Starts and stops alternate, and each stop is for the item that was started. You're asked to come back by the end of what's playing, and get its stop then.
-- An item only stops early for a strictly more urgent one, which starts in the same update, and only within the tolerance after a boundary that it permits.
+- Starts and stops alternate, and each stop is for the item that was started. You're asked to come back by the end of what's playing. It's stopped as finished by the first `advance` at or after its end, and no sooner.
+- An item only stops early for a strictly more urgent one, which starts in the same update, and only within the tolerance after a boundary that it permits. If you advance at such a time and a more urgent item could start, the playing item does stop.
 - What starts can finish inside the item's window. Unless it's resuming, it's the whole of the longest wording that can.
+- An interrupted item that asked to resume does so from the last permitted boundary that it reached, if the rest still fits. If the rest doesn't, or the item asked to restart, it begins again. One that asked to be dropped is dropped.
 - After `advance`, the line isn't silent while an item could start, and no item starts ahead of a more urgent one that could.
+- An item never starts, resumes or restarts after it has been withdrawn, or after a newer one on its subject has been submitted.
+- A waiting item is dropped by the first `advance` after it's replaced, withdrawn or can no longer finish. An item that's playing is only dropped as it's interrupted, for one of those reasons or because it asked to be. Nothing else is dropped, and each drop gives the right reason.
 - No item is reported as finished or dropped twice, and once `wake_at` is none, every item has been reported.
-- `advance` never drops a waiting item while one of its wordings could still finish, and `submit` only replaces items on the new one's subject.
-- An item never starts, resumes or restarts after a newer one on its subject has been submitted.
-- No index is out of range.
+- `wake_at` is always later than the time that you gave, so a caller never spins. Unless you submit or withdraw something, an `advance` before then has nothing to report, so sleeping misses nothing.
+- Making a `Wording` succeeds exactly if it has segments, each is longer than zero, and their total fits in a `Duration`.
+- `submit`, `withdraw` and `advance` never panic, short of running out of memory or of ids (there are 2^63).
+
+The claims about a series of calls are in proved.stet. Most go by what a caller has seen (diary.stet), and by the rules as they're worded in rules.stet, which calls none of the code that it judges.
+
+## Where the proofs stop
+
+- They cover what `advance` returns for the time that you give it. If you call later than the tolerance allows, the interruption waits for another boundary, and an item may go stale meanwhile.
+- They rest on the segments' lengths. The package can't know if your speech runs longer than you said.
 
 ## What's only tested
 
-These are checked by examples, and against a model that plays random queues a microsecond at a time:
+These are checked by examples. The first two are also compared with a model that plays random queues a microsecond at a time.
 
-- An urgent item interrupts at the first boundary that it can, and sleeping until `wake_at` misses nothing.
-- The choice among resuming, restarting and dropping, and the segment that an item resumes from.
-- The order among equally urgent items, the reason that's given for a drop, and that a withdrawn item stays silent.
+- The order among equally urgent items: by arrival, with an interrupted item first and a replacement in the old item's place.
+- Which of two equally long wordings is used.
+- That `wake_at` doesn't wake you much more often than it needs to.
+- The defaults, including the tolerance of 50 ms, and that a caller whose timer is up to that late still interrupts at the first boundary.
+- Which `InvalidWording` a refusal gives, and its message.
 
-The package also checks three of its own assumptions at run time, such as that a waiting item has a wording, and panics if one is wrong.
-
-All of this rests on the segments' lengths. The package can't know if your speech runs longer than you said.
+The speed that's given above was measured by hand, and nothing checks it.
