@@ -80,6 +80,8 @@ internal fn Wording.boundaries(self, first: Size, start: MonotonicTime) -> List<
   var found = List<Boundary>(), at = start
   for next_segment in first + 1..@segments.size {
     invariant (at - start).micros() == playing_time(@segments[first..next_segment - 1])
+
+    // The list so far is right for the segments that have been passed.
     invariant is_in_order(found) and has_every_boundary(found, @segments[..next_segment], first)
 
     segment = @segments[next_segment - 1]
