@@ -122,6 +122,20 @@ test "a boundary that isn't permitted is passed by" {
   expect line.step(2s) == "stop 0 interrupted(1); start 1: tram"
 }
 
+test "the tolerance doesn't part a short segment from the one that it's tied to" {
+  (tolerance, length) = each((50ms, 40ms), (50ms, 50ms), (250ms, 200ms), (5s, 1s))
+  cross = Segment { text: "cross", length, can_interrupt_after: false }
+  var line = Announcer(tolerance)
+  warning = Wording(words("tram").segments + [cross] + words("later please").segments)
+  _ = line.submit(Item { wordings: [warning] })
+  expect line.step(0s) == "start 0: tram cross later please"
+  _ = line.submit(Item { ..saying("beep", 1), not_before: at(1s + length) })
+  expect line.step(1s + length) == ""
+  expect line.step(2s + length - 1us) == ""
+  expect line.step(2s + length) == "stop 0 interrupted(1); start 1: beep"
+  expect line.step(3s + length) == "stop 1 finished; resume 0: please"
+}
+
 test "a boundary can be used for as long as the tolerance, and no longer" {
   tolerance = each(0s, 50ms, 400ms)
   var line = Announcer(tolerance)
