@@ -82,6 +82,12 @@ internal spec fn Diary.is_right_stop(self, update: Update) -> Bool {
   }
 }
 
+// Whether a listener who has heard the first of two tied segments gets to hear the second.
+internal spec fn Diary.keeps_ties(self, update: Update) -> Bool {
+  turn = @turn else return true
+  update.stop is none or not turn.is_inside_tie(@now)
+}
+
 // Whether the item only starts if it's waiting, and from the right place in the right wording.
 internal spec fn Diary.is_right_start(self, update: Update) -> Bool {
   start = update.start else return true

@@ -160,6 +160,7 @@ pub fn updates_follow_the_rules(
   claim result.diary.is_not_passed_over(result.update)
   claim result.diary.is_right_drop(result.update)
   claim result.diary.is_right_stop(result.update)
+  claim result.diary.keeps_ties(result.update)
   claim result.diary.after_update(result.update).is_right_wake(result.update.wake_at)
 
   var line = Announcer(tolerance)

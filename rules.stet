@@ -126,6 +126,17 @@ internal spec fn Turn.cut_point(self, now: MonotonicTime, tolerance: Duration) -
   Position { wording: @from.wording, segment }
 }
 
+// Whether a tied segment has been heard to its end, and the one that it's tied to hasn't. This
+// doesn't depend on the tolerance, or on which boundaries count as usable.
+internal spec fn Turn.is_inside_tie(self, now: MonotonicTime) -> Bool {
+  any second in @from.segment + 1..@segments().size {
+    not @segments()[second - 1].can_interrupt_after
+      and playing_time(@segments()[@from.segment..second])
+        <= (now - @began).micros()
+        < playing_time(@segments()[@from.segment..second + 1])
+  }
+}
+
 // How many times an Update says that this item is over, as finished or as dropped.
 internal spec fn endings(update: Update, id: Id) -> Int {
   has_finished = update.stop is some(stop) and stop.id == id and stop.reason is :finished
