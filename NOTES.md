@@ -3,11 +3,11 @@
 ## Open questions about the spec
 - **Does a newer item always replace an older one on its subject?** Here it does, even if it's less urgent, or its window opens later, or it's then dropped itself. Saying "platform 3" after it has become platform 4 seemed worse than saying nothing. So two reminders that should both be heard need different subjects.
 - **Should the line be kept free for an urgent item whose window is about to open?** Here it isn't. Whatever is ready starts, and the urgent item waits for a permitted boundary, so it can go stale behind a long segment.
-- **How exact is a boundary?** No timer fires exactly on time, so a boundary stays usable for a tolerance that the caller sets, 50 ms by default. After that, the interruption waits for the next one.
+- **How exact is a boundary?** No timer fires exactly on time, so a boundary stays usable for a tolerance that the caller sets, 50 ms by default, or until the next segment ends if that's sooner. After that, the interruption waits for the next one.
 
 ## Rules that must always hold
 1. Two announcements never play at once, and every start has one matching stop.
-2. An announcement is only interrupted by a strictly more urgent one, which then starts, and only at a boundary that it permits.
+2. An announcement is only interrupted by a strictly more urgent one, which then starts, and only at a boundary that it permits. Whoever hears the whole of a tied segment hears the next one too.
 3. An announcement starts in the longest wording that can finish within its window, and never starts too early or too late for that window.
 4. Nothing vanishes. Each announcement either finishes or is dropped with a reason, once.
 5. The line is never silent while something could play, and the most urgent announcement goes first.
@@ -21,7 +21,7 @@
 - Replacing an item that's playing doesn't stop it. If it's then interrupted, it's dropped as replaced. If it's replaced or withdrawn more than once as it plays, the last of those is the reason.
 - Subjects are compared exactly, and empty text is a subject like any other.
 - An item that can interrupt does so at the first usable boundary, even if it had time to wait.
-- A segment that had just begun, within the tolerance, is played in full when its item resumes. If the tolerance covers several permitted boundaries, the item resumes from the last of them.
+- A segment that had just begun, within the tolerance, is played in full when its item resumes.
 - Of two equally long wordings, the one that's listed first is used.
 - An item with no wordings is dropped as `:window_too_short`.
 - A waiting item is dropped when it can no longer finish, and not earlier because the line looks busy.

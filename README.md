@@ -54,7 +54,7 @@ demo/main.stet is a longer example, in which items arrive while others play. Run
 
 | Call | What it does |
 |-|-|
-| `Announcer(tolerance)` | Makes an empty queue. A boundary can be used for `tolerance` after it passes, 50 ms by default. Set that above your timer's usual lateness, or interruptions will be put off. |
+| `Announcer(tolerance)` | Makes an empty queue. A boundary can be used for `tolerance` after it passes, 50 ms by default, or until the next segment ends if that's sooner. Set it above your timer's usual lateness, or interruptions will be put off. That much of the next segment may be heard before the stop. |
 | `submit(item)` | Queues an item, and returns its `Id`. |
 | `withdraw(id)` | Drops a waiting item. One that's playing carries on, but won't come back from an interruption. |
 | `advance(now)` | Returns an `Update`: a `stop`, a `start`, the `dropped` items and `wake_at`. Carry out the stop before the start. |
@@ -79,7 +79,8 @@ Each call looks through the whole queue. With 10,000 items queued, `advance` tak
 For any items, any tolerance and any series of calls:
 
 - Starts and stops alternate, and each stop is for the item that was started. You're asked to come back by the end of what's playing. It's stopped as finished by the first `advance` at or after its end, and no sooner.
-- An item only stops early for a strictly more urgent one, which starts in the same update, and only within the tolerance after a boundary that it permits. If you advance at such a time and a more urgent item could start, the playing item does stop.
+- An item only stops early for a strictly more urgent one, which starts in the same update, and only if the last boundary that it reached is permitted and within the tolerance. If you advance at such a time and a more urgent item could start, the playing item does stop.
+- Once a tied segment has played to its end, the item doesn't stop until the next one has too, however wide the tolerance is.
 - What starts can finish inside the item's window. Unless it's resuming, it's the whole of the longest wording that can.
 - An interrupted item that asked to resume does so from the last permitted boundary that it reached, if the rest still fits. If the rest doesn't, or the item asked to restart, it begins again. One that asked to be dropped is dropped.
 - After `advance`, the line isn't silent while an item could start, and no item starts ahead of a more urgent one that could.
@@ -104,7 +105,7 @@ These are checked by examples. The first two are also compared with a model that
 - The order among equally urgent items: by arrival, with an interrupted item first and a replacement in the old item's place.
 - Which of two equally long wordings is used.
 - That `wake_at` doesn't wake you much more often than it needs to.
-- The defaults, including the tolerance of 50 ms, and that a caller whose timer is up to that late still interrupts at the first boundary.
+- The defaults, including the tolerance of 50 ms, and that a caller whose timer is up to that late still interrupts at the first boundary, if the next segment isn't over by then.
 - Which `InvalidWording` a refusal gives, and its message.
 
 The speed that's given above was measured by hand, and nothing checks it.

@@ -29,7 +29,8 @@ pub type Drop = update.Drop
 pub type DropReason = update.DropReason
 
 // How long after a permitted boundary an item may still be interrupted. No timer is exact, so with
-// none at all, a caller on a real clock would miss every boundary.
+// none at all, a caller on a real clock would miss every boundary. However long it is, a boundary
+// can't be used once the segment after it is over.
 pub type Tolerance = Duration where it >= 0s
 
 pub type Announcer {

@@ -136,6 +136,16 @@ test "the tolerance doesn't part a short segment from the one that it's tied to"
   expect line.step(3s + length) == "stop 1 finished; resume 0: please"
 }
 
+test "a boundary can be used until a short tied segment after it is over" {
+  click = Segment { text: "click", length: 40ms, can_interrupt_after: false }
+  wording = Wording(words("a").segments + [click] + words("b").segments)
+  var line = announcer_with([Item { wordings: [wording] }])
+  expect line.step(0s) == "start 0: a click b"
+  _ = line.submit(saying("stop", 1))
+  expect line.step(1.04s - 1us) == "stop 0 interrupted(1); start 1: stop"
+  expect line.step(2.04s) == "stop 1 finished; resume 0: click b"
+}
+
 test "a boundary can be used for as long as the tolerance, and no longer" {
   tolerance = each(0s, 50ms, 400ms)
   var line = Announcer(tolerance)

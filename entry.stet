@@ -3,7 +3,9 @@
 import ./item { Item, Position }
 import ./rules { Turn }
 import ./update { DropReason, Id, Start, StartKind }
-import ./wording { Boundary, has_every_boundary, is_in_order, is_permitted, playing_time }
+import ./wording {
+  Boundary, has_every_boundary, is_in_order, is_permitted, playing_time, time_only_grows,
+}
 
 internal type Entry {
   pub readonly id: Id,
@@ -111,8 +113,7 @@ internal fn Playing.yields_to(self, rival: Entry) -> Bool {
   rival.item.urgency > @entry.item.urgency
 }
 
-// Returns the segment that follows the boundary that was reached last, unless that was too long
-// ago.
+// Returns the segment that's playing, if it began at a permitted boundary within the tolerance.
 internal fn Playing.cut_point(self, now: MonotonicTime, tolerance: Duration) -> Size? {
   claim if result is some(segment) { @turn().is_at_boundary(segment, now, tolerance) }
   claim every segment: Int {
@@ -121,8 +122,14 @@ internal fn Playing.cut_point(self, now: MonotonicTime, tolerance: Duration) -> 
 
   claim result == @turn().cut_point(now, tolerance)?.segment
 
+  proof time_only_grows(@entry.item.wordings[@from.wording], @from.segment)
+
   boundary = try @boundaries.last_where(boundary => boundary.at <= now)
-  if now - boundary.at <= tolerance { boundary.next_segment } else { none }
+  lateness = now - boundary.at
+
+  // If the next segment is over too, it's tied to the one that's playing, and they can't be parted.
+  next = @entry.item.wordings[@from.wording].segments[boundary.next_segment]
+  if lateness <= tolerance and lateness < next.length { boundary.next_segment } else { none }
 }
 
 internal fn Playing.next_boundary(self, now: MonotonicTime) -> MonotonicTime? {

@@ -187,6 +187,7 @@ pub fn updates_follow_the_rules(
   proof waits_in_one_place(line, watched)
   update = line.advance(now)
   proof waits_in_one_place(line, watched)
+  proof rules.stops_are_outside_ties(diary.turn, line.now, tolerance)
   proof_only(Scene { diary: diary.at(now), update })
 }
 

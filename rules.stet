@@ -3,7 +3,7 @@
 
 import ./item { Item, Position }
 import ./update { DropReason, Id, Start, Update }
-import ./wording { Segment, playing_time }
+import ./wording { Segment, playing_time, time_only_grows }
 
 // Whether these segments stay inside the item's window, if they start now.
 internal spec fn fits(item: Item, segments: [Segment], now: MonotonicTime) -> Bool {
@@ -97,7 +97,8 @@ internal spec fn Turn.micros_left(self, now: MonotonicTime) -> Int {
   playing_time(@segments()[first..]) - (now - @began).micros()
 }
 
-// Whether the item reached a permitted boundary before this segment, no more than `tolerance` ago.
+// Whether the item is playing this segment, having reached it by a permitted boundary no more than
+// `tolerance` ago.
 internal spec fn Turn.is_at_boundary(
   self,
   segment: Int,
@@ -109,9 +110,10 @@ internal spec fn Turn.is_at_boundary(
     and 0
       <= (now - @began).micros() - playing_time(@segments()[@from.segment..segment])
       <= tolerance.micros()
+    and (now - @began).micros() < playing_time(@segments()[@from.segment..segment + 1])
 }
 
-// Returns the last such boundary, which is where an interruption would cut the item.
+// Returns that boundary, which is where an interruption would cut the item.
 internal spec fn Turn.cut_point(self, now: MonotonicTime, tolerance: Duration) -> Position? {
   claim if result is some(cut) {
     cut.wording == @from.wording and @is_at_boundary(cut.segment, now, tolerance)
@@ -134,6 +136,17 @@ internal spec fn Turn.is_inside_tie(self, now: MonotonicTime) -> Bool {
       and playing_time(@segments()[@from.segment..second])
         <= (now - @began).micros()
         < playing_time(@segments()[@from.segment..second + 1])
+  }
+}
+
+// Neither a usable boundary nor the end is inside a tie.
+internal proof fn stops_are_outside_ties(playing: Turn?, now: MonotonicTime, tolerance: Duration) {
+  claim if playing is some(turn) and turn.is_inside_tie(now) {
+    turn.cut_point(now, tolerance) is none and turn.micros_left(now) > 0
+  }
+
+  if playing is some(turn) and turn.item.wordings.get(turn.from.wording) is some(wording) {
+    time_only_grows(wording, turn.from.segment)
   }
 }
 

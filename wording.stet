@@ -97,6 +97,14 @@ internal spec fn playing_time(segments: [Segment]) -> Int {
   segments.sum(segment => segment.length.micros())
 }
 
+// Playing up to a later segment takes at least as long.
+internal proof fn time_only_grows(wording: Wording, first: Int) {
+  require first >= 0
+  claim every later in first..=wording.segments.size, earlier in first..=later {
+    playing_time(wording.segments[first..earlier]) <= playing_time(wording.segments[first..later])
+  }
+}
+
 // Whether a boundary is permitted and has the right time, if segment `first` starts at `start`.
 internal spec fn is_permitted(
   boundary: Boundary,

@@ -17,8 +17,8 @@ data Job {
   outdated: DropReason? = none,
 }
 
-// A microsecond of sound. If a permitted boundary comes just before it, `boundary` is its segment.
-data Tick { boundary: Size? }
+// A microsecond of sound from this segment, and whether a permitted boundary comes just before it.
+data Tick { segment: Size, follows_boundary: Bool }
 
 data Model {
   tolerance: Int,
@@ -36,7 +36,7 @@ fn tape_of(wording: Wording, first: Int) -> List<Tick> {
   for index in first..wording.segments.size {
     is_permitted = index > first and wording.segments[index - 1].can_interrupt_after
     for tick in 0..wording.segments[index].length.micros() {
-      tape.push(Tick { boundary: if tick == 0 and is_permitted { index } else { none } })
+      tape.push(Tick { segment: index, follows_boundary: tick == 0 and is_permitted })
     }
   }
 
@@ -111,7 +111,9 @@ fn Model.stop(edit self) -> Stop? {
   rival = try @favorite()
   if rival.item.urgency <= job.item.urgency { return none }
   recent = @tape[max(0, @played - @tolerance)..@played + 1]
-  job.next_segment = try recent.filter_map(tick => tick.boundary).last()
+  segment = @tape[@played].segment
+  if not recent.has(Tick { segment, follows_boundary: true }) { return none }
+  job.next_segment = segment
   job.turn = -@clock
   @current = none
   @jobs.push(job)
