@@ -13,7 +13,7 @@
 5. The line is never silent while something could play, and the most urgent announcement goes first.
 6. Once there's newer word on a subject, the older word never starts or resumes. Nor does an announcement that has been withdrawn.
 7. An announcement that resumes skips nothing, and none is dropped while it has time, unless it's replaced, withdrawn, or asked to be dropped if it's interrupted.
-8. A caller who sleeps until `wake_at` misses nothing, and `wake_at` is always later than the time that it gave.
+8. A caller who sleeps until `wake_at` misses nothing, and never spins: `wake_at` is always later than the time that it gave, and is only set while something is playing or waiting.
 
 ## Other rules that a user would notice
 - An interrupted item goes ahead of the waiting items that are as urgent as it is.

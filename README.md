@@ -87,7 +87,8 @@ For any items, any tolerance and any series of calls:
 - An item never starts, resumes or restarts after it has been withdrawn, or after a newer one on its subject has been submitted.
 - A waiting item is dropped by the first `advance` after it's replaced, withdrawn or can no longer finish. An item that's playing is only dropped as it's interrupted, for one of those reasons or because it asked to be. Nothing else is dropped, and each drop gives the right reason.
 - No item is reported as finished or dropped twice, and once `wake_at` is none, every item has been reported.
-- `wake_at` is always later than the time that you gave, so a caller never spins. Unless you submit or withdraw something, an `advance` before then has nothing to report, so sleeping misses nothing.
+- `wake_at` is always later than the time that you gave. It's exactly when the playing item ends or reaches a permitted boundary, or a waiting item's window opens or its time runs out. So a caller never spins, and it's none once the queue is empty and the line is silent.
+- Unless you submit or withdraw something, an `advance` before `wake_at` has nothing to report, so sleeping misses nothing.
 - Making a `Wording` succeeds exactly if it has segments, each is longer than zero, and their total fits in a `Duration`.
 - `submit`, `withdraw` and `advance` never panic, short of running out of memory or of ids (there are 2^63).
 
@@ -104,7 +105,7 @@ These are checked by examples. The first two are also compared with a model that
 
 - The order among equally urgent items: by arrival, with an interrupted item first and a replacement in the old item's place.
 - Which of two equally long wordings is used.
-- That `wake_at` doesn't wake you much more often than it needs to.
+- That you're only woken for a boundary if a more urgent item is waiting.
 - The defaults, including the tolerance of 50 ms, and that a caller whose timer is up to that late still interrupts at the first boundary, if the next segment isn't over by then.
 - Which `InvalidWording` a refusal gives, and its message.
 

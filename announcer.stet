@@ -193,6 +193,9 @@ pub fn Announcer.advance(edit self, now: MonotonicTime) -> Update {
     if @now <= later and rules.is_before(later, result.wake_at) { @is_quiet_at(later) }
   }
 
+  // The caller is only asked back for a reason, so never by an announcer that's empty.
+  claim if result.wake_at is some(time) { @has_event_at(time) }
+
   claim if (old self).is_quiet_at(@now) {
     result.stop is none and result.start is none and result.dropped.is_empty()
   }
@@ -392,6 +395,7 @@ fn Announcer.drop_stale(edit self) {
 fn Announcer.wake_at(self) -> MonotonicTime? {
   proved require every entry in @waiting { not entry.is_stale(@now) }
   claim if @is_quiet_at(@now) { rules.is_before(@now, result) }
+  claim if result is some(time) { @has_event_at(time) }
   claim every later: MonotonicTime {
     if @is_quiet_at(@now) and @now <= later and rules.is_before(later, result) {
       @is_quiet_at(later)
@@ -465,6 +469,13 @@ internal spec fn Announcer.is_quiet_at(self, time: MonotonicTime) -> Bool {
     rules.has_time(entry.item, entry.interrupted_at, time)
       and not (entry.item.not_before <= time and @is_open_to(entry.item, time))
   }
+}
+
+// Whether this is exactly when the playing item ends or reaches a permitted boundary, or a waiting
+// item's window opens or its time runs out.
+spec fn Announcer.has_event_at(self, time: MonotonicTime) -> Bool {
+  (@turn() is some(turn) and turn.has_event_at(time))
+    or any entry in @waiting { rules.changes_at(entry.item, entry.interrupted_at, time) }
 }
 
 // Whether the line is free, or at a boundary where this item is urgent enough to interrupt.

@@ -31,7 +31,7 @@ internal fn Entry.can_start(self, now: MonotonicTime) -> Bool {
 // Returns when the window opens, or if it has opened, when the entry goes stale.
 internal fn Entry.next_change(self, now: MonotonicTime) -> MonotonicTime {
   proved require not @is_stale(now)
-  claim result > now
+  claim result > now and rules.changes_at(@item, @interrupted_at, result)
   claim every later: MonotonicTime {
     if now <= later < result {
       not @is_stale(later) and @item.has_opened(later) == @item.has_opened(now)
@@ -133,7 +133,7 @@ internal fn Playing.cut_point(self, now: MonotonicTime, tolerance: Duration) -> 
 }
 
 internal fn Playing.next_boundary(self, now: MonotonicTime) -> MonotonicTime? {
-  claim if result is some(time) { time > now }
+  claim if result is some(time) { time > now and @turn().has_event_at(time) }
   claim every later: MonotonicTime, segment: Int, tolerance: Duration {
     if now <= later
         and rules.is_before(later, result)

@@ -128,8 +128,8 @@ pub fn withdrawn_items_stay_silent(tolerance: Tolerance, calls: [Call], id: Id) 
   true
 }
 
-// Whatever state the announcer is in, the wake time is later than now, so a caller never spins. A
-// call before that time would have had nothing to report, so a caller who sleeps misses nothing.
+// Whatever state the announcer is in, the wake time is later than now. A call before that time
+// would have had nothing to report, so a caller who sleeps misses nothing.
 pub fn sleeping_misses_nothing(
   take line: Announcer,
   now: MonotonicTime,

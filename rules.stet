@@ -31,6 +31,11 @@ internal spec fn is_ready(item: Item, cut: Position?, now: MonotonicTime) -> Boo
   item.not_before <= now and has_time(item, cut, now)
 }
 
+// Whether this is exactly when a waiting item's window opens, or its time runs out.
+internal spec fn changes_at(item: Item, cut: Position?, time: MonotonicTime) -> Bool {
+  time == item.not_before or (has_time(item, cut, time - 1us) and not has_time(item, cut, time))
+}
+
 // Returns why an item is dropped for lack of time, or none if it still has some.
 internal spec fn lapse(item: Item, cut: Position?, now: MonotonicTime) -> DropReason? {
   if has_time(item, cut, now) { return none }
@@ -126,6 +131,11 @@ internal spec fn Turn.cut_point(self, now: MonotonicTime, tolerance: Duration) -
   segments = range_list(0, @segments().size)
   segment = try segments.find_last_where(segment => @is_at_boundary(segment, now, tolerance))
   Position { wording: @from.wording, segment }
+}
+
+// Whether this is exactly when the item ends, or reaches a permitted boundary.
+internal spec fn Turn.has_event_at(self, time: MonotonicTime) -> Bool {
+  @micros_left(time) == 0 or any segment: Int { @is_at_boundary(segment, time, 0s) }
 }
 
 // Whether a tied segment has been heard to its end, and the one that it's tied to hasn't. This
