@@ -17,6 +17,10 @@ pub data Item {
 
   // A newer item with exactly the same subject replaces this one.
   subject: Text? = none,
+
+  // Until the window opens, less urgent items are kept from playing anything that would still be
+  // going when this one needs the line.
+  reserves: Bool = false,
 }
 
 pub type Recovery =
@@ -62,3 +66,10 @@ internal fn Item.longest_fitting(self, now: MonotonicTime) -> Int? {
 }
 
 internal fn Item.could_ever_fit(self) -> Bool { @longest_fitting(@not_before) is not none }
+
+// Returns when the line has to be clear for this item, or none if it has no standing reservation.
+internal fn Item.clear_by(self, now: MonotonicTime, tolerance: Duration) -> MonotonicTime? {
+  if not @reserves or @has_opened(now) { return none }
+  longest = @wordings[try @longest_fitting(@not_before)]
+  max(@not_before, @finish_by - longest.length - tolerance)
+}

@@ -24,3 +24,21 @@ test "nothing fits a backward window, or an item with no wordings" {
   expect backward.longest_fitting(at(0s)) is none
   expect Item { wordings: [] }.longest_fitting(at(0s)) is none
 }
+
+fn reserving(finish_by: Duration) -> Item {
+  wordings: List<Wording> = [words("a"), words("a b c")]
+  Item { wordings, not_before: at(10s), finish_by: at(finish_by), reserves: true }
+}
+
+test "the clear-by time leaves room for the longest wording that fits, and for the tolerance" {
+  (finish_by, clear_by) = each((15s, 11.95s), (13.06s, 10.01s), (13s, 10s), (12.5s, 11.45s))
+  expect reserving(finish_by).clear_by(at(0s), 50ms) == at(clear_by)
+  expect reserving(finish_by).clear_by(at(0s), 1_000_000h) == at(10s)
+}
+
+test "a reservation stands until the window opens, if the item asks for one and could fit" {
+  expect reserving(15s).clear_by(at(10s - 1us), 0s) == at(12s)
+  expect reserving(15s).clear_by(at(10s), 0s) is none
+  expect reserving(10.5s).clear_by(at(0s), 0s) is none
+  expect Item { wordings: [words("a")], not_before: at(10s) }.clear_by(at(0s), 0s) is none
+}

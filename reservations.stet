@@ -1,0 +1,41 @@
+// The reservations that stand at one moment, and which of them a stretch would be in the way of.
+
+import ./entry { Entry }
+import ./update { Id }
+
+data Reservation { id: Id, urgency: Int, clear_by: MonotonicTime }
+
+// Every waiting item may have to be checked against these, so they're arranged for a binary search.
+internal type Reservations {
+  // These are in order of urgency, and then of the queue. One is left out unless it needs the line
+  // sooner than all those before it, since whatever is in its way is in the way of one of them too.
+  ranked: List<Reservation>,
+}
+
+internal fn Reservations.new(
+  waiting: [Entry],
+  now: MonotonicTime,
+  tolerance: Duration,
+) -> Reservations {
+  var standing = waiting.filter_map(entry => {
+    clear_by = try entry.item.clear_by(now, tolerance)
+    Reservation { id: entry.id, urgency: entry.item.urgency, clear_by }
+  })
+
+  standing.sort_with((a, b) => a.urgency > b.urgency)
+
+  var ranked = List<Reservation>()
+  for reservation in standing {
+    if ranked.last() is some(last) and last.clear_by <= reservation.clear_by { continue }
+    ranked.push(reservation)
+  }
+
+  Reservations { ranked }
+}
+
+// Returns the item that a stretch of this urgency is in the way of, if it ends at this time. Of
+// several, it's the most urgent, and of equals the first in the queue.
+internal fn Reservations.first_blocked(self, urgency: Int, end: MonotonicTime) -> Id? {
+  first = try @ranked.get(@ranked.partition_point(reservation => end <= reservation.clear_by))
+  if first.urgency > urgency { first.id } else { none }
+}
