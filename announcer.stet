@@ -10,6 +10,7 @@ must only panic explicitly
 
 import ./entry { Entry, Playing }
 import ./item as items { Position }
+import ./reservations { Reservations }
 import ./rules { Turn }
 import ./update
 import ./wording
@@ -292,8 +293,9 @@ pub fn Announcer.advance(edit self, now: MonotonicTime) -> Update {
   }
 
   @now = max(@now, now)
+  reservations = Reservations(@waiting, @now, @tolerance)
   var stop = @stop_if_finished(), start: Start? = none
-  if next_in_line(@waiting, @now) is some(index) {
+  if next_in_line(@waiting, reservations, @now) is some(index) {
     if @playing is none {
       start = @play(@waiting.remove(index))
     } else if @cut_point_for(@waiting[index]) is some(segment) {
@@ -317,7 +319,7 @@ pub fn Announcer.advance(edit self, now: MonotonicTime) -> Update {
   @drop_stale()
   dropped = replace(edit @dropped, [])
   prove @is_quiet_at(@now)
-  Update { stop, start, dropped, wake_at: @wake_at() }
+  Update { stop, start, dropped, wake_at: @wake_at(reservations) }
 }
 
 fn Announcer.stop_if_finished(edit self) -> Stop? {
@@ -392,7 +394,7 @@ fn Announcer.drop_stale(edit self) {
 }
 
 // Returns the earliest time at which there could be something to report.
-fn Announcer.wake_at(self) -> MonotonicTime? {
+fn Announcer.wake_at(self, reservations: Reservations) -> MonotonicTime? {
   proved require every entry in @waiting { not entry.is_stale(@now) }
   claim if @is_quiet_at(@now) { rules.is_before(@now, result) }
   claim if result is some(time) { @has_event_at(time) }
@@ -402,18 +404,29 @@ fn Announcer.wake_at(self) -> MonotonicTime? {
     }
   }
 
-  var times = @waiting.map(entry => entry.next_change(@now))
+  // A held item is released when a reserving item's window opens, or by a change of wording.
+  var times = @waiting.map(entry => {
+    is_held_back = @is_contender(entry) and reservations.holds(entry, @now)
+    if is_held_back { entry.plan_expiry(@now) } else { entry.next_change(@now) }
+  })
+
   if @playing is some(playing) {
     times.push(playing.ends_at)
-    has_rival = @waiting.any(entry => entry.item.has_opened(@now) and playing.yields_to(entry))
+    has_rival = @waiting.any(entry => @is_contender(entry) and not reservations.holds(entry, @now))
     if has_rival and playing.next_boundary(@now) is some(at) { times.push(at) }
   }
 
   times.min()
 }
 
-// Returns the index of the first of the most urgent entries that could start now.
-fn next_in_line(waiting: [Entry], now: MonotonicTime) -> Int? {
+// Whether an entry's window is open, and it's more urgent than anything that's playing.
+fn Announcer.is_contender(self, entry: Entry) -> Bool {
+  entry.item.has_opened(@now)
+    and if @playing is some(playing) { playing.yields_to(entry) } else { true }
+}
+
+// Returns the index of the first of the most urgent entries that could start now, and aren't held.
+fn next_in_line(waiting: [Entry], reservations: Reservations, now: MonotonicTime) -> Int? {
   claim if result is some(index) { 0 <= index < waiting.size and waiting[index].can_start(now) }
   claim every entry in waiting {
     if entry.can_start(now) {
@@ -425,6 +438,7 @@ fn next_in_line(waiting: [Entry], now: MonotonicTime) -> Int? {
   for index, entry in waiting {
     if not entry.can_start(now) { continue }
     if best is some(other) and waiting[other].item.urgency >= entry.item.urgency { continue }
+    if reservations.holds(entry, now) { continue }
     best = index
   }
 

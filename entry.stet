@@ -47,6 +47,29 @@ internal fn Entry.next_change(self, now: MonotonicTime) -> MonotonicTime {
   @item.finish_by - shortest + 1us
 }
 
+// Returns when its first stretch would end, if it started now. An item that wouldn't resume has to
+// be able to play right through, or starting it would be wasted.
+internal fn Entry.first_stretch_end(self, now: MonotonicTime) -> MonotonicTime {
+  proved require @can_start(now)
+
+  from = @plan(now) else panic("an entry that can start has a plan")
+  wording = @item.wordings[from.wording]
+  now
+    + if @item.when_interrupted is :resume {
+      wording.stretch_from(from.segment)
+    } else {
+      wording.length
+    }
+}
+
+// Returns when what it would play now no longer fits, so that it changes wording or goes stale.
+internal fn Entry.plan_expiry(self, now: MonotonicTime) -> MonotonicTime {
+  proved require @can_start(now)
+
+  from = @plan(now) else panic("an entry that can start has a plan")
+  @item.finish_by - @length_from(from) + 1us
+}
+
 // Returns where the item would start from, or none if it can no longer finish in its window.
 fn Entry.plan(self, now: MonotonicTime) -> Position? {
   if @resume_point() is some(position) and @length_from(position) <= @item.time_left(now) {

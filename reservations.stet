@@ -39,3 +39,10 @@ internal fn Reservations.first_blocked(self, urgency: Int, end: MonotonicTime) -
   first = try @ranked.get(@ranked.partition_point(reservation => end <= reservation.clear_by))
   if first.urgency > urgency { first.id } else { none }
 }
+
+// Whether an entry could start now, but for its first stretch being in the way.
+internal fn Reservations.holds(self, entry: Entry, now: MonotonicTime) -> Bool {
+  not @ranked.is_empty()
+    and entry.can_start(now)
+    and @first_blocked(entry.item.urgency, entry.first_stretch_end(now)) is not none
+}

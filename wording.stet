@@ -66,6 +66,19 @@ internal fn Wording.length_from(self, first: Size) -> Duration {
   @length - @segments[..first].sum(segment => segment.length)
 }
 
+// Returns how long it takes to play from this segment to the next permitted boundary, or the end.
+internal fn Wording.stretch_from(self, first: Size) -> Duration {
+  proved require first < @segments.size
+
+  var length = 0s
+  for segment in @segments[first..] {
+    length += segment.length
+    if segment.can_interrupt_after { break }
+  }
+
+  length
+}
+
 // A permitted boundary, which is reached at this time, just before this segment.
 internal data Boundary { at: MonotonicTime, next_segment: Size }
 

@@ -96,9 +96,36 @@ fn Model.tick(edit self) {
   @played += 1
 }
 
+// Returns how much of a tape is played from this tick until a permitted boundary, or the end.
+fn stretch_size(tape: [Tick], from: Int) -> Int {
+  var end = from + 1
+  while end < tape.size and not tape[end].follows_boundary { end += 1 }
+  end - from
+}
+
+// Lists the jobs whose reservations a stretch is in the way of, with the one to name first.
+fn Model.obstructed(self, urgency: Int, end: MonotonicTime) -> List<Job> {
+  found = @jobs.filter(job => {
+    opens = job.item.not_before
+    if not job.item.reserves or opens <= @now() or job.item.urgency <= urgency { return false }
+    (longest, _) = job.options(opens).first() else return false
+    last_start = job.item.finish_by - tape_of(job.item.wordings[longest], 0).size * 1us
+    end > max(last_start - @tolerance * 1us, opens)
+  })
+
+  found.sorted_by(job => (-job.item.urgency, job.turn))
+}
+
+fn Model.is_held(self, job: Job) -> Bool {
+  (wording, first) = job.options(@now())[0]
+  tape = tape_of(job.item.wordings[wording], first)
+  size = if job.item.when_interrupted is :resume { stretch_size(tape, 0) } else { tape.size }
+  not @obstructed(job.item.urgency, @now() + size * 1us).is_empty()
+}
+
 fn Model.favorite(self) -> Job? {
   ready = @jobs.filter(job => job.item.not_before <= @now() and not job.options(@now()).is_empty())
-  ready.sorted_by(job => (-job.item.urgency, job.turn)).first()
+  ready.filter(job => not @is_held(job)).sorted_by(job => (-job.item.urgency, job.turn)).first()
 }
 
 fn Model.stop(edit self) -> Stop? {
@@ -182,12 +209,20 @@ fn random_item(edit rng: random.Rng, now: MonotonicTime) -> Item {
   item
 }
 
+// Makes an item reserve the line, usually for a narrow window that's still to come.
+fn reserving(edit rng: random.Rng, item: Item, now: MonotonicTime) -> Item {
+  if rng.below(5) == 0 { return Item { ..item, reserves: true } }
+  not_before = now + rng.below(20) * 1us
+  Item { ..item, not_before, finish_by: not_before + rng.below(14) * 1us, reserves: true }
+}
+
 // Returns whether anything was submitted or withdrawn.
 fn random_calls(
   edit rng: random.Rng,
   edit line: Announcer,
   edit model: Model,
   rarity: Int,
+  percent_reserving: Int,
 ) -> Bool {
   var has_changed = false
   while rng.below(rarity) == 0 {
@@ -197,7 +232,8 @@ fn random_calls(
       line.withdraw(id)
       model.withdraw(id)
     } else {
-      item = random_item(edit rng, model.now())
+      var item = random_item(edit rng, model.now())
+      if rng.below(100) < percent_reserving { item = reserving(edit rng, item, model.now()) }
       expect line.submit(item) == model.submit(item)
     }
   }
@@ -206,22 +242,24 @@ fn random_calls(
 }
 
 test "a caller who advances at any times sees what the model does" (seed: u32) {
+  percent_reserving = each(0, 40)
   var rng = random.new(seed), model = Model { tolerance: rng.below(3) }
   var line = Announcer(model.tolerance * 1us)
   rarity = 2 + rng.below(5)
   for _ in 0..80 {
-    _ = random_calls(edit rng, edit line, edit model, rarity)
+    _ = random_calls(edit rng, edit line, edit model, rarity, percent_reserving)
     expect comparable(line.advance(model.now())) == comparable(model.advance())
     for _ in 0..[0, 1, 1, 1, 1, 2, 3, 9][rng.below(8)] { model.tick() }
   }
 }
 
 test "a time that's out of order counts as the latest one, in a long and crowded run" (seed: u32) {
+  percent_reserving = each(0, 40)
   var rng = random.new(seed), model = Model { tolerance: rng.below(12) }
   var line = Announcer(model.tolerance * 1us)
   for _ in 0..150 {
     expect comparable(line.advance(model.now())) == comparable(model.advance())
-    _ = random_calls(edit rng, edit line, edit model, 2)
+    _ = random_calls(edit rng, edit line, edit model, 2, percent_reserving)
     earlier = model.now() - rng.below(20) * 1us
     expect comparable(line.advance(earlier)) == comparable(model.advance())
     model.tick()
@@ -231,11 +269,13 @@ test "a time that's out of order counts as the latest one, in a long and crowded
 test "a caller who sleeps until the wake time misses nothing, and every item ends once" (
   seed: u32,
 ) {
+  percent_reserving = each(0, 40)
   var rng = random.new(seed), model = Model { tolerance: rng.below(3) }
   var line = Announcer(model.tolerance * 1us), wake_at: MonotonicTime? = none, ended = List<Int>()
   rarity = 3 + rng.below(8)
   while model.clock < 80 or wake_at is not none {
-    has_changed = model.clock < 80 and random_calls(edit rng, edit line, edit model, rarity)
+    has_changed =
+      model.clock < 80 and random_calls(edit rng, edit line, edit model, rarity, percent_reserving)
     var seen = Update { stop: none, start: none, dropped: [], wake_at }
     if has_changed or wake_at == model.now() { seen = line.advance(model.now()) }
     expect comparable(seen) == comparable(model.advance())

@@ -1,0 +1,174 @@
+// Reserving the line, as a caller who's always on time sees it.
+
+import announcer { Announcer, Id, Item, Segment, Update, Wording }
+import ../helpers { at }
+
+fn lasting(lengths: [Duration]) -> Wording {
+  Wording(lengths.map(length => Segment { text: "words", length }))
+}
+
+fn talk(lengths: [Duration], urgency: Int = 0) -> Item {
+  Item { wordings: [lasting(lengths)], urgency }
+}
+
+// With this window, its clear-by time is 11.95 s.
+fn turn(opens: Duration = 10s, closes: Duration = 15s) -> Item {
+  Item {
+    wordings: [lasting([3s]), lasting([1s])],
+    urgency: 2,
+    not_before: at(opens),
+    finish_by: at(closes),
+    subject: "turn",
+    reserves: true,
+  }
+}
+
+fn bulletin() -> Item { talk([4s, 4s, 6s, 2s]) }
+
+// Names items by their ids. A start ends with the indexes of its wording and its first segment.
+fn described(update: Update) -> Text {
+  var parts = List<Text>()
+  if update.stop is some(stop) { parts.push("stop {stop.id} {stop.reason}") }
+  for drop in update.dropped { parts.push("drop {drop.id} {drop.reason}") }
+  if update.start is some(start) {
+    parts.push("start {start.id} {start.kind} {start.wording}.{start.first_segment}")
+  }
+
+  parts.join("; ")
+}
+
+// It has a line in its log for each time that it advanced, even if there was nothing to do.
+data Caller { line: Announcer = Announcer(), now: Duration = 0s, log: List<Text> = [] }
+
+fn Caller.new(items: [Item]) -> Caller {
+  var caller = Caller {}
+  for item in items { _ = caller.line.submit(item) }
+  caller
+}
+
+// Advances now, and at each wake time before this one.
+fn Caller.run_until(edit self, end: Duration) {
+  while @now < end {
+    update = @line.advance(at(@now))
+    @log.push("{@now.float_seconds()}: {described(update)}".trim_end())
+    @now = min(end, (update.wake_at else at(end)) - at(0s))
+  }
+}
+
+fn Caller.submit_at(edit self, time: Duration, item: Item) {
+  @run_until(time)
+  _ = @line.submit(item)
+}
+
+fn Caller.finish(take self) -> List<Text> {
+  @run_until(24h)
+  @log
+}
+
+test "an item that would be in the way is held until the reserving item has played" {
+  expect Caller([turn(), talk([20s])]).finish() == [
+    "0:",
+    "10: start 0 first 0.0",
+    "13: stop 0 finished; start 1 first 0.0",
+    "33: stop 1 finished",
+  ]
+}
+
+test "nothing is held for an item that doesn't reserve, or is no more urgent" {
+  (reserves, urgency) = each((false, 0), (true, 2))
+  expect Caller([Item { ..turn(), reserves }, talk([20s], urgency)]).finish()
+    == ["0: start 1 first 0.0", "10:", "14.000001: drop 0 stale", "20: stop 1 finished"]
+}
+
+test "a stretch may end exactly at the clear-by time, and no later" {
+  expect Caller([turn(), talk([11.95s])]).finish() == [
+    "0: start 1 first 0.0",
+    "10:",
+    "11.95: stop 1 finished; start 0 first 0.0",
+    "14.95: stop 0 finished",
+  ]
+
+  expect Caller([turn(), talk([11.95s + 1us])]).finish() == [
+    "0:",
+    "10: start 0 first 0.0",
+    "13: stop 0 finished; start 1 first 0.0",
+    "24.950001: stop 1 finished",
+  ]
+}
+
+test "the line needn't be clear before the window opens" {
+  expect Caller([turn(10s, 13s), talk([10s])]).finish()
+    == ["0: start 1 first 0.0", "10: stop 1 finished; start 0 first 0.0", "13: stop 0 finished"]
+}
+
+test "an item that wouldn't resume is judged whole, and a less urgent one can go ahead of it" {
+  whole = Item { ..bulletin(), urgency: 1, when_interrupted: each(:restart, :drop) }
+  expect Caller([turn(), whole, talk([2s])]).finish() == [
+    "0: start 2 first 0.0",
+    "2: stop 2 finished",
+    "10: start 0 first 0.0",
+    "13: stop 0 finished; start 1 first 0.0",
+    "29: stop 1 finished",
+  ]
+}
+
+test "a held item is only shortened once its own window forces that" {
+  news = Item { wordings: [lasting([14s]), lasting([2s])], finish_by: at(20s) }
+  expect Caller([turn(), news]).finish() == [
+    "0:",
+    "6.000001: start 1 first 1.0",
+    "8.000001: stop 1 finished",
+    "10: start 0 first 0.0",
+    "13: stop 0 finished",
+  ]
+}
+
+test "a held item goes stale like any other" {
+  expect Caller([turn(), Item { ..talk([14s]), finish_by: at(20s) }]).finish()
+    == ["0:", "6.000001: drop 1 stale", "10: start 0 first 0.0", "13: stop 0 finished"]
+}
+
+test "withdrawing the reserving item releases what it held" {
+  var caller = Caller([turn(), talk([20s])])
+  caller.run_until(3s)
+  caller.line.withdraw(Id(0))
+  expect caller.finish() == ["0:", "3: drop 0 withdrawn; start 1 first 0.0", "23: stop 1 finished"]
+}
+
+test "a replacement has its own reservation, or none" {
+  var caller = Caller([turn(), talk([20s])])
+  (replacement, rest) = each(
+    (turn(30s, 35s), "23: stop 1 finished, 30: start 2 first 0.0, 33: stop 2 finished"),
+    (Item { ..turn(), reserves: false }, "10:, 14.000001: drop 2 stale, 23: stop 1 finished"),
+  )
+
+  caller.submit_at(3s, replacement)
+  expect caller.finish().join(", ") == "0:, 3: drop 0 replaced(2); start 1 first 0.0, {rest}"
+}
+
+test "an item that could never fit reserves nothing" {
+  expect Caller([turn(10s, 10.5s), talk([20s])]).finish()
+    == ["0: drop 0 window_too_short; start 1 first 0.0", "20: stop 1 finished"]
+}
+
+test "a held item doesn't interrupt, and the caller isn't woken at boundaries for it" {
+  var caller = Caller([turn(), talk([2s, 2s, 2s])])
+  caller.submit_at(1s, talk([12s], 1))
+  expect caller.finish() == [
+    "0: start 1 first 0.0",
+    "1:",
+    "6: stop 1 finished",
+    "10: start 0 first 0.0",
+    "13: stop 0 finished; start 2 first 0.0",
+    "25: stop 2 finished",
+  ]
+}
+
+test "an item that's released just after a boundary interrupts there" {
+  news = Item { wordings: [lasting([14s]), lasting([1s])], urgency: 1, finish_by: at(16.02s) }
+  expect Caller([turn(), talk([2s, 2s]), news]).finish()[..3] == [
+    "0: start 1 first 0.0",
+    "2.020001: stop 1 interrupted(2); start 2 first 1.0",
+    "3.020001: stop 2 finished; start 1 resumed 0.1",
+  ]
+}
