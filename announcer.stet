@@ -295,14 +295,20 @@ pub fn Announcer.advance(edit self, now: MonotonicTime) -> Update {
   @now = max(@now, now)
   reservations = Reservations(@waiting, @now, @tolerance)
   var stop = @stop_if_finished(), start: Start? = none
-  if next_in_line(@waiting, reservations, @now) is some(index) {
-    if @playing is none {
-      start = @play(@waiting.remove(index))
-    } else if @cut_point_for(@waiting[index]) is some(segment) {
+  if @playing is some(playing) and playing.cut_point(@now, @tolerance) is some(segment) {
+    if next_in_line(@waiting, reservations, @now) is some(index)
+        and playing.yields_to(@waiting[index]) {
       rival = @waiting.remove(index)
       stop = @interrupt(segment, rival.id)
       start = @play(rival)
+    } else if reservations.first_blocked(playing.entry.item.urgency, playing.stretch_end(@now))
+        is some(id) {
+      stop = @interrupt(segment, id)
     }
+  }
+
+  if @playing is none and next_in_line(@waiting, reservations, @now) is some(index) {
+    start = @play(@waiting.remove(index))
   }
 
   // Only an item that finished has left so far. The proof is slow without this step.
@@ -328,12 +334,6 @@ fn Announcer.stop_if_finished(edit self) -> Stop? {
   stop = Stop { id: playing.entry.id, reason: :finished }
   @playing = none
   stop
-}
-
-// Returns the segment before which the playing item would stop, if this rival may interrupt it now.
-fn Announcer.cut_point_for(self, rival: Entry) -> Size? {
-  playing = try @playing
-  if playing.yields_to(rival) { playing.cut_point(@now, @tolerance) } else { none }
 }
 
 // Stops the playing item before this segment, and drops it or queues it ahead of its equals.
@@ -414,6 +414,7 @@ fn Announcer.wake_at(self, reservations: Reservations) -> MonotonicTime? {
     times.push(playing.ends_at)
     has_rival = @waiting.any(entry => @is_contender(entry) and not reservations.holds(entry, @now))
     if has_rival and playing.next_boundary(@now) is some(at) { times.push(at) }
+    if reservations.last_chance(playing) is some(at) and at > @now { times.push(at) }
   }
 
   times.min()

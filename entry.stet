@@ -94,7 +94,7 @@ internal type Playing {
   pub readonly from: Position,
   pub readonly started_at: ProofOnly<MonotonicTime>,
   pub readonly ends_at: MonotonicTime,
-  boundaries: List<Boundary>,
+  pub readonly boundaries: List<Boundary>,
 
   // Being replaced or withdrawn doesn't stop an item, but does keep it from coming back.
   pub outdated: DropReason? = none,
@@ -166,6 +166,11 @@ internal fn Playing.next_boundary(self, now: MonotonicTime) -> MonotonicTime? {
   }
 
   @boundaries.first_where(boundary => boundary.at > now)?.at
+}
+
+// Returns when the stretch that's under way ends. At a boundary, that's the one that follows it.
+internal fn Playing.stretch_end(self, now: MonotonicTime) -> MonotonicTime {
+  @next_boundary(now) else @ends_at
 }
 
 internal fn Playing.interrupted_before(take self, segment: Size) -> Entry {

@@ -1,6 +1,6 @@
 // The reservations that stand at one moment, and which of them a stretch would be in the way of.
 
-import ./entry { Entry }
+import ./entry { Entry, Playing }
 import ./update { Id }
 
 data Reservation { id: Id, urgency: Int, clear_by: MonotonicTime }
@@ -45,4 +45,12 @@ internal fn Reservations.holds(self, entry: Entry, now: MonotonicTime) -> Bool {
   not @ranked.is_empty()
     and entry.can_start(now)
     and @first_blocked(entry.item.urgency, entry.first_stretch_end(now)) is not none
+}
+
+// Returns the last boundary that the playing item can reach without being in the way, if it can't
+// reach its end. That's where it has to stop, unless the boundary has already gone by.
+internal fn Reservations.last_chance(self, playing: Playing) -> MonotonicTime? {
+  urgency = playing.entry.item.urgency
+  if @first_blocked(urgency, playing.ends_at) is none { return none }
+  playing.boundaries.last_where(boundary => @first_blocked(urgency, boundary.at) is none)?.at
 }

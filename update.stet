@@ -35,7 +35,7 @@ pub data Stop { id: Id, reason: StopReason }
 
 pub type StopReason =
   | finished
-  | interrupted(Id)  // This more urgent item starts in the same Update.
+  | interrupted(Id)  // This more urgent item starts in the same Update, or has reserved the line.
 
 pub data Drop { id: Id, reason: DropReason }
 

@@ -128,6 +128,12 @@ fn Model.favorite(self) -> Job? {
   ready.filter(job => not @is_held(job)).sorted_by(job => (-job.item.urgency, job.turn)).first()
 }
 
+// Returns the job that the current one would stop for, if it's at a boundary.
+fn Model.rival(self, current: Job) -> Job? {
+  if @favorite() is some(job) and job.item.urgency > current.item.urgency { return job }
+  @obstructed(current.item.urgency, @now() + stretch_size(@tape, @played) * 1us).first()
+}
+
 fn Model.stop(edit self) -> Stop? {
   var job = copy try @current
   if @played >= @tape.size {
@@ -135,8 +141,7 @@ fn Model.stop(edit self) -> Stop? {
     return Stop { id: job.id, reason: :finished }
   }
 
-  rival = try @favorite()
-  if rival.item.urgency <= job.item.urgency { return none }
+  rival = try @rival(job)
   recent = @tape[max(0, @played - @tolerance)..@played + 1]
   segment = @tape[@played].segment
   if not recent.has(Tick { segment, follows_boundary: true }) { return none }

@@ -1,6 +1,7 @@
 // Reserving the line, as a caller who's always on time sees it.
 
-import announcer { Announcer, Id, Item, Segment, Update, Wording }
+import announcer { Announcer, Id, Item, Recovery, Segment, Update, Wording }
+import random
 import ../helpers { at }
 
 fn lasting(lengths: [Duration]) -> Wording {
@@ -171,4 +172,126 @@ test "an item that's released just after a boundary interrupts there" {
     "2.020001: stop 1 interrupted(2); start 2 first 1.0",
     "3.020001: stop 2 finished; start 1 resumed 0.1",
   ]
+}
+
+// Starts the item, which is 0, and submits the turn at 1 s.
+fn turn_during(item: Item) -> Caller {
+  var caller = Caller([item])
+  caller.submit_at(1s, turn())
+  caller
+}
+
+test "the playing item stops at the boundary before a stretch that's in the way" {
+  expect turn_during(bulletin()).finish() == [
+    "0: start 0 first 0.0",
+    "1:",
+    "8: stop 0 interrupted(1)",
+    "10: start 1 first 0.0",
+    "13: stop 1 finished; start 0 resumed 0.2",
+    "21: stop 0 finished",
+  ]
+}
+
+test "tied segments are one stretch" {
+  var segments = copy bulletin().wordings[0].segments
+  segments[1].can_interrupt_after = false
+  expect turn_during(Item { wordings: [Wording(segments)] }).finish()[2..] == [
+    "4: stop 0 interrupted(1)",
+    "10: start 1 first 0.0",
+    "13: stop 1 finished; start 0 resumed 0.1",
+    "25: stop 0 finished",
+  ]
+}
+
+test "an item that's stopped for a reservation is dropped or restarts, if it asked to" {
+  expect turn_during(Item { ..bulletin(), when_interrupted: :drop }).finish()[2..] == [
+    "8: stop 0 interrupted(1); drop 0 interrupted(1)",
+    "10: start 1 first 0.0",
+    "13: stop 1 finished",
+  ]
+
+  expect turn_during(Item { ..bulletin(), when_interrupted: :restart }).finish()[2..] == [
+    "8: stop 0 interrupted(1)",
+    "10: start 1 first 0.0",
+    "13: stop 1 finished; start 0 restarted 0.0",
+    "29: stop 0 finished",
+  ]
+}
+
+test "what isn't held starts as the line is cleared, and is only named if it's more urgent" {
+  var caller = turn_during(bulletin())
+  (urgency, by) = each((1, 2), (0, 1), (-1, 1))
+  caller.submit_at(7s, talk([1s], urgency))
+  expect caller.finish()[2..] == [
+    "7:",
+    "8: stop 0 interrupted({by}); start 2 first 0.0",
+    "9: stop 2 finished",
+    "10: start 1 first 0.0",
+    "13: stop 1 finished; start 0 resumed 0.2",
+    "21: stop 0 finished",
+  ]
+}
+
+test "an item can restart as it's stopped, in a shorter wording that isn't in the way" {
+  wordings = bulletin().wordings + [lasting([2s])]
+  expect turn_during(Item { wordings, finish_by: at(20s), when_interrupted: :restart })
+      .finish()[2..]
+    == [
+      "8: stop 0 interrupted(1); start 0 restarted 1.0",
+      "10: stop 0 finished; start 1 first 0.0",
+      "13: stop 1 finished",
+    ]
+}
+
+test "the stop names the most urgent reservation, which can hold another reserving item" {
+  var caller = turn_during(bulletin())
+  alarm = Item { ..talk([1s], 3), not_before: at(12s), finish_by: at(14s), reserves: true }
+  caller.submit_at(1s, alarm)
+  expect caller.finish()[2..] == [
+    "8: stop 0 interrupted(2)",
+    "10:",
+    "12: start 2 first 0.0",
+    "13: stop 2 finished; start 1 first 1.0",
+    "14: stop 1 finished; start 0 resumed 0.2",
+    "22: stop 0 finished",
+  ]
+}
+
+test "for a late caller, the next stretch is timed from the boundary, while that's usable" {
+  (now, next, expected) =
+    each((8.05s, 3.95s, ""), (8.05s, 3.95s + 1us, "stop 0 interrupted(1)"), (8.05s + 1us, 6s, ""))
+
+  var caller = turn_during(talk([8s, next, 2s]))
+  expect described(caller.line.advance(at(now))) == expected
+}
+
+test "a reservation can't cut short a stretch that's under way" {
+  expect turn_during(talk([20s, 1s])).finish()
+    == ["0: start 0 first 0.0", "1:", "10:", "14.000001: drop 1 stale", "21: stop 0 finished"]
+}
+
+// This is what reserving is for, and doesn't go by the rules for stretches.
+test "a turn that's queued 20 s ahead is heard in full, whatever the news and the timer" (
+  seed: u32,
+) {
+  var rng = random.new(seed), line = Announcer(), now = at(0s)
+  for _ in 0..20 {
+    for _ in 0..rng.below(4) {
+      sentences = List.filled_by(1 + rng.below(5), _ => (1 + rng.below(15_000)) * 1ms)
+      _ = line.submit(Item {
+        ..talk(sentences, rng.below(2)),
+        when_interrupted: Recovery.all[rng.below(3)],
+      })
+    }
+
+    opens = now + 20s - at(0s)
+    id = line.submit(turn(opens, opens + 5s))
+    loop {
+      update = line.advance(now)
+      expect update.dropped.all(drop => drop.id != id)
+      if update.start is some(start) and start.id == id { expect start.wording == 0 }
+      if update.stop?.id == id { break }
+      now = (update.wake_at else panic("the turn is still to come")) + rng.below(51) * 1ms
+    }
+  }
 }
