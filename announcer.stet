@@ -437,10 +437,8 @@ fn next_in_line(waiting: [Entry], reservations: Reservations, now: MonotonicTime
 
   var best: Int? = none
   for index, entry in waiting {
-    if not entry.can_start(now) { continue }
     if best is some(other) and waiting[other].item.urgency >= entry.item.urgency { continue }
-    if reservations.holds(entry, now) { continue }
-    best = index
+    if entry.can_start(now) and not reservations.holds(entry, now) { best = index }
   }
 
   best

@@ -7,9 +7,17 @@ pub data Segment {
 }
 
 // A wording has at least one segment, and each segment takes some time.
-pub type Wording { pub readonly segments: List<Segment>, pub readonly length: Duration }
+pub type Wording {
+  pub readonly segments: List<Segment>,
+  pub readonly length: Duration,
+
+  // An update may need this for every item that's waiting, so it's only added up once.
+  first_stretch: Duration,
+}
   claim @segments.size > 0 and every segment in @segments { segment.length > 0s }
   claim @length.micros() == playing_time(@segments) and @length > 0s
+
+Wording is Equal
 
 pub type InvalidWording =
   | no_segments
@@ -47,7 +55,8 @@ pub fn Wording.new(take segments: List<Segment>) -> Wording fails InvalidWording
       Duration.checked_from_micros(length.micros() + segment.length.micros()) else fail :too_long
   }
 
-  Wording { segments, length }
+  first_stretch = stretch_length(segments)
+  Wording { segments, length, first_stretch }
 }
 
 // Makes a wording of one segment, which can't be interrupted.
@@ -70,8 +79,12 @@ internal fn Wording.length_from(self, first: Size) -> Duration {
 internal fn Wording.stretch_from(self, first: Size) -> Duration {
   proved require first < @segments.size
 
+  if first == 0 { @first_stretch } else { stretch_length(@segments[first..]) }
+}
+
+fn stretch_length(segments: [Segment]) -> Duration {
   var length = 0s
-  for segment in @segments[first..] {
+  for segment in segments {
     length += segment.length
     if segment.can_interrupt_after { break }
   }
