@@ -10,7 +10,7 @@ must only panic explicitly
 
 import ./entry { Entry, Playing }
 import ./item as items { Position }
-import ./reservations { Reservations }
+import ./reservations { Reservations, Reserved, reserved_by, same_until_one_opens }
 import ./rules { Turn }
 import ./update
 import ./wording
@@ -211,29 +211,50 @@ pub fn Announcer.advance(edit self, now: MonotonicTime) -> Update {
       and (playing.ends_at - @now).micros() == wording.playing_time(start.segments)
   }
 
-  // What starts was waiting. It resumes from where it was cut if it can, and otherwise restarts.
+  // What starts was waiting, or has just been stopped for a reservation. It resumes from where it
+  // was cut if it can, and otherwise restarts.
   claim if result.start is some(start) {
     @returning() is some(entry)
-      and (old @waiting).has(entry)
+      and ((old @waiting).has(entry) or (old self).is_cleared_into(entry, result.stop, @now))
       and rules.picks_up_right(start, entry.item, entry.interrupted_at, @now)
   }
 
-  // An item stops early only at a permitted boundary, for a strictly more urgent one that starts.
+  // What starts isn't held, and is judged from the place where it does start.
+  claim if result.start is not none and @playing is some(playing) {
+    spec end = rules.micros(@now) + rules.first_stretch(playing.entry.item, playing.from)
+    not (old self).reserved_at(@now).is_in_the_way(playing.entry.item.urgency, end)
+  }
+
+  claim @reserved_at(@now) == (old self).reserved_at(@now)
+
+  // An item stops early only at a permitted boundary, for a strictly more urgent one. That starts,
+  // or else it's the most urgent of those whose reservations the next stretch is in the way of.
   claim if result.stop is some(stop) and old @playing is some(stopped) {
     match stop.reason {
       :finished => stopped.ends_at <= @now
-      :interrupted(by) => result.start?.id == by
-        and @now < stopped.ends_at
-        and @playing is some(playing)
-        and playing.entry.item.urgency > stopped.entry.item.urgency
-        and any segment: Int { stopped.turn().is_at_boundary(segment, @now, @tolerance) }
+      :interrupted(by) => @now < stopped.ends_at
+        and stopped.turn().cut_point(@now, @tolerance) is some(cut)
+        and if @playing is some(playing)
+            and playing.entry.item.urgency > stopped.entry.item.urgency {
+              result.start?.id == by
+            } else {
+              (old self).reserved_at(@now).is_most_urgent_blocked(
+                by,
+                stopped.entry.item.urgency,
+                stopped.turn().stretch_end(cut.segment),
+              )
+            }
     }
   }
 
-  // At a permitted boundary, a more urgent item that could start does stop the one that's playing.
+  // At a permitted boundary, the playing item does stop if its next stretch is in the way.
+  claim if (old self).must_clear_at(@now) { result.stop is not none }
+
+  // It also stops there for a more urgent item that could start, and isn't held.
   claim if old @playing is some(playing) {
     every rival in old @waiting, segment: Int {
       if rules.is_ready(rival.item, rival.interrupted_at, @now)
+          and not (old self).reserved_at(@now).holds(rival, @now)
           and rival.item.urgency > playing.entry.item.urgency
           and playing.turn().is_at_boundary(segment, @now, @tolerance) {
         result.stop is not none and result.start is not none
@@ -249,14 +270,15 @@ pub fn Announcer.advance(edit self, now: MonotonicTime) -> Update {
     if rules.reason_not_to_return(item, stopped.outdated, by, cut, @now) is some(reason) {
       result.dropped.has(Drop { id, reason })
     } else {
-      @is_waiting(id, item, cut)
+      @is_waiting(id, item, cut) or result.start?.id == id
     }
   }
 
-  // The line isn't silent while something could start, and nothing more urgent was passed over.
+  // The line isn't silent while something could start, and nothing more urgent was passed over,
+  // unless it's held.
   claim if @playing is none or result.start is not none {
     every entry in @waiting {
-      if entry.item.not_before <= @now {
+      if entry.item.not_before <= @now and not @reserved_at(@now).holds(entry, @now) {
         @playing is some(playing) and entry.item.urgency <= playing.entry.item.urgency
       }
     }
@@ -294,21 +316,16 @@ pub fn Announcer.advance(edit self, now: MonotonicTime) -> Update {
 
   @now = max(@now, now)
   reservations = Reservations(@waiting, @now, @tolerance)
-  var stop = @stop_if_finished(), start: Start? = none
-  if @playing is some(playing) and playing.cut_point(@now, @tolerance) is some(segment) {
-    if next_in_line(@waiting, reservations, @now) is some(index)
-        and playing.yields_to(@waiting[index]) {
-      rival = @waiting.remove(index)
-      stop = @interrupt(segment, rival.id)
-      start = @play(rival)
-    } else if reservations.first_blocked(playing.entry.item.urgency, playing.stretch_end(@now))
-        is some(id) {
-      stop = @interrupt(segment, id)
-    }
+  stop = @stop_if_due(reservations)
+  prove every entry in @waiting {
+    (old @waiting).has(entry) or (old self).is_cleared_into(entry, stop, @now)
   }
 
-  if @playing is none and next_in_line(@waiting, reservations, @now) is some(index) {
-    start = @play(@waiting.remove(index))
+  start = @start_if_free(reservations)
+
+  prove if start is not none {
+    @returning() is some(entry)
+      and ((old @waiting).has(entry) or (old self).is_cleared_into(entry, stop, @now))
   }
 
   // Only an item that finished has left so far. The proof is slow without this step.
@@ -328,18 +345,93 @@ pub fn Announcer.advance(edit self, now: MonotonicTime) -> Update {
   Update { stop, start, dropped, wake_at: @wake_at(reservations) }
 }
 
-fn Announcer.stop_if_finished(edit self) -> Stop? {
+// Stops the playing item if it has finished, or if it has to give way at a boundary.
+fn Announcer.stop_if_due(edit self, reservations: Reservations) -> Stop? {
+  proved require reservations.all == @reserved_at(@now)
+  claim @now == old @now and @tolerance == old @tolerance and @submitted == old @submitted
+  claim @reserved_at(@now) == (old self).reserved_at(@now)
+  claim every id: Id {
+    (old self).copies(id) == @copies(id) + Int(result == Stop { id, reason: :finished })
+  }
+
+  claim every subject: Text { @live_on(subject) <= (old self).live_on(subject) }
+  claim every drop in old @dropped { @dropped.has(drop) }
+  claim every entry in old @waiting { @waiting.has(entry) }
+  claim every entry in @waiting {
+    (old @waiting).has(entry) or (old self).is_cleared_into(entry, result, @now)
+  }
+
+  claim if result is none {
+    identical(self, old self)
+      and rules.is_before(@now, @playing?.ends_at)
+      and not @must_clear_at(@now)
+      and (@playing is none or not (@next_up() is some(rival) and @is_open_to(rival.item, @now)))
+  }
+
+  claim if result is some(stop) {
+    @playing is none
+      and old @playing is some(stopped)
+      and stop.id == stopped.entry.id
+      and (stop.reason is :finished) == (stopped.ends_at <= @now)
+  }
+
+  claim if result?.reason is some(:interrupted(by)) and old @playing is some(stopped) {
+    spec urgency = stopped.entry.item.urgency
+    stopped.turn().cut_point(@now, @tolerance) is some(cut)
+      and if @next_up() is some(rival) and rival.item.urgency > urgency {
+        rival.id == by and (old @waiting).has(rival)
+      } else {
+        reservations.all.is_most_urgent_blocked(
+          by,
+          urgency,
+          stopped.turn().stretch_end(cut.segment),
+        )
+      }
+  }
+
+  claim if result?.reason is some(:interrupted(by)) and old @playing is some(stopped) {
+    spec id = stopped.entry.id
+    if stopped.outdated is some(reason) {
+      @dropped.has(Drop { id, reason })
+    } else if stopped.entry.item.when_interrupted is :drop {
+      @dropped.has(Drop { id, reason: :interrupted(by) })
+    } else {
+      @is_waiting(id, stopped.entry.item, stopped.turn().cut_point(@now, @tolerance))
+    }
+  }
+
   playing = try @playing
-  if @now < playing.ends_at { return none }
-  stop = Stop { id: playing.entry.id, reason: :finished }
-  @playing = none
-  stop
+  if @now >= playing.ends_at {
+    stop = Stop { id: playing.entry.id, reason: :finished }
+    @playing = none
+    return stop
+  }
+
+  segment = try playing.cut_point(@now, @tolerance)
+  if next_in_line(@waiting, reservations, @now) is some(index)
+      and playing.yields_to(@waiting[index]) {
+    return @interrupt(segment, @waiting[index].id)
+  }
+
+  @interrupt(
+    segment,
+    try reservations.first_blocked(playing.entry.item.urgency, playing.stretch_end(@now)),
+  )
 }
 
 // Stops the playing item before this segment, and drops it or queues it ahead of its equals.
 fn Announcer.interrupt(edit self, segment: Size, by: Id) -> Stop {
-  proved require @playing is some(playing) and playing.has_segment_after_first(segment)
+  proved require @playing is some(playing)
+    and playing.has_segment_after_first(segment)
+    and playing.entry.item.has_opened(@now)
   claim every id: Id { @copies(id) == (old self).copies(id) }
+  claim @reserved_at(@now) == (old self).reserved_at(@now)
+
+  claim if (old self).next_up() is some(rival)
+      and old @playing is some(stopped)
+      and stopped.yields_to(rival) {
+    @next_up() == rival
+  }
 
   playing = @playing.take() else panic("only a playing item has a cut point")
   id = playing.entry.id
@@ -349,15 +441,41 @@ fn Announcer.interrupt(edit self, segment: Size, by: Id) -> Stop {
     @dropped.push(Drop { id, reason: :interrupted(by) })
   } else {
     @waiting.insert(0, playing.interrupted_before(segment))
+    proof choice_after_insert(@waiting[0], old @waiting, @reserved_at(@now), @now)
   }
 
   Stop { id, reason: :interrupted(by) }
 }
 
-fn Announcer.play(edit self, take entry: Entry) -> Start {
-  proved require entry.can_start(@now)
+fn Announcer.start_if_free(edit self, reservations: Reservations) -> Start? {
+  proved require reservations.all == @reserved_at(@now)
+  claim identical(self, Announcer { ..old self, playing: @playing, waiting: @waiting })
+  claim @reserved_at(@now) == (old self).reserved_at(@now)
+  claim every id: Id { @copies(id) == (old self).copies(id) }
+  claim every subject: Text { @live_on(subject) == (old self).live_on(subject) }
+  claim every entry in @waiting { (old @waiting).has(entry) }
+  claim every entry in old @waiting {
+    @waiting.has(entry) or (result is not none and @returning() == entry)
+  }
 
-  playing = Playing(entry, @now)
+  claim (result is not none) == (old @playing is none and (old self).next_up() is not none)
+  claim if result is none { identical(self, old self) }
+  claim if result is some(start) {
+    @playing is some(playing)
+      and playing.outdated is none
+      and (old self).next_up() == playing.entry
+      and start.id == playing.entry.id
+      and rules.is_right_start(start, playing.entry.item, @now)
+      and rules.picks_up_right(start, playing.entry.item, playing.entry.interrupted_at, @now)
+      and playing.started_at == @now
+      and playing.from == Position { wording: start.wording, segment: start.first_segment }
+      and playing.from == rules.start_point(playing.entry.item, playing.entry.interrupted_at, @now)
+      and (playing.ends_at - @now).micros() == wording.playing_time(start.segments)
+  }
+
+  if @playing is not none { return none }
+  index = try next_in_line(@waiting, reservations, @now)
+  playing = Playing(@waiting.remove(index), @now)
   start = playing.start_instruction()
   @playing = playing
   start
@@ -370,6 +488,7 @@ fn Announcer.drop_stale(edit self) {
   claim every entry in old @waiting { entry.is_stale(@now) or @waiting.has(entry) }
   claim every id: Id { @copies(id) == (old self).copies(id) }
   claim every drop in old @dropped { @dropped.has(drop) }
+  claim @reserved_at(@now) == (old self).reserved_at(@now)
   claim @dropped == old @dropped or any entry in old @waiting { entry.is_stale(@now) }
   claim every entry in old @waiting {
     if rules.lapse(entry.item, entry.interrupted_at, @now) is some(reason) {
@@ -396,28 +515,58 @@ fn Announcer.drop_stale(edit self) {
 // Returns the earliest time at which there could be something to report.
 fn Announcer.wake_at(self, reservations: Reservations) -> MonotonicTime? {
   proved require every entry in @waiting { not entry.is_stale(@now) }
+  proved require reservations.all == @reserved_at(@now)
   claim if @is_quiet_at(@now) { rules.is_before(@now, result) }
   claim if result is some(time) { @has_event_at(time) }
+  claim if result is none { @playing is none and @waiting.is_empty() }
   claim every later: MonotonicTime {
     if @is_quiet_at(@now) and @now <= later and rules.is_before(later, result) {
       @is_quiet_at(later)
     }
   }
 
-  // A held item is released when a reserving item's window opens, or by a change of wording.
-  var times = @waiting.map(entry => {
-    is_held_back = @is_contender(entry) and reservations.holds(entry, @now)
-    if is_held_back { entry.plan_expiry(@now) } else { entry.next_change(@now) }
-  })
+  var times = @waiting.map(entry => @next_change(entry, reservations))
+  if @playing is some(playing) { times.push(@next_stop(playing, reservations)) }
+  earliest = times.min()
 
-  if @playing is some(playing) {
-    times.push(playing.ends_at)
-    has_rival = @waiting.any(entry => @is_contender(entry) and not reservations.holds(entry, @now))
-    if has_rival and playing.next_boundary(@now) is some(at) { times.push(at) }
-    if reservations.last_chance(playing) is some(at) and at > @now { times.push(at) }
+  prove every later: MonotonicTime {
+    if @is_quiet_at(@now) and @now <= later and rules.is_before(later, earliest) {
+      @is_quiet_at(later)
+    }
+  } by {
+    prove every entry in @waiting { @is_unchanged_at(entry, later) }
+    prove @is_playing_on_at(later)
+    stays_quiet(self, later)
   }
 
-  times.min()
+  earliest
+}
+
+// Returns when an entry's window opens or it goes stale. If it's held, a change of wording may
+// release it sooner. So may another entry's window, but that entry asks for its own wake time.
+fn Announcer.next_change(self, entry: Entry, reservations: Reservations) -> MonotonicTime {
+  proved require not entry.is_stale(@now) and reservations.all == @reserved_at(@now)
+  claim result > @now and @changes_at(entry, result)
+  claim every later: MonotonicTime {
+    if @now <= later < result { @is_unchanged_at(entry, later) }
+  }
+
+  is_held = @is_contender(entry) and reservations.holds(entry, @now)
+  if is_held { entry.plan_expiry(@now) } else { entry.next_change(@now) }
+}
+
+// Returns when the playing item ends, or the first boundary at which it might have to stop.
+fn Announcer.next_stop(self, playing: Playing, reservations: Reservations) -> MonotonicTime {
+  proved require @playing == playing and reservations.all == @reserved_at(@now)
+  claim result <= playing.ends_at and playing.turn().has_event_at(result)
+  claim if @now < playing.ends_at { @now < result }
+  claim every later: MonotonicTime {
+    if @now <= later < result { @is_playing_on_at(later) }
+  }
+
+  has_rival = @waiting.any(entry => @is_contender(entry) and not reservations.holds(entry, @now))
+  if has_rival { return playing.stretch_end(@now) }
+  if reservations.last_chance(playing) is some(at) and at > @now { at } else { playing.ends_at }
 }
 
 // Whether an entry's window is open, and it's more urgent than anything that's playing.
@@ -428,15 +577,20 @@ fn Announcer.is_contender(self, entry: Entry) -> Bool {
 
 // Returns the index of the first of the most urgent entries that could start now, and aren't held.
 fn next_in_line(waiting: [Entry], reservations: Reservations, now: MonotonicTime) -> Int? {
-  claim if result is some(index) { 0 <= index < waiting.size and waiting[index].can_start(now) }
-  claim every entry in waiting {
-    if entry.can_start(now) {
-      result is some(index) and entry.item.urgency <= waiting[index].item.urgency
-    }
+  claim if result is some(index) {
+    0 <= index < waiting.size and first_choice(waiting, reservations.all, now) == waiting[index]
+  } else {
+    first_choice(waiting, reservations.all, now) is none
   }
 
   var best: Int? = none
   for index, entry in waiting {
+    invariant if best is some(other) {
+      0 <= other < index and first_choice(waiting[..index], reservations.all, now) == waiting[other]
+    } else {
+      first_choice(waiting[..index], reservations.all, now) is none
+    }
+
     if best is some(other) and waiting[other].item.urgency >= entry.item.urgency { continue }
     if entry.can_start(now) and not reservations.holds(entry, now) { best = index }
   }
@@ -478,17 +632,101 @@ internal spec fn Announcer.is_leaving(self, id: Id, reason: DropReason) -> Bool 
 
 // Whether there would be nothing to stop, start or drop at this time.
 internal spec fn Announcer.is_quiet_at(self, time: MonotonicTime) -> Bool {
-  @dropped.is_empty() and rules.is_before(time, @playing?.ends_at) and every entry in @waiting {
-    rules.has_time(entry.item, entry.interrupted_at, time)
-      and not (entry.item.not_before <= time and @is_open_to(entry.item, time))
+  @dropped.is_empty()
+    and rules.is_before(time, @playing?.ends_at)
+    and not @must_clear_at(time)
+    and every entry in @waiting {
+      rules.has_time(entry.item, entry.interrupted_at, time)
+        and not (entry.item.not_before <= time
+          and @is_open_to(entry.item, time)
+          and not @reserved_at(time).holds(entry, time))
+    }
+}
+
+internal spec fn Announcer.reserved_at(self, time: MonotonicTime) -> Reserved {
+  reserved_by(@waiting, time, @tolerance)
+}
+
+// Whether the playing item is at a usable boundary, and its next stretch is in the way.
+internal spec fn Announcer.must_clear_at(self, time: MonotonicTime) -> Bool {
+  turn = @turn() else return false
+  any segment: Int {
+    turn.is_at_boundary(segment, time, @tolerance)
+      and @reserved_at(time).is_in_the_way(turn.item.urgency, turn.stretch_end(segment))
   }
 }
 
+// Whether this stop interrupts the playing item, and leaves it waiting as this entry.
+internal spec fn Announcer.is_cleared_into(
+  self,
+  entry: Entry,
+  stop: Stop?,
+  time: MonotonicTime,
+) -> Bool {
+  stop?.reason is some(:interrupted(_))
+    and @returning() is some(stopped)
+    and stopped.item.when_interrupted is not :drop
+    and entry.id == stopped.id
+    and entry.item == stopped.item
+    and entry.interrupted_at == @turn()?.cut_point(time, @tolerance)
+}
+
 // Whether this is exactly when the playing item ends or reaches a permitted boundary, or a waiting
-// item's window opens or its time runs out.
+// item's window opens or its time runs out, or a held item's window forces another wording.
 spec fn Announcer.has_event_at(self, time: MonotonicTime) -> Bool {
   (@turn() is some(turn) and turn.has_event_at(time))
-    or any entry in @waiting { rules.changes_at(entry.item, entry.interrupted_at, time) }
+    or any entry in @waiting { @changes_at(entry, time) }
+}
+
+spec fn Announcer.changes_at(self, entry: Entry, time: MonotonicTime) -> Bool {
+  rules.changes_at(entry.item, entry.interrupted_at, time)
+    or (@reserved_at(@now).holds(entry, @now)
+      and rules.is_reworded_at(entry.item, entry.interrupted_at, time))
+}
+
+// Whether an entry won't have opened or gone stale by then, or changed wording if that matters.
+spec fn Announcer.is_unchanged_at(self, entry: Entry, later: MonotonicTime) -> Bool {
+  opaque
+
+  rules.has_time(entry.item, entry.interrupted_at, later)
+    and entry.item.has_opened(later) == entry.item.has_opened(@now)
+    and if @is_contender(entry) and @reserved_at(@now).holds(entry, @now) {
+      rules.start_point(entry.item, entry.interrupted_at, later)
+        == rules.start_point(entry.item, entry.interrupted_at, @now)
+    } else {
+      true
+    }
+}
+
+// Whether the playing item won't have ended by then, or reached a new boundary that matters.
+spec fn Announcer.is_playing_on_at(self, later: MonotonicTime) -> Bool {
+  opaque
+
+  playing = @playing else return true
+  turn = playing.turn()
+  reserved = @reserved_at(@now)
+  later < playing.ends_at and every segment: Int {
+    if turn.is_at_boundary(segment, later, @tolerance)
+        and not turn.is_at_boundary(segment, @now, @tolerance) {
+      (every entry in @waiting { not @is_contender(entry) or reserved.holds(entry, @now) })
+        and (not reserved.is_in_the_way(turn.item.urgency, turn.stretch_end(segment))
+          or reserved.is_in_the_way(turn.item.urgency, rules.micros(later)))
+    }
+  }
+}
+
+proof fn stays_quiet(line: Announcer, later: MonotonicTime) {
+  require line.is_quiet_at(line.now) and line.now <= later and line.is_playing_on_at(later)
+  require every entry in line.waiting { line.is_unchanged_at(entry, later) }
+  claim line.is_quiet_at(later)
+
+  spec reserved = line.reserved_at(line.now)
+  same_until_one_opens(line.waiting, line.now, later, line.tolerance)
+  prove line.reserved_at(later) == reserved
+  prove not line.must_clear_at(later)
+  prove every entry in line.waiting {
+    if line.is_contender(entry) and reserved.holds(entry, line.now) { reserved.holds(entry, later) }
+  }
 }
 
 // Whether the line is free, or at a boundary where this item is urgent enough to interrupt.
@@ -500,8 +738,55 @@ spec fn Announcer.is_open_to(self, item: Item, time: MonotonicTime) -> Bool {
 
 // Whether each subject has at most one item that could yet start, resume or restart.
 internal spec fn Announcer.has_one_per_subject(self) -> Bool {
-  every subject: Text {
-    @waiting_on(subject) + Int(@returning()?.item.subject == subject) <= 1
+  every subject: Text { @live_on(subject) <= 1 }
+}
+
+spec fn Announcer.live_on(self, subject: Text) -> Int {
+  @waiting_on(subject) + Int(@returning()?.item.subject == subject)
+}
+
+// The entry that would start if the line were free.
+spec fn Announcer.next_up(self) -> Entry? { first_choice(@waiting, @reserved_at(@now), @now) }
+
+// The first of the most urgent entries that could start, and aren't held.
+spec fn first_choice(waiting: [Entry], reserved: Reserved, now: MonotonicTime) -> Entry? {
+  opaque
+
+  claim if result is some(chosen) {
+    waiting.has(chosen) and is_free_to_start(chosen, reserved, now)
+  }
+
+  claim every entry in waiting {
+    if is_free_to_start(entry, reserved, now) {
+      result is some(chosen) and entry.item.urgency <= chosen.item.urgency
+    }
+  }
+
+  last = waiting.last() else return none
+  best = first_choice(waiting[..waiting.size - 1], reserved, now)
+  is_beaten = best is some(other) and other.item.urgency >= last.item.urgency
+  if is_beaten or not is_free_to_start(last, reserved, now) { best } else { last }
+}
+
+spec fn is_free_to_start(entry: Entry, reserved: Reserved, now: MonotonicTime) -> Bool {
+  rules.is_ready(entry.item, entry.interrupted_at, now) and not reserved.holds(entry, now)
+}
+
+// An entry that's put first in the queue doesn't get ahead of one that's more urgent.
+proof fn choice_after_insert(
+  first: Entry,
+  waiting: [Entry],
+  reserved: Reserved,
+  now: MonotonicTime,
+) {
+  claim if first_choice(waiting, reserved, now) is some(chosen)
+      and chosen.item.urgency > first.item.urgency {
+    first_choice([first] + waiting, reserved, now) == chosen
+  }
+
+  if waiting.size > 0 {
+    choice_after_insert(first, waiting[..waiting.size - 1], reserved, now)
+    prove ([first] + waiting)[..waiting.size] == [first] + waiting[..waiting.size - 1]
   }
 }
 

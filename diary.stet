@@ -9,6 +9,7 @@ internal spec data Diary {
   tolerance: Duration,
   now: MonotonicTime = MonotonicTime.distant_past(),
   items: List<Item> = [],  // An item's index is its id.
+  withdrawn: List<Id> = [],
   turn: Turn? = none,
 
   // The diary follows one item closely. The claims hold whichever item that is.
@@ -34,7 +35,9 @@ internal spec fn Diary.after_submit(self, item: Item) -> Diary {
 }
 
 internal spec fn Diary.after_withdraw(self, id: Id) -> Diary {
-  if id == @watched { Diary { ..self, standing: @standing.outdated(:withdrawn) } } else { self }
+  withdrawn = if 0 <= Int(id) < @items.size { @withdrawn + [id] } else { @withdrawn }
+  standing = if id == @watched { @standing.outdated(:withdrawn) } else { @standing }
+  Diary { ..self, withdrawn, standing }
 }
 
 spec fn Standing.outdated(self, reason: DropReason) -> Standing {
@@ -67,16 +70,31 @@ spec fn Diary.turn_after(self, update: Update) -> Turn? {
   Turn { id: start.id, item: try @items.get(Int(start.id)), from, began: @now }
 }
 
+// Whether this item has been submitted, and neither withdrawn nor replaced.
+internal spec fn Diary.is_wanted(self, id: Id) -> Bool {
+  rules.is_current(@items, id) and not @withdrawn.has(id)
+}
+
+// Whether this item's reservation stands, and a stretch that ends then is in its way.
+internal spec fn Diary.is_in_way_of(self, id: Id, urgency: Int, end: Int) -> Bool {
+  item = @items.get(Int(id)) else return false
+  @is_wanted(id)
+    and rules.has_reservation(item, @now)
+    and rules.is_in_way_of(item, urgency, end, @tolerance)
+}
+
 // Whether the playing item finishes exactly if its time is up, and otherwise stops only at a
-// permitted boundary, for a strictly more urgent item that starts.
+// permitted boundary, for a strictly more urgent item. That starts, or has a reservation that the
+// next stretch is in the way of.
 internal spec fn Diary.is_right_stop(self, update: Update) -> Bool {
   turn = @turn else return update.stop is none
   stop = update.stop else return update.start is none and turn.micros_left(@now) > 0
   stop.id == turn.id and match stop.reason {
     :finished => turn.micros_left(@now) <= 0
     :interrupted(by) => turn.micros_left(@now) > 0
-      and @cut_point() is not none
-      and update.start?.id == by
+      and @cut_point() is some(cut)
+      and (update.start?.id == by
+        or @is_in_way_of(by, turn.item.urgency, turn.stretch_end(cut.segment)))
       and @items.get(Int(by)) is some(rival)
       and rival.urgency > turn.item.urgency
   }
@@ -88,28 +106,54 @@ internal spec fn Diary.keeps_ties(self, update: Update) -> Bool {
   update.stop is none or not turn.is_inside_tie(@now)
 }
 
-// Whether the item only starts if it's waiting, and from the right place in the right wording.
+// Whether the item only starts if it's waiting, or has just been stopped for a reservation, and
+// from the right place in the right wording.
 internal spec fn Diary.is_right_start(self, update: Update) -> Bool {
   start = update.start else return true
+  was_cleared = @standing is :playing(none) and update.stop?.reason is some(:interrupted(_))
+  standing: Standing = if was_cleared { :waiting(@cut_point()) } else { @standing }
   start.id != @watched
-    or (@standing is :waiting(cut)
+    or (standing is :waiting(cut)
       and @item() is some(item)
       and rules.is_right_start(start, item, @now)
       and rules.picks_up_right(start, item, cut, @now))
 }
 
-// Whether the item gets the line when it's due to. If it's ready, and the line is free or at a
-// boundary that it may use, then it starts, or else one that's at least as urgent does.
+// Whether the item's reservation is respected. Nothing starts with a stretch that's in its way, or
+// carries on into one from a usable boundary.
+internal spec fn Diary.keeps_reservation(self, update: Update) -> Bool {
+  :waiting(_) = @standing else return true
+  item = @item() else return false
+  turn = @turn_after(update) else return true
+  end = if update.start is not none {
+    rules.micros(@now) + rules.first_stretch(turn.item, turn.from)
+  } else if @cut_point() is some(cut) {
+    turn.stretch_end(cut.segment)
+  } else {
+    rules.micros(@now)
+  }
+
+  not (rules.has_reservation(item, @now)
+    and rules.is_in_way_of(item, turn.item.urgency, end, @tolerance))
+}
+
+// Whether the item gets the line when it's due to. If it's ready and isn't held, and the line is
+// free or at a boundary that it may use, then it starts, or else one that's at least as urgent
+// does.
 internal spec fn Diary.is_not_passed_over(self, update: Update) -> Bool {
   :waiting(cut) = @standing else return true
   item = @item() else return false
   has_chance = if @turn is some(turn) {
-    turn.micros_left(@now) <= 0 or (item.urgency > turn.item.urgency and @cut_point() is not none)
+    update.stop is not none
+      or turn.micros_left(@now) <= 0
+      or (item.urgency > turn.item.urgency and @cut_point() is not none)
   } else {
     true
   }
 
   if not (has_chance and rules.is_ready(item, cut, @now)) { return true }
+  end = rules.first_stretch_end(item, cut, @now)
+  if any id: Id { @is_in_way_of(id, item.urgency, end) } { return true }
   update.start is some(start)
     and @items.get(Int(start.id)) is some(chosen)
     and chosen.urgency >= item.urgency

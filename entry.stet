@@ -51,6 +51,7 @@ internal fn Entry.next_change(self, now: MonotonicTime) -> MonotonicTime {
 // be able to play right through, or starting it would be wasted.
 internal fn Entry.first_stretch_end(self, now: MonotonicTime) -> MonotonicTime {
   proved require @can_start(now)
+  claim rules.micros(result) == rules.first_stretch_end(@item, @interrupted_at, now)
 
   from = @plan(now) else panic("an entry that can start has a plan")
   wording = @item.wordings[from.wording]
@@ -65,6 +66,14 @@ internal fn Entry.first_stretch_end(self, now: MonotonicTime) -> MonotonicTime {
 // Returns when what it would play now no longer fits, so that it changes wording or goes stale.
 internal fn Entry.plan_expiry(self, now: MonotonicTime) -> MonotonicTime {
   proved require @can_start(now)
+  claim result > now and rules.is_reworded_at(@item, @interrupted_at, result)
+  claim every later: MonotonicTime {
+    if now <= later < result {
+      rules.has_time(@item, @interrupted_at, later)
+        and rules.start_point(@item, @interrupted_at, later)
+          == rules.start_point(@item, @interrupted_at, now)
+    }
+  }
 
   from = @plan(now) else panic("an entry that can start has a plan")
   @item.finish_by - @length_from(from) + 1us
@@ -72,6 +81,8 @@ internal fn Entry.plan_expiry(self, now: MonotonicTime) -> MonotonicTime {
 
 // Returns where the item would start from, or none if it can no longer finish in its window.
 fn Entry.plan(self, now: MonotonicTime) -> Position? {
+  claim result == rules.start_point(@item, @interrupted_at, now)
+
   if @resume_point() is some(position) and @length_from(position) <= @item.time_left(now) {
     return position
   }
@@ -99,7 +110,7 @@ internal type Playing {
   // Being replaced or withdrawn doesn't stop an item, but does keep it from coming back.
   pub outdated: DropReason? = none,
 }
-  claim is_inside(@from, @entry.item)
+  claim is_inside(@from, @entry.item) and @entry.item.not_before <= @started_at
   claim (@ends_at - @started_at).micros()
     == playing_time(@entry.item.wordings[@from.wording].segments[@from.segment..])
   claim every boundary in @boundaries {
@@ -170,6 +181,15 @@ internal fn Playing.next_boundary(self, now: MonotonicTime) -> MonotonicTime? {
 
 // Returns when the stretch that's under way ends. At a boundary, that's the one that follows it.
 internal fn Playing.stretch_end(self, now: MonotonicTime) -> MonotonicTime {
+  claim result <= @ends_at and @turn().has_event_at(result)
+  claim every segment: Int, tolerance: Duration {
+    if @turn().is_at_boundary(segment, now, tolerance) {
+      rules.micros(result) == @turn().stretch_end(segment)
+    }
+  }
+
+  proof time_only_grows(@entry.item.wordings[@from.wording], @from.segment)
+
   @next_boundary(now) else @ends_at
 }
 
@@ -182,6 +202,28 @@ internal fn Playing.interrupted_before(take self, segment: Size) -> Entry {
 
 internal spec fn Playing.has_segment_after_first(self, segment: Int) -> Bool {
   0 < segment < @entry.item.wordings[@from.wording].segments.size
+}
+
+// The boundaries that are listed are those of the turn, and no stretch runs past a later one.
+internal proof fn boundaries_end_stretches(playing: Playing) {
+  claim every boundary in playing.boundaries {
+    playing.turn().is_at_boundary(boundary.next_segment, boundary.at, 0s)
+  }
+
+  claim every segment: Int, now: MonotonicTime, tolerance: Duration {
+    if playing.turn().is_at_boundary(segment, now, tolerance) {
+      playing.turn().stretch_end(segment) <= rules.micros(playing.ends_at)
+        and (any boundary in playing.boundaries {
+          boundary.next_segment == segment and boundary.at <= now
+        })
+        and every boundary in playing.boundaries {
+          boundary.next_segment <= segment
+            or playing.turn().stretch_end(segment) <= rules.micros(boundary.at)
+        }
+    }
+  }
+
+  time_only_grows(playing.entry.item.wordings[playing.from.wording], playing.from.segment)
 }
 
 spec fn is_inside(position: Position, item: Item) -> Bool {

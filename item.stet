@@ -1,5 +1,6 @@
 // What a caller submits, and the rules that concern one item alone.
 
+import ./rules
 import ./wording { Wording }
 
 pub data Item {
@@ -54,9 +55,16 @@ internal fn Item.longest_fitting(self, now: MonotonicTime) -> Int? {
       }
   }
 
+  claim result == rules.longest_fit(self, max(now, @not_before))
+
   time_left = @time_left(now)
   var best: Int? = none
   for index, wording in @wordings {
+    invariant if best is some(other) {
+      0 <= other < index
+        and every earlier in @wordings[..other] { earlier.length != @wordings[other].length }
+    }
+
     if wording.length > time_left { continue }
     if best is some(other) and @wordings[other].length >= wording.length { continue }
     best = index
@@ -69,6 +77,10 @@ internal fn Item.could_ever_fit(self) -> Bool { @longest_fitting(@not_before) is
 
 // Returns when the line has to be clear for this item, or none if it has no standing reservation.
 internal fn Item.clear_by(self, now: MonotonicTime, tolerance: Duration) -> MonotonicTime? {
+  proved require tolerance >= 0s
+  claim (result is not none) == rules.has_reservation(self, now)
+  claim if result is some(time) { rules.micros(time) == rules.clear_by(self, tolerance) }
+
   if not @reserves or @has_opened(now) { return none }
   longest = @wordings[try @longest_fitting(@not_before)]
   max(@not_before, @finish_by - longest.length - tolerance)

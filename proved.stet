@@ -77,7 +77,7 @@ pub fn starts_are_right_and_current(
   now: MonotonicTime,
 ) -> Outcome {
   claim if result.start is some(start) {
-    is_current(result.items, start.id)
+    rules.is_current(result.items, start.id)
       and rules.is_right_start(start, result.items[Int(start.id)], result.now)
   }
 
@@ -85,7 +85,7 @@ pub fn starts_are_right_and_current(
   for call in calls {
     invariant line.submitted == items.size and line.now == latest and line.has_one_per_subject()
     invariant every id: Id, item: Item {
-      if line.may_start(id, item) { is_current(items, id) and items[Int(id)] == item }
+      if line.may_start(id, item) { rules.is_current(items, id) and items[Int(id)] == item }
     }
 
     match call {
@@ -158,6 +158,7 @@ pub fn updates_follow_the_rules(
 ) -> ProofOnly<Scene> {
   claim result.diary.is_right_start(result.update)
   claim result.diary.is_not_passed_over(result.update)
+  claim result.diary.keeps_reservation(result.update)
   claim result.diary.is_right_drop(result.update)
   claim result.diary.is_right_stop(result.update)
   claim result.diary.keeps_ties(result.update)
@@ -185,8 +186,36 @@ pub fn updates_follow_the_rules(
   }
 
   proof waits_in_one_place(line, watched)
+  prove line.copies(watched) <= 1
+  prove if line.playing_id() == watched { diary.standing == :playing(line.outdated()) }
+  spec before = line
+  spec seen = diary.at(now)
   update = line.advance(now)
   proof waits_in_one_place(line, watched)
+  proof if diary.standing is :waiting(cut) and diary.item() is some(item) {
+    reservations_agree(
+      before,
+      diary,
+      now,
+      item.urgency,
+      rules.first_stretch_end(item, cut, seen.now),
+    )
+  }
+
+  proof if diary.turn is some(turn) and turn.cut_point(seen.now, tolerance) is some(cut) {
+    reservations_agree(before, diary, now, turn.item.urgency, turn.stretch_end(cut.segment))
+  }
+
+  proof if line.turn() is some(turn) {
+    reservations_agree(
+      before,
+      diary,
+      now,
+      turn.item.urgency,
+      rules.micros(seen.now) + rules.first_stretch(turn.item, turn.from),
+    )
+  }
+
   proof rules.stops_are_outside_ties(diary.turn, line.now, tolerance)
   proof_only(Scene { diary: diary.at(now), update })
 }
@@ -199,8 +228,9 @@ spec fn agrees(line: Announcer, diary: Diary) -> Bool {
     and line.turn() == diary.turn
     and line.has_one_per_subject()
     and line.has_distinct_ids()
+    and (every id in diary.withdrawn { 0 <= Int(id) < diary.items.size })
     and every id: Id, item: Item {
-      if line.may_start(id, item) { diary.items.get(Int(id)) == item }
+      if line.may_start(id, item) { diary.items.get(Int(id)) == item and diary.is_wanted(id) }
     }
 }
 
@@ -217,8 +247,37 @@ spec fn agrees_on_watched(line: Announcer, diary: Diary) -> Bool {
   }
 }
 
-spec fn is_current(items: [Item], id: Id) -> Bool {
-  0 <= Int(id) < items.size and every later in Int(id) + 1..items.size {
-    not rules.same_subject(items[Int(id)], items[later])
+// The announcer and the diary agree on which reservations a stretch is in the way of.
+proof fn reservations_agree(
+  line: Announcer,
+  diary: Diary,
+  now: MonotonicTime,
+  urgency: Int,
+  end: Int,
+) {
+  require agrees(line, diary) and agrees_on_watched(line, diary)
+
+  spec seen = diary.at(now)
+  spec reserved = line.reserved_at(seen.now)
+  claim if reserved.is_in_the_way(urgency, end) {
+    any id: Id { seen.is_in_way_of(id, urgency, end) }
+  }
+
+  claim every id: Id {
+    if reserved.is_most_urgent_blocked(id, urgency, end) { seen.is_in_way_of(id, urgency, end) }
+  }
+
+  claim if diary.standing is :waiting(_) and diary.item() is some(item) {
+    if rules.has_reservation(item, seen.now)
+        and rules.is_in_way_of(item, urgency, end, diary.tolerance) {
+      reserved.is_in_the_way(urgency, end)
+    }
+  }
+
+  prove every entry in reserved.entries { line.may_start(entry.id, entry.item) }
+  prove every entry in reserved.entries {
+    if rules.is_in_way_of(entry.item, urgency, end, line.tolerance) {
+      seen.is_in_way_of(entry.id, urgency, end)
+    }
   }
 }

@@ -1,6 +1,7 @@
 // The reservations that stand at one moment, and which of them a stretch would be in the way of.
 
-import ./entry { Entry, Playing }
+import ./entry { Entry, Playing, boundaries_end_stretches }
+import ./rules
 import ./update { Id }
 
 data Reservation { id: Id, urgency: Int, clear_by: MonotonicTime }
@@ -10,13 +11,19 @@ internal type Reservations {
   // These are in order of urgency, and then of the queue. One is left out unless it needs the line
   // sooner than all those before it, since whatever is in its way is in the way of one of them too.
   ranked: List<Reservation>,
+
+  pub readonly all: ProofOnly<Reserved>,
 }
+  claim is_ranked(@ranked) and is_drawn_from(@ranked, @all) and covers(@ranked, @all)
 
 internal fn Reservations.new(
   waiting: [Entry],
   now: MonotonicTime,
   tolerance: Duration,
 ) -> Reservations {
+  proved require tolerance >= 0s
+  claim result.all == reserved_by(waiting, now, tolerance)
+
   var standing = waiting.filter_map(entry => {
     clear_by = try entry.item.clear_by(now, tolerance)
     Reservation { id: entry.id, urgency: entry.item.urgency, clear_by }
@@ -24,24 +31,40 @@ internal fn Reservations.new(
 
   standing.sort_with((a, b) => a.urgency > b.urgency)
 
+  spec all = reserved_by(waiting, now, tolerance)
+  prove is_drawn_from(standing, all) and covers(standing, all)
+
   var ranked = List<Reservation>()
-  for reservation in standing {
+  for index, reservation in standing {
+    invariant is_ranked(ranked)
+    invariant every kept in ranked { standing[..index].has(kept) }
+    invariant every passed in standing[..index] {
+      any kept in ranked {
+        kept.urgency >= passed.urgency and kept.clear_by <= passed.clear_by
+      }
+    }
+
     if ranked.last() is some(last) and last.clear_by <= reservation.clear_by { continue }
     ranked.push(reservation)
   }
 
-  Reservations { ranked }
+  Reservations { ranked, all: proof_only(all) }
 }
 
 // Returns the item that a stretch of this urgency is in the way of, if it ends at this time. Of
 // several, it's the most urgent, and of equals the first in the queue.
 internal fn Reservations.first_blocked(self, urgency: Int, end: MonotonicTime) -> Id? {
+  claim (result is not none) == @all.is_in_the_way(urgency, rules.micros(end))
+  claim if result is some(id) { @all.is_most_urgent_blocked(id, urgency, rules.micros(end)) }
+
   first = try @ranked.get(@ranked.partition_point(reservation => end <= reservation.clear_by))
   if first.urgency > urgency { first.id } else { none }
 }
 
 // Whether an entry could start now, but for its first stretch being in the way.
 internal fn Reservations.holds(self, entry: Entry, now: MonotonicTime) -> Bool {
+  claim result == (rules.is_ready(entry.item, entry.interrupted_at, now) and @all.holds(entry, now))
+
   not @ranked.is_empty()
     and entry.can_start(now)
     and @first_blocked(entry.item.urgency, entry.first_stretch_end(now)) is not none
@@ -50,7 +73,109 @@ internal fn Reservations.holds(self, entry: Entry, now: MonotonicTime) -> Bool {
 // Returns the last boundary that the playing item can reach without being in the way, if it can't
 // reach its end. That's where it has to stop, unless the boundary has already gone by.
 internal fn Reservations.last_chance(self, playing: Playing) -> MonotonicTime? {
+  claim if result is some(time) {
+    playing.turn().has_event_at(time)
+      and @all.is_in_the_way(playing.entry.item.urgency, rules.micros(playing.ends_at))
+  }
+
+  // No other boundary needs a stop, unless it takes a stretch that's in the way to reach it.
+  claim every segment: Int, now: MonotonicTime, tolerance: Duration {
+    spec urgency = playing.entry.item.urgency
+    if playing.turn().is_at_boundary(segment, now, tolerance)
+        and @all.is_in_the_way(urgency, playing.turn().stretch_end(segment)) {
+      (result is some(time) and time <= now and playing.turn().is_at_boundary(segment, time, 0s))
+        or @all.is_in_the_way(urgency, rules.micros(now))
+    }
+  }
+
+  proof boundaries_end_stretches(playing)
+
   urgency = playing.entry.item.urgency
   if @first_blocked(urgency, playing.ends_at) is none { return none }
   playing.boundaries.last_where(boundary => @first_blocked(urgency, boundary.at) is none)?.at
+}
+
+// The claims are written in terms of these definitions, which are never compiled.
+
+// All the entries whose reservations stand, in the order of the queue.
+internal spec data Reserved { entries: List<Entry>, tolerance: Duration }
+
+internal spec fn reserved_by(
+  waiting: [Entry],
+  now: MonotonicTime,
+  tolerance: Duration,
+) -> Reserved {
+  opaque
+
+  Reserved { entries: waiting.filter(entry => rules.has_reservation(entry.item, now)), tolerance }
+}
+
+internal spec fn Reserved.is_in_the_way(self, urgency: Int, end: Int) -> Bool {
+  opaque
+
+  any entry in @entries { rules.is_in_way_of(entry.item, urgency, end, @tolerance) }
+}
+
+// Whether a stretch is in the way of this item, and of none that's more urgent.
+internal spec fn Reserved.is_most_urgent_blocked(self, id: Id, urgency: Int, end: Int) -> Bool {
+  opaque
+
+  any entry in @entries {
+    entry.id == id
+      and rules.is_in_way_of(entry.item, urgency, end, @tolerance)
+      and not @is_in_the_way(entry.item.urgency, end)
+  }
+}
+
+internal spec fn Reserved.holds(self, entry: Entry, now: MonotonicTime) -> Bool {
+  @is_in_the_way(entry.item.urgency, rules.first_stretch_end(entry.item, entry.interrupted_at, now))
+}
+
+// Until a window opens, the same reservations stand, and none of their clear-by times has passed.
+internal proof fn same_until_one_opens(
+  waiting: [Entry],
+  now: MonotonicTime,
+  later: MonotonicTime,
+  tolerance: Duration,
+) {
+  require now <= later
+    and every entry in waiting { entry.item.has_opened(later) == entry.item.has_opened(now) }
+  claim reserved_by(waiting, later, tolerance) == reserved_by(waiting, now, tolerance)
+  claim every urgency: Int {
+    not reserved_by(waiting, now, tolerance).is_in_the_way(urgency, rules.micros(later))
+  }
+}
+
+spec fn is_ranked(ranked: [Reservation]) -> Bool {
+  opaque
+
+  every later in 0..ranked.size, earlier in 0..later {
+    ranked[earlier].urgency >= ranked[later].urgency
+      and ranked[earlier].clear_by > ranked[later].clear_by
+  }
+}
+
+// Whether each of these reservations is one that stands.
+spec fn is_drawn_from(reservations: [Reservation], all: Reserved) -> Bool {
+  opaque
+
+  every reservation in reservations {
+    any entry in all.entries {
+      entry.id == reservation.id
+        and entry.item.urgency == reservation.urgency
+        and rules.clear_by(entry.item, all.tolerance) == rules.micros(reservation.clear_by)
+    }
+  }
+}
+
+// Whether each one that stands is matched by one of these, in both urgency and clear-by time.
+spec fn covers(reservations: [Reservation], all: Reserved) -> Bool {
+  opaque
+
+  every entry in all.entries {
+    any reservation in reservations {
+      reservation.urgency >= entry.item.urgency
+        and rules.micros(reservation.clear_by) <= rules.clear_by(entry.item, all.tolerance)
+    }
+  }
 }

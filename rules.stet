@@ -3,7 +3,7 @@
 
 import ./item { Item, Position }
 import ./update { DropReason, Id, Start, Update }
-import ./wording { Segment, playing_time, time_only_grows }
+import ./wording { Segment, after_stretch, playing_time, time_only_grows }
 
 // Whether these segments stay inside the item's window, if they start now.
 internal spec fn fits(item: Item, segments: [Segment], now: MonotonicTime) -> Bool {
@@ -29,6 +29,83 @@ internal spec fn has_time(item: Item, cut: Position?, now: MonotonicTime) -> Boo
 // Whether the item could start now.
 internal spec fn is_ready(item: Item, cut: Position?, now: MonotonicTime) -> Bool {
   item.not_before <= now and has_time(item, cut, now)
+}
+
+// Returns the index of the first of the longest wordings that fit, if they start now.
+internal spec fn longest_fit(item: Item, now: MonotonicTime) -> Int? {
+  opaque
+
+  item.wordings.find_where(wording => {
+    fits(item, wording.segments, now) and every other in item.wordings {
+      not fits(item, other.segments, now)
+        or playing_time(other.segments) <= playing_time(wording.segments)
+    }
+  })
+}
+
+// Returns where the item would start from, or none if it's out of time.
+internal spec fn start_point(item: Item, cut: Position?, now: MonotonicTime) -> Position? {
+  opaque
+
+  if can_resume(item, cut, now) { return cut }
+  Position { wording: try longest_fit(item, max(now, item.not_before)), segment: 0 }
+}
+
+// Returns a time as a number, so that a playing time can be added to it.
+internal spec fn micros(time: MonotonicTime) -> Int {
+  (time - MonotonicTime.distant_past()).micros()
+}
+
+// Whether a waiting item's reservation stands.
+internal spec fn has_reservation(item: Item, now: MonotonicTime) -> Bool {
+  opaque
+
+  item.reserves and now < item.not_before and longest_fit(item, item.not_before) is not none
+}
+
+// Returns the clear-by time of an item that has a reservation.
+internal spec fn clear_by(item: Item, tolerance: Duration) -> Int {
+  opaque
+
+  claim result >= micros(item.not_before)
+
+  opens = micros(item.not_before)
+  index = longest_fit(item, item.not_before) else return opens
+  longest = item.wordings.get(index) else return opens
+  max(opens, micros(item.finish_by) - playing_time(longest.segments) - tolerance.micros())
+}
+
+// Whether a stretch of this urgency, which ends then, is in the way of an item's reservation.
+internal spec fn is_in_way_of(
+  reserving: Item,
+  urgency: Int,
+  end: Int,
+  tolerance: Duration,
+) -> Bool {
+  reserving.urgency > urgency and end > clear_by(reserving, tolerance)
+}
+
+// Returns how long the stretch is that an item is judged by, if it starts from there.
+internal spec fn first_stretch(item: Item, from: Position?) -> Int {
+  opaque
+
+  position = from else return 0
+  wording = item.wordings.get(position.wording) else return 0
+  if item.when_interrupted is not :resume { return playing_time(wording.segments) }
+  if position.segment >= wording.segments.size { return 0 }
+  playing_time(
+    wording.segments[position.segment..after_stretch(wording.segments, position.segment)]
+  )
+}
+
+// Returns when that stretch would end, if the item started now.
+internal spec fn first_stretch_end(item: Item, cut: Position?, now: MonotonicTime) -> Int {
+  micros(now) + first_stretch(item, start_point(item, cut, now))
+}
+
+// Whether this is exactly when an item's window forces it to give up the wording that it had.
+internal spec fn is_reworded_at(item: Item, cut: Position?, time: MonotonicTime) -> Bool {
+  start_point(item, cut, time - 1us) != start_point(item, cut, time)
 }
 
 // Whether this is exactly when a waiting item's window opens, or its time runs out.
@@ -133,6 +210,14 @@ internal spec fn Turn.cut_point(self, now: MonotonicTime, tolerance: Duration) -
   Position { wording: @from.wording, segment }
 }
 
+// Returns when the stretch that begins with this segment ends.
+internal spec fn Turn.stretch_end(self, segment: Int) -> Int {
+  opaque
+
+  if not (@from.segment <= segment < @segments().size) { return micros(@began) }
+  micros(@began) + playing_time(@segments()[@from.segment..after_stretch(@segments(), segment)])
+}
+
 // Whether this is exactly when the item ends, or reaches a permitted boundary.
 internal spec fn Turn.has_event_at(self, time: MonotonicTime) -> Bool {
   @micros_left(time) == 0 or any segment: Int { @is_at_boundary(segment, time, 0s) }
@@ -173,4 +258,10 @@ internal spec fn is_before(time: MonotonicTime, limit: MonotonicTime?) -> Bool {
 
 internal spec fn same_subject(a: Item, b: Item) -> Bool {
   a.subject is some(subject) and b.subject == subject
+}
+
+// Whether an item has been submitted under this id, and no later one has its subject.
+internal spec fn is_current(items: [Item], id: Id) -> Bool {
+  0 <= Int(id) < items.size
+    and every later in Int(id) + 1..items.size { not same_subject(items[Int(id)], items[later]) }
 }

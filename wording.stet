@@ -16,6 +16,7 @@ pub type Wording {
 }
   claim @segments.size > 0 and every segment in @segments { segment.length > 0s }
   claim @length.micros() == playing_time(@segments) and @length > 0s
+  claim @first_stretch.micros() == playing_time(@segments[..after_stretch(@segments, 0)])
 
 Wording is Equal
 
@@ -55,7 +56,7 @@ pub fn Wording.new(take segments: List<Segment>) -> Wording fails InvalidWording
       Duration.checked_from_micros(length.micros() + segment.length.micros()) else fail :too_long
   }
 
-  first_stretch = stretch_length(segments)
+  first_stretch = stretch_length(segments, 0)
   Wording { segments, length, first_stretch }
 }
 
@@ -78,15 +79,25 @@ internal fn Wording.length_from(self, first: Size) -> Duration {
 // Returns how long it takes to play from this segment to the next permitted boundary, or the end.
 internal fn Wording.stretch_from(self, first: Size) -> Duration {
   proved require first < @segments.size
+  claim result.micros() == playing_time(@segments[first..after_stretch(@segments, first)])
+  claim 0s < result <= @length_from(first)
 
-  if first == 0 { @first_stretch } else { stretch_length(@segments[first..]) }
+  if first == 0 { @first_stretch } else { stretch_length(@segments, first) }
 }
 
-fn stretch_length(segments: [Segment]) -> Duration {
+fn stretch_length(segments: [Segment], first: Size) -> Duration {
+  proved require first < segments.size
+    and (every segment in segments { segment.length > 0s })
+    and playing_time(segments) <= 1 << 60
+  claim result.micros() == playing_time(segments[first..after_stretch(segments, first)])
+
   var length = 0s
-  for segment in segments {
-    length += segment.length
-    if segment.can_interrupt_after { break }
+  for index in first..segments.size {
+    invariant length.micros() == playing_time(segments[first..index])
+    invariant every earlier in first..index { not segments[earlier].can_interrupt_after }
+
+    length += segments[index].length
+    if segments[index].can_interrupt_after { break }
   }
 
   length
@@ -121,6 +132,20 @@ internal fn Wording.boundaries(self, first: Size, start: MonotonicTime) -> List<
 // How many microseconds these segments take. Unlike a sum of Durations, it's never clamped.
 internal spec fn playing_time(segments: [Segment]) -> Int {
   segments.sum(segment => segment.length.micros())
+}
+
+// Returns the index just past the stretch that begins with segment `first`.
+internal spec fn after_stretch(segments: [Segment], first: Size) -> Int {
+  claim if first < segments.size {
+    first < result <= segments.size
+      and (result == segments.size or segments[result - 1].can_interrupt_after)
+      and every index in first..result - 1 { not segments[index].can_interrupt_after }
+  }
+
+  if first >= segments.size { return first }
+  last =
+    segments[first..].find_where(segment => segment.can_interrupt_after) else return segments.size
+  first + last + 1
 }
 
 // Playing up to a later segment takes at least as long.
