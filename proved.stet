@@ -146,6 +146,25 @@ pub fn sleeping_misses_nothing(
   update.stop is none and update.start is none and update.dropped.is_empty()
 }
 
+// A reservation keeps what would cost its item a wording off the line, and nothing else. This goes
+// by what the item could say once a less urgent stretch has ended, and not by its clear-by time.
+pub proof fn reservations_protect_every_wording(
+  item: Item,
+  urgency: Int,
+  end: MonotonicTime,
+  tolerance: Tolerance,
+) {
+  require rules.has_reservation(item, MonotonicTime.distant_past()) and urgency < item.urgency
+
+  // The timer may be late by the whole tolerance, unless the line is free when the window opens.
+  spec start = if end <= item.not_before { item.not_before } else { end + tolerance }
+  claim rules.is_in_way_of(item, urgency, rules.micros(end), tolerance)
+    == any wording in item.wordings {
+      rules.fits(item, wording.segments, item.not_before)
+        and not rules.fits(item, wording.segments, start)
+    }
+}
+
 // An Update, and what the caller knew when it asked for it.
 pub spec data Scene { diary: Diary, update: Update }
 
