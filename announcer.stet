@@ -10,7 +10,9 @@ must only panic explicitly
 
 import ./entry { Entry, Playing }
 import ./item as items { Position }
-import ./reservations { Reservations, Reserved, reserved_by, same_until_one_opens }
+import ./reservations {
+  Reservations, Reserved, reserved_by, same_until_one_opens, same_without_stale,
+}
 import ./rules { Turn }
 import ./update
 import ./wording
@@ -509,6 +511,7 @@ fn Announcer.drop_stale(edit self) {
     @dropped.push(Drop { id: entry.id, reason })
   }
 
+  proof same_without_stale(@waiting, now, @tolerance)
   @waiting.retain(entry => not entry.is_stale(now))
 }
 

@@ -146,6 +146,18 @@ internal proof fn same_until_one_opens(
   }
 }
 
+// Only an item that could never fit goes stale before its window opens, and it reserves nothing.
+internal proof fn same_without_stale(waiting: [Entry], now: MonotonicTime, tolerance: Duration) {
+  claim reserved_by(waiting.filter(entry => not entry.is_stale(now)), now, tolerance)
+    == reserved_by(waiting, now, tolerance)
+
+  // The search only sometimes finds this induction by itself.
+  if waiting.last() is some(last) {
+    same_without_stale(waiting[..waiting.size - 1], now, tolerance)
+    prove not (last.is_stale(now) and rules.has_reservation(last.item, now))
+  }
+}
+
 spec fn is_ranked(ranked: [Reservation]) -> Bool {
   opaque
 
