@@ -537,8 +537,6 @@ fn Announcer.wake_at(self, reservations: Reservations) -> MonotonicTime? {
       @is_quiet_at(later)
     }
   } by {
-    prove every entry in @waiting { @is_unchanged_at(entry, later) }
-    prove @is_playing_on_at(later)
     stays_quiet(self, later)
   }
 
@@ -588,6 +586,7 @@ fn next_in_line(waiting: [Entry], reservations: Reservations, now: MonotonicTime
 
   var best: Int? = none
   for index, entry in waiting {
+    // `best` is the choice among the entries that have been passed.
     invariant if best is some(other) {
       0 <= other < index and first_choice(waiting[..index], reservations.all, now) == waiting[other]
     } else {
@@ -723,13 +722,7 @@ proof fn stays_quiet(line: Announcer, later: MonotonicTime) {
   require every entry in line.waiting { line.is_unchanged_at(entry, later) }
   claim line.is_quiet_at(later)
 
-  spec reserved = line.reserved_at(line.now)
   same_until_one_opens(line.waiting, line.now, later, line.tolerance)
-  prove line.reserved_at(later) == reserved
-  prove not line.must_clear_at(later)
-  prove every entry in line.waiting {
-    if line.is_contender(entry) and reserved.holds(entry, line.now) { reserved.holds(entry, later) }
-  }
 }
 
 // Whether the line is free, or at a boundary where this item is urgent enough to interrupt.
@@ -789,7 +782,6 @@ proof fn choice_after_insert(
 
   if waiting.size > 0 {
     choice_after_insert(first, waiting[..waiting.size - 1], reserved, now)
-    prove ([first] + waiting)[..waiting.size] == [first] + waiting[..waiting.size - 1]
   }
 }
 

@@ -206,7 +206,6 @@ pub fn updates_follow_the_rules(
 
   proof waits_in_one_place(line, watched)
   prove line.copies(watched) <= 1
-  prove if line.playing_id() == watched { diary.standing == :playing(line.outdated()) }
   spec before = line
   spec seen = diary.at(now)
   update = line.advance(now)
@@ -294,9 +293,4 @@ proof fn reservations_agree(
   }
 
   prove every entry in reserved.entries { line.may_start(entry.id, entry.item) }
-  prove every entry in reserved.entries {
-    if rules.is_in_way_of(entry.item, urgency, end, line.tolerance) {
-      seen.is_in_way_of(entry.id, urgency, end)
-    }
-  }
 }

@@ -36,7 +36,6 @@ internal fn Reservations.new(
 
   var ranked = List<Reservation>()
   for index, reservation in standing {
-    invariant is_ranked(ranked)
     invariant every kept in ranked { standing[..index].has(kept) }
     invariant every passed in standing[..index] {
       any kept in ranked {
