@@ -15,14 +15,7 @@ None.
 9. If the caller is on time, no announcement ever begins a stretch that's in the way of a reservation.
 10. With 10,000 items queued and half of them reserving, an update takes under 10 ms, whichever are held.
 
-## Reserving the line
-- An item only reserves if it says so, even if it replaces one that did. Its reservation stands from when it's submitted until its window opens, or it's withdrawn or replaced. An item that could never fit its window reserves nothing.
-- Its clear-by time is the last moment at which it could start in the longest wording that fits its whole window, less the tolerance, but no earlier than the window opens.
-- A stretch runs from where an item starts, or from a permitted boundary, to its next permitted boundary or its end. It's in the way if it would end after the clear-by time of a standing reservation whose item is strictly more urgent.
-- A waiting item is held while the first stretch that it would play, starting now, is in the way. If it asks to restart or be dropped when interrupted, that's its whole wording. It's judged in the wording, and from the place, that it would have with no reservations.
-- A held item neither starts nor interrupts. It keeps its place, and is replaced, withdrawn or goes stale like any other.
-- The playing item stops at a usable boundary if the next stretch, timed from that boundary, is in the way, unless a more urgent item that isn't held interrupts it there. The stop names the most urgent of the items that it's in the way of, and of equals the first in the queue.
-- It then resumes, restarts or is dropped as after any interruption, and the next item that can start and isn't held starts in the same update. That can be the same item, if by then its window forces a wording that isn't in the way.
+README.md says what it means to be held, or in the way.
 
 ## Other rules that a user would notice
 - An interrupted item goes ahead of the waiting items that are as urgent as it is.
@@ -39,3 +32,7 @@ None.
 - A waiting item is dropped when it can no longer finish, and not earlier because the line looks busy.
 - A late `advance` doesn't catch up. Whatever starts is timed from that call.
 - A time earlier than one already given to `advance` counts as that later time.
+- A replacement only reserves the line if it says so itself. An item that could never fit its window reserves nothing.
+- A held item keeps its place in the queue. It's judged in the wording, and from the place, that it would have with no reservations, so it can be released when its own window forces another wording.
+- At a boundary, the next stretch is timed from the boundary, however late the call is. If it's in the way of several reservations, the stop names the most urgent, and of equals the first in the queue. But if a more urgent item that isn't held can start, the stop names that one.
+- An item that's stopped for a reservation can restart in the same update, if by then its window forces a wording that isn't in the way.

@@ -69,25 +69,53 @@ demo/main.stet is a longer example, in which items arrive while others play. Run
 | `not_before`, `finish_by` | open | Its window. Leave some slack, since an item that fits exactly is lost to a late timer. |
 | `when_interrupted` | `:resume` | `:resume` carries on from the boundary, or restarts in a shorter wording if the rest no longer fits. `:restart` begins again, and `:drop` gives up. |
 | `subject` | none | A newer item with the same subject replaces it. |
+| `reserves` | false | Until its window opens, less urgent items are kept out of its way. See below. |
 
 An item is dropped as `:stale`, `:window_too_short` (it could never have fitted), `:interrupted(by)`, `:replaced(by)` or `:withdrawn`. Making a `Wording` fails if it has no segments, or one whose length isn't above zero.
 
-Each call looks through the whole queue. With 10,000 items queued, `advance` takes about 0.1 ms.
+Each call looks through the whole queue. With 10,000 items queued, `advance` takes about 0.2 ms, or 1 to 2 ms if half of them reserve.
+
+## Reserving the line
+
+An urgent item has to wait for a permitted boundary, so a turn that's only useful for a few seconds can be lost behind one long sentence. If you know about it ahead of time, submit it early and have it reserve the line:
+
+```stet
+_ = voice.submit(Item {
+  wordings: [Wording.single("At the lights, turn left.", 3s), Wording.single("Turn left.", 1s)],
+  urgency: 2,
+  not_before: began + 10s,
+  finish_by: began + 15s,
+  reserves: true,
+})
+```
+
+The reservation stands until the item's window opens, or it's withdrawn or replaced. Its **clear-by time** is the last moment at which it could start in the longest wording that fits its window, less the tolerance, but no earlier than the window opens. Here that's 11.95 s.
+
+A **stretch** is what an item plays without a chance to stop: from its start or a permitted boundary, to the next one or its end. It's **in the way** if it would end after the clear-by time of a strictly more urgent item's reservation.
+
+- **A waiting item is held** while its first stretch would be in the way. If it asked to restart or be dropped, its whole wording counts. It neither starts nor interrupts, and whatever isn't held goes ahead of it. It's never shortened to squeeze in, so the line may be silent, and the item may go stale.
+- **The playing item stops** at the boundary before a stretch that's in the way, as `:interrupted` by the reserving item. That one still waits for its window, so the update may have no start, or a start for something else. The stopped item resumes, restarts or is dropped as usual.
+
+So news that begins at 0, with sentences of 4, 4, 6 and 2 s, stops at 8 s. The turn plays from 10 s to 13 s, and then the news resumes.
+
+**A reservation can't cut short a stretch that was already under way.** Submit the item further ahead than your longest stretch. Give it both ends of a window too: without `not_before` it has nothing to reserve, and without `finish_by` it can always wait. It has no effect on items that are as urgent as it is, and a more urgent reservation can hold or stop it in turn.
 
 ## What's proved
 
 For any items, any tolerance and any series of calls:
 
 - Starts and stops alternate, and each stop is for the item that was started. You're asked to come back by the end of what's playing. It's stopped as finished by the first `advance` at or after its end, and no sooner.
-- An item only stops early for a strictly more urgent one, which starts in the same update, and only if the last boundary that it reached is permitted and within the tolerance. If you advance at such a time and a more urgent item could start, the playing item does stop.
+- An item only stops early if the last boundary that it reached is permitted and within the tolerance, and only for a strictly more urgent item. That one starts in the same update, or else it's the most urgent of those whose reservations the next stretch is in the way of. If you advance at such a time, and a more urgent item that isn't held could start, the playing item does stop.
+- No item starts with a stretch that's in the way, or carries on into one if you advance at the boundary before it. You're woken for that boundary, so if you're on time, no such stretch ever begins.
+- A less urgent stretch is in a reservation's way exactly if it ends after the window opens, and waiting for it and then for the tolerance would cost the item a wording that fits its window.
 - Once a tied segment has played to its end, the item doesn't stop until the next one has too, however wide the tolerance is.
 - What starts can finish inside the item's window. Unless it's resuming, it's the whole of the longest wording that can.
 - An interrupted item that asked to resume does so from the last permitted boundary that it reached, if the rest still fits. If the rest doesn't, or the item asked to restart, it begins again. One that asked to be dropped is dropped.
-- After `advance`, the line isn't silent while an item could start, and no item starts ahead of a more urgent one that could.
+- After `advance`, the line is only silent if every item that could start is held, and no item starts ahead of a more urgent one that could and isn't held. Only a reservation that still stands holds anything.
 - An item never starts, resumes or restarts after it has been withdrawn, or after a newer one on its subject has been submitted.
 - A waiting item is dropped by the first `advance` after it's replaced, withdrawn or can no longer finish. An item that's playing is only dropped as it's interrupted, for one of those reasons or because it asked to be. Nothing else is dropped, and each drop gives the right reason.
 - No item is reported as finished or dropped twice, and once `wake_at` is none, every item has been reported.
-- `wake_at` is always later than the time that you gave. It's exactly when the playing item ends or reaches a permitted boundary, or a waiting item's window opens or its time runs out. So a caller never spins, and it's none once the queue is empty and the line is silent.
+- `wake_at` is always later than the time that you gave. It's exactly when the playing item ends or reaches a permitted boundary, or a waiting item's window opens or its time runs out, or a held item's window forces another wording. So a caller never spins, and it's none once the queue is empty and the line is silent.
 - Unless you submit or withdraw something, an `advance` before `wake_at` has nothing to report, so sleeping misses nothing.
 - Making a `Wording` succeeds exactly if it has segments, each is longer than zero, and their total fits in a `Duration`.
 - `submit`, `withdraw` and `advance` never panic, short of running out of memory or of ids (there are 2^63).
@@ -97,16 +125,19 @@ The claims about a series of calls are in proved.stet. Most go by what a caller 
 ## Where the proofs stop
 
 - They cover what `advance` returns for the time that you give it. If you call later than the tolerance allows, the interruption waits for another boundary, and an item may go stale meanwhile.
+- They don't say that a reserving item is heard. It can still lose the line to a stretch that was under way, or to an item that's at least as urgent.
 - They rest on the segments' lengths. The package can't know if your speech runs longer than you said.
 
 ## What's only tested
 
-These are checked by examples. The first two are also compared with a model that plays random queues a microsecond at a time.
+These are checked by examples. The first three are also compared with a model that plays random queues a microsecond at a time.
 
 - The order among equally urgent items: by arrival, with an interrupted item first and a replacement in the old item's place.
 - Which of two equally long wordings is used.
-- That you're only woken for a boundary if a more urgent item is waiting.
+- Which of two equally urgent reservations a stop names.
+- That you're only woken for a boundary if a more urgent item that isn't held is waiting, or the next stretch is in the way.
+- That a turn which reserves 20 s ahead is heard in full, among random news and with a timer that's up to 50 ms late.
 - The defaults, including the tolerance of 50 ms, and that a caller whose timer is up to that late still interrupts at the first boundary, if the next segment isn't over by then.
 - Which `InvalidWording` a refusal gives, and its message.
 
-The speed that's given above was measured by hand, and nothing checks it.
+The speeds that are given above were measured by hand. test/speed.stet checks that a typical update takes under 10 ms with 10,000 items, half of them reserving.
