@@ -1,19 +1,20 @@
 # Notes
 
 ## Open questions about the spec
-None.
+- Should an announcement that's out of date be repeated? The ticket "Say that again" repeats whatever finished last, but rule 6 says that older word and withdrawn announcements never start. Such a repeat would also replace the newer word, which would then never be heard. Rule 6 is kept, so the call returns nothing if the last announcement has been withdrawn, or newer word on its subject has been submitted, whether as it played or since.
 
 ## Rules that must always hold
 1. Two announcements never play at once, and every start has one matching stop.
 2. An announcement only stops early at a boundary that it permits, and for a strictly more urgent one: one that starts then, or one whose reservation its next stretch is in the way of. Whoever hears the whole of a tied segment hears the next one too.
 3. An announcement starts in the longest wording that can finish within its window, and never starts too early or too late for that window.
-4. Nothing vanishes. Each announcement either finishes or is dropped with a reason, once.
+4. Nothing vanishes. Each announcement either finishes or is dropped with a reason, once. A repeat is reported under its own id, and its original isn't reported again.
 5. The line is only silent when everything that could start is held, and the most urgent announcement that isn't held goes first.
-6. Once there's newer word on a subject, the older word never starts or resumes. Nor does an announcement that has been withdrawn.
+6. Once there's newer word on a subject, the older word never starts or resumes. Nor does an announcement that has been withdrawn. Neither can be repeated.
 7. An announcement that resumes skips nothing, and none is dropped while it has time, unless it's replaced, withdrawn, or asked to be dropped if it's interrupted.
 8. A caller who sleeps until `wake_at` misses nothing, and never spins: `wake_at` is always later than the time that it gave, and is only set while something is playing or waiting.
 9. If the caller is on time, no announcement ever begins a stretch that's in the way of a reservation.
 10. With 10,000 items queued and half of them reserving, an update takes under 10 ms, whichever are held.
+11. A repeat is of the announcement that was last reported as finished. It starts from the beginning of the longest wording that can finish within its window, or is dropped with a reason. If there's nothing that can be repeated, asking changes nothing.
 
 README.md says what it means to be held, or in the way.
 
@@ -36,3 +37,7 @@ README.md says what it means to be held, or in the way.
 - A held item keeps its place in the queue. It's judged in the wording, and from the place, that it would have with no reservations, so it can be released when its own window forces another wording.
 - At a boundary, the next stretch is timed from the boundary, however late the call is. If it's in the way of several reservations, the stop names the most urgent, and of equals the first in the queue. But if a more urgent item that isn't held can start, the stop names that one.
 - An item that's stopped for a reservation can restart in the same update, if by then its window forces a wording that isn't in the way.
+- If the last announcement can't be repeated, the one before it isn't repeated in its place. It stays that way even if the newer word is then withdrawn or dropped.
+- A repeat isn't newer word, so it never keeps anything from being repeated. It does replace an earlier repeat on its subject, like any item, so asking twice before either starts gives one hearing.
+- Withdrawing goes by id. Withdrawing an original leaves the repeats that are already queued, and withdrawing a repeat that's waiting leaves the original to be repeated.
+- A new time to finish by belongs to that repeat alone. Later repeats only inherit it if that one finishes.
