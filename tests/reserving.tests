@@ -1,16 +1,9 @@
 // Reserving the line, as a caller who's always on time sees it.
 
-import announcer { Announcer, Id, Item, Recovery, Segment, Update, Wording }
+import announcer { Announcer, Id, Item, Recovery, Wording }
 import random
 import ../helpers { at }
-
-fn lasting(lengths: [Duration]) -> Wording {
-  Wording(lengths.map(length => Segment { text: "words", length }))
-}
-
-fn talk(lengths: [Duration], urgency: Int = 0) -> Item {
-  Item { wordings: [lasting(lengths)], urgency }
-}
+import ./caller { Caller, bulletin, described, lasting, talk }
 
 // With this window, its clear-by time is 11.95 s.
 fn turn(opens: Duration = 10s, closes: Duration = 15s) -> Item {
@@ -22,48 +15,6 @@ fn turn(opens: Duration = 10s, closes: Duration = 15s) -> Item {
     subject: "turn",
     reserves: true,
   }
-}
-
-fn bulletin() -> Item { talk([4s, 4s, 6s, 2s]) }
-
-// Names items by their ids. A start ends with the indexes of its wording and its first segment.
-fn described(update: Update) -> Text {
-  var parts = List<Text>()
-  if update.stop is some(stop) { parts.push("stop {stop.id} {stop.reason}") }
-  for drop in update.dropped { parts.push("drop {drop.id} {drop.reason}") }
-  if update.start is some(start) {
-    parts.push("start {start.id} {start.kind} {start.wording}.{start.first_segment}")
-  }
-
-  parts.join("; ")
-}
-
-// It has a line in its log for each time that it advanced, even if there was nothing to do.
-data Caller { line: Announcer = Announcer(), now: Duration = 0s, log: List<Text> = [] }
-
-fn Caller.new(items: [Item]) -> Caller {
-  var caller = Caller {}
-  for item in items { _ = caller.line.submit(item) }
-  caller
-}
-
-// Advances now, and at each wake time before this one.
-fn Caller.run_until(edit self, end: Duration) {
-  while @now < end {
-    update = @line.advance(at(@now))
-    @log.push("{@now.float_seconds()}: {described(update)}".trim_end())
-    @now = min(end, (update.wake_at else at(end)) - at(0s))
-  }
-}
-
-fn Caller.submit_at(edit self, time: Duration, item: Item) {
-  @run_until(time)
-  _ = @line.submit(item)
-}
-
-fn Caller.finish(take self) -> List<Text> {
-  @run_until(24h)
-  @log
 }
 
 test "an item that would be in the way is held until the reserving item has played" {
