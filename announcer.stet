@@ -47,6 +47,9 @@ pub type Announcer {
 
   // The next Update reports these.
   dropped: List<Drop> = [],
+
+  // The last announcement, which is the one that an Update most recently reported as finished.
+  last: Entry? = none,
 }
   claim every pub method { @tolerance == old @tolerance }
   claim every pub method {
@@ -125,6 +128,13 @@ pub fn Announcer.submit(edit self, take item: Item) -> Id {
   }
 
   id
+}
+
+// Queues the last announcement again, as a new item, or returns none if there's nothing to repeat.
+// A time to finish by takes the place of the original's.
+pub fn Announcer.repeat_last(edit self, finish_by: MonotonicTime? = none) -> Id? {
+  original = (try @last).item
+  @submit(Item { ..original, finish_by: finish_by else original.finish_by })
 }
 
 fn out_of_ids() -> never { panic("every Id has been used") }
@@ -403,11 +413,7 @@ fn Announcer.stop_if_due(edit self, reservations: Reservations) -> Stop? {
   }
 
   playing = try @playing
-  if @now >= playing.ends_at {
-    stop = Stop { id: playing.entry.id, reason: :finished }
-    @playing = none
-    return stop
-  }
+  if @now >= playing.ends_at { return @finish() }
 
   segment = try playing.cut_point(@now, @tolerance)
   if next_in_line(@waiting, reservations, @now) is some(index)
@@ -419,6 +425,16 @@ fn Announcer.stop_if_due(edit self, reservations: Reservations) -> Stop? {
     segment,
     try reservations.first_blocked(playing.entry.item.urgency, playing.stretch_end(@now)),
   )
+}
+
+// Stops the playing item at its end, and keeps it as the last announcement.
+fn Announcer.finish(edit self) -> Stop {
+  proved require @playing is not none
+
+  playing = @playing.take() else panic("only a playing item can finish")
+  stop = Stop { id: playing.entry.id, reason: :finished }
+  @last = playing.into_entry()
+  stop
 }
 
 // Stops the playing item before this segment, and drops it or queues it ahead of its equals.

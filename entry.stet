@@ -193,6 +193,8 @@ internal fn Playing.stretch_end(self, now: MonotonicTime) -> MonotonicTime {
   @next_boundary(now) else @ends_at
 }
 
+internal fn Playing.into_entry(take self) -> Entry { take @entry }
+
 internal fn Playing.interrupted_before(take self, segment: Size) -> Entry {
   proved require @has_segment_after_first(segment)
 

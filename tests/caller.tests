@@ -1,6 +1,6 @@
 // A caller who's always on time, and some items for it to submit.
 
-import announcer { Announcer, Item, Segment, Update, Wording }
+import announcer { Announcer, Id, Item, Segment, Update, Wording }
 import ../helpers { at }
 
 pub fn lasting(lengths: [Duration]) -> Wording {
@@ -46,6 +46,11 @@ pub fn Caller.run_until(edit self, end: Duration) {
 pub fn Caller.submit_at(edit self, time: Duration, item: Item) {
   @run_until(time)
   _ = @line.submit(item)
+}
+
+pub fn Caller.repeat_at(edit self, time: Duration, finish_by: Duration? = none) -> Id? {
+  @run_until(time)
+  @line.repeat_last(finish_by.map(offset => at(offset)))
 }
 
 pub fn Caller.finish(take self) -> List<Text> {

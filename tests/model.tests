@@ -29,6 +29,7 @@ data Model {
   current: Job? = none,
   tape: List<Tick> = [],
   played: Int = 0,
+  finished: List<Job> = [],
 }
 
 fn tape_of(wording: Wording, first: Int) -> List<Tick> {
@@ -79,6 +80,12 @@ fn Model.submit(edit self, item: Item) -> Id {
 
   @jobs.push(Job { id, item, turn })
   id
+}
+
+fn Model.repeat_last(edit self, finish_by: MonotonicTime?) -> Id? {
+  var item = copy (try @finished.last()).item
+  if finish_by is some(time) { item.finish_by = time }
+  @submit(item)
 }
 
 fn Model.withdraw(edit self, id: Id) {
@@ -138,6 +145,7 @@ fn Model.stop(edit self) -> Stop? {
   var job = copy try @current
   if @played >= @tape.size {
     @current = none
+    @finished.push(job)
     return Stop { id: job.id, reason: :finished }
   }
 
@@ -221,24 +229,33 @@ fn reserving(edit rng: random.Rng, item: Item, now: MonotonicTime) -> Item {
   Item { ..item, not_before, finish_by: not_before + rng.below(14) * 1us, reserves: true }
 }
 
-// Returns whether anything was submitted or withdrawn.
+// How many calls in a hundred ask for a repeat, and how many items in a hundred reserve the line.
+data Mix { repeating: Int, reserving: Int }
+
+fn each_mix() -> Mix { Mix { repeating: each(0, 30), reserving: each(0, 40) } }
+
+// Returns whether any call was made.
 fn random_calls(
   edit rng: random.Rng,
   edit line: Announcer,
   edit model: Model,
   rarity: Int,
-  percent_reserving: Int,
+  mix: Mix,
 ) -> Bool {
   var has_changed = false
   while rng.below(rarity) == 0 {
     has_changed = true
-    if rng.below(6) == 0 {
+    if rng.below(100) < mix.repeating {
+      var finish_by: MonotonicTime? = none
+      if rng.below(2) == 0 { finish_by = model.now() + (rng.below(30) - 2) * 1us }
+      expect line.repeat_last(finish_by) == model.repeat_last(finish_by)
+    } else if rng.below(6) == 0 {
       id = Id(model.submitted - rng.below(4))
       line.withdraw(id)
       model.withdraw(id)
     } else {
       var item = random_item(edit rng, model.now())
-      if rng.below(100) < percent_reserving { item = reserving(edit rng, item, model.now()) }
+      if rng.below(100) < mix.reserving { item = reserving(edit rng, item, model.now()) }
       expect line.submit(item) == model.submit(item)
     }
   }
@@ -247,24 +264,24 @@ fn random_calls(
 }
 
 test "a caller who advances at any times sees what the model does" (seed: u32) {
-  percent_reserving = each(0, 40)
+  mix = each_mix()
   var rng = random.new(seed), model = Model { tolerance: rng.below(3) }
   var line = Announcer(model.tolerance * 1us)
   rarity = 2 + rng.below(5)
   for _ in 0..80 {
-    _ = random_calls(edit rng, edit line, edit model, rarity, percent_reserving)
+    _ = random_calls(edit rng, edit line, edit model, rarity, mix)
     expect comparable(line.advance(model.now())) == comparable(model.advance())
     for _ in 0..[0, 1, 1, 1, 1, 2, 3, 9][rng.below(8)] { model.tick() }
   }
 }
 
 test "a time that's out of order counts as the latest one, in a long and crowded run" (seed: u32) {
-  percent_reserving = each(0, 40)
+  mix = each_mix()
   var rng = random.new(seed), model = Model { tolerance: rng.below(12) }
   var line = Announcer(model.tolerance * 1us)
   for _ in 0..150 {
     expect comparable(line.advance(model.now())) == comparable(model.advance())
-    _ = random_calls(edit rng, edit line, edit model, 2, percent_reserving)
+    _ = random_calls(edit rng, edit line, edit model, 2, mix)
     earlier = model.now() - rng.below(20) * 1us
     expect comparable(line.advance(earlier)) == comparable(model.advance())
     model.tick()
@@ -274,13 +291,12 @@ test "a time that's out of order counts as the latest one, in a long and crowded
 test "a caller who sleeps until the wake time misses nothing, and every item ends once" (
   seed: u32,
 ) {
-  percent_reserving = each(0, 40)
+  mix = each_mix()
   var rng = random.new(seed), model = Model { tolerance: rng.below(3) }
   var line = Announcer(model.tolerance * 1us), wake_at: MonotonicTime? = none, ended = List<Int>()
   rarity = 3 + rng.below(8)
   while model.clock < 80 or wake_at is not none {
-    has_changed =
-      model.clock < 80 and random_calls(edit rng, edit line, edit model, rarity, percent_reserving)
+    has_changed = model.clock < 80 and random_calls(edit rng, edit line, edit model, rarity, mix)
     var seen = Update { stop: none, start: none, dropped: [], wake_at }
     if has_changed or wake_at == model.now() { seen = line.advance(model.now()) }
     expect comparable(seen) == comparable(model.advance())

@@ -1,0 +1,168 @@
+// Repeating the last announcement, as a caller who's always on time sees it.
+
+import announcer { Id, Item, Recovery }
+import ../helpers { at }
+import ./caller { Caller, bulletin, lasting, talk }
+
+fn about(subject: Str, length: Duration) -> Item { Item { ..talk([length]), subject } }
+
+fn due_by_six() -> Item {
+  Item { wordings: [lasting([3s]), lasting([1s])], finish_by: at(6s) }
+}
+
+test "nothing is repeated until something has finished, and then a repeat can be repeated" {
+  var caller = Caller([])
+  expect caller.repeat_at(0s) is none
+  expect caller.line.submit(talk([2s])) == Id(0)
+  expect caller.repeat_at(1s) is none
+  expect caller.repeat_at(5s) == Id(1)
+  expect caller.repeat_at(10s) == Id(2)
+  expect caller.finish() == [
+    "0: start 0 first 0.0",
+    "1:",
+    "2: stop 0 finished",
+    "5: start 1 first 0.0",
+    "7: stop 1 finished",
+    "10: start 2 first 0.0",
+    "12: stop 2 finished",
+  ]
+}
+
+test "an item whose time is up isn't the last announcement until an update says so" {
+  var caller = Caller([talk([2s])])
+  expect caller.repeat_at(2s) is none
+  expect caller.finish() == ["0: start 0 first 0.0", "2: stop 0 finished"]
+}
+
+test "a repeat is shortened to fit the original's window" {
+  var caller = Caller([due_by_six()])
+  expect caller.repeat_at(4s) == Id(1)
+  expect caller.finish()
+    == ["0: start 0 first 0.0", "3: stop 0 finished", "4: start 1 first 1.0", "5: stop 1 finished"]
+}
+
+test "a repeat goes stale unless it's given more time, which the next repeat inherits" {
+  var caller = Caller([due_by_six()])
+  expect caller.repeat_at(5.5s) == Id(1)
+  expect caller.repeat_at(7s, finish_by: 20s) == Id(2)
+  expect caller.repeat_at(12s) == Id(3)
+  expect caller.finish()[2..] == [
+    "5.5: drop 1 stale",
+    "7: start 2 first 0.0",
+    "10: stop 2 finished",
+    "12: start 3 first 0.0",
+    "15: stop 3 finished",
+  ]
+}
+
+test "the new time may be earlier, and is forgotten if that repeat is dropped" {
+  var caller = Caller([Item { ..talk([2s]), not_before: at(1s) }])
+  (finish_by, reason) = each((5s, "stale"), (2s, "window_too_short"), (0s, "window_too_short"))
+  expect caller.repeat_at(4s, finish_by) == Id(1)
+  expect caller.repeat_at(6s) == Id(2)
+  expect caller.finish()[3..]
+    == ["4: drop 1 {reason}", "6: start 2 first 0.0", "8: stop 2 finished"]
+}
+
+test "a repeat has the long wording again, though the original was shortened" {
+  var caller = Caller([talk([4s]), due_by_six()])
+  expect caller.repeat_at(7s, finish_by: 10s) == Id(2)
+  expect caller.finish()[1..] == [
+    "4: stop 0 finished; start 1 first 1.0",
+    "5: stop 1 finished",
+    "7: start 2 first 0.0",
+    "10: stop 2 finished",
+  ]
+}
+
+test "a repeat can interrupt, and begins afresh though the original resumed" {
+  var caller = Caller([bulletin()])
+  caller.submit_at(1s, talk([1s], 1))
+  expect caller.repeat_at(6s) == Id(2)
+  expect caller.repeat_at(20s) == Id(3)
+  expect caller.finish()[2..] == [
+    "4: stop 0 interrupted(1); start 1 first 0.0",
+    "5: stop 1 finished; start 0 resumed 0.1",
+    "6:",
+    "9: stop 0 interrupted(2); start 2 first 0.0",
+    "10: stop 2 finished; start 0 resumed 0.2",
+    "18: stop 0 finished",
+    "20: start 3 first 0.0",
+    "36: stop 3 finished",
+  ]
+}
+
+test "a repeat that's interrupted does what the original asked for" {
+  (when_interrupted, rest) = each<(Recovery, Str)>(
+    (:resume, ", 8: stop 2 finished; start 1 resumed 0.1, 10: stop 1 finished"),
+    (:restart, ", 8: stop 2 finished; start 1 restarted 0.0, 12: stop 1 finished"),
+    (:drop, ", 8: stop 2 finished"),
+  )
+
+  var caller = Caller([Item { ..talk([2s, 2s]), when_interrupted }])
+  expect caller.repeat_at(5s) == Id(1)
+  caller.submit_at(6s, talk([1s], 1))
+  drop = if when_interrupted is :drop { "drop 1 interrupted(2); " } else { "" }
+  expect caller.finish()[4..].join(", ")
+    == "7: stop 1 interrupted(2); {drop}start 2 first 0.0{rest}"
+}
+
+test "each call queues another repeat, behind its equals" {
+  var caller = Caller([talk([1s]), talk([2s]), talk([3s])])
+  expect caller.repeat_at(2s) == Id(3)
+  expect caller.repeat_at(2s) == Id(4)
+  expect caller.finish()[2..] == [
+    "2:",
+    "3: stop 1 finished; start 2 first 0.0",
+    "6: stop 2 finished; start 3 first 0.0",
+    "7: stop 3 finished; start 4 first 0.0",
+    "8: stop 4 finished",
+  ]
+}
+
+test "an item that was dropped isn't the last announcement" {
+  var caller = Caller([talk([2s]), Item { ..bulletin(), when_interrupted: :drop }])
+  caller.submit_at(3s, talk([3s], 1))
+  expect caller.repeat_at(7s) == Id(3)
+  expect caller.finish()[3..] == [
+    "6: stop 1 interrupted(2); drop 1 interrupted(2); start 2 first 0.0",
+    "7:",
+    "9: stop 2 finished; start 3 first 0.0",
+    "11: stop 3 finished",
+  ]
+}
+
+test "a repeat is replaced by newer word on its subject" {
+  var caller = Caller([about("arrival", 2s), talk([10s])])
+  expect caller.repeat_at(3s) == Id(2)
+  caller.submit_at(4s, about("arrival", 1s))
+  expect caller.finish()[2..] == [
+    "3:",
+    "4: drop 2 replaced(3)",
+    "12: stop 1 finished; start 3 first 0.0",
+    "13: stop 3 finished",
+  ]
+}
+
+test "a repeat is held for a reservation" {
+  turn = Item { ..talk([3s], 2), not_before: at(10s), finish_by: at(15s), reserves: true }
+  var caller = Caller([talk([8s]), turn])
+  expect caller.repeat_at(9s) == Id(2)
+  expect caller.finish() == [
+    "0: start 0 first 0.0",
+    "8: stop 0 finished",
+    "9:",
+    "10: start 1 first 0.0",
+    "13: stop 1 finished; start 2 first 0.0",
+    "21: stop 2 finished",
+  ]
+}
+
+test "a repeat can be withdrawn, and the original can then be repeated again" {
+  var caller = Caller([about("arrival", 2s)])
+  expect caller.repeat_at(3s) == Id(1)
+  caller.line.withdraw(Id(1))
+  expect caller.repeat_at(4s) == Id(2)
+  expect caller.finish()[2..]
+    == ["3: drop 1 withdrawn", "4: start 2 first 0.0", "6: stop 2 finished"]
+}
