@@ -48,7 +48,8 @@ pub type Announcer {
   // The next Update reports these.
   dropped: List<Drop> = [],
 
-  // The last announcement, which is the one that an Update most recently reported as finished.
+  // The last announcement, which is the one that an Update most recently reported as finished. It's
+  // forgotten once it's withdrawn or there's newer word on its subject, so that it isn't repeated.
   last: Entry? = none,
 }
   claim every pub method { @tolerance == old @tolerance }
@@ -66,6 +67,26 @@ pub fn Announcer.playing_id(self) -> Id? { @playing?.entry.id }
 
 // Queues an item. Nothing starts until `advance`, so items that arrive together compete fairly.
 pub fn Announcer.submit(edit self, take item: Item) -> Id {
+  if @last is some(last) and last.item.shares_subject(item) { @last = none }
+  if edit @playing is some(playing) and playing.entry.item.shares_subject(item) {
+    playing.is_repeatable = false
+  }
+
+  @enqueue(item)
+}
+
+// Queues the last announcement again, as a new item. A time to finish by takes the place of the
+// original's. Returns none if nothing has finished, or if the last announcement has been withdrawn
+// or there's newer word on its subject.
+pub fn Announcer.repeat_last(edit self, finish_by: MonotonicTime? = none) -> Id? {
+  original = (try @last).item
+
+  // This isn't newer word, so unlike `submit`, it leaves its subject's items repeatable.
+  @enqueue(Item { ..original, finish_by: finish_by else original.finish_by })
+}
+
+// Gives an item the next id and a place in the queue, and replaces any older one on its subject.
+fn Announcer.enqueue(edit self, take item: Item) -> Id {
   claim never panics except [out_of_ids]
   claim @playing_id() == (old self).playing_id() and @turn() == (old self).turn()
   claim result == Id(old @submitted) and @submitted == old @submitted + 1
@@ -130,17 +151,10 @@ pub fn Announcer.submit(edit self, take item: Item) -> Id {
   id
 }
 
-// Queues the last announcement again, as a new item, or returns none if there's nothing to repeat.
-// A time to finish by takes the place of the original's.
-pub fn Announcer.repeat_last(edit self, finish_by: MonotonicTime? = none) -> Id? {
-  original = (try @last).item
-  @submit(Item { ..original, finish_by: finish_by else original.finish_by })
-}
-
 fn out_of_ids() -> never { panic("every Id has been used") }
 
 // Takes back an item that's no longer wanted. If it's playing, it carries on, but won't come back
-// from an interruption. If it has already finished or been dropped, this does nothing.
+// from an interruption or be repeated. If it has already finished, it can no longer be repeated.
 pub fn Announcer.withdraw(edit self, id: Id) {
   claim never panics
   claim @playing_id() == (old self).playing_id() and @turn() == (old self).turn()
@@ -168,7 +182,12 @@ pub fn Announcer.withdraw(edit self, id: Id) {
     if other != id and (old self).may_start(other, item) { @may_start(other, item) }
   }
 
-  if edit @playing is some(playing) and playing.entry.id == id { playing.outdated = :withdrawn }
+  if @last?.id == id { @last = none }
+  if edit @playing is some(playing) and playing.entry.id == id {
+    playing.outdated = :withdrawn
+    playing.is_repeatable = false
+  }
+
   if @waiting.find_where(entry => entry.id == id) is some(index) {
     @waiting.remove(index)
     @dropped.push(Drop { id, reason: :withdrawn })
@@ -427,13 +446,13 @@ fn Announcer.stop_if_due(edit self, reservations: Reservations) -> Stop? {
   )
 }
 
-// Stops the playing item at its end, and keeps it as the last announcement.
+// Stops the playing item at its end, and keeps it if it can be repeated.
 fn Announcer.finish(edit self) -> Stop {
   proved require @playing is not none
 
   playing = @playing.take() else panic("only a playing item can finish")
   stop = Stop { id: playing.entry.id, reason: :finished }
-  @last = playing.into_entry()
+  @last = if playing.is_repeatable { playing.into_entry() } else { none }
   stop
 }
 

@@ -109,6 +109,9 @@ internal type Playing {
 
   // Being replaced or withdrawn doesn't stop an item, but does keep it from coming back.
   pub outdated: DropReason? = none,
+
+  // It also keeps it from being repeated, unless all that replaced it was another repeat.
+  pub is_repeatable: Bool = true,
 }
   claim is_inside(@from, @entry.item) and @entry.item.not_before <= @started_at
   claim (@ends_at - @started_at).micros()

@@ -10,7 +10,8 @@ import ../helpers { at }
 data Job {
   id: Id,
   item: Item,
-  turn: Int,  // Among equally urgent jobs, the lowest goes first.
+  origin: Int,  // The id under which the caller submitted these words.
+  turn: Int,    // Among equally urgent jobs, the lowest goes first.
   has_started: Bool = false,
   wording: Size = 0,
   next_segment: Size = 0,
@@ -30,6 +31,8 @@ data Model {
   tape: List<Tick> = [],
   played: Int = 0,
   finished: List<Job> = [],
+  withdrawn: List<Id> = [],
+  latest_word: Map<Text, Int> = Map(),  // The id that was last submitted on each subject.
 }
 
 fn tape_of(wording: Wording, first: Int) -> List<Tick> {
@@ -62,6 +65,11 @@ fn Job.options(self, time: MonotonicTime) -> List<(Size, Size)> {
 fn Model.now(self) -> MonotonicTime { at(@clock * 1us) }
 
 fn Model.submit(edit self, item: Item) -> Id {
+  if item.subject is some(subject) { @latest_word[subject] = @submitted }
+  @queue(item, @submitted)
+}
+
+fn Model.queue(edit self, item: Item, origin: Int) -> Id {
   id = Id(@submitted)
   var turn = @submitted
   @submitted += 1
@@ -78,17 +86,22 @@ fn Model.submit(edit self, item: Item) -> Id {
     }
   }
 
-  @jobs.push(Job { id, item, turn })
+  @jobs.push(Job { id, item, origin, turn })
   id
 }
 
 fn Model.repeat_last(edit self, finish_by: MonotonicTime?) -> Id? {
-  var item = copy (try @finished.last()).item
+  last = try @finished.last()
+  if @withdrawn.has(last.id) { return none }
+  if last.item.subject is some(subject) and @latest_word.get(subject) != last.origin { return none }
+
+  var item = copy last.item
   if finish_by is some(time) { item.finish_by = time }
-  @submit(item)
+  @queue(item, last.origin)
 }
 
 fn Model.withdraw(edit self, id: Id) {
+  if Int(id) < @submitted { @withdrawn.push(id) }
   if @jobs.any(job => job.id == id) { @drop(id, :withdrawn) }
   if edit @current is some(job) and job.id == id { job.outdated = :withdrawn }
 }

@@ -166,3 +166,74 @@ test "a repeat can be withdrawn, and the original can then be repeated again" {
   expect caller.finish()[2..]
     == ["3: drop 1 withdrawn", "4: start 2 first 0.0", "6: stop 2 finished"]
 }
+
+test "older word isn't repeated, and the newer word is still heard" {
+  // The newer word comes as the older one plays, or after it has finished.
+  var caller = Caller([about("arrival", 2s), talk([10s])])
+  caller.submit_at(each(1s, 3s), about("arrival", 1s))
+  expect caller.repeat_at(4s, finish_by: each(none, 60s)) is none
+  expect caller.repeat_at(12.5s) == Id(3)
+  expect caller.finish()[4..] == [
+    "12: stop 1 finished; start 2 first 0.0",
+    "12.5:",
+    "13: stop 2 finished; start 3 first 0.0",
+    "23: stop 3 finished",
+  ]
+}
+
+test "older word isn't repeated as the newer word plays, or once that has been withdrawn" {
+  var caller = Caller([about("arrival", 2s)])
+  caller.submit_at(3s, about("arrival", 2s))
+  if each(false, true) { caller.line.withdraw(Id(1)) }
+  expect caller.repeat_at(4s) is none
+  expect caller.line.submit(talk([1s])) == Id(2)
+}
+
+test "a withdrawn announcement isn't repeated, and nor is the one before it" {
+  // It's withdrawn as it plays, or after it has finished.
+  var caller = Caller([talk([1s]), talk([2s])])
+  caller.run_until(each(2s, 4s))
+  caller.line.withdraw(Id(1))
+  expect caller.repeat_at(5s) is none
+}
+
+test "other subjects and other withdrawals don't keep an announcement from being repeated" {
+  var caller = Caller([about("arrival", 2s)])
+  caller.submit_at(each(1s, 3s), about("traffic", 10s))
+  caller.line.withdraw(Id(1))
+  expect caller.repeat_at(4s) == Id(2)
+}
+
+test "withdrawing the original leaves a repeat that's already queued" {
+  var caller = Caller([talk([2s])])
+  expect caller.repeat_at(3s) == Id(1)
+  caller.line.withdraw(Id(0))
+  expect caller.finish()[2..] == ["3: start 1 first 0.0", "5: stop 1 finished"]
+}
+
+test "a repeat replaces an earlier one on its subject, but isn't newer word" {
+  var caller = Caller([about("arrival", 2s)])
+  expect caller.repeat_at(3s) == Id(1)
+  expect caller.repeat_at(3s) == Id(2)
+  expect caller.repeat_at(4s) == Id(3)
+
+  // By now 2 is the last announcement, though 3 replaced it as it played.
+  expect caller.repeat_at(6s) == Id(4)
+  expect caller.finish()[2..] == [
+    "3: drop 1 replaced(2); start 2 first 0.0",
+    "4:",
+    "5: stop 2 finished; start 3 first 0.0",
+    "6:",
+    "7: stop 3 finished; start 4 first 0.0",
+    "9: stop 4 finished",
+  ]
+}
+
+test "a repeat that's withdrawn as it plays stays withdrawn, though another then replaces it" {
+  var caller = Caller([about("arrival", 2s)])
+  expect caller.repeat_at(3s) == Id(1)
+  caller.run_until(4s)
+  caller.line.withdraw(Id(1))
+  expect caller.repeat_at(4s) == Id(2)
+  expect caller.repeat_at(6s) is none
+}
