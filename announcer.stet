@@ -50,7 +50,7 @@ pub type Announcer {
 
   // The last announcement, which is the one that an Update most recently reported as finished. It's
   // forgotten once it's withdrawn or there's newer word on its subject, so that it isn't repeated.
-  last: Entry? = none,
+  internal readonly last: Entry? = none,
 }
   claim every pub method { @tolerance == old @tolerance }
   claim every pub method {
@@ -67,6 +67,8 @@ pub fn Announcer.playing_id(self) -> Id? { @playing?.entry.id }
 
 // Queues an item. Nothing starts until `advance`, so items that arrive together compete fairly.
 pub fn Announcer.submit(edit self, take item: Item) -> Id {
+  claim never panics except [out_of_ids]
+
   if @last is some(last) and last.item.shares_subject(item) { @last = none }
   if edit @playing is some(playing) and playing.entry.item.shares_subject(item) {
     playing.is_repeatable = false
@@ -79,6 +81,13 @@ pub fn Announcer.submit(edit self, take item: Item) -> Id {
 // original's. Returns none if nothing has finished, or if the last announcement has been withdrawn
 // or there's newer word on its subject.
 pub fn Announcer.repeat_last(edit self, finish_by: MonotonicTime? = none) -> Id? {
+  claim never panics except [out_of_ids]
+  claim (result is none) == (old @last is none)
+  claim if result is none { identical(self, old self) }
+  claim if result is some(id) and old @last is some(last) {
+    id == Id(old @submitted) and @is_waiting(id, rules.repeat_of(last.item, finish_by), none)
+  }
+
   original = (try @last).item
 
   // This isn't newer word, so unlike `submit`, it leaves its subject's items repeatable.
@@ -90,6 +99,7 @@ fn Announcer.enqueue(edit self, take item: Item) -> Id {
   claim never panics except [out_of_ids]
   claim @playing_id() == (old self).playing_id() and @turn() == (old self).turn()
   claim result == Id(old @submitted) and @submitted == old @submitted + 1
+  claim @last == old @last and @next_to_repeat() == (old self).next_to_repeat()
   claim every id: Id {
     @copies(id) == (old self).copies(id) + if id == result { 1 } else { 0 }
   }
@@ -336,6 +346,15 @@ pub fn Announcer.advance(edit self, now: MonotonicTime) -> Update {
     }
   }
 
+  // What finishes becomes the last announcement, and nothing else changes that.
+  claim @last
+    == if result.stop?.reason == :finished { (old self).next_to_repeat() } else { old @last }
+  claim if result.start is not none {
+    @next_to_repeat() == @returning()
+  } else if result.stop is none {
+    @next_to_repeat() == (old self).next_to_repeat()
+  }
+
   // What starts was queued under that id, and nothing that was ruled out comes back.
   claim if result.start is some(start) and @playing is some(playing) {
     (old self).may_start(start.id, playing.entry.item)
@@ -385,6 +404,7 @@ fn Announcer.stop_if_due(edit self, reservations: Reservations) -> Stop? {
     (old self).copies(id) == @copies(id) + Int(result == Stop { id, reason: :finished })
   }
 
+  claim @last == if result?.reason == :finished { (old self).next_to_repeat() } else { old @last }
   claim every subject: Text { @live_on(subject) <= (old self).live_on(subject) }
   claim every drop in old @dropped { @dropped.has(drop) }
   claim every entry in old @waiting { @waiting.has(entry) }
@@ -500,6 +520,7 @@ fn Announcer.start_if_free(edit self, reservations: Reservations) -> Start? {
   claim if result is some(start) {
     @playing is some(playing)
       and playing.outdated is none
+      and playing.is_repeatable
       and (old self).next_up() == playing.entry
       and start.id == playing.entry.id
       and rules.is_right_start(start, playing.entry.item, @now)
@@ -653,6 +674,12 @@ internal spec fn Announcer.has_distinct_ids(self) -> Bool {
 internal spec fn Announcer.may_start(self, id: Id, item: Item) -> Bool {
   (any entry in @waiting { entry.id == id and entry.item == item })
     or (@returning() is some(entry) and entry.id == id and entry.item == item)
+}
+
+// Whether this item is held under this id, and could be repeated, now or once it finishes.
+internal spec fn Announcer.may_repeat(self, id: Id, item: Item) -> Bool {
+  (@last is some(entry) and entry.id == id and entry.item == item)
+    or (@next_to_repeat() is some(entry) and entry.id == id and entry.item == item)
 }
 
 // Whether this item is in the queue, having been cut there.
@@ -824,6 +851,12 @@ proof fn choice_after_insert(
 spec fn Announcer.returning(self) -> Entry? {
   playing = try @playing
   if playing.outdated is none { playing.entry } else { none }
+}
+
+// The playing entry, if it could be repeated once it finishes.
+internal spec fn Announcer.next_to_repeat(self) -> Entry? {
+  playing = try @playing
+  if playing.is_repeatable { playing.entry } else { none }
 }
 
 internal spec fn Announcer.turn(self) -> Turn? { (try @playing).turn() }

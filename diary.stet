@@ -10,7 +10,9 @@ internal spec data Diary {
   now: MonotonicTime = MonotonicTime.distant_past(),
   items: List<Item> = [],  // An item's index is its id.
   withdrawn: List<Id> = [],
+  repeats: List<Int> = [],  // The indexes of the items that are repeats.
   turn: Turn? = none,
+  last_finished: Id? = none,
 
   // The diary follows one item closely. The claims hold whichever item that is.
   watched: Id,
@@ -34,6 +36,32 @@ internal spec fn Diary.after_submit(self, item: Item) -> Diary {
   Diary { ..self, items: @items + [item], standing }
 }
 
+// A repeat is treated like an item that was submitted at that moment.
+internal spec fn Diary.after_repeat(self, finish_by: MonotonicTime?) -> Diary {
+  original = @item_to_repeat() else return self
+  Diary { ..@after_submit(rules.repeat_of(original, finish_by)), repeats: @repeats + [@items.size] }
+}
+
+internal spec fn Diary.item_to_repeat(self) -> Item? {
+  id = try @last_finished
+  if @is_repeatable(id) { @items.get(Int(id)) } else { none }
+}
+
+// Whether this item hasn't been withdrawn, and all that's come since on its subject is repeats.
+internal spec fn Diary.is_repeatable(self, id: Id) -> Bool {
+  0 <= Int(id) < @items.size
+    and not @withdrawn.has(id)
+    and every later in Int(id) + 1..@items.size {
+      @repeats.has(later) or not rules.same_subject(@items[Int(id)], @items[later])
+    }
+}
+
+// Whether asking for a repeat returns the next id exactly if there's something to repeat.
+internal spec fn Diary.is_right_repeat(self, answer: Id?) -> Bool {
+  id = answer else return @item_to_repeat() is none
+  @item_to_repeat() is not none and Int(id) == @items.size
+}
+
 internal spec fn Diary.after_withdraw(self, id: Id) -> Diary {
   withdrawn = if 0 <= Int(id) < @items.size { @withdrawn + [id] } else { @withdrawn }
   standing = if id == @watched { @standing.outdated(:withdrawn) } else { @standing }
@@ -53,7 +81,8 @@ internal spec fn Diary.at(self, time: MonotonicTime) -> Diary {
 }
 
 internal spec fn Diary.after_update(self, update: Update) -> Diary {
-  Diary { ..self, turn: @turn_after(update), standing: @standing_after(update) }
+  last_finished = if update.stop?.reason == :finished { update.stop?.id } else { @last_finished }
+  Diary { ..self, turn: @turn_after(update), last_finished, standing: @standing_after(update) }
 }
 
 spec fn Diary.standing_after(self, update: Update) -> Standing {

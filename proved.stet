@@ -1,10 +1,11 @@
 // Rules about any series of calls. This file is only here for its proofs.
 
-import ./announcer { Announcer, Id, Item, Start, Tolerance, Update, waits_in_one_place }
+import ./announcer { Announcer, Id, Item, Start, Tolerance, Update, Wording, waits_in_one_place }
 import ./diary { Diary }
+import ./entry { Entry }
 import ./rules
 
-pub type Call = submit(Item) | withdraw(Id) | advance(MonotonicTime)
+pub type Call = submit(Item) | repeat_last(MonotonicTime?) | withdraw(Id) | advance(MonotonicTime)
 
 // A speaker that carries out every Update is never told to start while it's sounding, or to stop
 // anything but what it's sounding. So starts and stops alternate, in matching pairs.
@@ -17,6 +18,7 @@ pub fn starts_and_stops_pair_up(tolerance: Tolerance, calls: [Call]) -> Bool {
 
     match call {
       :submit(item) => _ = line.submit(item)
+      :repeat_last(finish_by) => _ = line.repeat_last(finish_by)
       :withdraw(id) => line.withdraw(id)
       :advance(now) => {
         update = line.advance(now)
@@ -51,6 +53,7 @@ pub fn each_item_ends_once(tolerance: Tolerance, calls: [Call], id: Id) -> Bool 
 
     match call {
       :submit(item) => _ = line.submit(item)
+      :repeat_last(finish_by) => _ = line.repeat_last(finish_by)
       :withdraw(other) => line.withdraw(other)
       :advance(now) => {
         update = line.advance(now)
@@ -66,8 +69,14 @@ pub fn each_item_ends_once(tolerance: Tolerance, calls: [Call], id: Id) -> Bool 
   true
 }
 
-// The items that were submitted, in order, and then the time and the start of one more `advance`.
-pub data Outcome { items: List<Item>, now: MonotonicTime, start: Start? }
+// The items that were submitted or repeated, in order, the wordings that were last submitted on one
+// subject, and then the time and the start of one more `advance`.
+pub data Outcome {
+  items: List<Item>,
+  latest_word: List<Wording>,
+  now: MonotonicTime,
+  start: Start?,
+}
 
 // Whatever came before, a start is right for the item that was submitted under its id, and no later
 // item has that item's subject.
@@ -75,33 +84,98 @@ pub fn starts_are_right_and_current(
   tolerance: Tolerance,
   calls: [Call],
   now: MonotonicTime,
+  subject: Text,
 ) -> Outcome {
   claim if result.start is some(start) {
     rules.is_current(result.items, start.id)
       and rules.is_right_start(start, result.items[Int(start.id)], result.now)
   }
 
+  // Repeats never bring back old news. What starts on a subject has the latest word on it.
+  claim if result.start is some(start) and result.items.get(Int(start.id)) is some(item) {
+    item.subject != subject or item.wordings == result.latest_word
+  }
+
   var line = Announcer(tolerance), items = List<Item>(), latest = MonotonicTime.distant_past()
+  var latest_word = List<Wording>(), last_finished: Id? = none
   for call in calls {
     invariant line.submitted == items.size and line.now == latest and line.has_one_per_subject()
     invariant every id: Id, item: Item {
       if line.may_start(id, item) { rules.is_current(items, id) and items[Int(id)] == item }
     }
 
+    invariant line.last is none or line.last?.id == last_finished
+    invariant every id: Id, item: Item {
+      if line.may_start(id, item) or line.may_repeat(id, item) {
+        items.get(Int(id)) == item and (item.subject != subject or item.wordings == latest_word)
+      }
+    }
+
     match call {
       :submit(item) => {
         _ = line.submit(item)
         items.push(item)
+        if item.subject == subject { latest_word = item.wordings }
+        prove every id: Id, other: Item {
+          if line.may_start(id, other) { rules.is_current(items, id) and items[Int(id)] == other }
+        }
+
+        prove every id: Id, other: Item {
+          if line.may_start(id, other) or line.may_repeat(id, other) {
+            items.get(Int(id)) == other
+              and (other.subject != subject or other.wordings == latest_word)
+          }
+        }
+      }
+      :repeat_last(finish_by) => {
+        spec before = line
+        prove if line.last is some(last) { line.may_repeat(last.id, last.item) }
+        if line.repeat_last(finish_by) is none { continue }
+        original = items[Int(last_finished else panic("a repeat has an original"))]
+        item = Item { ..original, finish_by: finish_by else original.finish_by }
+        prove before.last?.item == original
+        prove item == rules.repeat_of(original, finish_by)
+        prove every id: Id, other: Item {
+          if line.may_start(id, other) {
+            (Int(id) == items.size and other == item)
+              or (before.may_start(id, other) and not rules.same_subject(other, item))
+          }
+        }
+
+        items.push(item)
+        prove every id: Id, other: Item {
+          if line.may_start(id, other) { rules.is_current(items, id) and items[Int(id)] == other }
+        }
+
+        prove every id: Id, other: Item {
+          if line.may_start(id, other) or line.may_repeat(id, other) {
+            items.get(Int(id)) == other
+              and (other.subject != subject or other.wordings == latest_word)
+          }
+        }
       }
       :withdraw(id) => line.withdraw(id)
       :advance(time) => {
-        _ = line.advance(time)
+        if line.advance(time).stop is some(stop) and stop.reason is :finished {
+          last_finished = stop.id
+        }
+
         latest = max(latest, time)
+        prove every id: Id, other: Item {
+          if line.may_start(id, other) { rules.is_current(items, id) and items[Int(id)] == other }
+        }
+
+        prove every id: Id, other: Item {
+          if line.may_start(id, other) or line.may_repeat(id, other) {
+            items.get(Int(id)) == other
+              and (other.subject != subject or other.wordings == latest_word)
+          }
+        }
       }
     }
   }
 
-  Outcome { items, now: max(latest, now), start: line.advance(now).start }
+  Outcome { items, latest_word, now: max(latest, now), start: line.advance(now).start }
 }
 
 // Once an item has been withdrawn, it never starts, resumes or restarts.
@@ -117,6 +191,7 @@ pub fn withdrawn_items_stay_silent(tolerance: Tolerance, calls: [Call], id: Id) 
 
     match call {
       :submit(item) => if line.submit(item) == id { is_submitted = true }
+      :repeat_last(finish_by) => if line.repeat_last(finish_by) == id { is_submitted = true }
       :withdraw(other) => {
         line.withdraw(other)
         if other == id and is_submitted { is_withdrawn = true }
@@ -165,15 +240,18 @@ pub proof fn reservations_protect_every_wording(
     }
 }
 
-// An Update, and what the caller knew when it asked for it.
-pub spec data Scene { diary: Diary, update: Update }
+// An Update, what the caller knew when it asked for it, and what it would have got if it had asked
+// for a repeat instead.
+pub spec data Scene { diary: Diary, update: Update, repeat: Id? }
 
 // Whatever came before, one more Update follows the rules, going only by what the caller has seen.
+// So does one more request for a repeat.
 pub fn updates_follow_the_rules(
   tolerance: Tolerance,
   calls: [Call],
   now: MonotonicTime,
   watched: Id,
+  new_finish_by: MonotonicTime?,
 ) -> ProofOnly<Scene> {
   claim result.diary.is_right_start(result.update)
   claim result.diary.is_not_passed_over(result.update)
@@ -182,27 +260,50 @@ pub fn updates_follow_the_rules(
   claim result.diary.is_right_stop(result.update)
   claim result.diary.keeps_ties(result.update)
   claim result.diary.after_update(result.update).is_right_wake(result.update.wake_at)
+  claim result.diary.is_right_repeat(result.repeat)
 
   var line = Announcer(tolerance)
   spec var diary = Diary { tolerance, watched }
   for call in calls {
     invariant diary.watched == watched and agrees(line, diary) and agrees_on_watched(line, diary)
+    invariant agrees_on_repeats(line, diary)
 
     match call {
       :submit(item) => {
         _ = line.submit(item)
         spec diary = diary.after_submit(item)
+        prove agrees(line, diary)
+        prove agrees_on_watched(line, diary)
+        prove agrees_on_repeats(line, diary)
+      }
+      :repeat_last(finish_by) => {
+        spec line_before = line
+        _ = line.repeat_last(finish_by)
+        prove line_before.last?.item == diary.item_to_repeat()
+        spec diary = diary.after_repeat(finish_by)
+        prove agrees(line, diary)
+        prove agrees_on_watched(line, diary)
+        prove agrees_on_repeats(line, diary)
       }
       :withdraw(id) => {
         line.withdraw(id)
         spec diary = diary.after_withdraw(id)
+        prove agrees(line, diary)
+        prove agrees_on_watched(line, diary)
+        prove agrees_on_repeats(line, diary)
       }
       :advance(time) => {
         update = line.advance(time)
         spec diary = diary.at(time).after_update(update)
+        prove agrees(line, diary)
+        prove agrees_on_watched(line, diary)
+        prove agrees_on_repeats(line, diary)
       }
     }
   }
+
+  var asked = copy line
+  repeat = asked.repeat_last(new_finish_by)
 
   proof waits_in_one_place(line, watched)
   prove line.copies(watched) <= 1
@@ -235,7 +336,7 @@ pub fn updates_follow_the_rules(
   }
 
   proof rules.stops_are_outside_ties(diary.turn, line.now, tolerance)
-  proof_only(Scene { diary: diary.at(now), update })
+  proof_only(Scene { diary: diary.at(now), update, repeat })
 }
 
 // Whether the announcer's state is what the diary says.
@@ -263,6 +364,20 @@ spec fn agrees_on_watched(line: Announcer, diary: Diary) -> Bool {
       and line.outdated() == outdated
     :leaving(reason) => line.is_leaving(id, reason)
   }
+}
+
+// Whether the announcer holds on to the last announcement and the playing item, for a repeat,
+// exactly if the diary says that they can be repeated.
+spec fn agrees_on_repeats(line: Announcer, diary: Diary) -> Bool {
+  (every index in diary.repeats { index < diary.items.size })
+    and is_kept(line.last, diary.last_finished, diary)
+    and is_kept(line.next_to_repeat(), line.playing_id(), diary)
+}
+
+spec fn is_kept(kept: Entry?, expected: Id?, diary: Diary) -> Bool {
+  id = expected else return kept is none
+  item = diary.items.get(Int(id)) else return false
+  if diary.is_repeatable(id) { kept?.id == id and kept?.item == item } else { kept is none }
 }
 
 // The announcer and the diary agree on which reservations a stretch is in the way of.

@@ -265,3 +265,8 @@ internal spec fn is_current(items: [Item], id: Id) -> Bool {
   0 <= Int(id) < items.size
     and every later in Int(id) + 1..items.size { not same_subject(items[Int(id)], items[later]) }
 }
+
+// Returns the item that a repeat queues. Only its time to finish by can differ from the original's.
+internal spec fn repeat_of(original: Item, finish_by: MonotonicTime?) -> Item {
+  if finish_by is some(time) { Item { ..original, finish_by: time } } else { original }
+}
