@@ -1,6 +1,8 @@
 // Rules about any series of calls. This file is only here for its proofs.
 
-import ./announcer { Announcer, Id, Item, Start, Tolerance, Update, Wording, waits_in_one_place }
+import ./announcer {
+  Announcer, Drop, Id, Item, Start, Tolerance, Update, Wording, waits_in_one_place,
+}
 import ./diary { Diary }
 import ./entry { Entry }
 import ./rules
@@ -116,25 +118,15 @@ pub fn starts_are_right_and_current(
         _ = line.submit(item)
         items.push(item)
         if item.subject == subject { latest_word = item.wordings }
-        prove every id: Id, other: Item {
-          if line.may_start(id, other) { rules.is_current(items, id) and items[Int(id)] == other }
-        }
-
-        prove every id: Id, other: Item {
-          if line.may_start(id, other) or line.may_repeat(id, other) {
-            items.get(Int(id)) == other
-              and (other.subject != subject or other.wordings == latest_word)
-          }
-        }
       }
       :repeat_last(finish_by) => {
-        spec before = line
         prove if line.last is some(last) { line.may_repeat(last.id, last.item) }
+        spec before = line
         if line.repeat_last(finish_by) is none { continue }
+
         original = items[Int(last_finished else panic("a repeat has an original"))]
         item = Item { ..original, finish_by: finish_by else original.finish_by }
         prove before.last?.item == original
-        prove item == rules.repeat_of(original, finish_by)
         prove every id: Id, other: Item {
           if line.may_start(id, other) {
             (Int(id) == items.size and other == item)
@@ -143,16 +135,6 @@ pub fn starts_are_right_and_current(
         }
 
         items.push(item)
-        prove every id: Id, other: Item {
-          if line.may_start(id, other) { rules.is_current(items, id) and items[Int(id)] == other }
-        }
-
-        prove every id: Id, other: Item {
-          if line.may_start(id, other) or line.may_repeat(id, other) {
-            items.get(Int(id)) == other
-              and (other.subject != subject or other.wordings == latest_word)
-          }
-        }
       }
       :withdraw(id) => line.withdraw(id)
       :advance(time) => {
@@ -161,16 +143,6 @@ pub fn starts_are_right_and_current(
         }
 
         latest = max(latest, time)
-        prove every id: Id, other: Item {
-          if line.may_start(id, other) { rules.is_current(items, id) and items[Int(id)] == other }
-        }
-
-        prove every id: Id, other: Item {
-          if line.may_start(id, other) or line.may_repeat(id, other) {
-            items.get(Int(id)) == other
-              and (other.subject != subject or other.wordings == latest_word)
-          }
-        }
       }
     }
   }
@@ -272,32 +244,23 @@ pub fn updates_follow_the_rules(
       :submit(item) => {
         _ = line.submit(item)
         spec diary = diary.after_submit(item)
-        prove agrees(line, diary)
-        prove agrees_on_watched(line, diary)
-        prove agrees_on_repeats(line, diary)
+        prove agrees_on_watched(line, diary) and agrees_on_repeats(line, diary)
       }
       :repeat_last(finish_by) => {
-        spec line_before = line
+        prove line.last?.item == diary.item_to_repeat()
         _ = line.repeat_last(finish_by)
-        prove line_before.last?.item == diary.item_to_repeat()
         spec diary = diary.after_repeat(finish_by)
-        prove agrees(line, diary)
-        prove agrees_on_watched(line, diary)
-        prove agrees_on_repeats(line, diary)
+        prove agrees_on_watched(line, diary) and agrees_on_repeats(line, diary)
       }
       :withdraw(id) => {
         line.withdraw(id)
         spec diary = diary.after_withdraw(id)
-        prove agrees(line, diary)
-        prove agrees_on_watched(line, diary)
-        prove agrees_on_repeats(line, diary)
+        prove agrees_on_watched(line, diary) and agrees_on_repeats(line, diary)
       }
       :advance(time) => {
         update = line.advance(time)
         spec diary = diary.at(time).after_update(update)
-        prove agrees(line, diary)
-        prove agrees_on_watched(line, diary)
-        prove agrees_on_repeats(line, diary)
+        prove agrees_on_watched(line, diary) and agrees_on_repeats(line, diary)
       }
     }
   }
@@ -311,6 +274,21 @@ pub fn updates_follow_the_rules(
   spec seen = diary.at(now)
   update = line.advance(now)
   proof waits_in_one_place(line, watched)
+
+  // An item only starts if it was waiting, or has just been interrupted. The search only sometimes
+  // finds this by itself.
+  prove if update.start?.id == watched {
+    diary.standing is :waiting(_)
+      or (diary.standing is :playing(none) and update.stop?.reason is some(:interrupted(_)))
+  } by {
+    prove line.copies(watched) >= 1
+    prove line.turn() is some(turn) and before.may_start(watched, turn.item)
+    prove before.copies(watched) == 1 and rules.endings(update, watched) == 0
+    prove if diary.standing is :leaving(reason) { update.dropped.has(Drop { id: watched, reason }) }
+    prove diary.standing is :waiting(_) | :playing(_)
+    waits_in_one_place(before, watched)
+  }
+
   proof if diary.standing is :waiting(cut) and diary.item() is some(item) {
     reservations_agree(
       before,
