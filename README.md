@@ -48,7 +48,7 @@ The turn waits for the end of the first sentence, by when only its short wording
     start 0: Expect a delay.
     stop 0: finished
 
-demo/main.stet is a longer example, in which items arrive while others play. Run it with `stet run demo/main.stet`.
+demo/main.stet is a longer example, in which items arrive while others play, and the listener asks for a repeat. Run it with `stet run demo/main.stet`.
 
 ## Using it
 
@@ -56,11 +56,12 @@ demo/main.stet is a longer example, in which items arrive while others play. Run
 |-|-|
 | `Announcer(tolerance)` | Makes an empty queue. A boundary can be used for `tolerance` after it passes, 50 ms by default, or until the next segment ends if that's sooner. Set it above your timer's usual lateness, or interruptions will be put off. That much of the next segment may be heard before the stop. |
 | `submit(item)` | Queues an item, and returns its `Id`. |
-| `withdraw(id)` | Drops a waiting item. One that's playing carries on, but won't come back from an interruption. |
+| `repeat_last(finish_by)` | Queues the last announcement again, and returns the repeat's `Id`, or none if there's nothing that can be repeated. `finish_by` is optional. See below. |
+| `withdraw(id)` | Drops a waiting item. One that's playing carries on, but won't come back from an interruption. One that's playing or has finished can no longer be repeated. |
 | `advance(now)` | Returns an `Update`: a `stop`, a `start`, the `dropped` items and `wake_at`. Carry out the stop before the start. |
 | `playing_id()` | Returns the item that has been started and not yet stopped. |
 
-**Only `advance` starts, stops or reports anything.** Call it after you submit or withdraw, and again at `wake_at`.
+**Only `advance` starts, stops or reports anything.** Call it after you submit, repeat or withdraw, and again at `wake_at`.
 
 | An `Item` has | Default | Meaning |
 |-|-|-|
@@ -100,9 +101,27 @@ So news that begins at 0, with sentences of 4, 4, 6 and 2 s, stops at 8 s. The t
 
 **A reservation can't cut short a stretch that was already under way.** Submit the item further ahead than your longest stretch. Give it both ends of a window too: without `not_before` it has nothing to reserve, and without `finish_by` it can always wait. It has no effect on items that are as urgent as it is, and a more urgent reservation can hold or stop it in turn.
 
+## Saying that again
+
+When a listener presses the button, call `repeat_last`, and then `advance` as usual:
+
+```stet
+now = Clock.monotonic()
+if voice.repeat_last(finish_by: now + 10s) is none { Console.print("Nothing to repeat.") }
+update = voice.advance(now)
+```
+
+It repeats **the last announcement**, which is the item that an update most recently reported as finished. That may itself be a repeat. An item that's playing, waiting or was dropped doesn't count.
+
+- **The repeat is a new item,** with the next id and everything else that the original had. It begins afresh, in the longest wording that fits, even if the original had resumed or was shortened.
+- **`finish_by` takes the place of the original's.** Leave it out to keep the old one, so the repeat may be shortened, or dropped as stale. Do that for words that are wrong once their time has passed, such as "Turn left."
+- **It takes its turn** like an item that was submitted at that moment. Each call queues another repeat, and if they have a subject, each replaces the one before.
+
+**Old news isn't repeated.** The call returns none, changes nothing and uses up no id if nothing has finished yet, or the last announcement has been withdrawn, or you've submitted a newer item on its subject. So a repeat of "Arriving at 5:10" can't push "Arriving at 5:25" out of the queue.
+
 ## What's proved
 
-For any items, any tolerance and any series of calls:
+For any items, any tolerance and any series of calls, with a repeat counting as an item that was submitted when you asked for it:
 
 - Starts and stops alternate, and each stop is for the item that was started. You're asked to come back by the end of what's playing. It's stopped as finished by the first `advance` at or after its end, and no sooner.
 - An item only stops early if the last boundary that it reached is permitted and within the tolerance, and only for a strictly more urgent item. That one starts in the same update, or else it's the most urgent of those whose reservations the next stretch is in the way of. If you advance at such a time, and a more urgent item that isn't held could start, the playing item does stop.
@@ -113,12 +132,14 @@ For any items, any tolerance and any series of calls:
 - An interrupted item that asked to resume does so from the last permitted boundary that it reached, if the rest still fits. If the rest doesn't, or the item asked to restart, it begins again. One that asked to be dropped is dropped.
 - After `advance`, the line is only silent if every item that could start is held, and no item starts ahead of a more urgent one that could and isn't held. Only a reservation that still stands holds anything.
 - An item never starts, resumes or restarts after it has been withdrawn, or after a newer one on its subject has been submitted.
+- `repeat_last` returns the next id exactly if something has been reported as finished, and the last such item hasn't been withdrawn, and nothing but repeats has come after it on its subject. The repeat is that item again, with the new time to finish by if you gave one, and it begins as a first start. Otherwise the call changes nothing.
+- Repeats never bring back old news. Whatever starts on a subject has the wordings that were last given to `submit` on that subject.
 - A waiting item is dropped by the first `advance` after it's replaced, withdrawn or can no longer finish. An item that's playing is only dropped as it's interrupted, for one of those reasons or because it asked to be. Nothing else is dropped, and each drop gives the right reason.
 - No item is reported as finished or dropped twice, and once `wake_at` is none, every item has been reported.
 - `wake_at` is always later than the time that you gave. It's exactly when the playing item ends or reaches a permitted boundary, or a waiting item's window opens or its time runs out, or a held item's window forces another wording. So a caller never spins, and it's none once the queue is empty and the line is silent.
-- Unless you submit or withdraw something, an `advance` before `wake_at` has nothing to report, so sleeping misses nothing.
+- Unless you submit, repeat or withdraw something, an `advance` before `wake_at` has nothing to report, so sleeping misses nothing.
 - Making a `Wording` succeeds exactly if it has segments, each is longer than zero, and their total fits in a `Duration`.
-- `submit`, `withdraw` and `advance` never panic, short of running out of memory or of ids (there are 2^63).
+- `submit`, `repeat_last`, `withdraw` and `advance` never panic, short of running out of memory or of ids (there are 2^63).
 
 The claims about a series of calls are in proved.stet. Most go by what a caller has seen (diary.stet), and by the rules as they're worded in rules.stet, which calls none of the code that it judges.
 
@@ -132,7 +153,7 @@ The claims about a series of calls are in proved.stet. Most go by what a caller 
 
 These are checked by examples. The first three are also compared with a model that plays random queues a microsecond at a time.
 
-- The order among equally urgent items: by arrival, with an interrupted item first and a replacement in the old item's place.
+- The order among equally urgent items: by arrival, with an interrupted item first, a replacement in the old item's place and a repeat arriving when it's asked for.
 - Which of two equally long wordings is used.
 - Which of two equally urgent reservations a stop names.
 - That you're only woken for a boundary if a more urgent item that isn't held is waiting, or the next stretch is in the way.

@@ -13,8 +13,8 @@ pub data Update {
   // These items won't be heard again, and didn't finish.
   dropped: List<Drop>,
 
-  // Advance again at this time, or sooner if you submit or withdraw something. It's none if the
-  // line is silent and nothing is waiting.
+  // Advance again at this time, or sooner if you submit, repeat or withdraw something. It's none if
+  // the line is silent and nothing is waiting.
   wake_at: MonotonicTime?,
 }
 

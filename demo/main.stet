@@ -9,8 +9,10 @@ fn spoken(phrases: [Str]) -> Wording {
   Wording(phrases.map(text => Segment { text, length: text.words().count() * 200ms }))
 }
 
-// What the car has to say, and when it finds that out.
-fn journey(began: MonotonicTime) -> List<(MonotonicTime, Item)> {
+type Event = news(Item) | say_that_again
+
+// What the car has to say and when it finds that out, and when the driver asks for a repeat.
+fn journey(began: MonotonicTime) -> List<(MonotonicTime, Event)> {
   traffic = Item { wordings: [spoken(["Traffic is slow ahead.", "Expect a short delay."])] }
   arrival = Item { wordings: [spoken(["Arriving at 5:10."])], subject: "arrival" }
   later_arrival = Item { wordings: [spoken(["Arriving at 5:25."])], subject: "arrival" }
@@ -22,11 +24,12 @@ fn journey(began: MonotonicTime) -> List<(MonotonicTime, Item)> {
   }
 
   [
-    (began, traffic),
-    (began + 100ms, arrival),
-    (began + 200ms, cafe),
-    (began + 300ms, turn),
-    (began + 1s, later_arrival),
+    (began, :news(traffic)),
+    (began + 100ms, :news(arrival)),
+    (began + 200ms, :news(cafe)),
+    (began + 300ms, :news(turn)),
+    (began + 1s, :news(later_arrival)),
+    (began + 3s, :say_that_again),
   ]
 }
 
@@ -47,7 +50,12 @@ fn main() {
   loop {
     now = Clock.monotonic()
     while upcoming.first() is some((due, _)) and due <= now {
-      _ = voice.submit(upcoming.remove(0).1)
+      match upcoming.remove(0).1 {
+        :news(item) => _ = voice.submit(item)
+        :say_that_again => if voice.repeat_last(finish_by: now + 5s) is none {
+          Console.print("nothing to repeat")
+        }
+      }
     }
 
     update = voice.advance(now)

@@ -1,6 +1,6 @@
 import system { FakeLog, FakeStdout }
 
-test "the demo interrupts, shortens, replaces, drops and resumes" {
+test "the demo interrupts, shortens, replaces, drops, resumes and repeats" {
   var stdout = FakeStdout.new()
   code = with Console = edit stdout, Log = FakeLog.new() { main() }
   expect code == 0
@@ -15,6 +15,8 @@ test "the demo interrupts, shortens, replaces, drops and resumes" {
     2.0s stop  0 finished
     2.0s start 4 first: Arriving at 5:25.
     2.6s stop  4 finished
+    3.0s start 5 first: Arriving at 5:25.
+    3.6s stop  5 finished
 
     """
 }
