@@ -69,6 +69,9 @@ pub fn Announcer.playing_id(self) -> Id? { @playing?.entry.id }
 pub fn Announcer.submit(edit self, take item: Item) -> Id {
   claim never panics except [out_of_ids]
 
+  // The claims on `enqueue` say what happens to the other items.
+  claim result == Id(old @submitted) and @is_waiting(result, old item, none)
+
   if @last is some(last) and last.item.shares_subject(item) { @last = none }
   if edit @playing is some(playing) and playing.entry.item.shares_subject(item) {
     playing.is_repeatable = false
