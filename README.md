@@ -121,23 +121,52 @@ It repeats **the last announcement**, which is the item that an update most rece
 
 ## What's proved
 
-For any items, any tolerance and any series of calls, with a repeat counting as an item that was submitted when you asked for it:
+These hold for any items, any tolerance and any series of calls. A repeat counts as an item that was submitted when you asked for it. A permitted boundary is **usable** from when it's reached until the tolerance runs out, or the next segment ends if that's sooner.
 
-- Starts and stops alternate, and each stop is for the item that was started. You're asked to come back by the end of what's playing. It's stopped as finished by the first `advance` at or after its end, and no sooner.
-- An item only stops early if the last boundary that it reached is permitted and within the tolerance, and only for a strictly more urgent item. That one starts in the same update, or else it's the most urgent of those whose reservations the next stretch is in the way of. If you advance at such a time, and a more urgent item that isn't held could start, the playing item does stop.
-- No item starts with a stretch that's in the way, or carries on into one if you advance at the boundary before it. You're woken for that boundary, so if you're on time, no such stretch ever begins.
-- A less urgent stretch is in a reservation's way exactly if it ends after the window opens, and waiting for it and then for the tolerance would cost the item a wording that fits its window.
-- Once a tied segment has played to its end, the item doesn't stop until the next one has too, however wide the tolerance is.
+**Starting**
+
+- Starts and stops alternate, and each stop is for the item that was started.
 - What starts can finish inside the item's window. Unless it's resuming, it's the whole of the longest wording that can.
-- An interrupted item that asked to resume does so from the last permitted boundary that it reached, if the rest still fits. If the rest doesn't, or the item asked to restart, it begins again. One that asked to be dropped is dropped.
-- After `advance`, the line is only silent if every item that could start is held, and no item starts ahead of a more urgent one that could and isn't held. Only a reservation that still stands holds anything.
+- No item starts ahead of a more urgent one that could start and isn't held.
+- After `advance`, the line is only silent if every item that could start is held.
 - An item never starts, resumes or restarts after it has been withdrawn, or after a newer one on its subject has been submitted.
-- `repeat_last` returns the next id exactly if something has been reported as finished, and the last such item hasn't been withdrawn, and nothing but repeats has come after it on its subject. The repeat is that item again, with the new time to finish by if you gave one, and it begins as a first start. Otherwise the call changes nothing.
-- Repeats never bring back old news. Whatever starts on a subject has the wordings that were last given to `submit` on that subject.
-- A waiting item is dropped by the first `advance` after it's replaced, withdrawn or can no longer finish. An item that's playing is only dropped as it's interrupted, for one of those reasons or because it asked to be. Nothing else is dropped, and each drop gives the right reason.
+
+**Stopping**
+
+- The playing item is stopped as finished by the first `advance` at or after its end, and no sooner.
+- An item only stops early at a usable boundary, and only for a strictly more urgent item. Either that one starts in the same update, or the next stretch is in the way of its reservation. Of several such reservations, the stop names the most urgent.
+- If you advance at a usable boundary, and a more urgent item could start and isn't held, the playing item does stop.
+- Once a tied segment has played to its end, the item doesn't stop until the next one has too, however wide the tolerance is.
+- If an interrupted item gets the line again, it resumes from the boundary where it stopped, provided that it asked to and the rest still fits. Otherwise it begins again. One that asked to be dropped is dropped at once.
+
+**Reserving**
+
+- No item starts with a stretch that's in the way.
+- If the playing item reaches a permitted boundary and its next stretch is in the way, you're woken then. It stops there if you advance while that boundary is usable.
+- A less urgent stretch is only in the way if waiting for it, and then for the tolerance, would cost the reserving item a wording. Every such stretch is in the way, unless it ends by the time the window opens.
+- Only a reservation that still stands holds anything.
+
+**Repeating**
+
+- `repeat_last` returns none, and changes nothing, in just three cases: nothing has been reported as finished, the last announcement has been withdrawn, or you've given `submit` a newer item on its subject.
+- Otherwise it queues the last announcement under the next id, with the new time to finish by if you gave one. The repeat begins as a first start.
+- Whatever starts on a subject, even a repeat, has the wordings that were last given to `submit` on that subject.
+
+**Dropping**
+
+- A waiting item is dropped by the first `advance` after it's replaced, withdrawn or can no longer finish.
+- The playing item is only dropped as it's interrupted, for one of those reasons or because it asked to be.
+- Nothing else is dropped, and each drop gives the right reason.
 - No item is reported as finished or dropped twice, and once `wake_at` is none, every item has been reported.
-- `wake_at` is always later than the time that you gave. It's exactly when the playing item ends or reaches a permitted boundary, or a waiting item's window opens or its time runs out, or a held item's window forces another wording. So a caller never spins, and it's none once the queue is empty and the line is silent.
-- Unless you submit, repeat or withdraw something, an `advance` before `wake_at` has nothing to report, so sleeping misses nothing.
+
+**Waking**
+
+- Sleeping misses nothing. Unless you submit, repeat or withdraw something, an `advance` before `wake_at` has nothing to report.
+- `wake_at` is always later than the time that you gave, and no later than the end of what's playing. It's none once the queue is empty and the line is silent.
+- You're only woken when the playing item ends or reaches a permitted boundary, a waiting item's window opens or its time runs out, or a held item's window forces another wording.
+
+**Failing**
+
 - Making a `Wording` succeeds exactly if it has segments, each is longer than zero, and their total fits in a `Duration`.
 - `submit`, `repeat_last`, `withdraw` and `advance` never panic, short of running out of memory or of ids (there are 2^63).
 
@@ -145,8 +174,9 @@ The claims about a series of calls are in proved.stet. Most go by what a caller 
 
 ## Where the proofs stop
 
-- They cover what `advance` returns for the time that you give it. If you call later than the tolerance allows, the interruption waits for another boundary, and an item may go stale meanwhile.
-- They don't say that a reserving item is heard. It can still lose the line to a stretch that was under way, or to an item that's at least as urgent.
+- They cover what `advance` returns for the time that you give it. If you call once a boundary is no longer usable, the stop waits for another one, and an item may go stale meanwhile. If the next segment is very short and tied, even a call within the tolerance can be too late.
+- They don't say that a reserving item is heard. It can still lose the line to such a late call, to a stretch that was under way, or to an item that's at least as urgent.
+- They don't say that old news is never heard. An item that's withdrawn or replaced as it plays carries on. Withdrawing goes by id, so an item's repeats can still play, and be repeated, until you withdraw them too. And a repeat with a new time to finish by can play long after the original's window has closed.
 - They rest on the segments' lengths. The package can't know if your speech runs longer than you said.
 
 ## What's only tested
@@ -157,7 +187,7 @@ These are checked by examples. The first three are also compared with a model th
 - Which of two equally long wordings is used.
 - Which of two equally urgent reservations a stop names.
 - That you're only woken for a boundary if a more urgent item that isn't held is waiting, or the next stretch is in the way.
-- That a turn which reserves 20 s ahead is heard in full, among random news and with a timer that's up to 50 ms late.
+- That a turn which reserves 20 s ahead is heard in full, among random news that has no tied segments, and with a timer that's up to 50 ms late.
 - The defaults, including the tolerance of 50 ms, and that a caller whose timer is up to that late still interrupts at the first boundary, if the next segment isn't over by then.
 - Which `InvalidWording` a refusal gives, and its message.
 
