@@ -246,3 +246,60 @@ test "a turn that's queued 20 s ahead is heard in full, whatever the news and th
     }
   }
 }
+
+// A turn of 3 s, with no shorter wording and no subject.
+fn plain_turn(opens: Duration, closes: Duration) -> Item {
+  Item { ..talk([3s], 2), not_before: at(opens), finish_by: at(closes), reserves: true }
+}
+
+// The first turn has to be over by 15 s, so its clear-by time is 11.95 s.
+fn close_turns(news: Duration) -> Caller {
+  Caller([plain_turn(10s, 20s), plain_turn(15s, 21s), talk([news])])
+}
+
+test "a reservation leaves room for the next one that's as urgent" {
+  (news, end) = each((16s, "34"), (11.95s + 1us, "29.950001"))
+  expect close_turns(news).finish() == [
+    "0:",
+    "10: start 0 first 0.0",
+    "13: stop 0 finished",
+    "15: start 1 first 0.0",
+    "18: stop 1 finished; start 2 first 0.0",
+    "{end}: stop 2 finished",
+  ]
+}
+
+test "a stretch that leaves just enough room for both turns isn't held" {
+  expect close_turns(11.95s).finish() == [
+    "0: start 2 first 0.0",
+    "10:",
+    "11.95: stop 2 finished; start 0 first 0.0",
+    "14.95: stop 0 finished",
+    "15: start 1 first 0.0",
+    "18: stop 1 finished",
+  ]
+}
+
+test "no room is left for a turn that has been withdrawn" {
+  var caller = close_turns(16s)
+  caller.run_until(0.5s)
+  caller.line.withdraw(Id(1))
+  expect caller.finish() == [
+    "0:",
+    "0.5: drop 1 withdrawn; start 2 first 0.0",
+    "10:",
+    "16.5: stop 2 finished; start 0 first 0.0",
+    "19.5: stop 0 finished",
+  ]
+}
+
+test "turns whose windows open together need the line as they open" {
+  expect Caller([plain_turn(10s, 20s), plain_turn(10s, 20s), talk([4s, 4s, 3s, 2s])]).finish() == [
+    "0: start 2 first 0.0",
+    "8: stop 2 interrupted(0)",
+    "10: start 0 first 0.0",
+    "13: stop 0 finished; start 1 first 0.0",
+    "16: stop 1 finished; start 2 resumed 0.2",
+    "21: stop 2 finished",
+  ]
+}
