@@ -26,7 +26,12 @@ pub fn described(update: Update) -> Text {
 }
 
 // It has a line in its log for each time that it advanced, even if there was nothing to do.
-pub data Caller { line: Announcer = Announcer(), now: Duration = 0s, log: List<Text> = [] }
+pub data Caller {
+  line: Announcer = Announcer(),
+  now: Duration = 0s,
+  log: List<Text> = [],
+  updates: List<(Duration, Update)> = [],
+}
 
 pub fn Caller.new(items: [Item]) -> Caller {
   var caller = Caller {}
@@ -39,6 +44,7 @@ pub fn Caller.run_until(edit self, end: Duration) {
   while @now < end {
     update = @line.advance(at(@now))
     @log.push("{@now.float_seconds()}: {described(update)}".trim_end())
+    @updates.push((@now, update))
     @now = min(end, (update.wake_at else at(end)) - at(0s))
   }
 }

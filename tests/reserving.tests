@@ -1,6 +1,6 @@
 // Reserving the line, as a caller who's always on time sees it.
 
-import announcer { Announcer, Id, Item, Recovery, Wording }
+import announcer { Announcer, Id, Item, Recovery, Segment, Update, Wording }
 import random
 import ../helpers { at }
 import ./caller { Caller, bulletin, described, lasting, talk }
@@ -302,4 +302,71 @@ test "turns whose windows open together need the line as they open" {
     "16: stop 1 finished; start 2 resumed 0.2",
     "21: stop 2 finished",
   ]
+}
+
+// Times are multiples of 50 ms, give or take 1 µs, so that exact fits and near misses are common.
+fn random_time(edit rng: random.Rng, longest: Duration) -> Duration {
+  (1 + rng.below(longest.ms() / 50)) * 50ms + [0us, 0us, 1us, -1us][rng.below(4)]
+}
+
+// Makes an item whose window opens in the first minute.
+fn random_talk(edit rng: random.Rng, longest_segment: Duration, urgency: Int) -> Item {
+  var wordings = List<Wording>()
+  for _ in 0..1 + rng.below(3) {
+    var segments = List<Segment>()
+    for _ in 0..1 + rng.below(3) {
+      length = random_time(edit rng, longest_segment)
+      segments.push(Segment { text: "words", length, can_interrupt_after: rng.below(4) > 0 })
+    }
+
+    wordings.push(Wording(segments))
+  }
+
+  not_before = at(rng.below(60) * 1s)
+  Item {
+    wordings,
+    urgency,
+    not_before,
+    finish_by: not_before + random_time(edit rng, longest_segment * 8),
+    when_interrupted: Recovery.all[rng.below(3)],
+  }
+}
+
+// Says how each of the first few items started and ended, but not when.
+fn fates(updates: [(Duration, Update)], count: Int) -> List<Text> {
+  var fates: List<Text> = List.filled(count, "")
+  for (_, update) in updates {
+    if update.stop is some(stop) and Int(stop.id) < count {
+      fates[Int(stop.id)].add("{stop.reason} ")
+    }
+
+    for drop in update.dropped {
+      if Int(drop.id) < count { fates[Int(drop.id)].add("{drop.reason} ") }
+    }
+
+    if update.start is some(start) and Int(start.id) < count {
+      fates[Int(start.id)].add("{start.kind} in wording {start.wording} ")
+    }
+  }
+
+  fates
+}
+
+test "equally urgent turns are heard just as fully among less urgent items as alone" (seed: u32) {
+  var rng = random.new(seed), turns = List<Item>()
+  for _ in 0..1 + rng.below(8) {
+    turns.push(Item { ..random_talk(edit rng, 2s, 2), reserves: true })
+  }
+
+  var alone = Caller(turns), crowded = Caller(turns)
+  for _ in 0..12 {
+    var news = random_talk(edit rng, 8s, rng.below(2))
+    news.reserves = rng.below(4) == 0
+    if rng.below(2) == 0 { news.not_before = MonotonicTime.distant_past() }
+    crowded.submit_at(crowded.now + rng.below(5) * 1s, news)
+  }
+
+  alone.run_until(24h)
+  crowded.run_until(24h)
+  expect fates(crowded.updates, turns.size) == fates(alone.updates, turns.size)
 }
