@@ -15,6 +15,7 @@
 9. If the caller is on time, no announcement ever begins a stretch that's in the way of a reservation.
 10. With 10,000 items queued and half of them reserving, an update takes under 10 ms, whichever are held.
 11. A repeat is of the announcement that was last reported as finished. It starts from the beginning of the longest wording that can finish within its window, or is dropped with a reason. If there's nothing that can be repeated, asking changes nothing.
+12. If the caller is on time, equally urgent reserving items that are submitted first are heard just as fully among less urgent items as they are alone.
 
 README.md says what it means to be held, or in the way.
 

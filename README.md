@@ -92,6 +92,8 @@ _ = voice.submit(Item {
 
 The reservation stands until the item's window opens, or it's withdrawn or replaced. Its **clear-by time** is the last moment at which it could start in the longest wording that fits its window, less the tolerance, but no earlier than the window opens. Here that's 11.95 s.
 
+It also leaves room for **the next window**, which is the earliest to open, at or after its own, among the other standing reservations of the same urgency. The clear-by time lets the item finish by then, in the same wording and with the tolerance to spare, though it's still no earlier than its own window opens. If another turn's window opened at 14 s, this one's clear-by time would be 10.95 s.
+
 A **stretch** is what an item plays without a chance to stop: from its start or a permitted boundary, to the next one or its end. It's **in the way** if it would end after the clear-by time of a strictly more urgent item's reservation.
 
 - **A waiting item is held** while its first stretch would be in the way. If it asked to restart or be dropped, its whole wording counts. It neither starts nor interrupts, and whatever isn't held goes ahead of it. It's never shortened to squeeze in, so the line may be silent, and the item may go stale.
@@ -99,7 +101,9 @@ A **stretch** is what an item plays without a chance to stop: from its start or 
 
 So news that begins at 0, with sentences of 4, 4, 6 and 2 s, stops at 8 s. The turn plays from 10 s to 13 s, and then the news resumes.
 
-**A reservation can't cut short a stretch that was already under way.** Submit the item further ahead than your longest stretch. Give it both ends of a window too: without `not_before` it has nothing to reserve, and without `finish_by` it can always wait. It has no effect on items that are as urgent as it is, and a more urgent reservation can hold or stop it in turn.
+**A reservation can't cut short a stretch that was already under way.** Submit the item further ahead than your longest stretch. Give it both ends of a window too: without `not_before` it has nothing to reserve, and without `finish_by` it can wait as long as the next window lets it. It never holds an item that's as urgent as it is, and a more urgent reservation can hold or stop it in turn.
+
+**Reservations of different urgencies leave no room for each other.** News can delay one of them until it clashes with the other, and the less urgent is then shortened or lost, though both would have fitted. So give a series of turns the same urgency.
 
 ## Saying that again
 

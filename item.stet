@@ -75,13 +75,20 @@ internal fn Item.longest_fitting(self, now: MonotonicTime) -> Int? {
 
 internal fn Item.could_ever_fit(self) -> Bool { @longest_fitting(@not_before) is not none }
 
-// Returns when the line has to be clear for this item, or none if it has no standing reservation.
-internal fn Item.clear_by(self, now: MonotonicTime, tolerance: Duration) -> MonotonicTime? {
-  proved require tolerance >= 0s
-  claim (result is not none) == rules.has_reservation(self, now)
-  claim if result is some(time) { rules.micros(time) == rules.clear_by(self, tolerance) }
+// Whether this item's reservation stands, if it's waiting.
+internal fn Item.has_reservation(self, now: MonotonicTime) -> Bool {
+  claim result == rules.has_reservation(self, now)
 
-  if not @reserves or @has_opened(now) { return none }
-  longest = @wordings[try @longest_fitting(@not_before)]
-  max(@not_before, @finish_by - longest.length - tolerance)
+  @reserves and not @has_opened(now) and @could_ever_fit()
+}
+
+// Returns when the line has to be clear for this item, if it's to be over when another window
+// opens.
+internal fn Item.clear_by(self, next_opens: MonotonicTime?, tolerance: Duration) -> MonotonicTime {
+  proved require @could_ever_fit() and tolerance >= 0s
+  claim rules.micros(result) == rules.clear_by(self, tolerance)
+
+  longest = @longest_fitting(@not_before) else panic("only an item that could fit reserves")
+  end = min(@finish_by, next_opens else @finish_by)
+  max(@not_before, end - @wordings[longest].length - tolerance)
 }

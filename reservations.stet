@@ -24,30 +24,38 @@ internal fn Reservations.new(
   proved require tolerance >= 0s
   claim result.all == reserved_by(waiting, now, tolerance)
 
-  var standing = waiting.filter_map(entry => {
-    clear_by = try entry.item.clear_by(now, tolerance)
-    Reservation { id: entry.id, urgency: entry.item.urgency, clear_by }
-  })
-
-  standing.sort_with((a, b) => a.urgency > b.urgency)
-
-  spec all = reserved_by(waiting, now, tolerance)
-  prove is_drawn_from(standing, all) and covers(standing, all)
-
-  var ranked = List<Reservation>()
-  for index, reservation in standing {
-    invariant every kept in ranked { standing[..index].has(kept) }
-    invariant every passed in standing[..index] {
-      any kept in ranked {
-        kept.urgency >= passed.urgency and kept.clear_by <= passed.clear_by
-      }
-    }
-
-    if ranked.last() is some(last) and last.clear_by <= reservation.clear_by { continue }
-    ranked.push(reservation)
+  var standing = List<read Entry>()
+  for entry in waiting {
+    if entry.item.has_reservation(now) { standing.push(entry) }
   }
 
-  Reservations { ranked, all: proof_only(all) }
+  standing.sort_with((a, b) => a.item.urgency > b.item.urgency)
+  var timetable = copy standing
+  timetable.sort_with(is_listed_before)
+
+  var ranked = List<Reservation>()
+  for entry in standing {
+    // A clear-by time is never before the window opens, so most needn't be worked out.
+    if ranked.last() is some(last) and last.clear_by <= entry.item.not_before { continue }
+    clear_by = entry.item.clear_by(next_opening(timetable, entry), tolerance)
+    if ranked.last() is some(last) and last.clear_by <= clear_by { continue }
+    ranked.push(Reservation { id: entry.id, urgency: entry.item.urgency, clear_by })
+  }
+
+  Reservations { ranked, all: proof_only(reserved_by(waiting, now, tolerance)) }
+}
+
+// A timetable is in order of urgency, and then of when the windows open.
+fn is_listed_before(a: Entry, b: Entry) -> Bool {
+  a.item.urgency > b.item.urgency
+    or (a.item.urgency == b.item.urgency and a.item.not_before < b.item.not_before)
+}
+
+// Returns the earliest that an equally urgent entry's window opens, at or after this one's.
+fn next_opening(timetable: [read Entry], entry: Entry) -> MonotonicTime? {
+  rest = timetable[timetable.partition_point(other => is_listed_before(other, entry))..]
+  next = try rest.first_where(other => other.id != entry.id)
+  if next.item.urgency == entry.item.urgency { next.item.not_before } else { none }
 }
 
 // Returns the item that a stretch of this urgency is in the way of, if it ends at this time. Of

@@ -123,14 +123,26 @@ fn stretch_size(tape: [Tick], from: Int) -> Int {
   end - from
 }
 
+fn Model.standing(self) -> List<Job> {
+  @jobs.filter(job => {
+    job.item.reserves and @now() < job.item.not_before and not job.options(@now()).is_empty()
+  })
+}
+
 // Lists the jobs whose reservations a stretch is in the way of, with the one to name first.
 fn Model.obstructed(self, urgency: Int, end: MonotonicTime) -> List<Job> {
-  found = @jobs.filter(job => {
+  standing = @standing()
+  found = standing.filter(job => {
     opens = job.item.not_before
-    if not job.item.reserves or opens <= @now() or job.item.urgency <= urgency { return false }
-    (longest, _) = job.options(opens).first() else return false
-    last_start = job.item.finish_by - tape_of(job.item.wordings[longest], 0).size * 1us
-    end > max(last_start - @tolerance * 1us, opens)
+    if job.item.urgency <= urgency or end <= opens { return false }
+
+    (longest, _) = job.options(opens)[0]
+    over_at = end + (@tolerance + tape_of(job.item.wordings[longest], 0).size) * 1us
+    over_at > job.item.finish_by or standing.any(other => {
+      other.id != job.id
+        and other.item.urgency == job.item.urgency
+        and opens <= other.item.not_before < over_at
+    })
   })
 
   found.sorted_by(job => (-job.item.urgency, job.turn))

@@ -293,6 +293,26 @@ test "no room is left for a turn that has been withdrawn" {
   ]
 }
 
+test "the room is for the earliest window, wherever that turn is in the queue" {
+  turns = [plain_turn(15s, 21s), plain_turn(40s, 50s), plain_turn(10s, 20s)]
+  (news, first) = each((11.95s, "0: start 3 first 0.0"), (11.95s + 1us, "0:"))
+  expect Caller(turns + [talk([news])]).finish()[0] == first
+}
+
+test "no room is left for an item of another urgency, or one that reserves nothing" {
+  second = plain_turn(15s, 21s)
+  other = each(
+    Item { ..second, urgency: 1 },
+    Item { ..second, urgency: 3 },
+    Item { ..second, reserves: false },
+    plain_turn(15s, 16s),
+  )
+
+  expect Caller([plain_turn(10s, 20s), other, talk([16s])])
+    .finish()[0]
+    .ends_with("start 2 first 0.0")
+}
+
 test "turns whose windows open together need the line as they open" {
   expect Caller([plain_turn(10s, 20s), plain_turn(10s, 20s), talk([4s, 4s, 3s, 2s])]).finish() == [
     "0: start 2 first 0.0",
