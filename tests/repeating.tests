@@ -204,11 +204,56 @@ test "other subjects and other withdrawals don't keep an announcement from being
   expect caller.repeat_at(4s) == Id(2)
 }
 
-test "withdrawing the original leaves a repeat that's already queued" {
+test "withdrawing the original withdraws a repeat that's already queued" {
   var caller = Caller([talk([2s])])
   expect caller.repeat_at(3s) == Id(1)
   caller.line.withdraw(Id(0))
-  expect caller.finish()[2..] == ["3: start 1 first 0.0", "5: stop 1 finished"]
+  expect caller.finish()[2..] == ["3: drop 1 withdrawn"]
+}
+
+test "once the original is withdrawn, a repeat that has finished can't be repeated" {
+  var caller = Caller([talk([2s])])
+  expect caller.repeat_at(3s) == Id(1)
+  caller.run_until(6s)
+  caller.line.withdraw(Id(0))
+  expect caller.repeat_at(7s) is none
+  expect caller.finish()[2..] == ["3: start 1 first 0.0", "5: stop 1 finished", "6:", "7:"]
+}
+
+// At 11 s, 2 is playing and 3 is waiting. Both repeat 1, which repeated 0.
+fn repeats_of_a_repeat() -> Caller {
+  var caller = Caller([talk([2s, 2s])])
+  expect caller.repeat_at(5s) == Id(1)
+  expect caller.repeat_at(10s) == Id(2)
+  expect caller.repeat_at(10s) == Id(3)
+  caller.run_until(11s)
+  expect caller.log[3..] == ["9: stop 1 finished", "10: start 2 first 0.0"]
+  caller
+}
+
+test "withdrawing the original withdraws the repeats of its repeats" {
+  var caller = repeats_of_a_repeat()
+  caller.line.withdraw(Id(0))
+  expect caller.repeat_at(15s) is none
+  expect caller.finish()[5..] == ["11: drop 3 withdrawn", "14: stop 2 finished", "15:"]
+}
+
+test "a repeat whose original is withdrawn doesn't come back from an interruption" {
+  var caller = repeats_of_a_repeat()
+  caller.line.withdraw(Id(0))
+  caller.submit_at(11s, talk([1s], 1))
+  expect caller.finish()[5..] == [
+    "11: drop 3 withdrawn",
+    "12: stop 2 interrupted(4); drop 2 withdrawn; start 4 first 0.0",
+    "13: stop 4 finished",
+  ]
+}
+
+test "withdrawing a repeat affects no other, even one that came from it" {
+  var caller = repeats_of_a_repeat()
+  caller.line.withdraw(each(Id(2), Id(1)))
+  expect caller.finish()[5..]
+    == ["11:", "14: stop 2 finished; start 3 first 0.0", "18: stop 3 finished"]
 }
 
 test "a repeat replaces an earlier one on its subject, but isn't newer word" {
