@@ -1,6 +1,7 @@
 // Repeating the last announcement, as a caller who's always on time sees it.
 
-import announcer { Id, Item, Recovery }
+import announcer { Announcer, Id, Item, Recovery, Segment, Wording }
+import random
 import ../helpers { at }
 import ./caller { Caller, bulletin, lasting, talk }
 
@@ -281,4 +282,35 @@ test "a repeat that's withdrawn as it plays stays withdrawn, though another then
   caller.line.withdraw(Id(1))
   expect caller.repeat_at(4s) == Id(2)
   expect caller.repeat_at(6s) is none
+}
+
+test "words that have been withdrawn never start again, under any id" (seed: u32) {
+  var rng = random.new(seed), line = Announcer(), now = at(0s)
+  var submitted = List<(Id, Text)>(), withdrawn = Set<Text>()
+  for step in 0..200 {
+    match rng.below(12) {
+      0 => {
+        text = "item {step}"
+        id = line.submit(Item {
+          wordings: [Wording(List.filled(1 + rng.below(3), Segment { text, length: 1s }))],
+          urgency: rng.below(3),
+          when_interrupted: Recovery.all[rng.below(3)],
+          subject: if rng.below(3) == 0 { "subject {rng.below(3)}" } else { none },
+        })
+
+        submitted.push((id, text))
+      }
+      1 => if rng.choice(submitted.last_items(3)) is some((id, text)) {
+        line.withdraw(id)
+        withdrawn.add(text)
+      }
+      2..=4 => _ = line.repeat_last()
+      else => {
+        now += 1s
+        if line.advance(now).start is some(start) {
+          expect not withdrawn.has(start.segments[0].text)
+        }
+      }
+    }
+  }
 }
