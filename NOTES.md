@@ -9,7 +9,7 @@
 3. An announcement starts in the longest wording that can finish within its window, and never starts too early or too late for that window.
 4. Nothing vanishes. Each announcement either finishes or is dropped with a reason, once. A repeat is reported under its own id, and its original isn't reported again.
 5. The line is only silent when everything that could start is held, and the most urgent announcement that isn't held goes first.
-6. Once there's newer word on a subject, the older word never starts or resumes. Nor does an announcement that has been withdrawn. Neither can be repeated.
+6. Once there's newer word on a subject, the older word never starts or resumes. Nor does an announcement that has been withdrawn, or any repeat of a submitted item that has been. None of them can be repeated.
 7. An announcement that resumes skips nothing, and none is dropped while it has time, unless it's replaced, withdrawn, or asked to be dropped if it's interrupted.
 8. A caller who sleeps until `wake_at` misses nothing, and never spins: `wake_at` is always later than the time that it gave, and is only set while something is playing or waiting.
 9. If the caller is on time, no announcement ever begins a stretch that's in the way of a reservation.
@@ -40,5 +40,5 @@ README.md says what it means to be held, or in the way.
 - An item that's stopped for a reservation can restart in the same update, if by then its window forces a wording that isn't in the way.
 - If the last announcement can't be repeated, the one before it isn't repeated in its place. It stays that way even if the newer word is then withdrawn or dropped.
 - A repeat isn't newer word, so it never keeps anything from being repeated. It does replace an earlier repeat on its subject, like any item, so asking twice before either starts gives one hearing.
-- Withdrawing goes by id. Withdrawing an original leaves the repeats that are already queued, and withdrawing a repeat that's waiting leaves the original to be repeated.
+- Withdrawing a repeat that's waiting leaves the original to be repeated.
 - A new time to finish by belongs to that repeat alone. Later repeats only inherit it if that one finishes.

@@ -57,7 +57,7 @@ demo/main.stet is a longer example, in which items arrive while others play, and
 | `Announcer(tolerance)` | Makes an empty queue. A boundary can be used for `tolerance` after it passes, 50 ms by default, or until the next segment ends if that's sooner. Set it above your timer's usual lateness, or interruptions will be put off. That much of the next segment may be heard before the stop. |
 | `submit(item)` | Queues an item, and returns its `Id`. |
 | `repeat_last(finish_by)` | Queues the last announcement again, and returns the repeat's `Id`, or none if there's nothing that can be repeated. `finish_by` is optional. See below. |
-| `withdraw(id)` | Drops a waiting item. One that's playing carries on, but won't come back from an interruption. One that's playing or has finished can no longer be repeated. |
+| `withdraw(id)` | Drops a waiting item. One that's playing carries on, but won't come back from an interruption. One that's playing or has finished can no longer be repeated. An item that you submitted takes its repeats with it. |
 | `advance(now)` | Returns an `Update`: a `stop`, a `start`, the `dropped` items and `wake_at`. Carry out the stop before the start. |
 | `playing_id()` | Returns the item that has been started and not yet stopped. |
 
@@ -121,6 +121,8 @@ It repeats **the last announcement**, which is the item that an update most rece
 - **`finish_by` takes the place of the original's.** Leave it out to keep the old one, so the repeat may be shortened, or dropped as stale. Do that for words that are wrong once their time has passed, such as "Turn left."
 - **It takes its turn** like an item that was submitted at that moment. Each call queues another repeat, and if they have a subject, each replaces the one before.
 
+**Withdrawing an item that you submitted withdraws its repeats too,** whether they came from it directly or through other repeats, and however long ago it finished. Each is treated as if you'd withdrawn it by its own id. Withdrawing a repeat's id affects that repeat alone.
+
 **Old news isn't repeated.** The call returns none, changes nothing and uses up no id if nothing has finished yet, or the last announcement has been withdrawn, or you've submitted a newer item on its subject. So a repeat of "Arriving at 5:10" can't push "Arriving at 5:25" out of the queue.
 
 ## What's proved
@@ -180,7 +182,7 @@ The claims about a series of calls are in proved.stet. Most go by what a caller 
 
 - They cover what `advance` returns for the time that you give it. If you call once a boundary is no longer usable, the stop waits for another one, and an item may go stale meanwhile. If the next segment is very short and tied, even a call within the tolerance can be too late.
 - They don't say that a reserving item is heard. It can still lose the line to such a late call, to a stretch that was under way, or to an item that's at least as urgent.
-- They don't say that old news is never heard. An item that's withdrawn or replaced as it plays carries on. Withdrawing goes by id, so an item's repeats can still play, and be repeated, until you withdraw them too. And a repeat with a new time to finish by can play long after the original's window has closed.
+- They don't say that old news is never heard. An item that's withdrawn or replaced as it plays carries on. And a repeat with a new time to finish by can play long after the original's window has closed.
 - They rest on the segments' lengths. The package can't know if your speech runs longer than you said.
 
 ## What's only tested

@@ -77,7 +77,7 @@ pub fn Announcer.submit(edit self, take item: Item) -> Id {
     playing.is_repeatable = false
   }
 
-  @enqueue(item)
+  @enqueue(item, none)
 }
 
 // Queues the last announcement again, as a new item. A time to finish by takes the place of the
@@ -91,14 +91,15 @@ pub fn Announcer.repeat_last(edit self, finish_by: MonotonicTime? = none) -> Id?
     id == Id(old @submitted) and @is_waiting(id, rules.repeat_of(last.item, finish_by), none)
   }
 
-  original = (try @last).item
+  last = try @last
 
   // This isn't newer word, so unlike `submit`, it leaves its subject's items repeatable.
-  @enqueue(Item { ..original, finish_by: finish_by else original.finish_by })
+  @enqueue(Item { ..last.item, finish_by: finish_by else last.item.finish_by }, last.origin)
 }
 
 // Gives an item the next id and a place in the queue, and replaces any older one on its subject.
-fn Announcer.enqueue(edit self, take item: Item) -> Id {
+// Only a repeat is given an origin.
+fn Announcer.enqueue(edit self, take item: Item, origin: Id?) -> Id {
   claim never panics except [out_of_ids]
   claim @playing_id() == (old self).playing_id() and @turn() == (old self).turn()
   claim result == Id(old @submitted) and @submitted == old @submitted + 1
@@ -156,9 +157,9 @@ fn Announcer.enqueue(edit self, take item: Item) -> Id {
     proof only_match(@waiting, index, subject)
 
     @dropped.push(Drop { id: @waiting[index].id, reason: :replaced(id) })
-    @waiting[index] = Entry(id, item)
+    @waiting[index] = Entry(id, origin else id, item)
   } else {
-    @waiting.push(Entry(id, item))
+    @waiting.push(Entry(id, origin else id, item))
   }
 
   id
@@ -168,6 +169,7 @@ fn out_of_ids() -> never { panic("every Id has been used") }
 
 // Takes back an item that's no longer wanted. If it's playing, it carries on, but won't come back
 // from an interruption or be repeated. If it has already finished, it can no longer be repeated.
+// Withdrawing an item that was submitted also withdraws every repeat that came from it.
 pub fn Announcer.withdraw(edit self, id: Id) {
   claim never panics
   claim @playing_id() == (old self).playing_id() and @turn() == (old self).turn()
@@ -195,16 +197,18 @@ pub fn Announcer.withdraw(edit self, id: Id) {
     if other != id and (old self).may_start(other, item) { @may_start(other, item) }
   }
 
-  if @last?.id == id { @last = none }
-  if edit @playing is some(playing) and playing.entry.id == id {
+  if @last is some(last) and last.answers_to(id) { @last = none }
+  if edit @playing is some(playing) and playing.entry.answers_to(id) {
     playing.outdated = :withdrawn
     playing.is_repeatable = false
   }
 
-  if @waiting.find_where(entry => entry.id == id) is some(index) {
-    @waiting.remove(index)
-    @dropped.push(Drop { id, reason: :withdrawn })
+  first = @waiting.find_where(entry => entry.answers_to(id)) else return
+  for entry in @waiting[first..] {
+    if entry.answers_to(id) { @dropped.push(Drop { id: entry.id, reason: :withdrawn }) }
   }
+
+  @waiting.retain(entry => not entry.answers_to(id))
 
   prove if (old self).has_distinct_ids() { @copies(id) <= 1 }
 }

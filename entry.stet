@@ -9,12 +9,21 @@ import ./wording {
 
 internal type Entry {
   pub readonly id: Id,
+
+  // The id that the caller submitted these words under. It's the entry's own, unless it's a repeat.
+  pub readonly origin: Id,
+
   pub readonly item: Item,
   pub readonly interrupted_at: Position?,
 }
   claim if @interrupted_at is some(position) { is_inside(position, @item) and position.segment > 0 }
 
-internal fn Entry.new(id: Id, take item: Item) -> Entry { Entry { id, item, interrupted_at: none } }
+internal fn Entry.new(id: Id, origin: Id, take item: Item) -> Entry {
+  Entry { id, origin, item, interrupted_at: none }
+}
+
+// Whether withdrawing this id withdraws the entry.
+internal fn Entry.answers_to(self, id: Id) -> Bool { @id == id or @origin == id }
 
 internal fn Entry.is_stale(self, now: MonotonicTime) -> Bool {
   claim result == not rules.has_time(@item, @interrupted_at, now)

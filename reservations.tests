@@ -14,7 +14,7 @@ fn standing(items: [(Int, Int)]) -> Reservations {
       reserves: true,
     }
 
-    waiting.push(Entry(Id(id), item))
+    waiting.push(Entry(Id(id), Id(id), item))
   }
 
   Reservations(waiting, at(-1s), 0s)

@@ -32,6 +32,7 @@ data Model {
   played: Int = 0,
   finished: List<Job> = [],
   withdrawn: List<Id> = [],
+  repeats: List<(Id, Int)> = [],        // Every repeat that there has been, and its origin.
   latest_word: Map<Text, Int> = Map(),  // The id that was last submitted on each subject.
 }
 
@@ -97,10 +98,19 @@ fn Model.repeat_last(edit self, finish_by: MonotonicTime?) -> Id? {
 
   var item = copy last.item
   if finish_by is some(time) { item.finish_by = time }
-  @queue(item, last.origin)
+  id = @queue(item, last.origin)
+  @repeats.push((id, last.origin))
+  id
 }
 
 fn Model.withdraw(edit self, id: Id) {
+  @withdraw_alone(id)
+  for (repeat, origin) in copy @repeats {
+    if origin == Int(id) { @withdraw_alone(repeat) }
+  }
+}
+
+fn Model.withdraw_alone(edit self, id: Id) {
   if Int(id) < @submitted { @withdrawn.push(id) }
   if @jobs.any(job => job.id == id) { @drop(id, :withdrawn) }
   if edit @current is some(job) and job.id == id { job.outdated = :withdrawn }
@@ -275,7 +285,7 @@ fn random_calls(
       if rng.below(2) == 0 { finish_by = model.now() + (rng.below(30) - 2) * 1us }
       expect line.repeat_last(finish_by) == model.repeat_last(finish_by)
     } else if rng.below(6) == 0 {
-      id = Id(model.submitted - rng.below(4))
+      id = Id(model.submitted - rng.below([4, 4, 12][rng.below(3)]))
       line.withdraw(id)
       model.withdraw(id)
     } else {
