@@ -390,3 +390,66 @@ test "equally urgent turns are heard just as fully among less urgent items as al
   crowded.run_until(24h)
   expect fates(crowded.updates, turns.size) == fates(alone.updates, turns.size)
 }
+
+// The turn's long wording would be in the alarm's way, so it's held from 10 s to 11 s.
+fn held_turn_with(news: Item) -> Caller {
+  var caller = Caller([
+    Item { ..plain_turn(10s, 19s), wordings: [lasting([8s]), lasting([3s])] },
+    Item { ..talk([1s], 3), not_before: at(17s), finish_by: at(18.5s), reserves: true },
+  ])
+
+  caller.submit_at(9s, news)
+  caller
+}
+
+test "a reserving item that's held once its window opens keeps less urgent items off the line" {
+  expect held_turn_with(talk([7s])).finish() == [
+    "0:",
+    "9:",
+    "10:",
+    "11.000001: start 0 first 1.0",
+    "14.000001: stop 0 finished",
+    "17: start 1 first 0.0",
+    "18: stop 1 finished; start 2 first 0.0",
+    "25: stop 2 finished",
+  ]
+}
+
+test "a less urgent item stops for it at the next boundary, however short the next stretch is" {
+  (rest, end) = each((6s, "24"), (0.1s, "18.1"))
+  expect held_turn_with(talk([1.5s, rest])).finish() == [
+    "0:",
+    "9: start 2 first 0.0",
+    "10:",
+    "10.5: stop 2 interrupted(0)",
+    "11.000001: start 0 first 1.0",
+    "14.000001: stop 0 finished",
+    "17: start 1 first 0.0",
+    "18: stop 1 finished; start 2 resumed 0.1",
+    "{end}: stop 2 finished",
+  ]
+}
+
+test "a reservation stands again as its item is interrupted, unless that's the end of it" {
+  story = Item { ..bulletin(), urgency: 1, reserves: true }
+  (item, rest) = each(
+    (story, ""),
+    (Item { ..story, when_interrupted: :restart }, ""),
+    (Item { ..story, when_interrupted: :drop }, "; drop 0 interrupted(1); start 2 first 0.0"),
+    (
+      Item { ..story, when_interrupted: :restart, finish_by: at(16s) },
+      "; drop 0 stale; start 2 first 0.0",
+    ),
+    (Item { ..story, reserves: false }, "; start 2 first 0.0"),
+  )
+
+  var caller = turn_during(item)
+  caller.submit_at(1s, talk([1s]))
+  expect caller.finish()[2] == "8: stop 0 interrupted(1){rest}"
+}
+
+test "a reservation whose window is open ends when its item goes stale" {
+  news = Item { ..talk([14s], 1), finish_by: at(20s), reserves: true }
+  expect Caller([turn(), news, talk([1s])]).finish()[..2]
+    == ["0:", "6.000001: drop 1 stale; start 2 first 0.0"]
+}
