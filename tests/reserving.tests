@@ -1,6 +1,6 @@
 // Reserving the line, as a caller who's always on time sees it.
 
-import announcer { Announcer, Id, Item, Recovery, Segment, Update, Wording }
+import announcer { Announcer, Id, Item, Recovery, Segment, Stop, Update, Wording }
 import random
 import ../helpers { at }
 import ./caller { Caller, bulletin, described, lasting, talk }
@@ -452,4 +452,49 @@ test "a reservation whose window is open ends when its item goes stale" {
   news = Item { ..talk([14s], 1), finish_by: at(20s), reserves: true }
   expect Caller([turn(), news, talk([1s])]).finish()[..2]
     == ["0:", "6.000001: drop 1 stale; start 2 first 0.0"]
+}
+
+// Lists when each stretch that was heard began, and whose it was.
+fn stretches(updates: [(Duration, Update)]) -> List<(Duration, Id)> {
+  var heard = List<(Duration, Id)>()
+  for (now, update) in updates {
+    if update.stop is not none { heard.retain(((began, _)) => began < now) }
+    start = update.start else continue
+
+    var time = now, is_new_stretch = true
+    for segment in start.segments {
+      if is_new_stretch { heard.push((time, start.id)) }
+      time += segment.length
+      is_new_stretch = segment.can_interrupt_after
+    }
+  }
+
+  heard
+}
+
+fn has_ended(update: Update, id: Id) -> Bool {
+  update.stop == Stop { id, reason: :finished } or update.dropped.any(drop => drop.id == id)
+}
+
+test "from when a reserving item is due until it's over, nothing less urgent is begun" (seed: u32) {
+  var rng = random.new(seed), items = List<Item>()
+  for _ in 0..16 {
+    item = random_talk(edit rng, [2s, 8s][rng.below(2)], rng.below(4))
+    items.push(Item { ..item, reserves: rng.below(2) == 0 })
+  }
+
+  var caller = Caller(items)
+  caller.run_until(24h)
+  heard = stretches(caller.updates)
+  for id, item in items {
+    if not item.reserves { continue }
+    (over_at, _) = caller.updates.first_where(((_, update)) => has_ended(update, Id(id)))
+      else panic("every item ends")
+
+    for (began, other) in heard {
+      if item.not_before <= at(began) < at(over_at) {
+        expect items[Int(other)].urgency >= item.urgency
+      }
+    }
+  }
 }
