@@ -16,6 +16,7 @@
 10. With 10,000 items queued and half of them reserving, an update takes under 10 ms, whichever are held.
 11. A repeat is of the announcement that was last reported as finished. It starts from the beginning of the longest wording that can finish within its window, or is dropped with a reason. If there's nothing that can be repeated, asking changes nothing.
 12. If the caller is on time, equally urgent reserving items that are submitted first are heard just as fully among less urgent items as they are alone.
+13. While a reserving item is waiting with its window open, and can still finish, nothing less urgent starts, or plays on from a usable boundary.
 
 README.md says what it means to be held, or in the way.
 

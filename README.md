@@ -70,7 +70,7 @@ demo/main.stet is a longer example, in which items arrive while others play, and
 | `not_before`, `finish_by` | open | Its window. Leave some slack, since an item that fits exactly is lost to a late timer. |
 | `when_interrupted` | `:resume` | `:resume` carries on from the boundary, or restarts in a shorter wording if the rest no longer fits. `:restart` begins again, and `:drop` gives up. |
 | `subject` | none | A newer item with the same subject replaces it. |
-| `reserves` | false | Until its window opens, less urgent items are kept out of its way. See below. |
+| `reserves` | false | While it waits, less urgent items are kept out of its way. See below. |
 
 An item is dropped as `:stale`, `:window_too_short` (it could never have fitted), `:interrupted(by)`, `:replaced(by)` or `:withdrawn`. Making a `Wording` fails if it has no segments, or one whose length isn't above zero.
 
@@ -90,18 +90,20 @@ _ = voice.submit(Item {
 })
 ```
 
-The reservation stands until the item's window opens, or it's withdrawn or replaced. Its **clear-by time** is the last moment at which it could start in the longest wording that fits its window, less the tolerance, but no earlier than the window opens. Here that's 11.95 s.
+The reservation **stands** whenever the item is waiting and can still finish, even after an interruption. Its **clear-by time** is the last moment at which it could start in the longest wording that fits its window, less the tolerance, but no earlier than the window opens. Here that's 11.95 s.
 
 It also leaves room for **the next window**, which is the earliest to open, at or after its own, among the other standing reservations of the same urgency. The clear-by time lets the item finish by then, in the same wording and with the tolerance to spare, though it's still no earlier than its own window opens. If another turn's window opened at 14 s, this one's clear-by time would be 10.95 s.
 
-A **stretch** is what an item plays without a chance to stop: from its start or a permitted boundary, to the next one or its end. It's **in the way** if it would end after the clear-by time of a strictly more urgent item's reservation.
+A **stretch** is what an item plays without a chance to stop: from its start or a permitted boundary, to the next one or its end. It's **in the way** if it would end after the clear-by time of a strictly more urgent item's reservation. Once that item's window is open, every less urgent stretch is in its way, however short.
 
 - **A waiting item is held** while its first stretch would be in the way. If it asked to restart or be dropped, its whole wording counts. It neither starts nor interrupts, and whatever isn't held goes ahead of it. It's never shortened to squeeze in, so the line may be silent, and the item may go stale.
-- **The playing item stops** at the boundary before a stretch that's in the way, as `:interrupted` by the reserving item. That one still waits for its window, so the update may have no start, or a start for something else. The stopped item resumes, restarts or is dropped as usual.
+- **The playing item stops** at the boundary before a stretch that's in the way, as `:interrupted` by the reserving item. That one still waits for its window, and may be held itself, so the update may have no start, or a start for something else. The stopped item resumes, restarts or is dropped as usual.
 
 So news that begins at 0, with sentences of 4, 4, 6 and 2 s, stops at 8 s. The turn plays from 10 s to 13 s, and then the news resumes.
 
-**A reservation can't cut short a stretch that was already under way.** Submit the item further ahead than your longest stretch. Give it both ends of a window too: without `not_before` it has nothing to reserve, and without `finish_by` it can wait as long as the next window lets it. It never holds an item that's as urgent as it is, and a more urgent reservation can hold or stop it in turn.
+**The line may be silent for longer** when a reserving item is itself held for a more urgent one. Nothing less urgent plays until it has finished or been dropped, even if there would have been time.
+
+**A reservation can't cut short a stretch that was already under way.** Submit the item further ahead than your longest stretch. Give it both ends of a window too: without `not_before` it needs the line at once, and without `finish_by` it can wait as long as the next window lets it. It never holds an item that's as urgent as it is, and a more urgent reservation can hold or stop it in turn.
 
 **Reservations of different urgencies leave no room for each other.** News can delay one of them until it clashes with the other, and the less urgent is then shortened or lost, though both would have fitted. So give a series of turns the same urgency.
 

@@ -372,10 +372,16 @@ pub fn Announcer.advance(edit self, now: MonotonicTime) -> Update {
   }
 
   @now = max(@now, now)
-  reservations = Reservations(@waiting, @now, @tolerance)
+  var reservations = Reservations(@waiting, @now, @tolerance)
   stop = @stop_if_due(reservations)
   prove every entry in @waiting {
     (old @waiting).has(entry) or (old self).is_cleared_into(entry, stop, @now)
+  }
+
+  // An interrupted item's reservation stands again. That of an item that starts can be left in,
+  // since it only holds items that couldn't interrupt it anyway.
+  if stop?.reason is some(:interrupted(_)) {
+    reservations = Reservations(@waiting, @now, @tolerance)
   }
 
   start = @start_if_free(reservations)
@@ -628,7 +634,11 @@ fn Announcer.next_stop(self, playing: Playing, reservations: Reservations) -> Mo
     if @now <= later < result { @is_playing_on_at(later) }
   }
 
-  has_rival = @waiting.any(entry => @is_contender(entry) and not reservations.holds(entry, @now))
+  // A contender that reserves takes the next boundary even if it's held.
+  has_rival = @waiting.any(entry => {
+    @is_contender(entry) and (entry.item.reserves or not reservations.holds(entry, @now))
+  })
+
   if has_rival { return playing.stretch_end(@now) }
   if reservations.last_chance(playing) is some(at) and at > @now { at } else { playing.ends_at }
 }

@@ -37,6 +37,10 @@ internal fn Entry.can_start(self, now: MonotonicTime) -> Bool {
   @item.has_opened(now) and not @is_stale(now)
 }
 
+internal fn Entry.has_reservation(self, now: MonotonicTime) -> Bool {
+  @item.reserves and not @is_stale(now)
+}
+
 // Returns when the window opens, or if it has opened, when the entry goes stale.
 internal fn Entry.next_change(self, now: MonotonicTime) -> MonotonicTime {
   proved require not @is_stale(now)

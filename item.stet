@@ -19,8 +19,8 @@ pub data Item {
   // A newer item with exactly the same subject replaces this one.
   subject: Text? = none,
 
-  // Until the window opens, less urgent items are kept from playing anything that would still be
-  // going when this one needs the line.
+  // While it waits, less urgent items are kept from playing anything that would still be going when
+  // it needs the line. Once its window is open, that's anything at all.
   reserves: Bool = false,
 }
 
@@ -74,13 +74,6 @@ internal fn Item.longest_fitting(self, now: MonotonicTime) -> Int? {
 }
 
 internal fn Item.could_ever_fit(self) -> Bool { @longest_fitting(@not_before) is not none }
-
-// Whether this item's reservation stands, if it's waiting.
-internal fn Item.has_reservation(self, now: MonotonicTime) -> Bool {
-  claim result == rules.has_reservation(self, now)
-
-  @reserves and not @has_opened(now) and @could_ever_fit()
-}
 
 // Returns when the line has to be clear for this item, if it's to be over when another window
 // opens.

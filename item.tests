@@ -34,17 +34,10 @@ test "the clear-by time leaves room for the longest wording that fits, and for t
   (finish_by, clear_by) = each((15s, 11.95s), (13.06s, 10.01s), (13s, 10s), (12.5s, 11.45s))
   expect reserving(finish_by).clear_by(none, 50ms) == at(clear_by)
   expect reserving(finish_by).clear_by(none, 1_000_000h) == at(10s)
+  expect reserving(15s).clear_by(none, 0s) == at(12s)
 }
 
 test "the clear-by time lets that same wording finish by when the next window opens" {
   (next_opens, clear_by) = each((30s, 16.95s), (20s, 16.95s), (15s, 11.95s), (12s, 10s), (10s, 10s))
   expect reserving(20s).clear_by(at(next_opens), 50ms) == at(clear_by)
-}
-
-test "a reservation stands until the window opens, if the item asks for one and could fit" {
-  expect reserving(15s).has_reservation(at(10s - 1us))
-  expect reserving(15s).clear_by(none, 0s) == at(12s)
-  expect not reserving(15s).has_reservation(at(10s))
-  expect not reserving(10.5s).has_reservation(at(0s))
-  expect not Item { wordings: [words("a")], not_before: at(10s) }.has_reservation(at(0s))
 }

@@ -26,7 +26,7 @@ internal fn Reservations.new(
 
   var standing = List<read Entry>()
   for entry in waiting {
-    if entry.item.has_reservation(now) { standing.push(entry) }
+    if entry.has_reservation(now) { standing.push(entry) }
   }
 
   standing.sort_with((a, b) => a.item.urgency > b.item.urgency)
@@ -37,7 +37,14 @@ internal fn Reservations.new(
   for entry in standing {
     // A clear-by time is never before the window opens, so most needn't be worked out.
     if ranked.last() is some(last) and last.clear_by <= entry.item.not_before { continue }
-    clear_by = entry.item.clear_by(next_opening(timetable, entry), tolerance)
+
+    // Once the window is open, the line is already needed, so every stretch ends too late.
+    clear_by = if entry.item.has_opened(now) {
+      entry.item.not_before
+    } else {
+      entry.item.clear_by(next_opening(timetable, entry), tolerance)
+    }
+
     if ranked.last() is some(last) and last.clear_by <= clear_by { continue }
     ranked.push(Reservation { id: entry.id, urgency: entry.item.urgency, clear_by })
   }

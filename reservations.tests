@@ -1,5 +1,6 @@
 import ./helpers { at, words }
 import ./item { Item }
+import ./wording { Wording }
 
 // Each item is given as its urgency and its clear-by time in seconds. Ids count from 0.
 fn standing(items: [(Int, Int)]) -> Reservations {
@@ -25,6 +26,24 @@ test "a stretch is in the way if it ends after the clear-by time of a more urgen
   expect reservations.first_blocked(1, at(10s)) is none
   expect reservations.first_blocked(1, at(10s + 1us)) == Id(0)
   expect reservations.first_blocked(2, at(10s + 1us)) is none
+}
+
+test "a reservation stands while its item can finish, and needs the line once its window opens" {
+  (reserves, closes, now, end, is_in_the_way) = each(
+    (true, 15s, 10s - 1us, 12s, false),
+    (true, 15s, 10s - 1us, 12s + 1us, true),
+    (true, 15s, 10s, 10s + 1us, true),
+    (true, 15s, 14s, 14s + 1us, true),
+    (true, 15s, 14s + 1us, 20s, false),
+    (true, 10.5s, 0s, 20s, false),
+    (false, 15s, 0s, 20s, false),
+    (false, 15s, 10s, 20s, false),
+  )
+
+  wordings: List<Wording> = [words("a"), words("a b c")]
+  item = Item { wordings, urgency: 1, not_before: at(10s), finish_by: at(closes), reserves }
+  reservations = Reservations([Entry(Id(0), Id(0), item)], at(now), 0s)
+  expect (reservations.first_blocked(0, at(end)) is not none) == is_in_the_way
 }
 
 test "of several, the most urgent is named, and of equals the first in the queue" {

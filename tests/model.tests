@@ -134,9 +134,7 @@ fn stretch_size(tape: [Tick], from: Int) -> Int {
 }
 
 fn Model.standing(self) -> List<Job> {
-  @jobs.filter(job => {
-    job.item.reserves and @now() < job.item.not_before and not job.options(@now()).is_empty()
-  })
+  @jobs.filter(job => job.item.reserves and not job.options(@now()).is_empty())
 }
 
 // Lists the jobs whose reservations a stretch is in the way of, with the one to name first.
@@ -144,7 +142,9 @@ fn Model.obstructed(self, urgency: Int, end: MonotonicTime) -> List<Job> {
   standing = @standing()
   found = standing.filter(job => {
     opens = job.item.not_before
-    if job.item.urgency <= urgency or end <= opens { return false }
+    if job.item.urgency <= urgency { return false }
+    if opens <= @now() { return true }
+    if end <= opens { return false }
 
     (longest, _) = job.options(opens)[0]
     over_at = end + (@tolerance + tape_of(job.item.wordings[longest], 0).size) * 1us

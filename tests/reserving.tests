@@ -415,9 +415,8 @@ test "a reserving item that's held once its window opens keeps less urgent items
   ]
 }
 
-test "a less urgent item stops for it at the next boundary, however short the next stretch is" {
-  (rest, end) = each((6s, "24"), (0.1s, "18.1"))
-  expect held_turn_with(talk([1.5s, rest])).finish() == [
+test "a less urgent item that's playing stops for it at the next boundary" {
+  expect held_turn_with(talk([1.5s, 6s])).finish() == [
     "0:",
     "9: start 2 first 0.0",
     "10:",
@@ -426,7 +425,21 @@ test "a less urgent item stops for it at the next boundary, however short the ne
     "14.000001: stop 0 finished",
     "17: start 1 first 0.0",
     "18: stop 1 finished; start 2 resumed 0.1",
-    "{end}: stop 2 finished",
+    "24: stop 2 finished",
+  ]
+}
+
+test "it stops there even if the rest would be over by the clear-by time" {
+  expect held_turn_with(talk([1.5s, 0.1s])).finish() == [
+    "0:",
+    "9: start 2 first 0.0",
+    "10:",
+    "10.5: stop 2 interrupted(0)",
+    "11.000001: start 0 first 1.0",
+    "14.000001: stop 0 finished; start 2 resumed 0.1",
+    "14.100001: stop 2 finished",
+    "17: start 1 first 0.0",
+    "18: stop 1 finished",
   ]
 }
 
