@@ -275,6 +275,55 @@ test "a repeat replaces an earlier one on its subject, but isn't newer word" {
   ]
 }
 
+// At 5 s, a 10 s item is playing, and 2 is waiting to repeat 0.
+fn asked_once(original_by: Duration, repeat_by: Duration) -> Caller {
+  var caller = Caller([Item { ..about("arrival", 2s), finish_by: at(original_by) }, talk([10s])])
+  expect caller.repeat_at(4s, repeat_by) == Id(2)
+  caller
+}
+
+test "a repeat that replaces a waiting one takes the later of its time and the original's" {
+  (original_by, repeat_by) = each((3s, 30s), (3s, 14s), (14s, 8s))
+  var caller = asked_once(original_by, repeat_by)
+  expect caller.repeat_at(5s) == Id(3)
+  expect caller.finish()[3..]
+    == ["5: drop 2 replaced(3)", "12: stop 1 finished; start 3 first 0.0", "14: stop 3 finished"]
+}
+
+test "it gets no more time than that" {
+  (original_by, repeat_by) = each((3s, 13s), (13s, 8s))
+  var caller = asked_once(original_by, repeat_by)
+  expect caller.repeat_at(5s) == Id(3)
+  expect caller.finish()[3..]
+    == ["5: drop 2 replaced(3)", "11.000001: drop 3 stale", "12: stop 1 finished"]
+}
+
+test "a time that's given is used, though the repeat that it replaces had longer" {
+  var caller = asked_once(3s, 30s)
+  expect caller.repeat_at(5s, finish_by: 6s) == Id(3)
+  expect caller.finish()[3..] == ["5: drop 2 replaced(3); drop 3 stale", "12: stop 1 finished"]
+}
+
+test "a repeat that's waiting to resume passes its time on too" {
+  var caller = Caller([Item { ..talk([1s, 1s]), subject: "arrival", finish_by: at(3s) }])
+  expect caller.repeat_at(4s, finish_by: 30s) == Id(1)
+  caller.submit_at(4.5s, talk([3s], 1))
+  expect caller.repeat_at(6s) == Id(3)
+  expect caller.finish()[5..]
+    == ["6: drop 1 replaced(3)", "8: stop 2 finished; start 3 first 0.0", "10: stop 3 finished"]
+}
+
+test "no time is taken from a repeat that has no subject, is playing or was withdrawn" {
+  (subject, second_ask, is_withdrawn) =
+    each<(Text?, Duration, Bool)>((none, 4s, false), ("arrival", 5s, false), ("arrival", 4s, true))
+
+  var caller = Caller([Item { ..talk([2s]), subject, finish_by: at(3s) }])
+  expect caller.repeat_at(4s, finish_by: 30s) == Id(1)
+  if is_withdrawn { caller.line.withdraw(Id(1)) }
+  expect caller.repeat_at(second_ask) == Id(2)
+  expect caller.finish()[2..].any(line => line.contains("drop 2 stale"))
+}
+
 test "a repeat that's withdrawn as it plays stays withdrawn, though another then replaces it" {
   var caller = Caller([about("arrival", 2s)])
   expect caller.repeat_at(3s) == Id(1)
