@@ -363,3 +363,37 @@ test "words that have been withdrawn never start again, under any id" (seed: u32
     }
   }
 }
+
+// Returns when the announcement was next begun, and in which wording. The longest comes first.
+fn next_hearing(take caller: Caller, id: Id) -> (Duration, Size)? {
+  caller.run_until(24h)
+  (time, update) = try caller.updates.first_where(((_, update)) => update.start?.id == id)
+  (time, try update.start?.wording)
+}
+
+test "pressing again never costs a repeat that's still to come its turn or its wording" (
+  seed: u32,
+) {
+  var rng = random.new(seed)
+  original = Item {
+    wordings: [lasting([3s]), lasting([2s]), lasting([1s])],
+    finish_by: at((1 + rng.below(25)) * 1s),
+    subject: "arrival",
+  }
+
+  // Nothing else finishes until 11 s, so every press is for the same announcement.
+  var caller = Caller([original, talk([10s])])
+  first = caller.repeat_at(4s, (12 + rng.below(15)) * 1s) else panic("it has finished")
+  for _ in 0..rng.below(4) {
+    caller.submit_at(4s, talk([(1 + rng.below(3)) * 1s], rng.below(2)))
+  }
+
+  var impatient = copy caller, latest = first
+  for _ in 0..1 + rng.below(3) {
+    latest = impatient.repeat_at(impatient.now + rng.below(3) * 1s) else panic("it can be repeated")
+  }
+
+  if next_hearing(caller, first) is some((time, wording)) {
+    expect next_hearing(impatient, latest) is some(heard) and heard.0 == time and heard.1 <= wording
+  }
+}
