@@ -42,4 +42,4 @@ README.md says what it means to be held, or in the way.
 - If the last announcement can't be repeated, the one before it isn't repeated in its place. It stays that way even if the newer word is then withdrawn or dropped.
 - A repeat isn't newer word, so it never keeps anything from being repeated. It does replace an earlier repeat on its subject, like any item, so asking twice before either starts gives one hearing.
 - Withdrawing a repeat that's waiting leaves the original to be repeated.
-- A new time to finish by belongs to that repeat alone. Later repeats only inherit it if that one finishes.
+- A later repeat only inherits a new time to finish by if the repeat that was given it finishes, or is waiting and is replaced by that later one. An interrupted repeat counts as waiting, and one that's playing doesn't.

@@ -94,7 +94,15 @@ pub fn Announcer.repeat_last(edit self, finish_by: MonotonicTime? = none) -> Id?
   last = try @last
 
   // This isn't newer word, so unlike `submit`, it leaves its subject's items repeatable.
-  @enqueue(Item { ..last.item, finish_by: finish_by else last.item.finish_by }, last.origin)
+  @enqueue(Item { ..last.item, finish_by: finish_by else @time_to_repeat(last.item) }, last.origin)
+}
+
+// Returns when a repeat has to finish by, if the caller doesn't say. One that replaces a waiting
+// repeat has at least as long as that did, or asking twice could give less than asking once.
+fn Announcer.time_to_repeat(self, last: Item) -> MonotonicTime {
+  // Anything else on the subject would be newer word, and there would be nothing to repeat.
+  repeat = @waiting.first_where(entry => entry.item.shares_subject(last)) else return last.finish_by
+  max(last.finish_by, repeat.item.finish_by)
 }
 
 // Gives an item the next id and a place in the queue, and replaces any older one on its subject.

@@ -97,6 +97,13 @@ fn Model.repeat_last(edit self, finish_by: MonotonicTime?) -> Id? {
   if last.item.subject is some(subject) and @latest_word.get(subject) != last.origin { return none }
 
   var item = copy last.item
+  for job in @jobs {
+    is_replaced = item.subject is not none and job.item.subject == item.subject
+    if is_replaced and job.origin != Int(job.id) {
+      item.finish_by = max(item.finish_by, job.item.finish_by)
+    }
+  }
+
   if finish_by is some(time) { item.finish_by = time }
   id = @queue(item, last.origin)
   @repeats.push((id, last.origin))
