@@ -44,10 +44,22 @@ fn crowd(held: Held, began: MonotonicTime) -> List<Item> {
   items
 }
 
-// Returns the median time for an update, so that a busy machine doesn't fail the test.
-fn update_time(held: Held) -> Duration {
+fn timed_update(edit line: Announcer, now: MonotonicTime) -> Duration {
+  before = Clock.monotonic()
+  _ = line.advance(now)
+  Clock.monotonic() - before
+}
+
+// The median is used, so that a busy machine doesn't fail the test.
+fn is_quick(name: Str, times: [Duration]) -> Bool {
+  median = times.sorted()[times.size / 2]
+  Console.print("{name}: {median}")
+  median < 10ms
+}
+
+fn crowded_updates(held: Held) -> List<Duration> {
   began = Clock.monotonic()
-  var line = Announcer(), times = List<Duration>()
+  var line = Announcer()
 
   // Each update finds this at a boundary, until something that isn't held interrupts it.
   music = Wording(List.filled(100, Segment { text: "bar", length: 1s }))
@@ -55,21 +67,37 @@ fn update_time(held: Held) -> Duration {
   _ = line.advance(began)
 
   for item in crowd(held, began) { _ = line.submit(item) }
-  for second in 1..200 {
-    before = Clock.monotonic()
-    _ = line.advance(began + second * 1s)
-    times.push(Clock.monotonic() - before)
+  List.filled_by(199, index => timed_update(edit line, began + (index + 1) * 1s))
+}
+
+// Each of 5,000 items interrupts the one before, 190 s into its 200. Then they're all held.
+fn updates_after_late_interruptions() -> List<Duration> {
+  var line = Announcer(), now = Clock.monotonic()
+  story = Wording(List.filled(200, Segment { text: "word", length: 1s }))
+  for urgency in 0..half {
+    _ = line.submit(Item { wordings: [story], urgency })
+    _ = line.advance(now)
+    now += 190s
   }
 
-  times.sorted()[times.size / 2]
+  for rank in 0..half {
+    not_before = now + 0.5s + rank * 10s
+    _ = line.submit(Item {
+      wordings: [Wording.single("turn", 3s)],
+      urgency: half,
+      not_before,
+      finish_by: not_before + 3.1s,
+      reserves: true,
+    })
+  }
+
+  update = line.advance(now)
+  if line.playing_id() is not none or not update.dropped.is_empty() { panic("all should be held") }
+  List.filled_by(51, _ => timed_update(edit line, now))
 }
 
 fn main() -> u8 {
-  for held in Held.all {
-    time = update_time(held)
-    Console.print("{held.name} held: {time}")
-    if time >= 10ms { return 1 }
-  }
-
-  0
+  var results = Held.all.map(held => is_quick("{held.name} held", crowded_updates(held)))
+  results.push(is_quick("interrupted late", updates_after_late_interruptions()))
+  if results.has(false) { 1 } else { 0 }
 }
