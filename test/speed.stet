@@ -1,4 +1,5 @@
-// With 10,000 items queued and half of them reserving, an update has to take under 10 ms.
+// With 10,000 items queued and half of them reserving, an update has to take under 10 ms. That
+// covers items of up to 10 wordings and 200 segments in all, and updates that drop up to 500.
 
 import announcer { Announcer, Item, Segment, Wording }
 import random
@@ -44,10 +45,12 @@ fn crowd(held: Held, began: MonotonicTime) -> List<Item> {
   items
 }
 
-fn timed_update(edit line: Announcer, now: MonotonicTime) -> Duration {
+fn timed_update(edit line: Announcer, now: MonotonicTime, drops: Int = 0) -> Duration {
   before = Clock.monotonic()
-  _ = line.advance(now)
-  Clock.monotonic() - before
+  update = line.advance(now)
+  time = Clock.monotonic() - before
+  if update.dropped.size != drops { panic("the wrong number of items was dropped") }
+  time
 }
 
 // The median is used, so that a busy machine doesn't fail the test.
@@ -96,8 +99,58 @@ fn updates_after_late_interruptions() -> List<Duration> {
   List.filled_by(51, _ => timed_update(edit line, now))
 }
 
+// Makes an item that's as large as the promise covers. Its longest wording only has one permitted
+// boundary, so what's before it and the stretch after it are both as long as they can be.
+fn largest(cut: Int) -> Item {
+  long = Wording(List.filled_by(191, index => Segment {
+    text: "word",
+    length: 1m,
+    can_interrupt_after: index + 1 == cut,
+  }))
+
+  Item { wordings: List.filled_by(9, index => Wording.single("word", 1m + index * 1s)) + [long] }
+}
+
+// Every item is that large, and held. Half have been interrupted, and half of each kind reserve.
+// Returns the times of updates that drop nothing, and of updates that each drop 500 items.
+fn updates_at_the_limits(cut: Int) -> (List<Duration>, List<Duration>) {
+  began = Clock.monotonic()
+  now = began + half * cut * 1m
+  item = largest(cut)
+  var line = Announcer(), rng = random.new(1)
+  for rank in 0..half {
+    // At each of the five seconds after `now`, 500 of them go stale.
+    finish_by = now + if rank < 2500 { 1m + rank / 500 * 1s } else { 24h }
+    _ = line.submit(Item { ..item, urgency: rank, finish_by, reserves: rank % 2 == 0 })
+    _ = line.advance(began + rank * cut * 1m)
+  }
+
+  for rank in 0..half {
+    not_before = now + if rank % 2 == 0 { 10s + rng.below(10_000) * 1ms } else { 0s }
+    urgency = if rank % 2 == 0 { half + rng.below(2) } else { half - 1 }
+    _ = line.submit(Item { ..item, urgency, not_before, reserves: rank % 2 == 0 })
+  }
+
+  _ = line.advance(now)
+  quiet = List.filled_by(51, _ => timed_update(edit line, now))
+  dropping = List.filled_by(5, round => {
+    time = timed_update(edit line, now + (round + 1) * 1s, drops: 500)
+    for rank in 0..500 { _ = line.submit(Item { ..item, reserves: rank % 2 == 0 }) }
+    time
+  })
+
+  if line.playing_id() is not none { panic("all should be held") }
+  (quiet, dropping)
+}
+
 fn main() -> u8 {
   var results = Held.all.map(held => is_quick("{held.name} held", crowded_updates(held)))
   results.push(is_quick("interrupted late", updates_after_late_interruptions()))
+  for cut in [1, 95, 190] {
+    (quiet, dropping) = updates_at_the_limits(cut)
+    results.push(is_quick("the largest, cut at {cut}", quiet))
+    results.push(is_quick("the largest, cut at {cut}, dropping 500", dropping))
+  }
+
   if results.has(false) { 1 } else { 0 }
 }
