@@ -13,7 +13,7 @@
 7. An announcement that resumes skips nothing, and none is dropped while it has time, unless it's replaced, withdrawn, or asked to be dropped if it's interrupted.
 8. A caller who sleeps until `wake_at` misses nothing, and never spins: `wake_at` is always later than the time that it gave, and is only set while something is playing or waiting.
 9. If the caller is on time, no announcement ever begins a stretch that's in the way of a reservation.
-10. With 10,000 items queued and half of them reserving, an update takes under 10 ms, whichever are held.
+10. With 10,000 items queued and half of them reserving, an update takes under 10 ms, whichever are held. That covers items of up to 10 wordings and 200 segments in all, wherever they were interrupted, and updates that drop at most 500 items.
 11. A repeat is of the announcement that was last reported as finished. It starts from the beginning of the longest wording that can finish within its window, or is dropped with a reason. If there's nothing that can be repeated, asking changes nothing.
 12. If the caller is on time, equally urgent reserving items that are submitted first are heard just as fully among less urgent items as they are alone.
 13. While a reserving item is waiting with its window open, and can still finish, nothing less urgent starts, or plays on from a usable boundary.

@@ -74,7 +74,7 @@ demo/main.stet is a longer example, in which items arrive while others play, and
 
 An item is dropped as `:stale`, `:window_too_short` (it could never have fitted), `:interrupted(by)`, `:replaced(by)` or `:withdrawn`. Making a `Wording` fails if it has no segments, or one whose length isn't above zero.
 
-Each call looks through the whole queue. With 10,000 items queued, `advance` takes about 0.2 ms, or 1 to 2 ms if half of them reserve.
+Each call looks through the whole queue. **With 10,000 items queued and half of them reserving, `advance` takes under 10 ms.** That covers items of up to 10 wordings and 200 segments in all, wherever they were interrupted, and updates that drop at most 500 items. Beyond that, everything still works, but may take longer. A typical update with such a queue takes about 1 ms, or 0.2 ms if nothing reserves.
 
 ## Reserving the line
 

@@ -15,8 +15,18 @@ internal type Entry {
 
   pub readonly item: Item,
   pub readonly interrupted_at: Position?,
+
+  // How long it takes from there to the end, and to the next permitted boundary. An update may need
+  // these for every item that's waiting, so they're only added up once.
+  rest: Duration = 0s,
+  next_stretch: Duration = 0s,
 }
-  claim if @interrupted_at is some(position) { is_inside(position, @item) and position.segment > 0 }
+  claim if @interrupted_at is some(position) {
+    is_inside(position, @item)
+      and position.segment > 0
+      and @rest == @item.wordings[position.wording].length_from(position.segment)
+      and @next_stretch == @item.wordings[position.wording].stretch_from(position.segment)
+  }
 
 internal fn Entry.new(id: Id, origin: Id, take item: Item) -> Entry {
   Entry { id, origin, item, interrupted_at: none }
@@ -68,12 +78,8 @@ internal fn Entry.first_stretch_end(self, now: MonotonicTime) -> MonotonicTime {
 
   from = @plan(now) else panic("an entry that can start has a plan")
   wording = @item.wordings[from.wording]
-  now
-    + if @item.when_interrupted is :resume {
-      wording.stretch_from(from.segment)
-    } else {
-      wording.length
-    }
+  if @item.when_interrupted is not :resume { return now + wording.length }
+  now + if from.segment == 0 { wording.first_stretch } else { @next_stretch }
 }
 
 // Returns when what it would play now no longer fits, so that it changes wording or goes stale.
@@ -109,8 +115,9 @@ fn Entry.resume_point(self) -> Position? {
 
 fn Entry.length_from(self, position: Position) -> Duration {
   proved require is_inside(position, @item)
+    and (position.segment == 0 or position == @interrupted_at)
 
-  @item.wordings[position.wording].length_from(position.segment)
+  if position.segment == 0 { @item.wordings[position.wording].length } else { @rest }
 }
 
 internal type Playing {
@@ -215,7 +222,9 @@ internal fn Playing.interrupted_before(take self, segment: Size) -> Entry {
   proved require @has_segment_after_first(segment)
 
   interrupted_at = Position { wording: @from.wording, segment }
-  Entry { ..take @entry, interrupted_at }
+  wording = @entry.item.wordings[@from.wording]
+  (rest, next_stretch) = (wording.length_from(segment), wording.stretch_from(segment))
+  Entry { ..take @entry, interrupted_at, rest, next_stretch }
 }
 
 internal spec fn Playing.has_segment_after_first(self, segment: Int) -> Bool {

@@ -12,7 +12,7 @@ pub type Wording {
   pub readonly length: Duration,
 
   // An update may need this for every item that's waiting, so it's only added up once.
-  first_stretch: Duration,
+  internal readonly first_stretch: Duration,
 }
   claim @segments.size > 0 and every segment in @segments { segment.length > 0s }
   claim @length.micros() == playing_time(@segments) and @length > 0s
@@ -82,7 +82,7 @@ internal fn Wording.stretch_from(self, first: Size) -> Duration {
   claim result.micros() == playing_time(@segments[first..after_stretch(@segments, first)])
   claim 0s < result <= @length_from(first)
 
-  if first == 0 { @first_stretch } else { stretch_length(@segments, first) }
+  stretch_length(@segments, first)
 }
 
 fn stretch_length(segments: [Segment], first: Size) -> Duration {
