@@ -211,14 +211,24 @@ pub fn Announcer.withdraw(edit self, id: Id) {
     playing.is_repeatable = false
   }
 
-  first = @waiting.find_where(entry => entry.answers_to(id)) else return
-  for entry in @waiting[first..] {
+  // An item only has repeats once it has finished, so if it's still waiting, it's the only match.
+  index = @waiting.find_where(entry => entry.answers_to(id)) else return
+  if @waiting[index].id == id {
+    @waiting.remove(index)
+    @dropped.push(Drop { id, reason: :withdrawn })
+  } else {
+    @drop_withdrawn(id)
+  }
+
+  prove if (old self).has_distinct_ids() { @copies(id) <= 1 }
+}
+
+fn Announcer.drop_withdrawn(edit self, id: Id) {
+  for entry in @waiting {
     if entry.answers_to(id) { @dropped.push(Drop { id: entry.id, reason: :withdrawn }) }
   }
 
   @waiting.retain(entry => not entry.answers_to(id))
-
-  prove if (old self).has_distinct_ids() { @copies(id) <= 1 }
 }
 
 // Decides what happens now. A time earlier than one already given counts as that later time, since

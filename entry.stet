@@ -38,7 +38,9 @@ internal fn Entry.answers_to(self, id: Id) -> Bool { @id == id or @origin == id 
 internal fn Entry.is_stale(self, now: MonotonicTime) -> Bool {
   claim result == not rules.has_time(@item, @interrupted_at, now)
 
-  @plan(now) is none
+  time_left = @item.time_left(now)
+  not (@resume_point() is not none and @rest <= time_left)
+    and @item.wordings.all(wording => wording.length > time_left)
 }
 
 internal fn Entry.can_start(self, now: MonotonicTime) -> Bool {
