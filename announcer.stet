@@ -11,7 +11,7 @@ must only panic explicitly
 import ./entry { Entry, Playing }
 import ./item as items { Position }
 import ./reservations {
-  Reservations, Reserved, reserved_by, same_until_one_opens, same_without_stale,
+  Reservations, Reserved, reserved_by, same_clear_by_times, same_without_stale,
 }
 import ./rules { Turn }
 import ./update
@@ -59,6 +59,11 @@ pub type Announcer {
   claim every pub method {
     if (old self).has_distinct_ids() { @has_distinct_ids() }
   }
+  claim every pub method {
+    if (old self).has_distinct_ids() and (old self).only_repeats_what_is_over() {
+      @only_repeats_what_is_over()
+    }
+  }
 
 pub fn Announcer.new(tolerance: Tolerance = 50ms) -> Announcer { Announcer { tolerance } }
 
@@ -71,6 +76,7 @@ pub fn Announcer.submit(edit self, take item: Item) -> Id {
 
   // The claims on `enqueue` say what happens to the other items.
   claim result == Id(old @submitted) and @is_waiting(result, old item, none)
+  claim @has_origin(result, result)
 
   if @last is some(last) and last.item.shares_subject(item) { @last = none }
   if edit @playing is some(playing) and playing.entry.item.shares_subject(item) {
@@ -88,10 +94,14 @@ pub fn Announcer.repeat_last(edit self, finish_by: MonotonicTime? = none) -> Id?
   claim (result is none) == (old @last is none)
   claim if result is none { identical(self, old self) }
   claim if result is some(id) and old @last is some(last) {
-    id == Id(old @submitted) and @is_waiting(id, rules.repeat_of(last.item, finish_by), none)
+    spec time = finish_by else (old self).time_to_repeat(last.item)
+    id == Id(old @submitted)
+      and @is_waiting(id, Item { ..last.item, finish_by: time }, none)
+      and @has_origin(id, last.origin)
   }
 
   last = try @last
+  prove @has_origin(last.id, last.origin)
 
   // This isn't newer word, so unlike `submit`, it leaves its subject's items repeatable.
   @enqueue(Item { ..last.item, finish_by: finish_by else @time_to_repeat(last.item) }, last.origin)
@@ -99,7 +109,15 @@ pub fn Announcer.repeat_last(edit self, finish_by: MonotonicTime? = none) -> Id?
 
 // Returns when a repeat has to finish by, if the caller doesn't say. One that replaces a waiting
 // repeat has at least as long as that did, or asking twice could give less than asking once.
-fn Announcer.time_to_repeat(self, last: Item) -> MonotonicTime {
+internal fn Announcer.time_to_repeat(self, last: Item) -> MonotonicTime {
+  claim if any entry in @waiting { rules.same_subject(entry.item, last) } {
+    any entry in @waiting {
+      rules.same_subject(entry.item, last) and result == max(last.finish_by, entry.item.finish_by)
+    }
+  } else {
+    result == last.finish_by
+  }
+
   // Anything else on the subject would be newer word, and there would be nothing to repeat.
   repeat = @waiting.first_where(entry => entry.item.shares_subject(last)) else return last.finish_by
   max(last.finish_by, repeat.item.finish_by)
@@ -114,6 +132,13 @@ fn Announcer.enqueue(edit self, take item: Item, origin: Id?) -> Id {
   claim @last == old @last and @next_to_repeat() == (old self).next_to_repeat()
   claim every id: Id {
     @copies(id) == (old self).copies(id) + if id == result { 1 } else { 0 }
+  }
+
+  claim @has_origin(result, origin else result)
+  claim every id: Id, from: Id {
+    if @has_origin(id, from) {
+      (old self).has_origin(id, from) or (id == result and from == (origin else result))
+    }
   }
 
   // The new item is queued, and nothing older on its subject can start any more.
@@ -186,24 +211,36 @@ pub fn Announcer.withdraw(edit self, id: Id) {
     if @may_start(other, item) { (old self).may_start(other, item) }
   }
 
-  // That item can't start any more.
-  claim if (old self).has_distinct_ids() {
-    every item: Item { not @may_start(id, item) }
+  claim every other: Id, origin: Id {
+    if @has_origin(other, origin) { (old self).has_origin(other, origin) }
   }
 
-  // It's dropped as withdrawn. If it's playing, that waits for an interruption.
+  // That item can't start any more, or be repeated, and nor can its repeats.
+  spec is_sound = (old self).has_distinct_ids() and (old self).only_repeats_what_is_over()
+  claim if is_sound {
+    (every entry in @waiting { not entry.answers_to(id) })
+      and every item: Item { not @may_start(id, item) }
+  }
+
+  claim @last == if old @last is some(last) and last.answers_to(id) { none } else { old @last }
+
+  // Each is dropped as withdrawn. If it's playing, that waits for an interruption.
   claim every drop in old @dropped { @dropped.has(drop) }
-  claim if any entry in old @waiting { entry.id == id } {
-    @dropped.has(Drop { id, reason: :withdrawn })
+  claim if is_sound {
+    every entry in old @waiting {
+      if entry.answers_to(id) { @dropped.has(Drop { id: entry.id, reason: :withdrawn }) }
+    }
   }
 
-  claim @outdated() == if @playing_id() == id { :withdrawn } else { (old self).outdated() }
+  claim if old @playing is some(playing) and playing.entry.answers_to(id) {
+    @outdated() == :withdrawn and @next_to_repeat() is none
+  } else {
+    @playing == old @playing
+  }
 
   // Other items are left alone.
-  claim every entry in old @waiting { entry.id == id or @waiting.has(entry) }
-  claim every other: Id, item: Item {
-    if other != id and (old self).may_start(other, item) { @may_start(other, item) }
-  }
+  claim every entry in @waiting { (old @waiting).has(entry) }
+  claim every entry in old @waiting { entry.answers_to(id) or @waiting.has(entry) }
 
   if @last is some(last) and last.answers_to(id) { @last = none }
   if edit @playing is some(playing) and playing.entry.answers_to(id) {
@@ -214,6 +251,13 @@ pub fn Announcer.withdraw(edit self, id: Id) {
   // An item only has repeats once it has finished, so if it's still waiting, it's the only match.
   index = @waiting.find_where(entry => entry.answers_to(id)) else return
   if @waiting[index].id == id {
+    prove every other in 0..@waiting.size {
+      if is_sound and other != index { not @waiting[other].answers_to(id) }
+    } by {
+      prove (old self).copies(id) >= 1
+      prove (old self).has_origin(@waiting[other].id, @waiting[other].origin)
+    }
+
     @waiting.remove(index)
     @dropped.push(Drop { id, reason: :withdrawn })
   } else {
@@ -224,7 +268,26 @@ pub fn Announcer.withdraw(edit self, id: Id) {
 }
 
 fn Announcer.drop_withdrawn(edit self, id: Id) {
-  for entry in @waiting {
+  claim identical(self, Announcer { ..old self, waiting: @waiting, dropped: @dropped })
+  claim every subject: Text { @waiting_on(subject) <= (old self).waiting_on(subject) }
+  claim every other: Id { @copies(other) == (old self).copies(other) }
+  claim every drop in old @dropped { @dropped.has(drop) }
+  claim every entry in @waiting { (old @waiting).has(entry) and not entry.answers_to(id) }
+  claim every entry in old @waiting {
+    if entry.answers_to(id) {
+      @dropped.has(Drop { id: entry.id, reason: :withdrawn })
+    } else {
+      @waiting.has(entry)
+    }
+  }
+
+  for at, entry in @waiting {
+    invariant every other: Id {
+      @dropped.count(drop => drop.id == other)
+        == (old @dropped).count(drop => drop.id == other)
+          + @waiting[..at].count(passed => passed.id == other and passed.answers_to(id))
+    }
+
     if entry.answers_to(id) { @dropped.push(Drop { id: entry.id, reason: :withdrawn }) }
   }
 
@@ -288,10 +351,13 @@ pub fn Announcer.advance(edit self, now: MonotonicTime) -> Update {
   // What starts isn't held, and is judged from the place where it does start.
   claim if result.start is not none and @playing is some(playing) {
     spec end = rules.micros(@now) + rules.first_stretch(playing.entry.item, playing.from)
-    not (old self).reserved_at(@now).is_in_the_way(playing.entry.item.urgency, end)
+    not @reserved_at(@now).is_in_the_way(playing.entry.item.urgency, end)
   }
 
-  claim @reserved_at(@now) == (old self).reserved_at(@now)
+  // The reservations only change as an item stops or starts.
+  claim if result.stop is none and result.start is none {
+    @reserved_at(@now) == (old self).reserved_at(@now)
+  }
 
   // An item stops early only at a permitted boundary, for a strictly more urgent one. That starts,
   // or else it's the most urgent of those whose reservations the next stretch is in the way of.
@@ -389,6 +455,10 @@ pub fn Announcer.advance(edit self, now: MonotonicTime) -> Update {
     if @may_start(id, item) { (old self).may_start(id, item) }
   }
 
+  claim every id: Id, origin: Id {
+    if @has_origin(id, origin) { (old self).has_origin(id, origin) }
+  }
+
   @now = max(@now, now)
   var reservations = Reservations(@waiting, @now, @tolerance)
   stop = @stop_if_due(reservations)
@@ -430,7 +500,12 @@ pub fn Announcer.advance(edit self, now: MonotonicTime) -> Update {
 fn Announcer.stop_if_due(edit self, reservations: Reservations) -> Stop? {
   proved require reservations.all == @reserved_at(@now)
   claim @now == old @now and @tolerance == old @tolerance and @submitted == old @submitted
-  claim @reserved_at(@now) == (old self).reserved_at(@now)
+  claim if result?.reason is some(:interrupted(_)) and old @playing is some(stopped) {
+    reservations.all.agrees_above(@reserved_at(@now), stopped.entry.item.urgency)
+  } else {
+    @waiting == old @waiting
+  }
+
   claim every id: Id {
     (old self).copies(id) == @copies(id) + Int(result == Stop { id, reason: :finished })
   }
@@ -513,7 +588,9 @@ fn Announcer.interrupt(edit self, segment: Size, by: Id) -> Stop {
     and playing.has_segment_after_first(segment)
     and playing.entry.item.has_opened(@now)
   claim every id: Id { @copies(id) == (old self).copies(id) }
-  claim @reserved_at(@now) == (old self).reserved_at(@now)
+  claim if old @playing is some(stopped) {
+    (old self).reserved_at(@now).agrees_above(@reserved_at(@now), stopped.entry.item.urgency)
+  }
 
   claim if (old self).next_up() is some(rival)
       and old @playing is some(stopped)
@@ -523,13 +600,16 @@ fn Announcer.interrupt(edit self, segment: Size, by: Id) -> Stop {
 
   playing = @playing.take() else panic("only a playing item has a cut point")
   id = playing.entry.id
+  spec urgency = playing.entry.item.urgency
+  spec before = (old self).reserved_at(@now)
   if playing.outdated is some(reason) {
     @dropped.push(Drop { id, reason })
   } else if playing.entry.item.when_interrupted is :drop {
     @dropped.push(Drop { id, reason: :interrupted(by) })
   } else {
     @waiting.insert(0, playing.interrupted_before(segment))
-    proof choice_after_insert(@waiting[0], old @waiting, @reserved_at(@now), @now)
+    proof same_clear_by_times(before, @reserved_at(@now), urgency)
+    proof choice_after_insert(@waiting[0], old @waiting, before, @reserved_at(@now), @now)
   }
 
   Stop { id, reason: :interrupted(by) }
@@ -538,7 +618,10 @@ fn Announcer.interrupt(edit self, segment: Size, by: Id) -> Stop {
 fn Announcer.start_if_free(edit self, reservations: Reservations) -> Start? {
   proved require reservations.all == @reserved_at(@now)
   claim identical(self, Announcer { ..old self, playing: @playing, waiting: @waiting })
-  claim @reserved_at(@now) == (old self).reserved_at(@now)
+  claim if @playing is some(playing) {
+    reservations.all.agrees_above(@reserved_at(@now), playing.entry.item.urgency)
+  }
+
   claim every id: Id { @copies(id) == (old self).copies(id) }
   claim every subject: Text { @live_on(subject) == (old self).live_on(subject) }
   claim every entry in @waiting { (old @waiting).has(entry) }
@@ -566,6 +649,7 @@ fn Announcer.start_if_free(edit self, reservations: Reservations) -> Start? {
   index = try next_in_line(@waiting, reservations, @now)
   playing = Playing(@waiting.remove(index), @now)
   start = playing.start_instruction()
+  proof same_clear_by_times(reservations.all, @reserved_at(@now), playing.entry.item.urgency)
   @playing = playing
   start
 }
@@ -605,7 +689,7 @@ fn Announcer.drop_stale(edit self) {
 // Returns the earliest time at which there could be something to report.
 fn Announcer.wake_at(self, reservations: Reservations) -> MonotonicTime? {
   proved require every entry in @waiting { not entry.is_stale(@now) }
-  proved require reservations.all == @reserved_at(@now)
+  proved require @can_go_by(reservations.all)
   claim if @is_quiet_at(@now) { rules.is_before(@now, result) }
   claim if result is some(time) { @has_event_at(time) }
   claim if result is none { @playing is none and @waiting.is_empty() }
@@ -633,7 +717,7 @@ fn Announcer.wake_at(self, reservations: Reservations) -> MonotonicTime? {
 // Returns when an entry's window opens or it goes stale. If it's held, a change of wording may
 // release it sooner. So may another entry's window, but that entry asks for its own wake time.
 fn Announcer.next_change(self, entry: Entry, reservations: Reservations) -> MonotonicTime {
-  proved require not entry.is_stale(@now) and reservations.all == @reserved_at(@now)
+  proved require not entry.is_stale(@now) and @can_go_by(reservations.all)
   claim result > @now and @changes_at(entry, result)
   claim every later: MonotonicTime {
     if @now <= later < result { @is_unchanged_at(entry, later) }
@@ -645,7 +729,7 @@ fn Announcer.next_change(self, entry: Entry, reservations: Reservations) -> Mono
 
 // Returns when the playing item ends, or the first boundary at which it might have to stop.
 fn Announcer.next_stop(self, playing: Playing, reservations: Reservations) -> MonotonicTime {
-  proved require @playing == playing and reservations.all == @reserved_at(@now)
+  proved require @playing == playing and @can_go_by(reservations.all)
   claim result <= playing.ends_at and playing.turn().has_event_at(result)
   claim if @now < playing.ends_at { @now < result }
   claim every later: MonotonicTime {
@@ -693,6 +777,10 @@ fn next_in_line(waiting: [Entry], reservations: Reservations, now: MonotonicTime
 
 // The claims above are written in terms of these definitions, which are never compiled.
 
+internal spec fn Announcer.queue(self) -> [Entry] { @waiting }
+
+internal spec fn Announcer.playing_entry(self) -> Entry? { @playing?.entry }
+
 // How many times the announcer holds this id, as playing, waiting, or dropped but not yet reported.
 internal spec fn Announcer.copies(self, id: Id) -> Int {
   @waiting.count(entry => entry.id == id)
@@ -716,6 +804,22 @@ internal spec fn Announcer.may_repeat(self, id: Id, item: Item) -> Bool {
   (@last is some(entry) and entry.id == id and entry.item == item)
     or (@next_to_repeat() is some(entry) and entry.id == id and entry.item == item)
 }
+
+// Whether an item that's waiting, playing or the last announcement has this id and this origin.
+internal spec fn Announcer.has_origin(self, id: Id, origin: Id) -> Bool {
+  (any entry in @waiting { entry.id == id and entry.origin == origin })
+    or (@playing is some(playing) and playing.entry.id == id and playing.entry.origin == origin)
+    or (@last is some(last) and last.id == id and last.origin == origin)
+}
+
+// Whether the last announcement, and whatever a repeat came from, have been reported as over.
+internal spec fn Announcer.only_repeats_what_is_over(self) -> Bool {
+  (if @last is some(last) { @is_over(last.id) } else { true }) and every id: Id, origin: Id {
+    if @has_origin(id, origin) { origin == id or @is_over(origin) }
+  }
+}
+
+spec fn Announcer.is_over(self, id: Id) -> Bool { 0 <= Int(id) < @submitted and @copies(id) == 0 }
 
 // Whether this item is in the queue, having been cut there.
 internal spec fn Announcer.is_waiting(self, id: Id, item: Item, cut: Position?) -> Bool {
@@ -746,6 +850,13 @@ internal spec fn Announcer.reserved_at(self, time: MonotonicTime) -> Reserved {
   reserved_by(@waiting, time, @tolerance)
 }
 
+// Whether these are the reservations that stand, as far as the playing item and its rivals can
+// tell.
+spec fn Announcer.can_go_by(self, reserved: Reserved) -> Bool {
+  playing = @playing else return reserved == @reserved_at(@now)
+  reserved.agrees_above(@reserved_at(@now), playing.entry.item.urgency)
+}
+
 // Whether the playing item is at a usable boundary, and its next stretch is in the way.
 internal spec fn Announcer.must_clear_at(self, time: MonotonicTime) -> Bool {
   turn = @turn() else return false
@@ -766,6 +877,7 @@ internal spec fn Announcer.is_cleared_into(
     and @returning() is some(stopped)
     and stopped.item.when_interrupted is not :drop
     and entry.id == stopped.id
+    and entry.origin == stopped.origin
     and entry.item == stopped.item
     and entry.interrupted_at == @turn()?.cut_point(time, @tolerance)
 }
@@ -807,7 +919,9 @@ spec fn Announcer.is_playing_on_at(self, later: MonotonicTime) -> Bool {
   later < playing.ends_at and every segment: Int {
     if turn.is_at_boundary(segment, later, @tolerance)
         and not turn.is_at_boundary(segment, @now, @tolerance) {
-      (every entry in @waiting { not @is_contender(entry) or reserved.holds(entry, @now) })
+      (every entry in @waiting {
+        if @is_contender(entry) { reserved.holds(entry, @now) and not entry.item.reserves }
+      })
         and (not reserved.is_in_the_way(turn.item.urgency, turn.stretch_end(segment))
           or reserved.is_in_the_way(turn.item.urgency, rules.micros(later)))
     }
@@ -819,7 +933,10 @@ proof fn stays_quiet(line: Announcer, later: MonotonicTime) {
   require every entry in line.waiting { line.is_unchanged_at(entry, later) }
   claim line.is_quiet_at(later)
 
-  same_until_one_opens(line.waiting, line.now, later, line.tolerance)
+  before = line.reserved_at(line.now)
+  after = line.reserved_at(later)
+  same_clear_by_times(before, after, Int.min_value())
+  same_clear_by_times(after, before, Int.min_value())
 }
 
 // Whether the line is free, or at a boundary where this item is urgent enough to interrupt.
@@ -865,20 +982,22 @@ spec fn is_free_to_start(entry: Entry, reserved: Reserved, now: MonotonicTime) -
   rules.is_ready(entry.item, entry.interrupted_at, now) and not reserved.holds(entry, now)
 }
 
-// An entry that's put first in the queue doesn't get ahead of one that's more urgent.
+// An entry that's put first in the queue doesn't get ahead of one that's more urgent, or hold it.
 proof fn choice_after_insert(
   first: Entry,
   waiting: [Entry],
-  reserved: Reserved,
+  before: Reserved,
+  after: Reserved,
   now: MonotonicTime,
 ) {
-  claim if first_choice(waiting, reserved, now) is some(chosen)
+  require before.agrees_above(after, first.item.urgency)
+  claim if first_choice(waiting, before, now) is some(chosen)
       and chosen.item.urgency > first.item.urgency {
-    first_choice([first] + waiting, reserved, now) == chosen
+    first_choice([first] + waiting, after, now) == chosen
   }
 
   if waiting.size > 0 {
-    choice_after_insert(first, waiting[..waiting.size - 1], reserved, now)
+    choice_after_insert(first, waiting[..waiting.size - 1], before, after, now)
   }
 }
 

@@ -24,6 +24,7 @@ internal type Entry {
   claim if @interrupted_at is some(position) {
     is_inside(position, @item)
       and position.segment > 0
+      and rules.could_fit(@item)
       and @rest == @item.wordings[position.wording].length_from(position.segment)
       and @next_stretch == @item.wordings[position.wording].stretch_from(position.segment)
   }
@@ -50,6 +51,8 @@ internal fn Entry.can_start(self, now: MonotonicTime) -> Bool {
 }
 
 internal fn Entry.has_reservation(self, now: MonotonicTime) -> Bool {
+  claim result == rules.has_reservation(@item, @interrupted_at, now)
+
   @item.reserves and not @is_stale(now)
 }
 
@@ -136,6 +139,7 @@ internal type Playing {
   pub is_repeatable: Bool = true,
 }
   claim is_inside(@from, @entry.item) and @entry.item.not_before <= @started_at
+  claim rules.could_fit(@entry.item)
   claim (@ends_at - @started_at).micros()
     == playing_time(@entry.item.wordings[@from.wording].segments[@from.segment..])
   claim every boundary in @boundaries {

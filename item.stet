@@ -78,8 +78,8 @@ internal fn Item.could_ever_fit(self) -> Bool { @longest_fitting(@not_before) is
 // Returns when the line has to be clear for this item, if it's to be over when another window
 // opens.
 internal fn Item.clear_by(self, next_opens: MonotonicTime?, tolerance: Duration) -> MonotonicTime {
-  proved require @could_ever_fit() and tolerance >= 0s
-  claim rules.micros(result) == rules.clear_by(self, tolerance)
+  proved require rules.could_fit(self) and tolerance >= 0s
+  claim rules.micros(result) == rules.clear_by(self, next_opens, tolerance)
 
   longest = @longest_fitting(@not_before) else panic("only an item that could fit reserves")
   end = min(@finish_by, next_opens else @finish_by)

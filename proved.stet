@@ -121,11 +121,12 @@ pub fn starts_are_right_and_current(
       }
       :repeat_last(finish_by) => {
         prove if line.last is some(last) { line.may_repeat(last.id, last.item) }
-        spec before = line
+        before = copy line
         if line.repeat_last(finish_by) is none { continue }
 
+        // Only the time is taken from the announcer. `updates_follow_the_rules` judges that.
         original = items[Int(last_finished else panic("a repeat has an original"))]
-        item = Item { ..original, finish_by: finish_by else original.finish_by }
+        item = Item { ..original, finish_by: finish_by else before.time_to_repeat(original) }
         prove before.last?.item == original
         prove every id: Id, other: Item {
           if line.may_start(id, other) {
@@ -156,7 +157,8 @@ pub fn withdrawn_items_stay_silent(tolerance: Tolerance, calls: [Call], id: Id) 
 
   var line = Announcer(tolerance), is_submitted = false, is_withdrawn = false
   for call in calls {
-    invariant line.has_distinct_ids() and is_submitted == (0 <= Int(id) < line.submitted)
+    invariant line.has_distinct_ids() and line.only_repeats_what_is_over()
+    invariant is_submitted == (0 <= Int(id) < line.submitted)
     invariant if is_withdrawn {
       is_submitted and every item: Item { not line.may_start(id, item) }
     }
@@ -193,23 +195,29 @@ pub fn sleeping_misses_nothing(
   update.stop is none and update.start is none and update.dropped.is_empty()
 }
 
-// A reservation keeps what would cost its item a wording off the line, and nothing else. This goes
-// by what the item could say once a less urgent stretch has ended, and not by its clear-by time.
+// Before its window opens, a reservation keeps what would cost its item a wording off the line, or
+// make it run into the next window, and nothing else. This goes by what the item could say once a
+// less urgent stretch has ended, and not by its clear-by time.
 pub proof fn reservations_protect_every_wording(
   item: Item,
-  urgency: Int,
+  next_opens: MonotonicTime?,
   end: MonotonicTime,
   tolerance: Tolerance,
 ) {
-  require rules.has_reservation(item, MonotonicTime.distant_past()) and urgency < item.urgency
+  require rules.has_reservation(item, none, MonotonicTime.distant_past())
 
   // The timer may be late by the whole tolerance, unless the line is free when the window opens.
-  spec start = if end <= item.not_before { item.not_before } else { end + tolerance }
-  claim rules.is_in_way_of(item, urgency, rules.micros(end), tolerance)
-    == any wording in item.wordings {
+  spec start = end + tolerance
+  claim (rules.micros(end) > rules.clear_by(item, next_opens, tolerance))
+    == (end > item.not_before and any wording in item.wordings {
       rules.fits(item, wording.segments, item.not_before)
-        and not rules.fits(item, wording.segments, start)
-    }
+        and (not rules.fits(item, wording.segments, start)
+          or (next_opens is some(time) and wording.length > time - start))
+    })
+
+  // The longest wording that fits is the one that would suffer first.
+  prove item.longest_fitting(item.not_before) is some(index)
+    and rules.fits(item, item.wordings[index].segments, item.not_before)
 }
 
 // An Update, what the caller knew when it asked for it, and what it would have got if it had asked
@@ -225,100 +233,236 @@ pub fn updates_follow_the_rules(
   watched: Id,
   new_finish_by: MonotonicTime?,
 ) -> ProofOnly<Scene> {
-  claim result.diary.is_right_start(result.update)
-  claim result.diary.is_not_passed_over(result.update)
-  claim result.diary.keeps_reservation(result.update)
-  claim result.diary.is_right_drop(result.update)
+  claim result.diary.is_right_start(watched, result.update)
+  claim result.diary.is_not_passed_over(watched, result.update)
+  claim result.diary.keeps_reservation(watched, result.update)
+  claim result.diary.is_right_drop(watched, result.update)
   claim result.diary.is_right_stop(result.update)
   claim result.diary.keeps_ties(result.update)
   claim result.diary.after_update(result.update).is_right_wake(result.update.wake_at)
   claim result.diary.is_right_repeat(result.repeat)
 
   var line = Announcer(tolerance)
-  spec var diary = Diary { tolerance, watched }
+  spec var diary = Diary { tolerance }
   for call in calls {
-    invariant diary.watched == watched and agrees(line, diary) and agrees_on_watched(line, diary)
-    invariant agrees_on_repeats(line, diary)
+    invariant agrees(line, diary)
 
     match call {
       :submit(item) => {
-        _ = line.submit(item)
+        submit(edit line, item, proof_only(diary))
         spec diary = diary.after_submit(item)
-        prove agrees_on_watched(line, diary) and agrees_on_repeats(line, diary)
       }
       :repeat_last(finish_by) => {
-        prove line.last?.item == diary.item_to_repeat()
-        _ = line.repeat_last(finish_by)
+        _ = repeat_last(edit line, finish_by, proof_only(diary))
         spec diary = diary.after_repeat(finish_by)
-        prove agrees_on_watched(line, diary) and agrees_on_repeats(line, diary)
       }
       :withdraw(id) => {
-        line.withdraw(id)
+        withdraw(edit line, id, proof_only(diary))
         spec diary = diary.after_withdraw(id)
-        prove agrees_on_watched(line, diary) and agrees_on_repeats(line, diary)
       }
       :advance(time) => {
-        update = line.advance(time)
+        update = advance(edit line, time, watched, proof_only(diary))
         spec diary = diary.at(time).after_update(update)
-        prove agrees_on_watched(line, diary) and agrees_on_repeats(line, diary)
       }
     }
   }
 
   var asked = copy line
-  repeat = asked.repeat_last(new_finish_by)
+  repeat = repeat_last(edit asked, new_finish_by, proof_only(diary))
+
+  update = advance(edit line, now, watched, proof_only(diary))
+  proof_only(Scene { diary: diary.at(now), update, repeat })
+}
+
+// Each of these makes one call, and shows that the diary keeps up with it and approves of its
+// answer.
+
+fn submit(edit line: Announcer, item: Item, diary: ProofOnly<Diary>) {
+  proved require agrees(line, diary)
+  claim agrees(line, diary.after_submit(item))
+
+  _ = line.submit(item)
+  spec after = diary.after_submit(item)
+  prove agrees_on_items(line, after)
+  prove agrees_on_repeats(line, after)
+  prove every id: Id { agrees_on(line, after, id) } by { prove agrees_on(old line, diary, id) }
+}
+
+fn repeat_last(edit line: Announcer, finish_by: MonotonicTime?, diary: ProofOnly<Diary>) -> Id? {
+  proved require agrees(line, diary)
+  claim agrees(line, diary.after_repeat(finish_by)) and diary.is_right_repeat(result)
+
+  prove line.last?.item == diary.item_to_repeat()
+  prove if line.last is some(last) {
+    line.time_to_repeat(last.item) == diary.time_to_repeat(last.item)
+      and line.has_origin(last.id, last.origin)
+  } by {
+    queues_agree(line, diary)
+  }
+
+  repeat = line.repeat_last(finish_by)
+  spec after = diary.after_repeat(finish_by)
+  prove agrees_on_items(line, after)
+  prove agrees_on_repeats(line, after)
+  prove every id: Id { agrees_on(line, after, id) } by { prove agrees_on(old line, diary, id) }
+  repeat
+}
+
+fn withdraw(edit line: Announcer, withdrawn: Id, diary: ProofOnly<Diary>) {
+  proved require agrees(line, diary)
+  claim agrees(line, diary.after_withdraw(withdrawn))
+
+  line.withdraw(withdrawn)
+  spec after = diary.after_withdraw(withdrawn)
+  prove every id: Id {
+    after.withdrawn.has(id)
+      == (diary.withdrawn.has(id)
+        or (diary.item(id) is not none and diary.is_withdrawn_by(id, withdrawn)))
+  } by {
+    prove diary.ids().get(Int(id)) == if diary.item(id) is none { none } else { id }
+  }
+
+  proof origins_agree(old line, diary)
+  prove agrees_on_items(line, after)
+  prove agrees_on_repeats(line, after)
+  prove every id: Id { agrees_on(line, after, id) } by {
+    prove agrees_on(old line, diary, id)
+    prove after.standing(id) == diary.standing_after_withdraw(id, withdrawn)
+    cases diary.standing(id)
+  }
+}
+
+fn advance(
+  edit line: Announcer,
+  now: MonotonicTime,
+  watched: Id,
+  diary: ProofOnly<Diary>,
+) -> Update {
+  proved require agrees(line, diary)
+
+  spec seen = diary.at(now)
+  claim agrees(line, seen.after_update(result))
+  claim seen.is_right_start(watched, result)
+  claim seen.is_not_passed_over(watched, result)
+  claim seen.keeps_reservation(watched, result)
+  claim seen.is_right_drop(watched, result)
+  claim seen.is_right_stop(result)
+  claim seen.keeps_ties(result)
+  claim seen.after_update(result).is_right_wake(result.wake_at)
 
   proof waits_in_one_place(line, watched)
-  prove line.copies(watched) <= 1
+  prove agrees_on(line, diary, watched) and line.copies(watched) <= 1
   spec before = line
-  spec seen = diary.at(now)
   update = line.advance(now)
+  spec after = seen.after_update(update)
+  prove agrees_on_items(line, after)
+  prove agrees_on_repeats(line, after)
+  prove every id: Id { agrees_on(line, after, id) } by {
+    prove agrees_on(before, diary, id)
+    prove after.standing(id) == seen.standing_after(id, update)
+    prove before.copies(id) <= 1
+      and before.copies(id) == line.copies(id) + rules.endings(update, id)
+    waits_in_one_place(before, id)
+    waits_in_one_place(line, id)
+    prove if after.standing(id) is :absent { line.copies(id) == 0 }
+    if diary.standing(id) is :leaving(reason) {
+      prove before.is_leaving(id, reason) by { unfold agrees_on(before, diary, id) }
+      prove update.dropped.has(Drop { id, reason })
+      prove rules.endings(update, id) > 0
+    }
+
+    prove after.standing(id) is not :leaving(_)
+    prove if after.standing(id) is :waiting(cut) {
+      after.item(id) is some(item) and line.is_waiting(id, item, cut)
+    } by {
+      cases update.stop?.id == id
+    }
+
+    prove if after.standing(id) is :playing(outdated) {
+      line.turn() is some(turn)
+        and turn.id == id
+        and after.item(id) == turn.item
+        and line.outdated() == outdated
+    }
+  }
+
   proof waits_in_one_place(line, watched)
 
   // An item only starts if it was waiting, or has just been interrupted. The search only sometimes
   // finds this by itself.
+  spec standing = diary.standing(watched)
   prove if update.start?.id == watched {
-    diary.standing is :waiting(_)
-      or (diary.standing is :playing(none) and update.stop?.reason is some(:interrupted(_)))
+    standing is :waiting(_)
+      or (standing is :playing(none) and update.stop?.reason is some(:interrupted(_)))
   } by {
-    prove line.copies(watched) >= 1
     prove line.turn() is some(turn) and before.may_start(watched, turn.item)
-    prove before.copies(watched) == 1 and rules.endings(update, watched) == 0
-    prove if diary.standing is :leaving(reason) { update.dropped.has(Drop { id: watched, reason }) }
-    prove diary.standing is :waiting(_) | :playing(_)
-    waits_in_one_place(before, watched)
+    queues_agree(before, diary)
+    playing_agrees(before, diary)
   }
 
-  proof if diary.standing is :waiting(cut) and diary.item() is some(item) {
-    reservations_agree(
-      before,
-      diary,
-      now,
-      item.urgency,
-      rules.first_stretch_end(item, cut, seen.now),
-    )
+  prove after.at(now) == after and line.now == seen.now
+  spec reserved = line.reserved_at(seen.now)
+
+  prove seen.is_not_passed_over(watched, update) by {
+    if standing is :waiting(cut) and diary.item(watched) is some(item) {
+      end = rules.first_stretch_end(item, cut, seen.now)
+      reservations_agree(line, after, now, item.urgency, end)
+      prove before.is_waiting(watched, item, cut)
+      if rules.is_ready(item, cut, seen.now) and not reserved.is_in_the_way(item.urgency, end) {
+        prove update.start?.id == watched or line.is_waiting(watched, item, cut)
+        prove if line.turn() is none or update.start is not none {
+          update.start is some(start)
+            and line.turn() is some(turn)
+            and turn.item.urgency >= item.urgency
+            and seen.item(start.id) == turn.item
+        }
+
+        prove if update.stop is none and update.start is none and diary.turn is some(turn) {
+          item.urgency <= turn.item.urgency or turn.cut_point(seen.now, line.tolerance) is none
+        }
+      }
+    }
   }
 
-  proof if diary.turn is some(turn) and turn.cut_point(seen.now, tolerance) is some(cut) {
-    reservations_agree(before, diary, now, turn.item.urgency, turn.stretch_end(cut.segment))
+  prove seen.keeps_reservation(watched, update) by {
+    if line.turn() is some(turn) {
+      if update.start is not none {
+        end = rules.micros(seen.now) + rules.first_stretch(turn.item, turn.from)
+        prove end > rules.micros(seen.now)
+        prove not reserved.is_in_the_way(turn.item.urgency, end)
+        reservations_agree(line, after, now, turn.item.urgency, end)
+        prove not after.is_in_way_of(watched, turn.item.urgency, end)
+      } else if turn.cut_point(seen.now, line.tolerance) is some(cut) {
+        end = turn.stretch_end(cut.segment)
+        prove end > rules.micros(seen.now)
+        prove not reserved.is_in_the_way(turn.item.urgency, end)
+        reservations_agree(line, after, now, turn.item.urgency, end)
+        prove not after.is_in_way_of(watched, turn.item.urgency, end)
+      }
+    }
   }
 
-  proof if line.turn() is some(turn) {
-    reservations_agree(
-      before,
-      diary,
-      now,
-      turn.item.urgency,
-      rules.micros(seen.now) + rules.first_stretch(turn.item, turn.from),
-    )
+  prove seen.is_right_stop(update) by {
+    if diary.turn is some(turn) and turn.cut_point(seen.now, line.tolerance) is some(cut) {
+      reservations_agree(before, diary, now, turn.item.urgency, turn.stretch_end(cut.segment))
+      prove if update.stop?.reason is some(:interrupted(by)) {
+        seen.item(by) is some(rival) and rival.urgency > turn.item.urgency
+      }
+    }
   }
 
-  proof rules.stops_are_outside_ties(diary.turn, line.now, tolerance)
-  proof_only(Scene { diary: diary.at(now), update, repeat })
+  proof rules.stops_are_outside_ties(diary.turn, line.now, line.tolerance)
+  update
 }
 
 // Whether the announcer's state is what the diary says.
 spec fn agrees(line: Announcer, diary: Diary) -> Bool {
+  agrees_on_items(line, diary)
+    and agrees_on_repeats(line, diary)
+    and every id: Id { agrees_on(line, diary, id) }
+}
+
+spec fn agrees_on_items(line: Announcer, diary: Diary) -> Bool {
   line.tolerance == diary.tolerance
     and line.now == diary.now
     and line.submitted == diary.items.size
@@ -327,27 +471,33 @@ spec fn agrees(line: Announcer, diary: Diary) -> Bool {
     and line.has_distinct_ids()
     and (every id in diary.withdrawn { 0 <= Int(id) < diary.items.size })
     and every id: Id, item: Item {
-      if line.may_start(id, item) { diary.items.get(Int(id)) == item and diary.is_wanted(id) }
+      if line.may_start(id, item) { diary.item(id) == item and diary.is_wanted(id) }
     }
 }
 
-spec fn agrees_on_watched(line: Announcer, diary: Diary) -> Bool {
-  id = diary.watched
-  match diary.standing {
+spec fn agrees_on(line: Announcer, diary: Diary, id: Id) -> Bool {
+  opaque
+
+  match diary.standing(id) {
     :absent => line.copies(id) == 0
-    :waiting(cut) => diary.item() is some(item) and line.is_waiting(id, item, cut)
+    :waiting(cut) => diary.item(id) is some(item) and line.is_waiting(id, item, cut)
     :playing(outdated) => line.turn() is some(turn)
       and turn.id == id
-      and diary.item() == turn.item
+      and diary.item(id) == turn.item
       and line.outdated() == outdated
     :leaving(reason) => line.is_leaving(id, reason)
   }
 }
 
-// Whether the announcer holds on to the last announcement and the playing item, for a repeat,
-// exactly if the diary says that they can be repeated.
+// Whether the announcer knows where each repeat came from, and holds on to the last announcement
+// and the playing item, for a repeat, exactly if the diary says that they can be repeated.
 spec fn agrees_on_repeats(line: Announcer, diary: Diary) -> Bool {
-  (every index in diary.repeats { index < diary.items.size })
+  diary.origins.size == diary.items.size
+    and (every index, origin in diary.origins { Int(origin) <= index })
+    and line.only_repeats_what_is_over()
+    and (every id: Id, origin: Id {
+      if line.has_origin(id, origin) { diary.origins.get(Int(id)) == origin }
+    })
     and is_kept(line.last, diary.last_finished, diary)
     and is_kept(line.next_to_repeat(), line.playing_id(), diary)
 }
@@ -358,6 +508,45 @@ spec fn is_kept(kept: Entry?, expected: Id?, diary: Diary) -> Bool {
   if diary.is_repeatable(id) { kept?.id == id and kept?.item == item } else { kept is none }
 }
 
+proof fn origins_agree(line: Announcer, diary: Diary) {
+  require every id: Id, origin: Id {
+    if line.has_origin(id, origin) { diary.origins.get(Int(id)) == origin }
+  }
+
+  claim every entry in line.queue() { diary.origin(entry.id) == entry.origin } by {
+    prove line.has_origin(entry.id, entry.origin)
+  }
+
+  claim if line.playing_entry() is some(entry) { diary.origin(entry.id) == entry.origin }
+  claim if line.last is some(entry) { diary.origin(entry.id) == entry.origin }
+
+  prove if line.playing_entry() is some(entry) { line.has_origin(entry.id, entry.origin) }
+  prove if line.last is some(entry) { line.has_origin(entry.id, entry.origin) }
+}
+
+// Whatever is in the announcer's queue is waiting in the diary too.
+proof fn queues_agree(line: Announcer, diary: Diary) {
+  require agrees(line, diary)
+  claim every entry in line.queue() {
+    diary.standing(entry.id) == :waiting(entry.interrupted_at)
+      and diary.item(entry.id) == entry.item
+      and diary.is_wanted(entry.id)
+  } by {
+    waits_in_one_place(line, entry.id)
+    prove agrees_on(line, diary, entry.id) and line.may_start(entry.id, entry.item)
+  }
+}
+
+proof fn playing_agrees(line: Announcer, diary: Diary) {
+  require agrees(line, diary)
+  claim if line.playing_id() is some(id) { diary.standing(id) == :playing(line.outdated()) }
+
+  if line.playing_id() is some(id) {
+    waits_in_one_place(line, id)
+    prove agrees_on(line, diary, id) and line.copies(id) == 1
+  }
+}
+
 // The announcer and the diary agree on which reservations a stretch is in the way of.
 proof fn reservations_agree(
   line: Announcer,
@@ -366,7 +555,7 @@ proof fn reservations_agree(
   urgency: Int,
   end: Int,
 ) {
-  require agrees(line, diary) and agrees_on_watched(line, diary)
+  require agrees(line, diary)
 
   spec seen = diary.at(now)
   spec reserved = line.reserved_at(seen.now)
@@ -378,12 +567,29 @@ proof fn reservations_agree(
     if reserved.is_most_urgent_blocked(id, urgency, end) { seen.is_in_way_of(id, urgency, end) }
   }
 
-  claim if diary.standing is :waiting(_) and diary.item() is some(item) {
-    if rules.has_reservation(item, seen.now)
-        and rules.is_in_way_of(item, urgency, end, diary.tolerance) {
+  claim every id: Id {
+    if end > rules.micros(seen.now) and seen.is_in_way_of(id, urgency, end) {
       reserved.is_in_the_way(urgency, end)
     }
   }
 
-  prove every entry in reserved.entries { line.may_start(entry.id, entry.item) }
+  queues_agree(line, diary)
+  prove every entry in reserved.entries { seen.reserving(entry.id) == entry.item }
+  prove every id: Id {
+    if seen.reserving(id) is some(item) {
+      any entry in reserved.entries { entry.id == id and entry.item == item }
+    }
+  } by {
+    prove agrees_on(line, diary, id)
+  }
+
+  prove every entry in reserved.entries {
+    if reserved.is_in_way_of(entry, urgency, end) { seen.is_in_way_of(entry.id, urgency, end) }
+  }
+
+  prove every entry in reserved.entries {
+    if end > rules.micros(seen.now) and seen.is_in_way_of(entry.id, urgency, end) {
+      reserved.is_in_way_of(entry, urgency, end)
+    }
+  }
 }

@@ -25,7 +25,10 @@ internal fn Reservations.new(
   claim result.all == reserved_by(waiting, now, tolerance)
 
   var standing = List<read Entry>()
-  for entry in waiting {
+  for index, entry in waiting {
+    invariant every kept in standing { waiting.has(kept) and stands(kept, now) }
+    invariant every passed in waiting[..index] { standing.has(passed) or not stands(passed, now) }
+
     if entry.has_reservation(now) { standing.push(entry) }
   }
 
@@ -33,8 +36,22 @@ internal fn Reservations.new(
   var timetable = copy standing
   timetable.sort_with(is_listed_before)
 
+  spec all = reserved_by(waiting, now, tolerance)
+  prove lists_all(standing, all) and lists_all(timetable, all)
+
   var ranked = List<Reservation>()
-  for entry in standing {
+  for index, entry in standing {
+    invariant is_ranked(ranked) and is_drawn_from(ranked, all)
+    invariant every kept in ranked, later in standing[index..] {
+      kept.urgency >= later.item.urgency
+    }
+
+    invariant every passed in standing[..index] {
+      any kept in ranked {
+        kept.urgency >= passed.item.urgency and rules.micros(kept.clear_by) <= all.clear_by(passed)
+      }
+    }
+
     // A clear-by time is never before the window opens, so most needn't be worked out.
     if ranked.last() is some(last) and last.clear_by <= entry.item.not_before { continue }
 
@@ -42,14 +59,21 @@ internal fn Reservations.new(
     clear_by = if entry.item.has_opened(now) {
       entry.item.not_before
     } else {
-      entry.item.clear_by(next_opening(timetable, entry), tolerance)
+      prove all.entries.has(entry)
+      prove stands(entry, now)
+      prove rules.has_time(entry.item, entry.interrupted_at, now)
+      prove rules.could_fit(entry.item)
+      next_opens = next_opening(timetable, entry)
+      prove next_opens == next_opening_among(all.entries, entry)
+      entry.item.clear_by(next_opens, tolerance)
     }
 
+    prove all.entries.has(entry) and rules.micros(clear_by) == all.clear_by(entry)
     if ranked.last() is some(last) and last.clear_by <= clear_by { continue }
     ranked.push(Reservation { id: entry.id, urgency: entry.item.urgency, clear_by })
   }
 
-  Reservations { ranked, all: proof_only(reserved_by(waiting, now, tolerance)) }
+  Reservations { ranked, all: proof_only(all) }
 }
 
 // A timetable is in order of urgency, and then of when the windows open.
@@ -60,6 +84,9 @@ fn is_listed_before(a: Entry, b: Entry) -> Bool {
 
 // Returns the earliest that an equally urgent entry's window opens, at or after this one's.
 fn next_opening(timetable: [read Entry], entry: Entry) -> MonotonicTime? {
+  proved require timetable.sorted(is_listed_before)
+  claim is_next_opening(result, entry, timetable)
+
   rest = timetable[timetable.partition_point(other => is_listed_before(other, entry))..]
   next = try rest.first_where(other => other.id != entry.id)
   if next.item.urgency == entry.item.urgency { next.item.not_before } else { none }
@@ -111,8 +138,8 @@ internal fn Reservations.last_chance(self, playing: Playing) -> MonotonicTime? {
 
 // The claims are written in terms of these definitions, which are never compiled.
 
-// All the entries whose reservations stand, in the order of the queue.
-internal spec data Reserved { entries: List<Entry>, tolerance: Duration }
+// All the entries whose reservations stand at one moment, in the order of the queue.
+internal spec data Reserved { entries: List<Entry>, now: MonotonicTime, tolerance: Duration }
 
 internal spec fn reserved_by(
   waiting: [Entry],
@@ -121,13 +148,60 @@ internal spec fn reserved_by(
 ) -> Reserved {
   opaque
 
-  Reserved { entries: waiting.filter(entry => rules.has_reservation(entry.item, now)), tolerance }
+  claim result.now == now and result.tolerance == tolerance
+  claim every entry in result.entries { waiting.has(entry) and stands(entry, now) }
+  claim every entry in waiting { result.entries.has(entry) or not stands(entry, now) }
+
+  Reserved { entries: waiting.filter(entry => stands(entry, now)), now, tolerance }
+}
+
+spec fn stands(entry: Entry, now: MonotonicTime) -> Bool {
+  rules.has_reservation(entry.item, entry.interrupted_at, now)
+}
+
+// Whether this is the earliest window to open, of the others that an entry leaves room for.
+spec fn is_next_opening(time: MonotonicTime?, entry: Entry, others: [Entry]) -> Bool {
+  (time is none or any other in others {
+    is_followed_by(entry, other) and other.item.not_before == time
+  })
+    and every other in others {
+      if is_followed_by(entry, other) { time is some(opens) and opens <= other.item.not_before }
+    }
+}
+
+spec fn is_followed_by(entry: Entry, other: Entry) -> Bool {
+  other.id != entry.id and rules.leaves_room_for(entry.item, other.item)
+}
+
+spec fn next_opening_among(others: [Entry], entry: Entry) -> MonotonicTime? {
+  opaque
+
+  claim is_next_opening(result, entry, others)
+
+  last = others.last() else return none
+  earliest = next_opening_among(others[..others.size - 1], entry)
+  if not is_followed_by(entry, last) { return earliest }
+  min(last.item.not_before, earliest else last.item.not_before)
+}
+
+// Returns the time after which a less urgent stretch is in an entry's way.
+internal spec fn Reserved.clear_by(self, entry: Entry) -> Int {
+  opaque
+
+  claim result >= rules.micros(entry.item.not_before)
+
+  if entry.item.not_before <= @now { return rules.micros(entry.item.not_before) }
+  rules.clear_by(entry.item, next_opening_among(@entries, entry), @tolerance)
+}
+
+internal spec fn Reserved.is_in_way_of(self, entry: Entry, urgency: Int, end: Int) -> Bool {
+  entry.item.urgency > urgency and end > @clear_by(entry)
 }
 
 internal spec fn Reserved.is_in_the_way(self, urgency: Int, end: Int) -> Bool {
   opaque
 
-  any entry in @entries { rules.is_in_way_of(entry.item, urgency, end, @tolerance) }
+  any entry in @entries { @is_in_way_of(entry, urgency, end) }
 }
 
 // Whether a stretch is in the way of this item, and of none that's more urgent.
@@ -136,31 +210,53 @@ internal spec fn Reserved.is_most_urgent_blocked(self, id: Id, urgency: Int, end
 
   any entry in @entries {
     entry.id == id
-      and rules.is_in_way_of(entry.item, urgency, end, @tolerance)
+      and @is_in_way_of(entry, urgency, end)
       and not @is_in_the_way(entry.item.urgency, end)
   }
+}
+
+// Whether both have the same reservations above this urgency, with the same clear-by times.
+internal spec fn Reserved.agrees_above(self, other: Reserved, lowest: Int) -> Bool {
+  opaque
+
+  (every entry in @entries {
+    entry.item.urgency <= lowest
+      or (other.entries.has(entry) and @clear_by(entry) == other.clear_by(entry))
+  }) and every entry in other.entries { entry.item.urgency <= lowest or @entries.has(entry) }
 }
 
 internal spec fn Reserved.holds(self, entry: Entry, now: MonotonicTime) -> Bool {
   @is_in_the_way(entry.item.urgency, rules.first_stretch_end(entry.item, entry.interrupted_at, now))
 }
 
-// Until a window opens, the same reservations stand, and none of their clear-by times has passed.
-internal proof fn same_until_one_opens(
-  waiting: [Entry],
-  now: MonotonicTime,
-  later: MonotonicTime,
-  tolerance: Duration,
-) {
-  require now <= later
-    and every entry in waiting { entry.item.has_opened(later) == entry.item.has_opened(now) }
-  claim reserved_by(waiting, later, tolerance) == reserved_by(waiting, now, tolerance)
-  claim every urgency: Int {
-    not reserved_by(waiting, now, tolerance).is_in_the_way(urgency, rules.micros(later))
+// Clear-by times only change as an equally urgent reservation comes or goes, or a window opens.
+internal proof fn same_clear_by_times(a: Reserved, b: Reserved, lowest: Int) {
+  require a.tolerance == b.tolerance
+  require every entry in a.entries {
+    if entry.item.urgency > lowest {
+      b.entries.has(entry) and (entry.item.not_before <= a.now) == (entry.item.not_before <= b.now)
+    }
+  }
+
+  require every entry in b.entries { entry.item.urgency <= lowest or a.entries.has(entry) }
+  claim a.agrees_above(b, lowest)
+
+  prove every entry in a.entries {
+    if entry.item.urgency > lowest { a.clear_by(entry) == b.clear_by(entry) }
+  } by {
+    prove next_opening_among(a.entries, entry) == next_opening_among(b.entries, entry)
   }
 }
 
-// Only an item that could never fit goes stale before its window opens, and it reserves nothing.
+// Only the more urgent reservations matter to a stretch.
+internal proof fn same_in_the_way(a: Reserved, b: Reserved, lowest: Int, urgency: Int, end: Int) {
+  about a.agrees_above(b, lowest), a.is_in_the_way(urgency, end)
+  claim if a.agrees_above(b, lowest) and urgency >= lowest {
+    a.is_in_the_way(urgency, end) == b.is_in_the_way(urgency, end)
+  }
+}
+
+// An item that's stale reserves nothing.
 internal proof fn same_without_stale(waiting: [Entry], now: MonotonicTime, tolerance: Duration) {
   claim reserved_by(waiting.filter(entry => not entry.is_stale(now)), now, tolerance)
     == reserved_by(waiting, now, tolerance)
@@ -168,8 +264,13 @@ internal proof fn same_without_stale(waiting: [Entry], now: MonotonicTime, toler
   // The search only sometimes finds this induction by itself.
   if waiting.last() is some(last) {
     same_without_stale(waiting[..waiting.size - 1], now, tolerance)
-    prove not (last.is_stale(now) and rules.has_reservation(last.item, now))
+    prove not (last.is_stale(now) and stands(last, now))
   }
+}
+
+spec fn lists_all(entries: [Entry], all: Reserved) -> Bool {
+  (every entry in entries { all.entries.has(entry) })
+    and every entry in all.entries { entries.has(entry) }
 }
 
 spec fn is_ranked(ranked: [Reservation]) -> Bool {
@@ -189,7 +290,7 @@ spec fn is_drawn_from(reservations: [Reservation], all: Reserved) -> Bool {
     any entry in all.entries {
       entry.id == reservation.id
         and entry.item.urgency == reservation.urgency
-        and rules.clear_by(entry.item, all.tolerance) == rules.micros(reservation.clear_by)
+        and all.clear_by(entry) == rules.micros(reservation.clear_by)
     }
   }
 }
@@ -201,7 +302,7 @@ spec fn covers(reservations: [Reservation], all: Reserved) -> Bool {
   every entry in all.entries {
     any reservation in reservations {
       reservation.urgency >= entry.item.urgency
-        and rules.micros(reservation.clear_by) <= rules.clear_by(entry.item, all.tolerance)
+        and rules.micros(reservation.clear_by) <= all.clear_by(entry)
     }
   }
 }

@@ -43,6 +43,13 @@ internal spec fn longest_fit(item: Item, now: MonotonicTime) -> Int? {
   })
 }
 
+// Whether a wording would fit, if the item had its whole window.
+internal spec fn could_fit(item: Item) -> Bool {
+  opaque
+
+  any wording in item.wordings { fits(item, wording.segments, item.not_before) }
+}
+
 // Returns where the item would start from, or none if it's out of time.
 internal spec fn start_point(item: Item, cut: Position?, now: MonotonicTime) -> Position? {
   opaque
@@ -57,14 +64,19 @@ internal spec fn micros(time: MonotonicTime) -> Int {
 }
 
 // Whether a waiting item's reservation stands.
-internal spec fn has_reservation(item: Item, now: MonotonicTime) -> Bool {
+internal spec fn has_reservation(item: Item, cut: Position?, now: MonotonicTime) -> Bool {
   opaque
 
-  item.reserves and now < item.not_before and longest_fit(item, item.not_before) is not none
+  item.reserves and has_time(item, cut, now)
 }
 
-// Returns the clear-by time of an item that has a reservation.
-internal spec fn clear_by(item: Item, tolerance: Duration) -> Int {
+// Whether an item leaves room for this other one, if both of their reservations stand.
+internal spec fn leaves_room_for(item: Item, other: Item) -> Bool {
+  other.urgency == item.urgency and other.not_before >= item.not_before
+}
+
+// Returns a reserving item's clear-by time, if it's to be over by when that window opens.
+internal spec fn clear_by(item: Item, next_opens: MonotonicTime?, tolerance: Duration) -> Int {
   opaque
 
   claim result >= micros(item.not_before)
@@ -72,17 +84,8 @@ internal spec fn clear_by(item: Item, tolerance: Duration) -> Int {
   opens = micros(item.not_before)
   index = longest_fit(item, item.not_before) else return opens
   longest = item.wordings.get(index) else return opens
-  max(opens, micros(item.finish_by) - playing_time(longest.segments) - tolerance.micros())
-}
-
-// Whether a stretch of this urgency, which ends then, is in the way of an item's reservation.
-internal spec fn is_in_way_of(
-  reserving: Item,
-  urgency: Int,
-  end: Int,
-  tolerance: Duration,
-) -> Bool {
-  reserving.urgency > urgency and end > clear_by(reserving, tolerance)
+  over_by = if next_opens is some(time) { min(item.finish_by, time) } else { item.finish_by }
+  max(opens, micros(over_by) - playing_time(longest.segments) - tolerance.micros())
 }
 
 // Returns how long the stretch is that an item is judged by, if it starts from there.
@@ -264,9 +267,4 @@ internal spec fn same_subject(a: Item, b: Item) -> Bool {
 internal spec fn is_current(items: [Item], id: Id) -> Bool {
   0 <= Int(id) < items.size
     and every later in Int(id) + 1..items.size { not same_subject(items[Int(id)], items[later]) }
-}
-
-// Returns the item that a repeat queues. Only its time to finish by can differ from the original's.
-internal spec fn repeat_of(original: Item, finish_by: MonotonicTime?) -> Item {
-  if finish_by is some(time) { Item { ..original, finish_by: time } } else { original }
 }
