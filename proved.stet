@@ -177,6 +177,65 @@ pub fn withdrawn_items_stay_silent(tolerance: Tolerance, calls: [Call], id: Id) 
   true
 }
 
+// Once a submitted item has been withdrawn, its words never start, resume or restart under any id.
+// This works out which repeats came from it as a caller would, from what was last said to finish.
+pub fn withdrawn_words_stay_silent(tolerance: Tolerance, calls: [Call], id: Id) -> Bool {
+  claim result
+
+  var line = Announcer(tolerance), last_finished: Id? = none
+  var family = List<Id>(), is_withdrawn = false
+  for call in calls {
+    invariant line.has_distinct_ids() and line.only_repeats_what_is_over()
+    invariant line.last is none or line.last?.id == last_finished
+    invariant every member in family { Int(member) < line.submitted }
+    invariant if is_withdrawn or family.size > 0 { Int(id) < line.submitted }
+    invariant every other: Id, origin: Id {
+      if line.has_origin(other, origin) and family.has(other) { origin == id }
+    }
+
+    invariant if is_withdrawn { is_silenced(line, family) }
+
+    match call {
+      :submit(item) => {
+        if line.submit(item) == id { family.push(id) }
+        prove if is_withdrawn { is_silenced(line, family) }
+      }
+      :repeat_last(finish_by) => {
+        prove if line.last is some(last) {
+          line.may_repeat(last.id, last.item) and line.has_origin(last.id, last.origin)
+        }
+
+        repeat = line.repeat_last(finish_by) else continue
+        if last_finished is some(original) and family.has(original) { family.push(repeat) }
+        prove if is_withdrawn { is_silenced(line, family) }
+      }
+      :withdraw(other) => {
+        spec before = line
+        line.withdraw(other)
+        if other == id and family.has(id) { is_withdrawn = true }
+        prove every entry in line.queue() { before.has_origin(entry.id, entry.origin) }
+        prove if before.playing_entry() is some(entry) { before.has_origin(entry.id, entry.origin) }
+        prove if before.last is some(entry) { before.has_origin(entry.id, entry.origin) }
+        prove if is_withdrawn { is_silenced(line, family) }
+      }
+      :advance(now) => {
+        update = line.advance(now)
+        if is_withdrawn and update.start is some(start) and family.has(start.id) { return false }
+        if update.stop is some(stop) and stop.reason is :finished { last_finished = stop.id }
+        prove if is_withdrawn { is_silenced(line, family) }
+      }
+    }
+  }
+
+  true
+}
+
+spec fn is_silenced(line: Announcer, ids: [Id]) -> Bool {
+  every id: Id, item: Item {
+    if line.may_start(id, item) or line.may_repeat(id, item) { not ids.has(id) }
+  }
+}
+
 // Whatever state the announcer is in, the wake time is later than now. A call before that time
 // would have had nothing to report, so a caller who sleeps misses nothing.
 pub fn sleeping_misses_nothing(
