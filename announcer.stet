@@ -263,8 +263,6 @@ pub fn Announcer.withdraw(edit self, id: Id) {
   } else {
     @drop_withdrawn(id)
   }
-
-  prove if (old self).has_distinct_ids() { @copies(id) <= 1 }
 }
 
 fn Announcer.drop_withdrawn(edit self, id: Id) {

@@ -216,13 +216,11 @@ pub fn withdrawn_words_stay_silent(tolerance: Tolerance, calls: [Call], id: Id) 
         prove every entry in line.queue() { before.has_origin(entry.id, entry.origin) }
         prove if before.playing_entry() is some(entry) { before.has_origin(entry.id, entry.origin) }
         prove if before.last is some(entry) { before.has_origin(entry.id, entry.origin) }
-        prove if is_withdrawn { is_silenced(line, family) }
       }
       :advance(now) => {
         update = line.advance(now)
         if is_withdrawn and update.start is some(start) and family.has(start.id) { return false }
         if update.stop is some(stop) and stop.reason is :finished { last_finished = stop.id }
-        prove if is_withdrawn { is_silenced(line, family) }
       }
     }
   }
@@ -304,6 +302,7 @@ pub fn updates_follow_the_rules(
   var line = Announcer(tolerance)
   spec var diary = Diary { tolerance }
   for call in calls {
+    // The diary keeps up with the announcer, whatever the calls are.
     invariant agrees(line, diary)
 
     match call {
@@ -600,10 +599,7 @@ proof fn playing_agrees(line: Announcer, diary: Diary) {
   require agrees(line, diary)
   claim if line.playing_id() is some(id) { diary.standing(id) == :playing(line.outdated()) }
 
-  if line.playing_id() is some(id) {
-    waits_in_one_place(line, id)
-    prove agrees_on(line, diary, id) and line.copies(id) == 1
-  }
+  if line.playing_id() is some(id) { prove agrees_on(line, diary, id) and line.copies(id) == 1 }
 }
 
 // The announcer and the diary agree on which reservations a stretch is in the way of.

@@ -26,7 +26,6 @@ internal fn Reservations.new(
 
   var standing = List<read Entry>()
   for index, entry in waiting {
-    invariant every kept in standing { waiting.has(kept) and stands(kept, now) }
     invariant every passed in waiting[..index] { standing.has(passed) or not stands(passed, now) }
 
     if entry.has_reservation(now) { standing.push(entry) }
@@ -59,10 +58,7 @@ internal fn Reservations.new(
     clear_by = if entry.item.has_opened(now) {
       entry.item.not_before
     } else {
-      prove all.entries.has(entry)
-      prove stands(entry, now)
       prove rules.has_time(entry.item, entry.interrupted_at, now)
-      prove rules.could_fit(entry.item)
       next_opens = next_opening(timetable, entry)
       prove next_opens == next_opening_among(all.entries, entry)
       entry.item.clear_by(next_opens, tolerance)
@@ -240,12 +236,6 @@ internal proof fn same_clear_by_times(a: Reserved, b: Reserved, lowest: Int) {
 
   require every entry in b.entries { entry.item.urgency <= lowest or a.entries.has(entry) }
   claim a.agrees_above(b, lowest)
-
-  prove every entry in a.entries {
-    if entry.item.urgency > lowest { a.clear_by(entry) == b.clear_by(entry) }
-  } by {
-    prove next_opening_among(a.entries, entry) == next_opening_among(b.entries, entry)
-  }
 }
 
 // Only the more urgent reservations matter to a stretch.
