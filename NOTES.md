@@ -1,7 +1,7 @@
 # Notes
 
 ## Open questions about the spec
-- Should an announcement that's out of date be repeated? The ticket "Say that again" repeats whatever finished last, but rule 6 says that older word and withdrawn announcements never start. Such a repeat would also replace the newer word, which would then never be heard. Rule 6 is kept, so the call returns nothing if the last announcement has been withdrawn, or newer word on its subject has been submitted, whether as it played or since.
+- Should asking again be able to cut short a repeat that has already begun? It can in two ways, if the new repeat replaces it and then goes stale. A repeat that's playing passes on no time, so it's dropped as replaced if it's then interrupted. And one that's waiting to resume passes on its time but not its progress, so there may be time for its rest but not for a whole wording.
 
 ## Rules that must always hold
 1. Two announcements never play at once, and every start has one matching stop.
@@ -18,15 +18,18 @@
 12. If the caller is on time, equally urgent reserving items that are submitted first are heard just as fully among less urgent items as they are alone.
 13. While a reserving item is waiting with its window open, and can still finish, nothing less urgent starts, or plays on from a usable boundary.
 
-README.md says what it means to be held, or in the way.
+README.md says when a reservation stands, and what it means to be held, or in the way.
 
 ## Other rules that a user would notice
 - An interrupted item goes ahead of the waiting items that are as urgent as it is.
 - An urgent item interrupts at the first usable boundary, even if it has time to spare and the interrupted item then goes stale.
 - A boundary is usable for the tolerance, or until the next segment ends if that's sooner. So a stop can come that far into a segment, even for a caller who's on time, and a timer that's always later than that never interrupts.
+- So a timer that's within the tolerance can still miss a boundary, if a very short tied segment follows it. That can cost even a reserving item its turn.
+- The place that an item resumes from isn't a usable boundary, so a more urgent item that arrives just after it resumes waits for the next one.
+- An item that asks to restart does so however often it's interrupted, and its equals wait behind it.
 - The tolerance doesn't apply to windows, so an item that fits its window exactly is dropped as stale if the timer is 1 µs late.
 - A newer item always replaces an older one on its subject, even if it's less urgent, or its window opens later, or it's then dropped itself.
-- A replacement takes the old item's place in the queue, even if its urgency is different, so a subject that's often updated still gets a turn.
+- A replacement takes the old item's place in the queue, even if its urgency is different, so a subject that's often updated still gets a turn. It can then go ahead of equals that arrived before it.
 - Replacing or withdrawing an item that's playing doesn't stop it. If it's then interrupted, it's dropped as replaced or withdrawn. If it's replaced or withdrawn more than once as it plays, the last of those is the reason.
 - Subjects are compared exactly, and empty text is a subject like any other.
 - A segment that had just begun, within the tolerance, is played in full when its item resumes.
@@ -37,9 +40,12 @@ README.md says what it means to be held, or in the way.
 - A time earlier than one already given to `advance` counts as that later time.
 - A replacement only reserves the line if it says so itself. An item that could never fit its window reserves nothing.
 - A held item keeps its place in the queue. It's judged in the wording, and from the place, that it would have with no reservations, so it can be released when its own window forces another wording.
+- A held item that doesn't reserve holds nothing back. However briefly it's held, a less urgent item can take the line, and it may go stale.
 - At a boundary, the next stretch is timed from the boundary, however late the call is. If it's in the way of several reservations, the stop names the most urgent, and of equals the first in the queue. But if a more urgent item that isn't held can start, the stop names that one.
 - An item that's stopped for a reservation can restart in the same update, if by then its window forces a wording that isn't in the way.
+- Newer word on its subject keeps an announcement from being repeated, even if that word's window hasn't opened yet.
 - If the last announcement can't be repeated, the one before it isn't repeated in its place. It stays that way even if the newer word is then withdrawn or dropped.
 - A repeat isn't newer word, so it never keeps anything from being repeated. It does replace an earlier repeat on its subject, like any item, so asking twice before either starts gives one hearing.
+- A repeat is as urgent as its original, so it can cost a new announcement its only hearing.
 - Withdrawing a repeat that's waiting leaves the original to be repeated.
 - A later repeat only inherits a new time to finish by if the repeat that was given it finishes, or is waiting and is replaced by that later one. An interrupted repeat counts as waiting, and one that's playing doesn't.

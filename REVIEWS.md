@@ -1,5 +1,7 @@
 # Reviews
 
+Nothing below is still open. The ticket "Lost turns, and repeats that go wrong" had the first review's bug fixed, and put the second's three outside the promise of speed. It changed the rules behind the first review's questions 1 and 3, and the second's 1 and, for items that reserve, 2. It settled the rest as the package behaved, and NOTES.md has them as rules.
+
 ## 2027-01-07, at 705ebc3
 
 One minor bug, in speed. No wrong answer, lost item or panic was found.
