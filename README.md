@@ -105,7 +105,7 @@ So news that begins at 0, with sentences of 4, 4, 6 and 2 s, stops at 8 s. The t
 
 **A reservation can't cut short a stretch that was already under way.** Submit the item further ahead than your longest stretch. Give it both ends of a window too: without `not_before` it needs the line at once, and without `finish_by` it can wait as long as the next window lets it. It never holds an item that's as urgent as it is, and a more urgent reservation can hold or stop it in turn.
 
-**Reservations of different urgencies leave no room for each other.** News can delay one of them until it clashes with the other, and the less urgent is then shortened or lost, though both would have fitted. So give a series of turns the same urgency.
+**Reservations of different urgencies leave no room for each other.** News can delay one of them until it clashes with the other, and the less urgent may then be shortened or lost, though both would have fitted. So give a series of turns the same urgency.
 
 ## Saying that again
 
@@ -139,6 +139,7 @@ These hold for any items, any tolerance and any series of calls. A repeat counts
 - No item starts ahead of a more urgent one that could start and isn't held.
 - After `advance`, the line is only silent if every item that could start is held.
 - An item never starts, resumes or restarts after it has been withdrawn, or after a newer one on its subject has been submitted.
+- Once you withdraw an item that you submitted, no repeat that came from it does either.
 
 **Stopping**
 
@@ -150,15 +151,17 @@ These hold for any items, any tolerance and any series of calls. A repeat counts
 
 **Reserving**
 
-- No item starts with a stretch that's in the way.
+- No item starts with a stretch that's in the way, even of an item that the same update has just interrupted.
 - If the playing item reaches a permitted boundary and its next stretch is in the way, you're woken then. It stops there if you advance while that boundary is usable.
-- A less urgent stretch is only in the way if waiting for it, and then for the tolerance, would cost the reserving item a wording. Every such stretch is in the way, unless it ends by the time the window opens.
+- Before a reserving item's window opens, a less urgent stretch is only in its way if waiting for it, and then for the tolerance, would cost the item a wording or make it run into the next window. Every such stretch is in the way, unless it ends by the time the item's own window opens.
+- Once that window is open, every less urgent stretch is in the way, for as long as the item is waiting and can still finish.
 - Only a reservation that still stands holds anything.
 
 **Repeating**
 
 - `repeat_last` returns none, and changes nothing, in just three cases: nothing has been reported as finished, the last announcement has been withdrawn, or you've given `submit` a newer item on its subject.
-- Otherwise it queues the last announcement under the next id, with the new time to finish by if you gave one. The repeat begins as a first start.
+- Otherwise it queues the last announcement under the next id, with the new time to finish by if you gave one. If you didn't, it has the last announcement's time, or that of a waiting repeat that it replaces if that's later. The repeat begins as a first start.
+- Withdrawing an item that you submitted counts as withdrawing each repeat that came from it. Withdrawing a repeat affects no other item.
 - Whatever starts on a subject, even a repeat, has the wordings that were last given to `submit` on that subject.
 
 **Dropping**
@@ -190,14 +193,16 @@ The claims about a series of calls are in proved.stet. Most go by what a caller 
 
 ## What's only tested
 
-These are checked by examples. The first three are also compared with a model that plays random queues a microsecond at a time.
+These are checked by examples, or by random runs where they say so. The first three are also compared with a model that plays random queues a microsecond at a time.
 
 - The order among equally urgent items: by arrival, with an interrupted item first, a replacement in the old item's place and a repeat arriving when it's asked for.
 - Which of two equally long wordings is used.
 - Which of two equally urgent reservations a stop names.
 - That you're only woken for a boundary if a more urgent item that isn't held is waiting, or the next stretch is in the way.
 - That a turn which reserves 20 s ahead is heard in full, among random news that has no tied segments, and with a timer that's up to 50 ms late.
+- That if you call on time, equally urgent reserving items that you submit first are heard just as fully among random less urgent items as they are alone.
+- That asking again, with no new time, doesn't cost a repeat that hasn't begun its turn or its wording, in random queues with no reservations.
 - The defaults, including the tolerance of 50 ms, and that a caller whose timer is up to that late still interrupts at the first boundary, if the next segment isn't over by then.
 - Which `InvalidWording` a refusal gives, and its message.
 
-The speeds that are given above were measured by hand. test/speed.stet checks that a typical update takes under 10 ms with 10,000 items, half of them reserving.
+The speeds that are given above were measured by hand. test/speed.stet checks that the median update takes under 10 ms with 10,000 items, half of them reserving, up to the limits on their size and on how many are dropped.

@@ -87,8 +87,9 @@ pub fn Announcer.submit(edit self, take item: Item) -> Id {
 }
 
 // Queues the last announcement again, as a new item. A time to finish by takes the place of the
-// original's. Returns none if nothing has finished, or if the last announcement has been withdrawn
-// or there's newer word on its subject.
+// original's. Without one, it has at least as long as a waiting repeat that it replaces. Returns
+// none if nothing has finished, or if the last announcement has been withdrawn or there's newer
+// word on its subject.
 pub fn Announcer.repeat_last(edit self, finish_by: MonotonicTime? = none) -> Id? {
   claim never panics except [out_of_ids]
   claim (result is none) == (old @last is none)
@@ -848,8 +849,7 @@ internal spec fn Announcer.reserved_at(self, time: MonotonicTime) -> Reserved {
   reserved_by(@waiting, time, @tolerance)
 }
 
-// Whether these are the reservations that stand, as far as the playing item and its rivals can
-// tell.
+// Whether these match the standing reservations, for the playing item and anything more urgent.
 spec fn Announcer.can_go_by(self, reserved: Reserved) -> Bool {
   playing = @playing else return reserved == @reserved_at(@now)
   reserved.agrees_above(@reserved_at(@now), playing.entry.item.urgency)

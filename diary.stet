@@ -60,14 +60,14 @@ internal spec fn Diary.time_to_repeat(self, original: Item) -> MonotonicTime {
   max(original.finish_by, @items[index].finish_by)
 }
 
-internal spec fn Diary.is_waiting_repeat(self, id: Id, original: Item) -> Bool {
+spec fn Diary.is_waiting_repeat(self, id: Id, original: Item) -> Bool {
   @standing(id) is :waiting(_)
     and @origin(id) != id
     and @item(id) is some(item)
     and rules.same_subject(item, original)
 }
 
-internal spec fn Diary.after_queuing(self, item: Item, origin: Id) -> Diary {
+spec fn Diary.after_queuing(self, item: Item, origin: Id) -> Diary {
   Diary {
     ..self,
     items: @items + [item],
@@ -76,7 +76,7 @@ internal spec fn Diary.after_queuing(self, item: Item, origin: Id) -> Diary {
   }
 }
 
-internal spec fn Diary.standing_after_queuing(self, id: Id, newer: Item) -> Standing {
+spec fn Diary.standing_after_queuing(self, id: Id, newer: Item) -> Standing {
   is_replaced = @item(id) is some(item) and rules.same_subject(item, newer)
   if is_replaced { @standing(id).outdated(:replaced(id_at(@items.size))) } else { @standing(id) }
 }

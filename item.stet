@@ -75,8 +75,7 @@ internal fn Item.longest_fitting(self, now: MonotonicTime) -> Int? {
 
 internal fn Item.could_ever_fit(self) -> Bool { @longest_fitting(@not_before) is not none }
 
-// Returns when the line has to be clear for this item, if it's to be over when another window
-// opens.
+// Returns when the line has to be clear for this item, which has to be over by the next window too.
 internal fn Item.clear_by(self, next_opens: MonotonicTime?, tolerance: Duration) -> MonotonicTime {
   proved require rules.could_fit(self) and tolerance >= 0s
   claim rules.micros(result) == rules.clear_by(self, next_opens, tolerance)

@@ -332,8 +332,7 @@ pub fn updates_follow_the_rules(
   proof_only(Scene { diary: diary.at(now), update, repeat })
 }
 
-// Each of these makes one call, and shows that the diary keeps up with it and approves of its
-// answer.
+// Each of these makes one call, and shows that the diary keeps up and agrees with any answer.
 
 fn submit(edit line: Announcer, item: Item, diary: ProofOnly<Diary>) {
   proved require agrees(line, diary)

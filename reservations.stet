@@ -24,6 +24,7 @@ internal fn Reservations.new(
   proved require tolerance >= 0s
   claim result.all == reserved_by(waiting, now, tolerance)
 
+  // These are borrowed, since `filter` would copy every wording.
   var standing = List<read Entry>()
   for index, entry in waiting {
     invariant every passed in waiting[..index] { standing.has(passed) or not stands(passed, now) }
