@@ -1,8 +1,5 @@
 # Notes
 
-## Open questions about the spec
-- Should asking again be able to cut short a repeat that has already begun? It can in two ways, if the new repeat replaces it and then goes stale. A repeat that's playing passes on no time, so it's dropped as replaced if it's then interrupted. And one that's waiting to resume passes on its time but not its progress, so there may be time for its rest but not for a whole wording.
-
 ## Rules that must always hold
 1. Two announcements never play at once, and every start has one matching stop.
 2. An announcement only stops early at a boundary that it permits, and for a strictly more urgent one: one that starts then, or one whose reservation its next stretch is in the way of. Whoever hears the whole of a tied segment hears the next one too.

@@ -123,6 +123,7 @@ It repeats **the last announcement**, which is the item that an update most rece
 - **`finish_by` takes the place of the original's.** Leave it out to keep the old one, so the repeat may be shortened, or dropped as stale. Do that for words that are wrong once their time has passed, such as "Turn left."
 - **It takes its turn** like an item that was submitted at that moment. Each call queues another repeat, and if they have a subject, each replaces the one before.
 - **Asking again doesn't take time away.** If you leave out `finish_by`, a repeat that replaces a waiting repeat takes the later of that one's time and the last announcement's. A time that you give is always used as given.
+- **But it can cut short a repeat that has already begun,** because the new repeat replaces that one and may then go stale. A repeat that's playing passes on no time, and is dropped as replaced if it's then interrupted. One that's waiting to resume passes on its time but not its progress, so a whole wording may not fit where its rest would have.
 
 **Withdrawing an item that you submitted withdraws its repeats too,** whether they came from it directly or through other repeats, and however long ago it finished. Each is treated as if you'd withdrawn it by its own id. Withdrawing a repeat's id affects that repeat alone.
 
