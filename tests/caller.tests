@@ -1,10 +1,10 @@
 // A caller who's always on time, and some items for it to submit.
 
-import announcer { Announcer, Id, Item, Segment, Update, Wording }
+import announcer { Announcer, Id, Item, Segment, Start, Update, Wording }
 import ../helpers { at }
 
 pub fn lasting(lengths: [Duration]) -> Wording {
-  Wording(lengths.map(length => Segment { text: "words", length }))
+  Wording(lengths.map(length => Segment { text: "", length }))
 }
 
 pub fn talk(lengths: [Duration], urgency: Int = 0) -> Item {
@@ -13,16 +13,28 @@ pub fn talk(lengths: [Duration], urgency: Int = 0) -> Item {
 
 pub fn bulletin() -> Item { talk([4s, 4s, 6s, 2s]) }
 
-// Names items by their ids. A start ends with the indexes of its wording and its first segment.
+// Writes an update as in "stop 1 finished; drop 2 stale; resume 0 from segment 2: the gap".
+// Items are named by their ids.
 pub fn described(update: Update) -> Text {
   var parts = List<Text>()
   if update.stop is some(stop) { parts.push("stop {stop.id} {stop.reason}") }
   for drop in update.dropped { parts.push("drop {drop.id} {drop.reason}") }
-  if update.start is some(start) {
-    parts.push("start {start.id} {start.kind} {start.wording}.{start.first_segment}")
+  if update.start is some(start) { parts.push(described_start(start)) }
+  parts.join("; ")
+}
+
+// Wordings and segments count from 0, which is left unsaid.
+fn described_start(start: Start) -> Text {
+  var text = match start.kind {
+    :first => "start {start.id}"
+    :resumed => "resume {start.id}"
+    :restarted => "restart {start.id}"
   }
 
-  parts.join("; ")
+  if start.wording > 0 { text.add(" in wording {start.wording}") }
+  if start.first_segment > 0 { text.add(" from segment {start.first_segment}") }
+  spoken = start.segments.map(segment => segment.text).join(" ")
+  if spoken.is_blank() { text } else { "{text}: {spoken}" }
 }
 
 // It has a line in its log for each time that it advanced, even if there was nothing to do.

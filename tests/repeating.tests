@@ -19,12 +19,12 @@ test "nothing is repeated until something has finished, and then a repeat can be
   expect caller.repeat_at(5s) == Id(1)
   expect caller.repeat_at(10s) == Id(2)
   expect caller.finish() == [
-    "0: start 0 first 0.0",
+    "0: start 0",
     "1:",
     "2: stop 0 finished",
-    "5: start 1 first 0.0",
+    "5: start 1",
     "7: stop 1 finished",
-    "10: start 2 first 0.0",
+    "10: start 2",
     "12: stop 2 finished",
   ]
 }
@@ -32,14 +32,14 @@ test "nothing is repeated until something has finished, and then a repeat can be
 test "an item whose time is up isn't the last announcement until an update says so" {
   var caller = Caller([talk([2s])])
   expect caller.repeat_at(2s) is none
-  expect caller.finish() == ["0: start 0 first 0.0", "2: stop 0 finished"]
+  expect caller.finish() == ["0: start 0", "2: stop 0 finished"]
 }
 
 test "a repeat is shortened to fit the original's window" {
   var caller = Caller([due_by_six()])
   expect caller.repeat_at(4s) == Id(1)
   expect caller.finish()
-    == ["0: start 0 first 0.0", "3: stop 0 finished", "4: start 1 first 1.0", "5: stop 1 finished"]
+    == ["0: start 0", "3: stop 0 finished", "4: start 1 in wording 1", "5: stop 1 finished"]
 }
 
 test "a repeat goes stale unless it's given more time, which the next repeat inherits" {
@@ -49,9 +49,9 @@ test "a repeat goes stale unless it's given more time, which the next repeat inh
   expect caller.repeat_at(12s) == Id(3)
   expect caller.finish()[2..] == [
     "5.5: drop 1 stale",
-    "7: start 2 first 0.0",
+    "7: start 2",
     "10: stop 2 finished",
-    "12: start 3 first 0.0",
+    "12: start 3",
     "15: stop 3 finished",
   ]
 }
@@ -61,17 +61,16 @@ test "the new time may be earlier, and is forgotten if that repeat is dropped" {
   (finish_by, reason) = each((5s, "stale"), (2s, "window_too_short"), (0s, "window_too_short"))
   expect caller.repeat_at(4s, finish_by) == Id(1)
   expect caller.repeat_at(6s) == Id(2)
-  expect caller.finish()[3..]
-    == ["4: drop 1 {reason}", "6: start 2 first 0.0", "8: stop 2 finished"]
+  expect caller.finish()[3..] == ["4: drop 1 {reason}", "6: start 2", "8: stop 2 finished"]
 }
 
 test "a repeat has the long wording again, though the original was shortened" {
   var caller = Caller([talk([4s]), due_by_six()])
   expect caller.repeat_at(7s, finish_by: 10s) == Id(2)
   expect caller.finish()[1..] == [
-    "4: stop 0 finished; start 1 first 1.0",
+    "4: stop 0 finished; start 1 in wording 1",
     "5: stop 1 finished",
-    "7: start 2 first 0.0",
+    "7: start 2",
     "10: stop 2 finished",
   ]
 }
@@ -82,21 +81,21 @@ test "a repeat can interrupt, and begins afresh though the original resumed" {
   expect caller.repeat_at(6s) == Id(2)
   expect caller.repeat_at(20s) == Id(3)
   expect caller.finish()[2..] == [
-    "4: stop 0 interrupted(1); start 1 first 0.0",
-    "5: stop 1 finished; start 0 resumed 0.1",
+    "4: stop 0 interrupted(1); start 1",
+    "5: stop 1 finished; resume 0 from segment 1",
     "6:",
-    "9: stop 0 interrupted(2); start 2 first 0.0",
-    "10: stop 2 finished; start 0 resumed 0.2",
+    "9: stop 0 interrupted(2); start 2",
+    "10: stop 2 finished; resume 0 from segment 2",
     "18: stop 0 finished",
-    "20: start 3 first 0.0",
+    "20: start 3",
     "36: stop 3 finished",
   ]
 }
 
 test "a repeat that's interrupted does what the original asked for" {
   (when_interrupted, rest) = each<(Recovery, Str)>(
-    (:resume, ", 8: stop 2 finished; start 1 resumed 0.1, 10: stop 1 finished"),
-    (:restart, ", 8: stop 2 finished; start 1 restarted 0.0, 12: stop 1 finished"),
+    (:resume, ", 8: stop 2 finished; resume 1 from segment 1, 10: stop 1 finished"),
+    (:restart, ", 8: stop 2 finished; restart 1, 12: stop 1 finished"),
     (:drop, ", 8: stop 2 finished"),
   )
 
@@ -104,8 +103,7 @@ test "a repeat that's interrupted does what the original asked for" {
   expect caller.repeat_at(5s) == Id(1)
   caller.submit_at(6s, talk([1s], 1))
   drop = if when_interrupted is :drop { "drop 1 interrupted(2); " } else { "" }
-  expect caller.finish()[4..].join(", ")
-    == "7: stop 1 interrupted(2); {drop}start 2 first 0.0{rest}"
+  expect caller.finish()[4..].join(", ") == "7: stop 1 interrupted(2); {drop}start 2{rest}"
 }
 
 test "each call queues another repeat, behind its equals" {
@@ -114,9 +112,9 @@ test "each call queues another repeat, behind its equals" {
   expect caller.repeat_at(2s) == Id(4)
   expect caller.finish()[2..] == [
     "2:",
-    "3: stop 1 finished; start 2 first 0.0",
-    "6: stop 2 finished; start 3 first 0.0",
-    "7: stop 3 finished; start 4 first 0.0",
+    "3: stop 1 finished; start 2",
+    "6: stop 2 finished; start 3",
+    "7: stop 3 finished; start 4",
     "8: stop 4 finished",
   ]
 }
@@ -126,9 +124,9 @@ test "an item that was dropped isn't the last announcement" {
   caller.submit_at(3s, talk([3s], 1))
   expect caller.repeat_at(7s) == Id(3)
   expect caller.finish()[3..] == [
-    "6: stop 1 interrupted(2); drop 1 interrupted(2); start 2 first 0.0",
+    "6: stop 1 interrupted(2); drop 1 interrupted(2); start 2",
     "7:",
-    "9: stop 2 finished; start 3 first 0.0",
+    "9: stop 2 finished; start 3",
     "11: stop 3 finished",
   ]
 }
@@ -137,12 +135,8 @@ test "a repeat is replaced by newer word on its subject" {
   var caller = Caller([about("arrival", 2s), talk([10s])])
   expect caller.repeat_at(3s) == Id(2)
   caller.submit_at(4s, about("arrival", 1s))
-  expect caller.finish()[2..] == [
-    "3:",
-    "4: drop 2 replaced(3)",
-    "12: stop 1 finished; start 3 first 0.0",
-    "13: stop 3 finished",
-  ]
+  expect caller.finish()[2..]
+    == ["3:", "4: drop 2 replaced(3)", "12: stop 1 finished; start 3", "13: stop 3 finished"]
 }
 
 test "a repeat is held for a reservation" {
@@ -150,11 +144,11 @@ test "a repeat is held for a reservation" {
   var caller = Caller([talk([8s]), turn])
   expect caller.repeat_at(9s) == Id(2)
   expect caller.finish() == [
-    "0: start 0 first 0.0",
+    "0: start 0",
     "8: stop 0 finished",
     "9:",
-    "10: start 1 first 0.0",
-    "13: stop 1 finished; start 2 first 0.0",
+    "10: start 1",
+    "13: stop 1 finished; start 2",
     "21: stop 2 finished",
   ]
 }
@@ -164,8 +158,7 @@ test "a repeat can be withdrawn, and the original can then be repeated again" {
   expect caller.repeat_at(3s) == Id(1)
   caller.line.withdraw(Id(1))
   expect caller.repeat_at(4s) == Id(2)
-  expect caller.finish()[2..]
-    == ["3: drop 1 withdrawn", "4: start 2 first 0.0", "6: stop 2 finished"]
+  expect caller.finish()[2..] == ["3: drop 1 withdrawn", "4: start 2", "6: stop 2 finished"]
 }
 
 test "older word isn't repeated, and the newer word is still heard" {
@@ -175,9 +168,9 @@ test "older word isn't repeated, and the newer word is still heard" {
   expect caller.repeat_at(4s, finish_by: each(none, 60s)) is none
   expect caller.repeat_at(12.5s) == Id(3)
   expect caller.finish()[4..] == [
-    "12: stop 1 finished; start 2 first 0.0",
+    "12: stop 1 finished; start 2",
     "12.5:",
-    "13: stop 2 finished; start 3 first 0.0",
+    "13: stop 2 finished; start 3",
     "23: stop 3 finished",
   ]
 }
@@ -218,7 +211,7 @@ test "once the original is withdrawn, a repeat that has finished can't be repeat
   caller.run_until(6s)
   caller.line.withdraw(Id(0))
   expect caller.repeat_at(7s) is none
-  expect caller.finish()[2..] == ["3: start 1 first 0.0", "5: stop 1 finished", "6:", "7:"]
+  expect caller.finish()[2..] == ["3: start 1", "5: stop 1 finished", "6:", "7:"]
 }
 
 // At 11 s, 2 is playing and 3 is waiting. Both repeat 1, which repeated 0.
@@ -228,7 +221,7 @@ fn repeats_of_a_repeat() -> Caller {
   expect caller.repeat_at(10s) == Id(2)
   expect caller.repeat_at(10s) == Id(3)
   caller.run_until(11s)
-  expect caller.log[3..] == ["9: stop 1 finished", "10: start 2 first 0.0"]
+  expect caller.log[3..] == ["9: stop 1 finished", "10: start 2"]
   caller
 }
 
@@ -245,7 +238,7 @@ test "a repeat whose original is withdrawn doesn't come back from an interruptio
   caller.submit_at(11s, talk([1s], 1))
   expect caller.finish()[5..] == [
     "11: drop 3 withdrawn",
-    "12: stop 2 interrupted(4); drop 2 withdrawn; start 4 first 0.0",
+    "12: stop 2 interrupted(4); drop 2 withdrawn; start 4",
     "13: stop 4 finished",
   ]
 }
@@ -253,8 +246,7 @@ test "a repeat whose original is withdrawn doesn't come back from an interruptio
 test "withdrawing a repeat affects no other, even one that came from it" {
   var caller = repeats_of_a_repeat()
   caller.line.withdraw(each(Id(2), Id(1)))
-  expect caller.finish()[5..]
-    == ["11:", "14: stop 2 finished; start 3 first 0.0", "18: stop 3 finished"]
+  expect caller.finish()[5..] == ["11:", "14: stop 2 finished; start 3", "18: stop 3 finished"]
 }
 
 test "a repeat replaces an earlier one on its subject, but isn't newer word" {
@@ -266,11 +258,11 @@ test "a repeat replaces an earlier one on its subject, but isn't newer word" {
   // By now 2 is the last announcement, though 3 replaced it as it played.
   expect caller.repeat_at(6s) == Id(4)
   expect caller.finish()[2..] == [
-    "3: drop 1 replaced(2); start 2 first 0.0",
+    "3: drop 1 replaced(2); start 2",
     "4:",
-    "5: stop 2 finished; start 3 first 0.0",
+    "5: stop 2 finished; start 3",
     "6:",
-    "7: stop 3 finished; start 4 first 0.0",
+    "7: stop 3 finished; start 4",
     "9: stop 4 finished",
   ]
 }
@@ -287,7 +279,7 @@ test "a repeat that replaces a waiting one takes the later of its time and the o
   var caller = asked_once(original_by, repeat_by)
   expect caller.repeat_at(5s) == Id(3)
   expect caller.finish()[3..]
-    == ["5: drop 2 replaced(3)", "12: stop 1 finished; start 3 first 0.0", "14: stop 3 finished"]
+    == ["5: drop 2 replaced(3)", "12: stop 1 finished; start 3", "14: stop 3 finished"]
 }
 
 test "it gets no more time than that" {
@@ -310,7 +302,7 @@ test "a repeat that's waiting to resume passes its time on too" {
   caller.submit_at(4.5s, talk([3s], 1))
   expect caller.repeat_at(6s) == Id(3)
   expect caller.finish()[5..]
-    == ["6: drop 1 replaced(3)", "8: stop 2 finished; start 3 first 0.0", "10: stop 3 finished"]
+    == ["6: drop 1 replaced(3)", "8: stop 2 finished; start 3", "10: stop 3 finished"]
 }
 
 test "no time is taken from a repeat that has no subject, is playing or was withdrawn" {

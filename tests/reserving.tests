@@ -18,48 +18,36 @@ fn turn(opens: Duration = 10s, closes: Duration = 15s) -> Item {
 }
 
 test "an item that would be in the way is held until the reserving item has played" {
-  expect Caller([turn(), talk([20s])]).finish() == [
-    "0:",
-    "10: start 0 first 0.0",
-    "13: stop 0 finished; start 1 first 0.0",
-    "33: stop 1 finished",
-  ]
+  expect Caller([turn(), talk([20s])]).finish()
+    == ["0:", "10: start 0", "13: stop 0 finished; start 1", "33: stop 1 finished"]
 }
 
 test "nothing is held for an item that doesn't reserve, or is no more urgent" {
   (reserves, urgency) = each((false, 0), (true, 2))
   expect Caller([Item { ..turn(), reserves }, talk([20s], urgency)]).finish()
-    == ["0: start 1 first 0.0", "10:", "14.000001: drop 0 stale", "20: stop 1 finished"]
+    == ["0: start 1", "10:", "14.000001: drop 0 stale", "20: stop 1 finished"]
 }
 
 test "a stretch may end exactly at the clear-by time, and no later" {
-  expect Caller([turn(), talk([11.95s])]).finish() == [
-    "0: start 1 first 0.0",
-    "10:",
-    "11.95: stop 1 finished; start 0 first 0.0",
-    "14.95: stop 0 finished",
-  ]
+  expect Caller([turn(), talk([11.95s])]).finish()
+    == ["0: start 1", "10:", "11.95: stop 1 finished; start 0", "14.95: stop 0 finished"]
 
-  expect Caller([turn(), talk([11.95s + 1us])]).finish() == [
-    "0:",
-    "10: start 0 first 0.0",
-    "13: stop 0 finished; start 1 first 0.0",
-    "24.950001: stop 1 finished",
-  ]
+  expect Caller([turn(), talk([11.95s + 1us])]).finish()
+    == ["0:", "10: start 0", "13: stop 0 finished; start 1", "24.950001: stop 1 finished"]
 }
 
 test "the line needn't be clear before the window opens" {
   expect Caller([turn(10s, 13s), talk([10s])]).finish()
-    == ["0: start 1 first 0.0", "10: stop 1 finished; start 0 first 0.0", "13: stop 0 finished"]
+    == ["0: start 1", "10: stop 1 finished; start 0", "13: stop 0 finished"]
 }
 
 test "an item that wouldn't resume is judged whole, and a less urgent one can go ahead of it" {
   whole = Item { ..bulletin(), urgency: 1, when_interrupted: each(:restart, :drop) }
   expect Caller([turn(), whole, talk([2s])]).finish() == [
-    "0: start 2 first 0.0",
+    "0: start 2",
     "2: stop 2 finished",
-    "10: start 0 first 0.0",
-    "13: stop 0 finished; start 1 first 0.0",
+    "10: start 0",
+    "13: stop 0 finished; start 1",
     "29: stop 1 finished",
   ]
 }
@@ -68,50 +56,50 @@ test "a held item is only shortened once its own window forces that" {
   news = Item { wordings: [lasting([14s]), lasting([2s])], finish_by: at(20s) }
   expect Caller([turn(), news]).finish() == [
     "0:",
-    "6.000001: start 1 first 1.0",
+    "6.000001: start 1 in wording 1",
     "8.000001: stop 1 finished",
-    "10: start 0 first 0.0",
+    "10: start 0",
     "13: stop 0 finished",
   ]
 }
 
 test "a held item goes stale like any other" {
   expect Caller([turn(), Item { ..talk([14s]), finish_by: at(20s) }]).finish()
-    == ["0:", "6.000001: drop 1 stale", "10: start 0 first 0.0", "13: stop 0 finished"]
+    == ["0:", "6.000001: drop 1 stale", "10: start 0", "13: stop 0 finished"]
 }
 
 test "withdrawing the reserving item releases what it held" {
   var caller = Caller([turn(), talk([20s])])
   caller.run_until(3s)
   caller.line.withdraw(Id(0))
-  expect caller.finish() == ["0:", "3: drop 0 withdrawn; start 1 first 0.0", "23: stop 1 finished"]
+  expect caller.finish() == ["0:", "3: drop 0 withdrawn; start 1", "23: stop 1 finished"]
 }
 
 test "a replacement has its own reservation, or none" {
   var caller = Caller([turn(), talk([20s])])
   (replacement, rest) = each(
-    (turn(30s, 35s), "23: stop 1 finished, 30: start 2 first 0.0, 33: stop 2 finished"),
+    (turn(30s, 35s), "23: stop 1 finished, 30: start 2, 33: stop 2 finished"),
     (Item { ..turn(), reserves: false }, "10:, 14.000001: drop 2 stale, 23: stop 1 finished"),
   )
 
   caller.submit_at(3s, replacement)
-  expect caller.finish().join(", ") == "0:, 3: drop 0 replaced(2); start 1 first 0.0, {rest}"
+  expect caller.finish().join(", ") == "0:, 3: drop 0 replaced(2); start 1, {rest}"
 }
 
 test "an item that could never fit reserves nothing" {
   expect Caller([turn(10s, 10.5s), talk([20s])]).finish()
-    == ["0: drop 0 window_too_short; start 1 first 0.0", "20: stop 1 finished"]
+    == ["0: drop 0 window_too_short; start 1", "20: stop 1 finished"]
 }
 
 test "a held item doesn't interrupt, and the caller isn't woken at boundaries for it" {
   var caller = Caller([turn(), talk([2s, 2s, 2s])])
   caller.submit_at(1s, talk([12s], 1))
   expect caller.finish() == [
-    "0: start 1 first 0.0",
+    "0: start 1",
     "1:",
     "6: stop 1 finished",
-    "10: start 0 first 0.0",
-    "13: stop 0 finished; start 2 first 0.0",
+    "10: start 0",
+    "13: stop 0 finished; start 2",
     "25: stop 2 finished",
   ]
 }
@@ -119,9 +107,9 @@ test "a held item doesn't interrupt, and the caller isn't woken at boundaries fo
 test "an item that's released just after a boundary interrupts there" {
   news = Item { wordings: [lasting([14s]), lasting([1s])], urgency: 1, finish_by: at(16.02s) }
   expect Caller([turn(), talk([2s, 2s]), news]).finish()[..3] == [
-    "0: start 1 first 0.0",
-    "2.020001: stop 1 interrupted(2); start 2 first 1.0",
-    "3.020001: stop 2 finished; start 1 resumed 0.1",
+    "0: start 1",
+    "2.020001: stop 1 interrupted(2); start 2 in wording 1",
+    "3.020001: stop 2 finished; resume 1 from segment 1",
   ]
 }
 
@@ -134,11 +122,11 @@ fn turn_during(item: Item) -> Caller {
 
 test "the playing item stops at the boundary before a stretch that's in the way" {
   expect turn_during(bulletin()).finish() == [
-    "0: start 0 first 0.0",
+    "0: start 0",
     "1:",
     "8: stop 0 interrupted(1)",
-    "10: start 1 first 0.0",
-    "13: stop 1 finished; start 0 resumed 0.2",
+    "10: start 1",
+    "13: stop 1 finished; resume 0 from segment 2",
     "21: stop 0 finished",
   ]
 }
@@ -148,23 +136,20 @@ test "tied segments are one stretch" {
   segments[1].can_interrupt_after = false
   expect turn_during(Item { wordings: [Wording(segments)] }).finish()[2..] == [
     "4: stop 0 interrupted(1)",
-    "10: start 1 first 0.0",
-    "13: stop 1 finished; start 0 resumed 0.1",
+    "10: start 1",
+    "13: stop 1 finished; resume 0 from segment 1",
     "25: stop 0 finished",
   ]
 }
 
 test "an item that's stopped for a reservation is dropped or restarts, if it asked to" {
-  expect turn_during(Item { ..bulletin(), when_interrupted: :drop }).finish()[2..] == [
-    "8: stop 0 interrupted(1); drop 0 interrupted(1)",
-    "10: start 1 first 0.0",
-    "13: stop 1 finished",
-  ]
+  expect turn_during(Item { ..bulletin(), when_interrupted: :drop }).finish()[2..]
+    == ["8: stop 0 interrupted(1); drop 0 interrupted(1)", "10: start 1", "13: stop 1 finished"]
 
   expect turn_during(Item { ..bulletin(), when_interrupted: :restart }).finish()[2..] == [
     "8: stop 0 interrupted(1)",
-    "10: start 1 first 0.0",
-    "13: stop 1 finished; start 0 restarted 0.0",
+    "10: start 1",
+    "13: stop 1 finished; restart 0",
     "29: stop 0 finished",
   ]
 }
@@ -175,10 +160,10 @@ test "what isn't held starts as the line is cleared, and is only named if it's m
   caller.submit_at(7s, talk([1s], urgency))
   expect caller.finish()[2..] == [
     "7:",
-    "8: stop 0 interrupted({by}); start 2 first 0.0",
+    "8: stop 0 interrupted({by}); start 2",
     "9: stop 2 finished",
-    "10: start 1 first 0.0",
-    "13: stop 1 finished; start 0 resumed 0.2",
+    "10: start 1",
+    "13: stop 1 finished; resume 0 from segment 2",
     "21: stop 0 finished",
   ]
 }
@@ -188,8 +173,8 @@ test "an item can restart as it's stopped, in a shorter wording that isn't in th
   expect turn_during(Item { wordings, finish_by: at(20s), when_interrupted: :restart })
       .finish()[2..]
     == [
-      "8: stop 0 interrupted(1); start 0 restarted 1.0",
-      "10: stop 0 finished; start 1 first 0.0",
+      "8: stop 0 interrupted(1); restart 0 in wording 1",
+      "10: stop 0 finished; start 1",
       "13: stop 1 finished",
     ]
 }
@@ -201,9 +186,9 @@ test "the stop names the most urgent reservation, which can hold another reservi
   expect caller.finish()[2..] == [
     "8: stop 0 interrupted(2)",
     "10:",
-    "12: start 2 first 0.0",
-    "13: stop 2 finished; start 1 first 1.0",
-    "14: stop 1 finished; start 0 resumed 0.2",
+    "12: start 2",
+    "13: stop 2 finished; start 1 in wording 1",
+    "14: stop 1 finished; resume 0 from segment 2",
     "22: stop 0 finished",
   ]
 }
@@ -218,7 +203,7 @@ test "for a late caller, the next stretch is timed from the boundary, while that
 
 test "a reservation can't cut short a stretch that's under way" {
   expect turn_during(talk([20s, 1s])).finish()
-    == ["0: start 0 first 0.0", "1:", "10:", "14.000001: drop 1 stale", "21: stop 0 finished"]
+    == ["0: start 0", "1:", "10:", "14.000001: drop 1 stale", "21: stop 0 finished"]
 }
 
 // This is what reserving is for, and doesn't go by the rules for stretches.
@@ -261,21 +246,21 @@ test "a reservation leaves room for the next one that's as urgent" {
   (news, end) = each((16s, "34"), (11.95s + 1us, "29.950001"))
   expect close_turns(news).finish() == [
     "0:",
-    "10: start 0 first 0.0",
+    "10: start 0",
     "13: stop 0 finished",
-    "15: start 1 first 0.0",
-    "18: stop 1 finished; start 2 first 0.0",
+    "15: start 1",
+    "18: stop 1 finished; start 2",
     "{end}: stop 2 finished",
   ]
 }
 
 test "a stretch that leaves just enough room for both turns isn't held" {
   expect close_turns(11.95s).finish() == [
-    "0: start 2 first 0.0",
+    "0: start 2",
     "10:",
-    "11.95: stop 2 finished; start 0 first 0.0",
+    "11.95: stop 2 finished; start 0",
     "14.95: stop 0 finished",
-    "15: start 1 first 0.0",
+    "15: start 1",
     "18: stop 1 finished",
   ]
 }
@@ -286,16 +271,16 @@ test "no room is left for a turn that has been withdrawn" {
   caller.line.withdraw(Id(1))
   expect caller.finish() == [
     "0:",
-    "0.5: drop 1 withdrawn; start 2 first 0.0",
+    "0.5: drop 1 withdrawn; start 2",
     "10:",
-    "16.5: stop 2 finished; start 0 first 0.0",
+    "16.5: stop 2 finished; start 0",
     "19.5: stop 0 finished",
   ]
 }
 
 test "the room is for the earliest window, wherever that turn is in the queue" {
   turns = [plain_turn(15s, 21s), plain_turn(40s, 50s), plain_turn(10s, 20s)]
-  (news, first) = each((11.95s, "0: start 3 first 0.0"), (11.95s + 1us, "0:"))
+  (news, first) = each((11.95s, "0: start 3"), (11.95s + 1us, "0:"))
   expect Caller(turns + [talk([news])]).finish()[0] == first
 }
 
@@ -308,18 +293,16 @@ test "no room is left for an item of another urgency, or one that reserves nothi
     plain_turn(15s, 16s),
   )
 
-  expect Caller([plain_turn(10s, 20s), other, talk([16s])])
-    .finish()[0]
-    .ends_with("start 2 first 0.0")
+  expect Caller([plain_turn(10s, 20s), other, talk([16s])]).finish()[0].ends_with("start 2")
 }
 
 test "turns whose windows open together need the line as they open" {
   expect Caller([plain_turn(10s, 20s), plain_turn(10s, 20s), talk([4s, 4s, 3s, 2s])]).finish() == [
-    "0: start 2 first 0.0",
+    "0: start 2",
     "8: stop 2 interrupted(0)",
-    "10: start 0 first 0.0",
-    "13: stop 0 finished; start 1 first 0.0",
-    "16: stop 1 finished; start 2 resumed 0.2",
+    "10: start 0",
+    "13: stop 0 finished; start 1",
+    "16: stop 1 finished; resume 2 from segment 2",
     "21: stop 2 finished",
   ]
 }
@@ -407,10 +390,10 @@ test "a reserving item that's held once its window opens keeps less urgent items
     "0:",
     "9:",
     "10:",
-    "11.000001: start 0 first 1.0",
+    "11.000001: start 0 in wording 1",
     "14.000001: stop 0 finished",
-    "17: start 1 first 0.0",
-    "18: stop 1 finished; start 2 first 0.0",
+    "17: start 1",
+    "18: stop 1 finished; start 2",
     "25: stop 2 finished",
   ]
 }
@@ -418,13 +401,13 @@ test "a reserving item that's held once its window opens keeps less urgent items
 test "a less urgent item that's playing stops for it at the next boundary" {
   expect held_turn_with(talk([1.5s, 6s])).finish() == [
     "0:",
-    "9: start 2 first 0.0",
+    "9: start 2",
     "10:",
     "10.5: stop 2 interrupted(0)",
-    "11.000001: start 0 first 1.0",
+    "11.000001: start 0 in wording 1",
     "14.000001: stop 0 finished",
-    "17: start 1 first 0.0",
-    "18: stop 1 finished; start 2 resumed 0.1",
+    "17: start 1",
+    "18: stop 1 finished; resume 2 from segment 1",
     "24: stop 2 finished",
   ]
 }
@@ -432,13 +415,13 @@ test "a less urgent item that's playing stops for it at the next boundary" {
 test "it stops there even if the rest would be over by the clear-by time" {
   expect held_turn_with(talk([1.5s, 0.1s])).finish() == [
     "0:",
-    "9: start 2 first 0.0",
+    "9: start 2",
     "10:",
     "10.5: stop 2 interrupted(0)",
-    "11.000001: start 0 first 1.0",
-    "14.000001: stop 0 finished; start 2 resumed 0.1",
+    "11.000001: start 0 in wording 1",
+    "14.000001: stop 0 finished; resume 2 from segment 1",
     "14.100001: stop 2 finished",
-    "17: start 1 first 0.0",
+    "17: start 1",
     "18: stop 1 finished",
   ]
 }
@@ -448,12 +431,9 @@ test "a reservation stands again as its item is interrupted, unless that's the e
   (item, rest) = each(
     (story, ""),
     (Item { ..story, when_interrupted: :restart }, ""),
-    (Item { ..story, when_interrupted: :drop }, "; drop 0 interrupted(1); start 2 first 0.0"),
-    (
-      Item { ..story, when_interrupted: :restart, finish_by: at(16s) },
-      "; drop 0 stale; start 2 first 0.0",
-    ),
-    (Item { ..story, reserves: false }, "; start 2 first 0.0"),
+    (Item { ..story, when_interrupted: :drop }, "; drop 0 interrupted(1); start 2"),
+    (Item { ..story, when_interrupted: :restart, finish_by: at(16s) }, "; drop 0 stale; start 2"),
+    (Item { ..story, reserves: false }, "; start 2"),
   )
 
   var caller = turn_during(item)
@@ -464,7 +444,7 @@ test "a reservation stands again as its item is interrupted, unless that's the e
 test "a reservation whose window is open ends when its item goes stale" {
   news = Item { ..talk([14s], 1), finish_by: at(20s), reserves: true }
   expect Caller([turn(), news, talk([1s])]).finish()[..2]
-    == ["0:", "6.000001: drop 1 stale; start 2 first 0.0"]
+    == ["0:", "6.000001: drop 1 stale; start 2"]
 }
 
 // Lists when each stretch that was heard began, and whose it was.
