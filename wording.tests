@@ -1,6 +1,4 @@
-fn lasting(lengths: [Duration]) -> Wording {
-  Wording(lengths.map(length => Segment { text: "word", length }))
-}
+import ./helpers { lasting }
 
 test "a wording lasts as long as its segments together" {
   expect lasting([1s, 250ms, 1us]).length == 1_250_001us

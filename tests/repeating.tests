@@ -2,10 +2,7 @@
 
 import announcer { Announcer, Id, Item, Recovery, Segment, Wording }
 import random
-import ../helpers { at }
-import ./caller { Caller, bulletin, lasting, talk }
-
-fn about(subject: Str, length: Duration) -> Item { Item { ..talk([length]), subject } }
+import ../helpers { Caller, about, at, bulletin, lasting, talk }
 
 fn due_by_six() -> Item {
   Item { wordings: [lasting([3s]), lasting([1s])], finish_by: at(6s) }
@@ -132,9 +129,9 @@ test "an item that was dropped isn't the last announcement" {
 }
 
 test "a repeat is replaced by newer word on its subject" {
-  var caller = Caller([about("arrival", 2s), talk([10s])])
+  var caller = Caller([about("arrival", talk([2s])), talk([10s])])
   expect caller.repeat_at(3s) == Id(2)
-  caller.submit_at(4s, about("arrival", 1s))
+  caller.submit_at(4s, about("arrival", talk([1s])))
   expect caller.finish()[2..]
     == ["3:", "4: drop 2 replaced(3)", "12: stop 1 finished; start 3", "13: stop 3 finished"]
 }
@@ -154,7 +151,7 @@ test "a repeat is held for a reservation" {
 }
 
 test "a repeat can be withdrawn, and the original can then be repeated again" {
-  var caller = Caller([about("arrival", 2s)])
+  var caller = Caller([about("arrival", talk([2s]))])
   expect caller.repeat_at(3s) == Id(1)
   caller.line.withdraw(Id(1))
   expect caller.repeat_at(4s) == Id(2)
@@ -163,8 +160,8 @@ test "a repeat can be withdrawn, and the original can then be repeated again" {
 
 test "older word isn't repeated, and the newer word is still heard" {
   // The newer word comes as the older one plays, or after it has finished.
-  var caller = Caller([about("arrival", 2s), talk([10s])])
-  caller.submit_at(each(1s, 3s), about("arrival", 1s))
+  var caller = Caller([about("arrival", talk([2s])), talk([10s])])
+  caller.submit_at(each(1s, 3s), about("arrival", talk([1s])))
   expect caller.repeat_at(4s, finish_by: each(none, 60s)) is none
   expect caller.repeat_at(12.5s) == Id(3)
   expect caller.finish()[4..] == [
@@ -176,8 +173,8 @@ test "older word isn't repeated, and the newer word is still heard" {
 }
 
 test "older word isn't repeated as the newer word plays, or once that has been withdrawn" {
-  var caller = Caller([about("arrival", 2s)])
-  caller.submit_at(3s, about("arrival", 2s))
+  var caller = Caller([about("arrival", talk([2s]))])
+  caller.submit_at(3s, about("arrival", talk([2s])))
   if each(false, true) { caller.line.withdraw(Id(1)) }
   expect caller.repeat_at(4s) is none
   expect caller.line.submit(talk([1s])) == Id(2)
@@ -192,8 +189,8 @@ test "a withdrawn announcement isn't repeated, and nor is the one before it" {
 }
 
 test "other subjects and other withdrawals don't keep an announcement from being repeated" {
-  var caller = Caller([about("arrival", 2s)])
-  caller.submit_at(each(1s, 3s), about("traffic", 10s))
+  var caller = Caller([about("arrival", talk([2s]))])
+  caller.submit_at(each(1s, 3s), about("traffic", talk([10s])))
   caller.line.withdraw(Id(1))
   expect caller.repeat_at(4s) == Id(2)
 }
@@ -250,7 +247,7 @@ test "withdrawing a repeat affects no other, even one that came from it" {
 }
 
 test "a repeat replaces an earlier one on its subject, but isn't newer word" {
-  var caller = Caller([about("arrival", 2s)])
+  var caller = Caller([about("arrival", talk([2s]))])
   expect caller.repeat_at(3s) == Id(1)
   expect caller.repeat_at(3s) == Id(2)
   expect caller.repeat_at(4s) == Id(3)
@@ -269,7 +266,8 @@ test "a repeat replaces an earlier one on its subject, but isn't newer word" {
 
 // At 5 s, a 10 s item is playing, and 2 is waiting to repeat 0.
 fn asked_once(original_by: Duration, repeat_by: Duration) -> Caller {
-  var caller = Caller([Item { ..about("arrival", 2s), finish_by: at(original_by) }, talk([10s])])
+  var caller =
+    Caller([Item { ..about("arrival", talk([2s])), finish_by: at(original_by) }, talk([10s])])
   expect caller.repeat_at(4s, repeat_by) == Id(2)
   caller
 }
@@ -317,7 +315,7 @@ test "no time is taken from a repeat that has no subject, is playing or was with
 }
 
 test "a repeat that's withdrawn as it plays stays withdrawn, though another then replaces it" {
-  var caller = Caller([about("arrival", 2s)])
+  var caller = Caller([about("arrival", talk([2s]))])
   expect caller.repeat_at(3s) == Id(1)
   caller.run_until(4s)
   caller.line.withdraw(Id(1))

@@ -2,8 +2,7 @@
 
 import announcer { Announcer, Id, Item, Recovery, Segment, Stop, Update, Wording }
 import random
-import ../helpers { at }
-import ./caller { Caller, bulletin, described, lasting, talk }
+import ../helpers { Caller, at, bulletin, lasting, talk }
 
 // With this window, its clear-by time is 11.95 s.
 fn turn(opens: Duration = 10s, closes: Duration = 15s) -> Item {
@@ -198,7 +197,7 @@ test "for a late caller, the next stretch is timed from the boundary, while that
     each((8.05s, 3.95s, ""), (8.05s, 3.95s + 1us, "stop 0 interrupted(1)"), (8.05s + 1us, 6s, ""))
 
   var caller = turn_during(talk([8s, next, 2s]))
-  expect described(caller.line.advance(at(now))) == expected
+  expect caller.update_at(now) == expected
 }
 
 test "a reservation can't cut short a stretch that's under way" {
