@@ -8,6 +8,8 @@ fn interrupted(item: Item) -> Caller {
   caller
 }
 
+// Items start in order of urgency, inside their windows.
+
 test "an item starts once, and stops when its time is up" {
   var caller = Caller([saying("turn left")])
   expect caller.update_at(0s) == "start 0: turn left"
@@ -75,6 +77,8 @@ test "time doesn't go back" {
   _ = caller.line.submit(Item { ..saying("a"), finish_by: at(9s) })
   expect caller.update_at(0s) == "drop 0 stale"
 }
+
+// A more urgent item interrupts at a usable boundary.
 
 test "a more urgent item interrupts at the next boundary" {
   var caller = Caller([saying("a b c")])
@@ -175,6 +179,8 @@ test "nothing is interrupted for an item that can't start" {
   expect caller.update_at(2s) == "stop 0 interrupted(2); start 2: too early"
 }
 
+// An interrupted item resumes, restarts or is dropped.
+
 test "an interrupted item comes back ahead of its equals" {
   var caller = Caller([Item { ..saying("a"), not_before: at(1s) }, saying("b b")])
   expect caller.update_at(0s) == "start 1: b b"
@@ -242,6 +248,8 @@ test "nested interruptions unwind in order" {
   expect caller.update_at(5s) == "stop 1 finished; resume 0 from segment 1: b"
 }
 
+// A newer item replaces an older one on its subject.
+
 test "a newer item on a subject takes the queued one's place" {
   var caller =
     Caller([about("eta", saying("5pm")), about("speed", saying("50")), about("eta", saying("6pm"))])
@@ -282,6 +290,8 @@ test "an item that's waiting to resume is replaced, and the new one starts at it
   expect caller.update_at(4s) == "stop 1 finished; drop 0 replaced(2); start 2: at 6pm"
 }
 
+// The caller is woken when there's something to report.
+
 test "the caller is woken for a window, an end, and then no more" {
   var caller = Caller([Item { ..saying("a b"), not_before: at(5s) }])
   expect caller.wake_after(0s) == 5s
@@ -321,6 +331,8 @@ test "the ends of time are handled exactly" {
   end = caller.line.advance(last)
   expect end.stop == Stop { id: Id(0), reason: :finished } and end.wake_at is none
 }
+
+// An item can be withdrawn.
 
 test "a withdrawn item is dropped once" {
   var caller = Caller([saying("a"), saying("b")])

@@ -24,6 +24,18 @@ pub fn talk(lengths: [Duration], urgency: Int = 0) -> Item {
 
 pub fn bulletin() -> Item { talk([4s, 4s, 6s, 2s]) }
 
+// A driving instruction that reserves the line. With this window, its clear-by time is 11.95 s.
+pub fn turn(opens: Duration = 10s, closes: Duration = 15s) -> Item {
+  Item {
+    wordings: [lasting([3s]), lasting([1s])],
+    urgency: 2,
+    not_before: at(opens),
+    finish_by: at(closes),
+    subject: "turn",
+    reserves: true,
+  }
+}
+
 pub fn about(subject: Str, item: Item) -> Item { Item { ..item, subject } }
 
 // Writes an update as in "stop 1 finished; drop 2 stale; resume 0 from segment 2: the gap".

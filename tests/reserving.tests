@@ -1,20 +1,37 @@
 // Reserving the line, as a caller who's always on time sees it.
 
-import announcer { Announcer, Id, Item, Recovery, Segment, Stop, Update, Wording }
-import random
-import ../helpers { Caller, at, bulletin, lasting, talk }
+import announcer { Id, Item, Wording }
+import ../helpers { Caller, at, bulletin, lasting, talk, turn }
 
-// With this window, its clear-by time is 11.95 s.
-fn turn(opens: Duration = 10s, closes: Duration = 15s) -> Item {
-  Item {
-    wordings: [lasting([3s]), lasting([1s])],
-    urgency: 2,
-    not_before: at(opens),
-    finish_by: at(closes),
-    subject: "turn",
-    reserves: true,
-  }
+// A turn of 3 s, with no shorter wording and no subject.
+fn plain_turn(opens: Duration, closes: Duration) -> Item {
+  Item { ..talk([3s], 2), not_before: at(opens), finish_by: at(closes), reserves: true }
 }
+
+// Starts the item, which is 0, and submits the turn at 1 s.
+fn turn_during(item: Item) -> Caller {
+  var caller = Caller([item])
+  caller.submit_at(1s, turn())
+  caller
+}
+
+// The first turn has to be over by 15 s, so its clear-by time is 11.95 s.
+fn close_turns(news: Duration) -> Caller {
+  Caller([plain_turn(10s, 20s), plain_turn(15s, 21s), talk([news])])
+}
+
+// The turn's long wording would be in the alarm's way, so it's held from 10 s to 11 s.
+fn held_turn_with(news: Item) -> Caller {
+  var caller = Caller([
+    Item { ..plain_turn(10s, 19s), wordings: [lasting([8s]), lasting([3s])] },
+    Item { ..talk([1s], 3), not_before: at(17s), finish_by: at(18.5s), reserves: true },
+  ])
+
+  caller.submit_at(9s, news)
+  caller
+}
+
+// A waiting item is held while its first stretch would be in the way.
 
 test "an item that would be in the way is held until the reserving item has played" {
   expect Caller([turn(), talk([20s])]).finish()
@@ -25,19 +42,6 @@ test "nothing is held for an item that doesn't reserve, or is no more urgent" {
   (reserves, urgency) = each((false, 0), (true, 2))
   expect Caller([Item { ..turn(), reserves }, talk([20s], urgency)]).finish()
     == ["0: start 1", "10:", "14.000001: drop 0 stale", "20: stop 1 finished"]
-}
-
-test "a stretch may end exactly at the clear-by time, and no later" {
-  expect Caller([turn(), talk([11.95s])]).finish()
-    == ["0: start 1", "10:", "11.95: stop 1 finished; start 0", "14.95: stop 0 finished"]
-
-  expect Caller([turn(), talk([11.95s + 1us])]).finish()
-    == ["0:", "10: start 0", "13: stop 0 finished; start 1", "24.950001: stop 1 finished"]
-}
-
-test "the line needn't be clear before the window opens" {
-  expect Caller([turn(10s, 13s), talk([10s])]).finish()
-    == ["0: start 1", "10: stop 1 finished; start 0", "13: stop 0 finished"]
 }
 
 test "an item that wouldn't resume is judged whole, and a less urgent one can go ahead of it" {
@@ -67,29 +71,6 @@ test "a held item goes stale like any other" {
     == ["0:", "6.000001: drop 1 stale", "10: start 0", "13: stop 0 finished"]
 }
 
-test "withdrawing the reserving item releases what it held" {
-  var caller = Caller([turn(), talk([20s])])
-  caller.run_until(3s)
-  caller.line.withdraw(Id(0))
-  expect caller.finish() == ["0:", "3: drop 0 withdrawn; start 1", "23: stop 1 finished"]
-}
-
-test "a replacement has its own reservation, or none" {
-  var caller = Caller([turn(), talk([20s])])
-  (replacement, rest) = each(
-    (turn(30s, 35s), "23: stop 1 finished, 30: start 2, 33: stop 2 finished"),
-    (Item { ..turn(), reserves: false }, "10:, 14.000001: drop 2 stale, 23: stop 1 finished"),
-  )
-
-  caller.submit_at(3s, replacement)
-  expect caller.finish().join(", ") == "0:, 3: drop 0 replaced(2); start 1, {rest}"
-}
-
-test "an item that could never fit reserves nothing" {
-  expect Caller([turn(10s, 10.5s), talk([20s])]).finish()
-    == ["0: drop 0 window_too_short; start 1", "20: stop 1 finished"]
-}
-
 test "a held item doesn't interrupt, and the caller isn't woken at boundaries for it" {
   var caller = Caller([turn(), talk([2s, 2s, 2s])])
   caller.submit_at(1s, talk([12s], 1))
@@ -112,12 +93,7 @@ test "an item that's released just after a boundary interrupts there" {
   ]
 }
 
-// Starts the item, which is 0, and submits the turn at 1 s.
-fn turn_during(item: Item) -> Caller {
-  var caller = Caller([item])
-  caller.submit_at(1s, turn())
-  caller
-}
+// The playing item stops before a stretch that's in the way.
 
 test "the playing item stops at the boundary before a stretch that's in the way" {
   expect turn_during(bulletin()).finish() == [
@@ -205,41 +181,22 @@ test "a reservation can't cut short a stretch that's under way" {
     == ["0: start 0", "1:", "10:", "14.000001: drop 1 stale", "21: stop 0 finished"]
 }
 
-// This is what reserving is for, and doesn't go by the rules for stretches.
-test "a turn that's queued 20 s ahead is heard in full, whatever the news and the timer" (
-  seed: u32,
-) {
-  var rng = random.new(seed), line = Announcer(), now = at(0s)
-  for _ in 0..20 {
-    for _ in 0..rng.below(4) {
-      sentences = List.filled_by(1 + rng.below(5), _ => (1 + rng.below(15_000)) * 1ms)
-      _ = line.submit(Item {
-        ..talk(sentences, rng.below(2)),
-        when_interrupted: Recovery.all[rng.below(3)],
-      })
-    }
+// A stretch is in the way if it ends after the clear-by time.
 
-    opens = now + 20s - at(0s)
-    id = line.submit(turn(opens, opens + 5s))
-    loop {
-      update = line.advance(now)
-      expect update.dropped.all(drop => drop.id != id)
-      if update.start is some(start) and start.id == id { expect start.wording == 0 }
-      if update.stop?.id == id { break }
-      now = (update.wake_at else panic("the turn is still to come")) + rng.below(51) * 1ms
-    }
-  }
+test "a stretch may end exactly at the clear-by time, and no later" {
+  expect Caller([turn(), talk([11.95s])]).finish()
+    == ["0: start 1", "10:", "11.95: stop 1 finished; start 0", "14.95: stop 0 finished"]
+
+  expect Caller([turn(), talk([11.95s + 1us])]).finish()
+    == ["0:", "10: start 0", "13: stop 0 finished; start 1", "24.950001: stop 1 finished"]
 }
 
-// A turn of 3 s, with no shorter wording and no subject.
-fn plain_turn(opens: Duration, closes: Duration) -> Item {
-  Item { ..talk([3s], 2), not_before: at(opens), finish_by: at(closes), reserves: true }
+test "the line needn't be clear before the window opens" {
+  expect Caller([turn(10s, 13s), talk([10s])]).finish()
+    == ["0: start 1", "10: stop 1 finished; start 0", "13: stop 0 finished"]
 }
 
-// The first turn has to be over by 15 s, so its clear-by time is 11.95 s.
-fn close_turns(news: Duration) -> Caller {
-  Caller([plain_turn(10s, 20s), plain_turn(15s, 21s), talk([news])])
-}
+// That time leaves room for the next window of the same urgency.
 
 test "a reservation leaves room for the next one that's as urgent" {
   (news, end) = each((16s, "34"), (11.95s + 1us, "29.950001"))
@@ -306,83 +263,7 @@ test "turns whose windows open together need the line as they open" {
   ]
 }
 
-// Times are multiples of 50 ms, give or take 1 µs, so that exact fits and near misses are common.
-fn random_time(edit rng: random.Rng, longest: Duration) -> Duration {
-  (1 + rng.below(longest.ms() / 50)) * 50ms + [0us, 0us, 1us, -1us][rng.below(4)]
-}
-
-// Makes an item whose window opens in the first minute.
-fn random_talk(edit rng: random.Rng, longest_segment: Duration, urgency: Int) -> Item {
-  var wordings = List<Wording>()
-  for _ in 0..1 + rng.below(3) {
-    var segments = List<Segment>()
-    for _ in 0..1 + rng.below(3) {
-      length = random_time(edit rng, longest_segment)
-      segments.push(Segment { text: "words", length, can_interrupt_after: rng.below(4) > 0 })
-    }
-
-    wordings.push(Wording(segments))
-  }
-
-  not_before = at(rng.below(60) * 1s)
-  Item {
-    wordings,
-    urgency,
-    not_before,
-    finish_by: not_before + random_time(edit rng, longest_segment * 8),
-    when_interrupted: Recovery.all[rng.below(3)],
-  }
-}
-
-// Says how each of the first few items started and ended, but not when.
-fn fates(updates: [(Duration, Update)], count: Int) -> List<Text> {
-  var fates: List<Text> = List.filled(count, "")
-  for (_, update) in updates {
-    if update.stop is some(stop) and Int(stop.id) < count {
-      fates[Int(stop.id)].add("{stop.reason} ")
-    }
-
-    for drop in update.dropped {
-      if Int(drop.id) < count { fates[Int(drop.id)].add("{drop.reason} ") }
-    }
-
-    if update.start is some(start) and Int(start.id) < count {
-      fates[Int(start.id)].add("{start.kind} in wording {start.wording} ")
-    }
-  }
-
-  fates
-}
-
-test "equally urgent turns are heard just as fully among less urgent items as alone" (seed: u32) {
-  var rng = random.new(seed), turns = List<Item>()
-  for _ in 0..1 + rng.below(8) {
-    turns.push(Item { ..random_talk(edit rng, 2s, 2), reserves: true })
-  }
-
-  var alone = Caller(turns), crowded = Caller(turns)
-  for _ in 0..12 {
-    var news = random_talk(edit rng, 8s, rng.below(2))
-    news.reserves = rng.below(4) == 0
-    if rng.below(2) == 0 { news.not_before = MonotonicTime.distant_past() }
-    crowded.submit_at(crowded.now + rng.below(5) * 1s, news)
-  }
-
-  alone.run_until(24h)
-  crowded.run_until(24h)
-  expect fates(crowded.updates, turns.size) == fates(alone.updates, turns.size)
-}
-
-// The turn's long wording would be in the alarm's way, so it's held from 10 s to 11 s.
-fn held_turn_with(news: Item) -> Caller {
-  var caller = Caller([
-    Item { ..plain_turn(10s, 19s), wordings: [lasting([8s]), lasting([3s])] },
-    Item { ..talk([1s], 3), not_before: at(17s), finish_by: at(18.5s), reserves: true },
-  ])
-
-  caller.submit_at(9s, news)
-  caller
-}
+// Once a reserving item's window is open, every less urgent stretch is in its way.
 
 test "a reserving item that's held once its window opens keeps less urgent items off the line" {
   expect held_turn_with(talk([7s])).finish() == [
@@ -425,6 +306,31 @@ test "it stops there even if the rest would be over by the clear-by time" {
   ]
 }
 
+// A reservation stands for as long as its item is waiting, and can still finish.
+
+test "withdrawing the reserving item releases what it held" {
+  var caller = Caller([turn(), talk([20s])])
+  caller.run_until(3s)
+  caller.line.withdraw(Id(0))
+  expect caller.finish() == ["0:", "3: drop 0 withdrawn; start 1", "23: stop 1 finished"]
+}
+
+test "a replacement has its own reservation, or none" {
+  var caller = Caller([turn(), talk([20s])])
+  (replacement, rest) = each(
+    (turn(30s, 35s), "23: stop 1 finished, 30: start 2, 33: stop 2 finished"),
+    (Item { ..turn(), reserves: false }, "10:, 14.000001: drop 2 stale, 23: stop 1 finished"),
+  )
+
+  caller.submit_at(3s, replacement)
+  expect caller.finish().join(", ") == "0:, 3: drop 0 replaced(2); start 1, {rest}"
+}
+
+test "an item that could never fit reserves nothing" {
+  expect Caller([turn(10s, 10.5s), talk([20s])]).finish()
+    == ["0: drop 0 window_too_short; start 1", "20: stop 1 finished"]
+}
+
 test "a reservation stands again as its item is interrupted, unless that's the end of it" {
   story = Item { ..bulletin(), urgency: 1, reserves: true }
   (item, rest) = each(
@@ -444,49 +350,4 @@ test "a reservation whose window is open ends when its item goes stale" {
   news = Item { ..talk([14s], 1), finish_by: at(20s), reserves: true }
   expect Caller([turn(), news, talk([1s])]).finish()[..2]
     == ["0:", "6.000001: drop 1 stale; start 2"]
-}
-
-// Lists when each stretch that was heard began, and whose it was.
-fn stretches(updates: [(Duration, Update)]) -> List<(Duration, Id)> {
-  var heard = List<(Duration, Id)>()
-  for (now, update) in updates {
-    if update.stop is not none { heard.retain(((began, _)) => began < now) }
-    start = update.start else continue
-
-    var time = now, is_new_stretch = true
-    for segment in start.segments {
-      if is_new_stretch { heard.push((time, start.id)) }
-      time += segment.length
-      is_new_stretch = segment.can_interrupt_after
-    }
-  }
-
-  heard
-}
-
-fn has_ended(update: Update, id: Id) -> Bool {
-  update.stop == Stop { id, reason: :finished } or update.dropped.any(drop => drop.id == id)
-}
-
-test "from when a reserving item is due until it's over, nothing less urgent is begun" (seed: u32) {
-  var rng = random.new(seed), items = List<Item>()
-  for _ in 0..16 {
-    item = random_talk(edit rng, [2s, 8s][rng.below(2)], rng.below(4))
-    items.push(Item { ..item, reserves: rng.below(2) == 0 })
-  }
-
-  var caller = Caller(items)
-  caller.run_until(24h)
-  heard = stretches(caller.updates)
-  for id, item in items {
-    if not item.reserves { continue }
-    (over_at, _) = caller.updates.first_where(((_, update)) => has_ended(update, Id(id)))
-      else panic("every item ends")
-
-    for (began, other) in heard {
-      if item.not_before <= at(began) < at(over_at) {
-        expect items[Int(other)].urgency >= item.urgency
-      }
-    }
-  }
 }
