@@ -1,4 +1,4 @@
-import ./helpers { Caller, about, at, saying, words }
+import ./helpers { Caller, about, at, saying, talk, words }
 
 // Starts the item, which is 0, and has item 1 interrupt it from 1 s to 4 s.
 fn interrupted(item: Item) -> Caller {
@@ -255,6 +255,18 @@ test "a newer item on a subject takes the queued one's place" {
     Caller([about("eta", saying("5pm")), about("speed", saying("50")), about("eta", saying("6pm"))])
   expect caller.update_at(0s) == "drop 0 replaced(2); start 2: 6pm"
   expect caller.update_at(1s) == "stop 2 finished; start 1: 50"
+}
+
+test "a replacement keeps that place at another urgency, ahead of equals that came before it" {
+  var caller = Caller([talk([5s], 2), about("eta", talk([1s])), talk([1s], 1)])
+  caller.submit_at(1s, about("eta", talk([1s], 1)))
+  expect caller.finish() == [
+    "0: start 0",
+    "1: drop 1 replaced(3)",
+    "5: stop 0 finished; start 3",
+    "6: stop 3 finished; start 2",
+    "7: stop 2 finished",
+  ]
 }
 
 test "a newer item replaces even a more urgent one, and even if it can't play itself" {

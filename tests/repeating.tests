@@ -245,6 +245,47 @@ test "pressing again never costs a repeat that's still to come its turn or its w
   }
 }
 
+// But it can cut short a repeat that has already begun.
+
+test "a repeat that's playing passes on no time, and is replaced if it's then interrupted" {
+  var caller = Caller([Item { ..about("arrival", talk([1s, 1s])), finish_by: at(3s) }])
+  expect caller.repeat_at(4s, finish_by: 30s) == Id(1)
+  expect caller.repeat_at(4.5s) == Id(2)
+
+  var left_alone = copy caller
+  expect left_alone.finish()
+    == ["0: start 0", "2: stop 0 finished", "4: start 1", "4.5: drop 2 stale", "6: stop 1 finished"]
+
+  caller.submit_at(4.75s, talk([1s], 1))
+  expect caller.finish()[3..] == [
+    "4.5: drop 2 stale",
+    "4.75:",
+    "5: stop 1 interrupted(3); drop 1 replaced(2); start 3",
+    "6: stop 3 finished",
+  ]
+}
+
+test "a repeat that's waiting to resume passes on its time, but not its progress" {
+  var caller = Caller([Item { ..about("arrival", talk([2s, 2s])), finish_by: at(4s) }])
+  expect caller.repeat_at(5s, finish_by: 12s) == Id(1)
+  caller.submit_at(6s, talk([3s], 1))
+
+  var left_alone = copy caller
+  expect left_alone.finish() == [
+    "0: start 0",
+    "4: stop 0 finished",
+    "5: start 1",
+    "6:",
+    "7: stop 1 interrupted(2); start 2",
+    "10: stop 2 finished; resume 1 from segment 1",
+    "12: stop 1 finished",
+  ]
+
+  expect caller.repeat_at(7.5s) == Id(3)
+  expect caller.finish()[5..]
+    == ["7.5: drop 1 replaced(3)", "8.000001: drop 3 stale", "10: stop 2 finished"]
+}
+
 // Old news isn't repeated.
 
 test "a repeat is replaced by newer word on its subject" {
@@ -275,6 +316,23 @@ test "older word isn't repeated as the newer word plays, or once that has been w
   if each(false, true) { caller.line.withdraw(Id(1)) }
   expect caller.repeat_at(4s) is none
   expect caller.line.submit(talk([1s])) == Id(2)
+}
+
+test "older word isn't repeated even before the newer word's window opens" {
+  var caller = Caller([about("turn", talk([2s]))])
+  caller.submit_at(3s, Item { ..about("turn", talk([2s])), not_before: at(60s) })
+  expect caller.repeat_at(4s) is none
+  expect caller.repeat_at(63s) == Id(2)
+  expect caller.finish() == [
+    "0: start 0",
+    "2: stop 0 finished",
+    "3:",
+    "4:",
+    "60: start 1",
+    "62: stop 1 finished",
+    "63: start 2",
+    "65: stop 2 finished",
+  ]
 }
 
 test "other subjects and other withdrawals don't keep an announcement from being repeated" {
@@ -317,6 +375,28 @@ test "withdrawing the original withdraws a repeat that's already queued" {
   expect caller.repeat_at(3s) == Id(1)
   caller.line.withdraw(Id(0))
   expect caller.finish()[2..] == ["3: drop 1 withdrawn"]
+}
+
+test "withdrawing the original takes each of its repeats from the queue, and leaves the rest" {
+  var caller = Caller([talk([1s]), talk([10s])])
+  expect caller.repeat_at(2s) == Id(2)
+  caller.submit_at(3s, talk([1s]))
+  expect caller.repeat_at(4s) == Id(4)
+  caller.submit_at(5s, talk([1s]))
+  caller.run_until(6s)
+  caller.line.withdraw(Id(0))
+  expect caller.finish() == [
+    "0: start 0",
+    "1: stop 0 finished; start 1",
+    "2:",
+    "3:",
+    "4:",
+    "5:",
+    "6: drop 2 withdrawn; drop 4 withdrawn",
+    "11: stop 1 finished; start 3",
+    "12: stop 3 finished; start 5",
+    "13: stop 5 finished",
+  ]
 }
 
 test "once the original is withdrawn, a repeat that has finished can't be repeated" {

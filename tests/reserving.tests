@@ -71,6 +71,23 @@ test "a held item goes stale like any other" {
     == ["0:", "6.000001: drop 1 stale", "10: start 0", "13: stop 0 finished"]
 }
 
+test "a held item that doesn't reserve can lose the line to a less urgent one" {
+  var caller = Caller([
+    Item { ..plain_turn(10s, 19s), wordings: [lasting([8s]), lasting([3s])], reserves: false },
+    Item { ..talk([1s], 3), not_before: at(17s), finish_by: at(18.5s), reserves: true },
+  ])
+
+  caller.submit_at(10s, talk([7s]))
+  expect caller.finish() == [
+    "0:",
+    "10: start 2",
+    "11.000001:",
+    "16.000001: drop 0 stale",
+    "17: stop 2 finished; start 1",
+    "18: stop 1 finished",
+  ]
+}
+
 test "a held item doesn't interrupt, and the caller isn't woken at boundaries for it" {
   var caller = Caller([turn(), talk([2s, 2s, 2s])])
   caller.submit_at(1s, talk([12s], 1))
@@ -168,6 +185,22 @@ test "the stop names the most urgent reservation, which can hold another reservi
   ]
 }
 
+test "of equally urgent reservations, it names the first in the queue, whichever opens first" {
+  var caller = Caller([talk([4s, 4s, 10s])])
+  caller.submit_at(1s, plain_turn(14s, 20s))
+  caller.submit_at(1s, plain_turn(10s, 20s))
+  expect caller.finish() == [
+    "0: start 0",
+    "1:",
+    "8: stop 0 interrupted(1)",
+    "10: start 2",
+    "13: stop 2 finished",
+    "14: start 1",
+    "17: stop 1 finished; resume 0 from segment 2",
+    "27: stop 0 finished",
+  ]
+}
+
 test "for a late caller, the next stretch is timed from the boundary, while that's usable" {
   (now, next, expected) =
     each((8.05s, 3.95s, ""), (8.05s, 3.95s + 1us, "stop 0 interrupted(1)"), (8.05s + 1us, 6s, ""))
@@ -250,6 +283,18 @@ test "no room is left for an item of another urgency, or one that reserves nothi
   )
 
   expect Caller([plain_turn(10s, 20s), other, talk([16s])]).finish()[0].ends_with("start 2")
+}
+
+test "so news can delay a turn until it's lost to a more urgent one" {
+  urgent_turn = Item { ..plain_turn(15s, 21s), urgency: 3 }
+  expect Caller([plain_turn(10s, 20s), urgent_turn, talk([16s])]).finish() == [
+    "0: start 2",
+    "10:",
+    "15:",
+    "16: stop 2 finished; start 1",
+    "17.000001: drop 0 stale",
+    "19: stop 1 finished",
+  ]
 }
 
 test "turns whose windows open together need the line as they open" {
