@@ -103,7 +103,7 @@ So news that begins at 0, with sentences of 4, 4, 6 and 2 s, stops at 8 s. The t
 
 **The line may be silent for longer** when a reserving item is itself held for a more urgent one. Nothing less urgent plays until it has finished or been dropped, even if there would have been time.
 
-**A reservation can't cut short a stretch that was already under way.** Submit the item further ahead than your longest stretch. Give it both ends of a window too: without `not_before` it needs the line at once, and without `finish_by` it can wait as long as the next window lets it. It never holds an item that's as urgent as it is, and a more urgent reservation can hold or stop it in turn.
+**A reservation can't cut short a stretch that was already under way.** Submit the item further ahead than your longest stretch. Give it both ends of a window too: without `not_before` it needs the line at once, and without `finish_by` it can wait as long as the next window lets it. It never holds an item that's as urgent as it is, and a more urgent reservation can hold or stop it too.
 
 **Reservations of different urgencies leave no room for each other.** News can delay one of them until it clashes with the other, and the less urgent may then be shortened or lost, though both would have fitted. So give a series of turns the same urgency.
 
@@ -121,7 +121,7 @@ It repeats **the last announcement**, which is the item that an update most rece
 
 - **The repeat is a new item,** with the next id and everything else that the original had. It begins afresh, in the longest wording that fits, even if the original had resumed or was shortened.
 - **`finish_by` takes the place of the original's.** Leave it out to keep the old one, so the repeat may be shortened, or dropped as stale. Do that for words that are wrong once their time has passed, such as "Turn left."
-- **It takes its turn** like an item that was submitted at that moment. Each call queues another repeat, and if they have a subject, each replaces the one before.
+- **It joins the queue** like an item that was submitted at that moment. Each call queues another repeat, and if they have a subject, each replaces the one before.
 - **Asking again doesn't take time away.** If you leave out `finish_by`, a repeat that replaces a waiting repeat takes the later of that one's time and the last announcement's. A time that you give is always used as given.
 - **But it can cut short a repeat that has already begun,** because the new repeat replaces that one and may then go stale. A repeat that's playing passes on no time, and is dropped as replaced if it's then interrupted. One that's waiting to resume passes on its time but not its progress, so a whole wording may not fit where its rest would have.
 
@@ -202,7 +202,7 @@ These are checked by examples, or by random runs where they say so. The first th
 - That you're only woken for a boundary if a more urgent item that isn't held is waiting, or the next stretch is in the way.
 - That a turn which reserves 20 s ahead is heard in full, among random news that has no tied segments, and with a timer that's up to 50 ms late.
 - That if you call on time, equally urgent reserving items that you submit first are heard just as fully among random less urgent items as they are alone.
-- That asking again, with no new time, doesn't cost a repeat that hasn't begun its turn or its wording, in random queues with no reservations.
+- That asking again, with no new time, doesn't cost a repeat that hasn't begun its place or its wording, in random queues with no reservations.
 - The defaults, including the tolerance of 50 ms, and that a caller whose timer is up to that late still interrupts at the first boundary, if the next segment isn't over by then.
 - Which `InvalidWording` a refusal gives, and its message.
 

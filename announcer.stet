@@ -11,9 +11,9 @@ must only panic explicitly
 import ./entry { Entry, Playing }
 import ./item as items { Position }
 import ./reservations {
-  Reservations, Reserved, reserved_by, same_clear_by_times, same_without_stale,
+  ReservationIndex, ReservingEntries, reserving_entries, same_clear_by_times, same_without_stale,
 }
-import ./rules { Turn }
+import ./rules { Playback }
 import ./update
 import ./wording
 
@@ -128,7 +128,7 @@ internal fn Announcer.time_to_repeat(self, last: Item) -> MonotonicTime {
 // Only a repeat is given an origin.
 fn Announcer.enqueue(edit self, take item: Item, origin: Id?) -> Id {
   claim never panics except [out_of_ids]
-  claim @playing_id() == (old self).playing_id() and @turn() == (old self).turn()
+  claim @playing_id() == (old self).playing_id() and @playback() == (old self).playback()
   claim result == Id(old @submitted) and @submitted == old @submitted + 1
   claim @last == old @last and @next_to_repeat() == (old self).next_to_repeat()
   claim every id: Id {
@@ -185,7 +185,7 @@ fn Announcer.enqueue(edit self, take item: Item, origin: Id?) -> Id {
     playing.outdated = :replaced(id)
   }
 
-  // A replacement keeps the old item's turn, or a subject that's often updated might never get one.
+  // A replacement keeps the old item's place, or a subject that's often updated might never play.
   if @waiting.find_where(entry => entry.item.shares_subject(item)) is some(index) {
     spec subject = item.subject else ""
     proof only_match(@waiting, index, subject)
@@ -206,7 +206,7 @@ fn out_of_ids() -> never { panic("every Id has been used") }
 // Withdrawing an item that was submitted also withdraws every repeat that came from it.
 pub fn Announcer.withdraw(edit self, id: Id) {
   claim never panics
-  claim @playing_id() == (old self).playing_id() and @turn() == (old self).turn()
+  claim @playing_id() == (old self).playing_id() and @playback() == (old self).playback()
   claim every other: Id { @copies(other) == (old self).copies(other) }
   claim every other: Id, item: Item {
     if @may_start(other, item) { (old self).may_start(other, item) }
@@ -309,7 +309,7 @@ pub fn Announcer.advance(edit self, now: MonotonicTime) -> Update {
 
   // What carries on playing isn't touched.
   claim if result.stop is none and result.start is none {
-    @turn() == (old self).turn() and @outdated() == (old self).outdated()
+    @playback() == (old self).playback() and @outdated() == (old self).outdated()
   }
 
   // The caller is asked back no later than the end of what's playing, and gets its stop then.
@@ -339,23 +339,23 @@ pub fn Announcer.advance(edit self, now: MonotonicTime) -> Update {
       and (playing.ends_at - @now).micros() == wording.playing_time(start.segments)
   }
 
-  // What starts was waiting, or has just been stopped for a reservation. It resumes from where it
-  // was cut if it can, and otherwise restarts.
+  // What starts was waiting, or has just been interrupted. It resumes from where it was cut if it
+  // can, and otherwise restarts.
   claim if result.start is some(start) {
     @returning() is some(entry)
-      and ((old @waiting).has(entry) or (old self).is_cleared_into(entry, result.stop, @now))
+      and ((old @waiting).has(entry) or (old self).is_requeued_as(entry, result.stop, @now))
       and rules.picks_up_right(start, entry.item, entry.interrupted_at, @now)
   }
 
   // What starts isn't held, and is judged from the place where it does start.
   claim if result.start is not none and @playing is some(playing) {
     spec end = rules.micros(@now) + rules.first_stretch(playing.entry.item, playing.from)
-    not @reserved_at(@now).is_in_the_way(playing.entry.item.urgency, end)
+    not @reserving_at(@now).is_in_the_way(playing.entry.item.urgency, end)
   }
 
   // The reservations only change as an item stops or starts.
   claim if result.stop is none and result.start is none {
-    @reserved_at(@now) == (old self).reserved_at(@now)
+    @reserving_at(@now) == (old self).reserving_at(@now)
   }
 
   // An item stops early only at a permitted boundary, for a strictly more urgent one. That starts,
@@ -364,15 +364,15 @@ pub fn Announcer.advance(edit self, now: MonotonicTime) -> Update {
     match stop.reason {
       :finished => stopped.ends_at <= @now
       :interrupted(by) => @now < stopped.ends_at
-        and stopped.turn().cut_point(@now, @tolerance) is some(cut)
+        and stopped.playback().cut_point(@now, @tolerance) is some(cut)
         and if @playing is some(playing)
             and playing.entry.item.urgency > stopped.entry.item.urgency {
               result.start?.id == by
             } else {
-              (old self).reserved_at(@now).is_most_urgent_blocked(
+              (old self).reserving_at(@now).is_most_urgent_blocked(
                 by,
                 stopped.entry.item.urgency,
-                stopped.turn().stretch_end(cut.segment),
+                stopped.playback().stretch_end(cut.segment),
               )
             }
     }
@@ -385,9 +385,9 @@ pub fn Announcer.advance(edit self, now: MonotonicTime) -> Update {
   claim if old @playing is some(playing) {
     every rival in old @waiting, segment: Int {
       if rules.is_ready(rival.item, rival.interrupted_at, @now)
-          and not (old self).reserved_at(@now).holds(rival, @now)
+          and not (old self).reserving_at(@now).holds(rival, @now)
           and rival.item.urgency > playing.entry.item.urgency
-          and playing.turn().is_at_boundary(segment, @now, @tolerance) {
+          and playing.playback().is_at_boundary(segment, @now, @tolerance) {
         result.stop is not none and result.start is not none
       }
     }
@@ -397,7 +397,7 @@ pub fn Announcer.advance(edit self, now: MonotonicTime) -> Update {
   claim if result.stop?.reason is some(:interrupted(by)) and old @playing is some(stopped) {
     spec id = stopped.entry.id
     spec item = stopped.entry.item
-    spec cut = stopped.turn().cut_point(@now, @tolerance)
+    spec cut = stopped.playback().cut_point(@now, @tolerance)
     if rules.reason_not_to_return(item, stopped.outdated, by, cut, @now) is some(reason) {
       result.dropped.has(Drop { id, reason })
     } else {
@@ -409,7 +409,7 @@ pub fn Announcer.advance(edit self, now: MonotonicTime) -> Update {
   // unless it's held.
   claim if @playing is none or result.start is not none {
     every entry in @waiting {
-      if entry.item.not_before <= @now and not @reserved_at(@now).holds(entry, @now) {
+      if entry.item.not_before <= @now and not @reserving_at(@now).holds(entry, @now) {
         @playing is some(playing) and entry.item.urgency <= playing.entry.item.urgency
       }
     }
@@ -459,23 +459,23 @@ pub fn Announcer.advance(edit self, now: MonotonicTime) -> Update {
   }
 
   @now = max(@now, now)
-  var reservations = Reservations(@waiting, @now, @tolerance)
+  var reservations = ReservationIndex(@waiting, @now, @tolerance)
   stop = @stop_if_due(reservations)
   prove every entry in @waiting {
-    (old @waiting).has(entry) or (old self).is_cleared_into(entry, stop, @now)
+    (old @waiting).has(entry) or (old self).is_requeued_as(entry, stop, @now)
   }
 
   // An interrupted item's reservation stands again. That of an item that starts can be left in,
   // since it only holds items that couldn't interrupt it anyway.
   if stop?.reason is some(:interrupted(_)) {
-    reservations = Reservations(@waiting, @now, @tolerance)
+    reservations = ReservationIndex(@waiting, @now, @tolerance)
   }
 
   start = @start_if_free(reservations)
 
   prove if start is not none {
     @returning() is some(entry)
-      and ((old @waiting).has(entry) or (old self).is_cleared_into(entry, stop, @now))
+      and ((old @waiting).has(entry) or (old self).is_requeued_as(entry, stop, @now))
   }
 
   // Only an item that finished has left so far. The proof is slow without this step.
@@ -496,11 +496,11 @@ pub fn Announcer.advance(edit self, now: MonotonicTime) -> Update {
 }
 
 // Stops the playing item if it has finished, or if it has to give way at a boundary.
-fn Announcer.stop_if_due(edit self, reservations: Reservations) -> Stop? {
-  proved require reservations.all == @reserved_at(@now)
+fn Announcer.stop_if_due(edit self, reservations: ReservationIndex) -> Stop? {
+  proved require reservations.all == @reserving_at(@now)
   claim @now == old @now and @tolerance == old @tolerance and @submitted == old @submitted
   claim if result?.reason is some(:interrupted(_)) and old @playing is some(stopped) {
-    reservations.all.agrees_above(@reserved_at(@now), stopped.entry.item.urgency)
+    reservations.all.agrees_above(@reserving_at(@now), stopped.entry.item.urgency)
   } else {
     @waiting == old @waiting
   }
@@ -514,7 +514,7 @@ fn Announcer.stop_if_due(edit self, reservations: Reservations) -> Stop? {
   claim every drop in old @dropped { @dropped.has(drop) }
   claim every entry in old @waiting { @waiting.has(entry) }
   claim every entry in @waiting {
-    (old @waiting).has(entry) or (old self).is_cleared_into(entry, result, @now)
+    (old @waiting).has(entry) or (old self).is_requeued_as(entry, result, @now)
   }
 
   claim if result is none {
@@ -533,14 +533,14 @@ fn Announcer.stop_if_due(edit self, reservations: Reservations) -> Stop? {
 
   claim if result?.reason is some(:interrupted(by)) and old @playing is some(stopped) {
     spec urgency = stopped.entry.item.urgency
-    stopped.turn().cut_point(@now, @tolerance) is some(cut)
+    stopped.playback().cut_point(@now, @tolerance) is some(cut)
       and if @next_up() is some(rival) and rival.item.urgency > urgency {
         rival.id == by and (old @waiting).has(rival)
       } else {
         reservations.all.is_most_urgent_blocked(
           by,
           urgency,
-          stopped.turn().stretch_end(cut.segment),
+          stopped.playback().stretch_end(cut.segment),
         )
       }
   }
@@ -552,7 +552,7 @@ fn Announcer.stop_if_due(edit self, reservations: Reservations) -> Stop? {
     } else if stopped.entry.item.when_interrupted is :drop {
       @dropped.has(Drop { id, reason: :interrupted(by) })
     } else {
-      @is_waiting(id, stopped.entry.item, stopped.turn().cut_point(@now, @tolerance))
+      @is_waiting(id, stopped.entry.item, stopped.playback().cut_point(@now, @tolerance))
     }
   }
 
@@ -588,7 +588,7 @@ fn Announcer.interrupt(edit self, segment: Size, by: Id) -> Stop {
     and playing.entry.item.has_opened(@now)
   claim every id: Id { @copies(id) == (old self).copies(id) }
   claim if old @playing is some(stopped) {
-    (old self).reserved_at(@now).agrees_above(@reserved_at(@now), stopped.entry.item.urgency)
+    (old self).reserving_at(@now).agrees_above(@reserving_at(@now), stopped.entry.item.urgency)
   }
 
   claim if (old self).next_up() is some(rival)
@@ -600,25 +600,25 @@ fn Announcer.interrupt(edit self, segment: Size, by: Id) -> Stop {
   playing = @playing.take() else panic("only a playing item has a cut point")
   id = playing.entry.id
   spec urgency = playing.entry.item.urgency
-  spec before = (old self).reserved_at(@now)
+  spec before = (old self).reserving_at(@now)
   if playing.outdated is some(reason) {
     @dropped.push(Drop { id, reason })
   } else if playing.entry.item.when_interrupted is :drop {
     @dropped.push(Drop { id, reason: :interrupted(by) })
   } else {
     @waiting.insert(0, playing.interrupted_before(segment))
-    proof same_clear_by_times(before, @reserved_at(@now), urgency)
-    proof choice_after_insert(@waiting[0], old @waiting, before, @reserved_at(@now), @now)
+    proof same_clear_by_times(before, @reserving_at(@now), urgency)
+    proof choice_after_insert(@waiting[0], old @waiting, before, @reserving_at(@now), @now)
   }
 
   Stop { id, reason: :interrupted(by) }
 }
 
-fn Announcer.start_if_free(edit self, reservations: Reservations) -> Start? {
-  proved require reservations.all == @reserved_at(@now)
+fn Announcer.start_if_free(edit self, reservations: ReservationIndex) -> Start? {
+  proved require reservations.all == @reserving_at(@now)
   claim identical(self, Announcer { ..old self, playing: @playing, waiting: @waiting })
   claim if @playing is some(playing) {
-    reservations.all.agrees_above(@reserved_at(@now), playing.entry.item.urgency)
+    reservations.all.agrees_above(@reserving_at(@now), playing.entry.item.urgency)
   }
 
   claim every id: Id { @copies(id) == (old self).copies(id) }
@@ -648,7 +648,7 @@ fn Announcer.start_if_free(edit self, reservations: Reservations) -> Start? {
   index = try next_in_line(@waiting, reservations, @now)
   playing = Playing(@waiting.remove(index), @now)
   start = playing.start_instruction()
-  proof same_clear_by_times(reservations.all, @reserved_at(@now), playing.entry.item.urgency)
+  proof same_clear_by_times(reservations.all, @reserving_at(@now), playing.entry.item.urgency)
   @playing = playing
   start
 }
@@ -660,7 +660,7 @@ fn Announcer.drop_stale(edit self) {
   claim every entry in old @waiting { entry.is_stale(@now) or @waiting.has(entry) }
   claim every id: Id { @copies(id) == (old self).copies(id) }
   claim every drop in old @dropped { @dropped.has(drop) }
-  claim @reserved_at(@now) == (old self).reserved_at(@now)
+  claim @reserving_at(@now) == (old self).reserving_at(@now)
   claim @dropped == old @dropped or any entry in old @waiting { entry.is_stale(@now) }
   claim every entry in old @waiting {
     if rules.lapse(entry.item, entry.interrupted_at, @now) is some(reason) {
@@ -686,7 +686,7 @@ fn Announcer.drop_stale(edit self) {
 }
 
 // Returns the earliest time at which there could be something to report.
-fn Announcer.wake_at(self, reservations: Reservations) -> MonotonicTime? {
+fn Announcer.wake_at(self, reservations: ReservationIndex) -> MonotonicTime? {
   proved require every entry in @waiting { not entry.is_stale(@now) }
   proved require @can_go_by(reservations.all)
   claim if @is_quiet_at(@now) { rules.is_before(@now, result) }
@@ -698,7 +698,7 @@ fn Announcer.wake_at(self, reservations: Reservations) -> MonotonicTime? {
     }
   }
 
-  var times = @waiting.map(entry => @next_change(entry, reservations))
+  var times = @waiting.map(entry => @wake_time_for(entry, reservations))
   if @playing is some(playing) { times.push(@next_stop(playing, reservations)) }
   earliest = times.min()
 
@@ -715,21 +715,21 @@ fn Announcer.wake_at(self, reservations: Reservations) -> MonotonicTime? {
 
 // Returns when an entry's window opens or it goes stale. If it's held, a change of wording may
 // release it sooner. So may another entry's window, but that entry asks for its own wake time.
-fn Announcer.next_change(self, entry: Entry, reservations: Reservations) -> MonotonicTime {
+fn Announcer.wake_time_for(self, entry: Entry, reservations: ReservationIndex) -> MonotonicTime {
   proved require not entry.is_stale(@now) and @can_go_by(reservations.all)
-  claim result > @now and @changes_at(entry, result)
+  claim result > @now and @is_wake_time_for(entry, result)
   claim every later: MonotonicTime {
     if @now <= later < result { @is_unchanged_at(entry, later) }
   }
 
   is_held = @is_contender(entry) and reservations.holds(entry, @now)
-  if is_held { entry.plan_expiry(@now) } else { entry.next_change(@now) }
+  if is_held { entry.plan_expiry(@now) } else { entry.opening_or_lapse(@now) }
 }
 
 // Returns when the playing item ends, or the first boundary at which it might have to stop.
-fn Announcer.next_stop(self, playing: Playing, reservations: Reservations) -> MonotonicTime {
+fn Announcer.next_stop(self, playing: Playing, reservations: ReservationIndex) -> MonotonicTime {
   proved require @playing == playing and @can_go_by(reservations.all)
-  claim result <= playing.ends_at and playing.turn().has_event_at(result)
+  claim result <= playing.ends_at and playing.playback().has_event_at(result)
   claim if @now < playing.ends_at { @now < result }
   claim every later: MonotonicTime {
     if @now <= later < result { @is_playing_on_at(later) }
@@ -751,7 +751,7 @@ fn Announcer.is_contender(self, entry: Entry) -> Bool {
 }
 
 // Returns the index of the first of the most urgent entries that could start now, and aren't held.
-fn next_in_line(waiting: [Entry], reservations: Reservations, now: MonotonicTime) -> Int? {
+fn next_in_line(waiting: [Entry], reservations: ReservationIndex, now: MonotonicTime) -> Int? {
   claim if result is some(index) {
     0 <= index < waiting.size and first_choice(waiting, reservations.all, now) == waiting[index]
   } else {
@@ -841,31 +841,31 @@ internal spec fn Announcer.is_quiet_at(self, time: MonotonicTime) -> Bool {
       rules.has_time(entry.item, entry.interrupted_at, time)
         and not (entry.item.not_before <= time
           and @is_open_to(entry.item, time)
-          and not @reserved_at(time).holds(entry, time))
+          and not @reserving_at(time).holds(entry, time))
     }
 }
 
-internal spec fn Announcer.reserved_at(self, time: MonotonicTime) -> Reserved {
-  reserved_by(@waiting, time, @tolerance)
+internal spec fn Announcer.reserving_at(self, time: MonotonicTime) -> ReservingEntries {
+  reserving_entries(@waiting, time, @tolerance)
 }
 
 // Whether these match the standing reservations, for the playing item and anything more urgent.
-spec fn Announcer.can_go_by(self, reserved: Reserved) -> Bool {
-  playing = @playing else return reserved == @reserved_at(@now)
-  reserved.agrees_above(@reserved_at(@now), playing.entry.item.urgency)
+spec fn Announcer.can_go_by(self, reserving: ReservingEntries) -> Bool {
+  playing = @playing else return reserving == @reserving_at(@now)
+  reserving.agrees_above(@reserving_at(@now), playing.entry.item.urgency)
 }
 
 // Whether the playing item is at a usable boundary, and its next stretch is in the way.
 internal spec fn Announcer.must_clear_at(self, time: MonotonicTime) -> Bool {
-  turn = @turn() else return false
+  playback = @playback() else return false
   any segment: Int {
-    turn.is_at_boundary(segment, time, @tolerance)
-      and @reserved_at(time).is_in_the_way(turn.item.urgency, turn.stretch_end(segment))
+    playback.is_at_boundary(segment, time, @tolerance)
+      and @reserving_at(time).is_in_the_way(playback.item.urgency, playback.stretch_end(segment))
   }
 }
 
 // Whether this stop interrupts the playing item, and leaves it waiting as this entry.
-internal spec fn Announcer.is_cleared_into(
+internal spec fn Announcer.is_requeued_as(
   self,
   entry: Entry,
   stop: Stop?,
@@ -877,19 +877,19 @@ internal spec fn Announcer.is_cleared_into(
     and entry.id == stopped.id
     and entry.origin == stopped.origin
     and entry.item == stopped.item
-    and entry.interrupted_at == @turn()?.cut_point(time, @tolerance)
+    and entry.interrupted_at == @playback()?.cut_point(time, @tolerance)
 }
 
 // Whether this is exactly when the playing item ends or reaches a permitted boundary, or a waiting
 // item's window opens or its time runs out, or a held item's window forces another wording.
 spec fn Announcer.has_event_at(self, time: MonotonicTime) -> Bool {
-  (@turn() is some(turn) and turn.has_event_at(time))
-    or any entry in @waiting { @changes_at(entry, time) }
+  (@playback() is some(playback) and playback.has_event_at(time))
+    or any entry in @waiting { @is_wake_time_for(entry, time) }
 }
 
-spec fn Announcer.changes_at(self, entry: Entry, time: MonotonicTime) -> Bool {
-  rules.changes_at(entry.item, entry.interrupted_at, time)
-    or (@reserved_at(@now).holds(entry, @now)
+spec fn Announcer.is_wake_time_for(self, entry: Entry, time: MonotonicTime) -> Bool {
+  rules.opens_or_lapses_at(entry.item, entry.interrupted_at, time)
+    or (@reserving_at(@now).holds(entry, @now)
       and rules.is_reworded_at(entry.item, entry.interrupted_at, time))
 }
 
@@ -899,7 +899,7 @@ spec fn Announcer.is_unchanged_at(self, entry: Entry, later: MonotonicTime) -> B
 
   rules.has_time(entry.item, entry.interrupted_at, later)
     and entry.item.has_opened(later) == entry.item.has_opened(@now)
-    and if @is_contender(entry) and @reserved_at(@now).holds(entry, @now) {
+    and if @is_contender(entry) and @reserving_at(@now).holds(entry, @now) {
       rules.start_point(entry.item, entry.interrupted_at, later)
         == rules.start_point(entry.item, entry.interrupted_at, @now)
     } else {
@@ -912,16 +912,16 @@ spec fn Announcer.is_playing_on_at(self, later: MonotonicTime) -> Bool {
   opaque
 
   playing = @playing else return true
-  turn = playing.turn()
-  reserved = @reserved_at(@now)
+  playback = playing.playback()
+  reserving = @reserving_at(@now)
   later < playing.ends_at and every segment: Int {
-    if turn.is_at_boundary(segment, later, @tolerance)
-        and not turn.is_at_boundary(segment, @now, @tolerance) {
+    if playback.is_at_boundary(segment, later, @tolerance)
+        and not playback.is_at_boundary(segment, @now, @tolerance) {
       (every entry in @waiting {
-        if @is_contender(entry) { reserved.holds(entry, @now) and not entry.item.reserves }
+        if @is_contender(entry) { reserving.holds(entry, @now) and not entry.item.reserves }
       })
-        and (not reserved.is_in_the_way(turn.item.urgency, turn.stretch_end(segment))
-          or reserved.is_in_the_way(turn.item.urgency, rules.micros(later)))
+        and (not reserving.is_in_the_way(playback.item.urgency, playback.stretch_end(segment))
+          or reserving.is_in_the_way(playback.item.urgency, rules.micros(later)))
     }
   }
 }
@@ -931,8 +931,8 @@ proof fn stays_quiet(line: Announcer, later: MonotonicTime) {
   require every entry in line.waiting { line.is_unchanged_at(entry, later) }
   claim line.is_quiet_at(later)
 
-  before = line.reserved_at(line.now)
-  after = line.reserved_at(later)
+  before = line.reserving_at(line.now)
+  after = line.reserving_at(later)
   same_clear_by_times(before, after, Int.min_value())
   same_clear_by_times(after, before, Int.min_value())
 }
@@ -941,7 +941,7 @@ proof fn stays_quiet(line: Announcer, later: MonotonicTime) {
 spec fn Announcer.is_open_to(self, item: Item, time: MonotonicTime) -> Bool {
   playing = @playing else return true
   item.urgency > playing.entry.item.urgency
-    and any segment: Int { playing.turn().is_at_boundary(segment, time, @tolerance) }
+    and any segment: Int { playing.playback().is_at_boundary(segment, time, @tolerance) }
 }
 
 // Whether each subject has at most one item that could yet start, resume or restart.
@@ -954,38 +954,38 @@ spec fn Announcer.live_on(self, subject: Text) -> Int {
 }
 
 // The entry that would start if the line were free.
-spec fn Announcer.next_up(self) -> Entry? { first_choice(@waiting, @reserved_at(@now), @now) }
+spec fn Announcer.next_up(self) -> Entry? { first_choice(@waiting, @reserving_at(@now), @now) }
 
 // The first of the most urgent entries that could start, and aren't held.
-spec fn first_choice(waiting: [Entry], reserved: Reserved, now: MonotonicTime) -> Entry? {
+spec fn first_choice(waiting: [Entry], reserving: ReservingEntries, now: MonotonicTime) -> Entry? {
   opaque
 
   claim if result is some(chosen) {
-    waiting.has(chosen) and is_free_to_start(chosen, reserved, now)
+    waiting.has(chosen) and is_free_to_start(chosen, reserving, now)
   }
 
   claim every entry in waiting {
-    if is_free_to_start(entry, reserved, now) {
+    if is_free_to_start(entry, reserving, now) {
       result is some(chosen) and entry.item.urgency <= chosen.item.urgency
     }
   }
 
   last = waiting.last() else return none
-  best = first_choice(waiting[..waiting.size - 1], reserved, now)
+  best = first_choice(waiting[..waiting.size - 1], reserving, now)
   is_beaten = best is some(other) and other.item.urgency >= last.item.urgency
-  if is_beaten or not is_free_to_start(last, reserved, now) { best } else { last }
+  if is_beaten or not is_free_to_start(last, reserving, now) { best } else { last }
 }
 
-spec fn is_free_to_start(entry: Entry, reserved: Reserved, now: MonotonicTime) -> Bool {
-  rules.is_ready(entry.item, entry.interrupted_at, now) and not reserved.holds(entry, now)
+spec fn is_free_to_start(entry: Entry, reserving: ReservingEntries, now: MonotonicTime) -> Bool {
+  rules.is_ready(entry.item, entry.interrupted_at, now) and not reserving.holds(entry, now)
 }
 
 // An entry that's put first in the queue doesn't get ahead of one that's more urgent, or hold it.
 proof fn choice_after_insert(
   first: Entry,
   waiting: [Entry],
-  before: Reserved,
-  after: Reserved,
+  before: ReservingEntries,
+  after: ReservingEntries,
   now: MonotonicTime,
 ) {
   require before.agrees_above(after, first.item.urgency)
@@ -1011,7 +1011,7 @@ internal spec fn Announcer.next_to_repeat(self) -> Entry? {
   if playing.is_repeatable { playing.entry } else { none }
 }
 
-internal spec fn Announcer.turn(self) -> Turn? { (try @playing).turn() }
+internal spec fn Announcer.playback(self) -> Playback? { (try @playing).playback() }
 
 // Why the playing item won't come back from an interruption, if it was replaced or withdrawn.
 internal spec fn Announcer.outdated(self) -> DropReason? { @playing?.outdated }

@@ -2,7 +2,7 @@
 // announcer. The claims in proved.stet judge each Update against it. None of this is compiled.
 
 import ./item { Item, Position }
-import ./rules { Turn }
+import ./rules { Playback }
 import ./update { Drop, DropReason, Id, Update }
 
 internal spec data Diary {
@@ -12,7 +12,7 @@ internal spec data Diary {
   origins: List<Id> = [],  // For a repeat, this is the submitted item that it came from.
   standings: List<Standing> = [],
   withdrawn: List<Id> = [],
-  turn: Turn? = none,
+  playback: Playback? = none,
   last_finished: Id? = none,
 }
 
@@ -133,7 +133,7 @@ internal spec fn Diary.at(self, time: MonotonicTime) -> Diary {
 internal spec fn Diary.after_update(self, update: Update) -> Diary {
   last_finished = if update.stop?.reason == :finished { update.stop?.id } else { @last_finished }
   standings = @ids().map(id => @standing_after(id, update))
-  Diary { ..self, turn: @turn_after(update), last_finished, standings }
+  Diary { ..self, playback: @playback_after(update), last_finished, standings }
 }
 
 internal spec fn Diary.standing_after(self, id: Id, update: Update) -> Standing {
@@ -142,12 +142,12 @@ internal spec fn Diary.standing_after(self, id: Id, update: Update) -> Standing 
   if update.stop?.id == id { :waiting(@cut_point()) } else { @standing(id) }
 }
 
-spec fn Diary.cut_point(self) -> Position? { (try @turn).cut_point(@now, @tolerance) }
+spec fn Diary.cut_point(self) -> Position? { (try @playback).cut_point(@now, @tolerance) }
 
-spec fn Diary.turn_after(self, update: Update) -> Turn? {
-  start = update.start else return if update.stop is none { @turn } else { none }
+spec fn Diary.playback_after(self, update: Update) -> Playback? {
+  start = update.start else return if update.stop is none { @playback } else { none }
   from = Position { wording: start.wording, segment: start.first_segment }
-  Turn { id: start.id, item: try @items.get(Int(start.id)), from, began: @now }
+  Playback { id: start.id, item: try @items.get(Int(start.id)), from, began: @now }
 }
 
 // Whether this item has been submitted, and neither withdrawn nor replaced.
@@ -180,31 +180,31 @@ internal spec fn Diary.is_in_way_of(self, id: Id, urgency: Int, end: Int) -> Boo
 // permitted boundary, for a strictly more urgent item. That starts, or has a reservation that the
 // next stretch is in the way of.
 internal spec fn Diary.is_right_stop(self, update: Update) -> Bool {
-  turn = @turn else return update.stop is none
-  stop = update.stop else return update.start is none and turn.micros_left(@now) > 0
-  stop.id == turn.id and match stop.reason {
-    :finished => turn.micros_left(@now) <= 0
-    :interrupted(by) => turn.micros_left(@now) > 0
+  playback = @playback else return update.stop is none
+  stop = update.stop else return update.start is none and playback.micros_left(@now) > 0
+  stop.id == playback.id and match stop.reason {
+    :finished => playback.micros_left(@now) <= 0
+    :interrupted(by) => playback.micros_left(@now) > 0
       and @cut_point() is some(cut)
       and (update.start?.id == by
-        or @is_in_way_of(by, turn.item.urgency, turn.stretch_end(cut.segment)))
+        or @is_in_way_of(by, playback.item.urgency, playback.stretch_end(cut.segment)))
       and @items.get(Int(by)) is some(rival)
-      and rival.urgency > turn.item.urgency
+      and rival.urgency > playback.item.urgency
   }
 }
 
 // Whether a listener who has heard the first of two tied segments gets to hear the second.
 internal spec fn Diary.keeps_ties(self, update: Update) -> Bool {
-  turn = @turn else return true
-  update.stop is none or not turn.is_inside_tie(@now)
+  playback = @playback else return true
+  update.stop is none or not playback.is_inside_tie(@now)
 }
 
-// Whether the item only starts if it's waiting, or has just been stopped for a reservation, and
-// from the right place in the right wording.
+// Whether the item only starts if it's waiting, or has just been interrupted, and from the right
+// place in the right wording.
 internal spec fn Diary.is_right_start(self, id: Id, update: Update) -> Bool {
   start = update.start else return true
-  was_cleared = @standing(id) is :playing(none) and update.stop?.reason is some(:interrupted(_))
-  standing: Standing = if was_cleared { :waiting(@cut_point()) } else { @standing(id) }
+  was_interrupted = @standing(id) is :playing(none) and update.stop?.reason is some(:interrupted(_))
+  standing: Standing = if was_interrupted { :waiting(@cut_point()) } else { @standing(id) }
   start.id != id
     or (standing is :waiting(cut)
       and @item(id) is some(item)
@@ -215,16 +215,16 @@ internal spec fn Diary.is_right_start(self, id: Id, update: Update) -> Bool {
 // Whether the item's reservation is respected, even if this Update has just interrupted it. Nothing
 // starts with a stretch that's in its way, or carries on into one from a usable boundary.
 internal spec fn Diary.keeps_reservation(self, id: Id, update: Update) -> Bool {
-  turn = @turn_after(update) else return true
+  playback = @playback_after(update) else return true
   end = if update.start is not none {
-    rules.micros(@now) + rules.first_stretch(turn.item, turn.from)
+    rules.micros(@now) + rules.first_stretch(playback.item, playback.from)
   } else if @cut_point() is some(cut) {
-    turn.stretch_end(cut.segment)
+    playback.stretch_end(cut.segment)
   } else {
     return true
   }
 
-  not @after_update(update).is_in_way_of(id, turn.item.urgency, end)
+  not @after_update(update).is_in_way_of(id, playback.item.urgency, end)
 }
 
 // Whether the item gets the line when it's due to. If it's ready and isn't held, and the line is
@@ -233,10 +233,10 @@ internal spec fn Diary.keeps_reservation(self, id: Id, update: Update) -> Bool {
 internal spec fn Diary.is_not_passed_over(self, id: Id, update: Update) -> Bool {
   :waiting(cut) = @standing(id) else return true
   item = @item(id) else return false
-  has_chance = if @turn is some(turn) {
+  has_chance = if @playback is some(playback) {
     update.stop is not none
-      or turn.micros_left(@now) <= 0
-      or (item.urgency > turn.item.urgency and @cut_point() is not none)
+      or playback.micros_left(@now) <= 0
+      or (item.urgency > playback.item.urgency and @cut_point() is not none)
   } else {
     true
   }
@@ -270,6 +270,6 @@ spec fn Diary.reason_to_drop(self, id: Id, update: Update) -> DropReason? {
 
 // Whether the caller is asked back after now, and no later than the end of what's playing.
 internal spec fn Diary.is_right_wake(self, wake_at: MonotonicTime?) -> Bool {
-  time = wake_at else return @turn is none
-  time > @now and if @turn is some(turn) { turn.micros_left(time) >= 0 } else { true }
+  time = wake_at else return @playback is none
+  time > @now and if @playback is some(playback) { playback.micros_left(time) >= 0 } else { true }
 }

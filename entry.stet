@@ -1,7 +1,7 @@
 // An item's progress after it's submitted. It's an Entry while it waits, and a Playing as it plays.
 
 import ./item { Item, Position }
-import ./rules { Turn }
+import ./rules { Playback }
 import ./update { DropReason, Id, Start, StartKind }
 import ./wording {
   Boundary, has_every_boundary, is_in_order, is_permitted, playing_time, time_only_grows,
@@ -57,9 +57,9 @@ internal fn Entry.has_reservation(self, now: MonotonicTime) -> Bool {
 }
 
 // Returns when the window opens, or if it has opened, when the entry goes stale.
-internal fn Entry.next_change(self, now: MonotonicTime) -> MonotonicTime {
+internal fn Entry.opening_or_lapse(self, now: MonotonicTime) -> MonotonicTime {
   proved require not @is_stale(now)
-  claim result > now and rules.changes_at(@item, @interrupted_at, result)
+  claim result > now and rules.opens_or_lapses_at(@item, @interrupted_at, result)
   claim every later: MonotonicTime {
     if now <= later < result {
       not @is_stale(later) and @item.has_opened(later) == @item.has_opened(now)
@@ -178,12 +178,14 @@ internal fn Playing.yields_to(self, rival: Entry) -> Bool {
 
 // Returns the segment that's playing, if it began at a permitted boundary within the tolerance.
 internal fn Playing.cut_point(self, now: MonotonicTime, tolerance: Duration) -> Size? {
-  claim if result is some(segment) { @turn().is_at_boundary(segment, now, tolerance) }
+  claim if result is some(segment) { @playback().is_at_boundary(segment, now, tolerance) }
   claim every segment: Int {
-    if @turn().is_at_boundary(segment, now, tolerance) { result is some(last) and segment <= last }
+    if @playback().is_at_boundary(segment, now, tolerance) {
+      result is some(last) and segment <= last
+    }
   }
 
-  claim result == @turn().cut_point(now, tolerance)?.segment
+  claim result == @playback().cut_point(now, tolerance)?.segment
 
   proof time_only_grows(@entry.item.wordings[@from.wording], @from.segment)
 
@@ -196,12 +198,12 @@ internal fn Playing.cut_point(self, now: MonotonicTime, tolerance: Duration) -> 
 }
 
 internal fn Playing.next_boundary(self, now: MonotonicTime) -> MonotonicTime? {
-  claim if result is some(time) { time > now and @turn().has_event_at(time) }
+  claim if result is some(time) { time > now and @playback().has_event_at(time) }
   claim every later: MonotonicTime, segment: Int, tolerance: Duration {
     if now <= later
         and rules.is_before(later, result)
-        and @turn().is_at_boundary(segment, later, tolerance) {
-      @turn().is_at_boundary(segment, now, tolerance)
+        and @playback().is_at_boundary(segment, later, tolerance) {
+      @playback().is_at_boundary(segment, now, tolerance)
     }
   }
 
@@ -210,10 +212,10 @@ internal fn Playing.next_boundary(self, now: MonotonicTime) -> MonotonicTime? {
 
 // Returns when the stretch that's under way ends. At a boundary, that's the one that follows it.
 internal fn Playing.stretch_end(self, now: MonotonicTime) -> MonotonicTime {
-  claim result <= @ends_at and @turn().has_event_at(result)
+  claim result <= @ends_at and @playback().has_event_at(result)
   claim every segment: Int, tolerance: Duration {
-    if @turn().is_at_boundary(segment, now, tolerance) {
-      rules.micros(result) == @turn().stretch_end(segment)
+    if @playback().is_at_boundary(segment, now, tolerance) {
+      rules.micros(result) == @playback().stretch_end(segment)
     }
   }
 
@@ -237,21 +239,21 @@ internal spec fn Playing.has_segment_after_first(self, segment: Int) -> Bool {
   0 < segment < @entry.item.wordings[@from.wording].segments.size
 }
 
-// The boundaries that are listed are those of the turn, and no stretch runs past a later one.
+// The boundaries that are listed are those of the playback, and no stretch runs past a later one.
 internal proof fn boundaries_end_stretches(playing: Playing) {
   claim every boundary in playing.boundaries {
-    playing.turn().is_at_boundary(boundary.next_segment, boundary.at, 0s)
+    playing.playback().is_at_boundary(boundary.next_segment, boundary.at, 0s)
   }
 
   claim every segment: Int, now: MonotonicTime, tolerance: Duration {
-    if playing.turn().is_at_boundary(segment, now, tolerance) {
-      playing.turn().stretch_end(segment) <= rules.micros(playing.ends_at)
+    if playing.playback().is_at_boundary(segment, now, tolerance) {
+      playing.playback().stretch_end(segment) <= rules.micros(playing.ends_at)
         and (any boundary in playing.boundaries {
           boundary.next_segment == segment and boundary.at <= now
         })
         and every boundary in playing.boundaries {
           boundary.next_segment <= segment
-            or playing.turn().stretch_end(segment) <= rules.micros(boundary.at)
+            or playing.playback().stretch_end(segment) <= rules.micros(boundary.at)
         }
     }
   }
@@ -263,8 +265,8 @@ spec fn is_inside(position: Position, item: Item) -> Bool {
   item.wordings.get(position.wording) is some(wording) and position.segment < wording.segments.size
 }
 
-internal spec fn Playing.turn(self) -> Turn {
+internal spec fn Playing.playback(self) -> Playback {
   claim every now: MonotonicTime { result.micros_left(now) == (@ends_at - now).micros() }
 
-  Turn { id: @entry.id, item: @entry.item, from: @from, began: @started_at }
+  Playback { id: @entry.id, item: @entry.item, from: @from, began: @started_at }
 }

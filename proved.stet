@@ -436,9 +436,9 @@ fn advance(
     }
 
     prove if after.standing(id) is :playing(outdated) {
-      line.turn() is some(turn)
-        and turn.id == id
-        and after.item(id) == turn.item
+      line.playback() is some(playback)
+        and playback.id == id
+        and after.item(id) == playback.item
         and line.outdated() == outdated
     }
   }
@@ -452,63 +452,71 @@ fn advance(
     standing is :waiting(_)
       or (standing is :playing(none) and update.stop?.reason is some(:interrupted(_)))
   } by {
-    prove line.turn() is some(turn) and before.may_start(watched, turn.item)
+    prove line.playback() is some(playback) and before.may_start(watched, playback.item)
     queues_agree(before, diary)
     playing_agrees(before, diary)
   }
 
   prove after.at(now) == after and line.now == seen.now
-  spec reserved = line.reserved_at(seen.now)
+  spec reserving = line.reserving_at(seen.now)
 
   prove seen.is_not_passed_over(watched, update) by {
     if standing is :waiting(cut) and diary.item(watched) is some(item) {
       end = rules.first_stretch_end(item, cut, seen.now)
       reservations_agree(line, after, now, item.urgency, end)
       prove before.is_waiting(watched, item, cut)
-      if rules.is_ready(item, cut, seen.now) and not reserved.is_in_the_way(item.urgency, end) {
+      if rules.is_ready(item, cut, seen.now) and not reserving.is_in_the_way(item.urgency, end) {
         prove update.start?.id == watched or line.is_waiting(watched, item, cut)
-        prove if line.turn() is none or update.start is not none {
+        prove if line.playback() is none or update.start is not none {
           update.start is some(start)
-            and line.turn() is some(turn)
-            and turn.item.urgency >= item.urgency
-            and seen.item(start.id) == turn.item
+            and line.playback() is some(playback)
+            and playback.item.urgency >= item.urgency
+            and seen.item(start.id) == playback.item
         }
 
-        prove if update.stop is none and update.start is none and diary.turn is some(turn) {
-          item.urgency <= turn.item.urgency or turn.cut_point(seen.now, line.tolerance) is none
+        prove if update.stop is none and update.start is none and diary.playback is some(playback) {
+          item.urgency <= playback.item.urgency
+            or playback.cut_point(seen.now, line.tolerance) is none
         }
       }
     }
   }
 
   prove seen.keeps_reservation(watched, update) by {
-    if line.turn() is some(turn) {
+    if line.playback() is some(playback) {
       if update.start is not none {
-        end = rules.micros(seen.now) + rules.first_stretch(turn.item, turn.from)
+        end = rules.micros(seen.now) + rules.first_stretch(playback.item, playback.from)
         prove end > rules.micros(seen.now)
-        prove not reserved.is_in_the_way(turn.item.urgency, end)
-        reservations_agree(line, after, now, turn.item.urgency, end)
-        prove not after.is_in_way_of(watched, turn.item.urgency, end)
-      } else if turn.cut_point(seen.now, line.tolerance) is some(cut) {
-        end = turn.stretch_end(cut.segment)
+        prove not reserving.is_in_the_way(playback.item.urgency, end)
+        reservations_agree(line, after, now, playback.item.urgency, end)
+        prove not after.is_in_way_of(watched, playback.item.urgency, end)
+      } else if playback.cut_point(seen.now, line.tolerance) is some(cut) {
+        end = playback.stretch_end(cut.segment)
         prove end > rules.micros(seen.now)
-        prove not reserved.is_in_the_way(turn.item.urgency, end)
-        reservations_agree(line, after, now, turn.item.urgency, end)
-        prove not after.is_in_way_of(watched, turn.item.urgency, end)
+        prove not reserving.is_in_the_way(playback.item.urgency, end)
+        reservations_agree(line, after, now, playback.item.urgency, end)
+        prove not after.is_in_way_of(watched, playback.item.urgency, end)
       }
     }
   }
 
   prove seen.is_right_stop(update) by {
-    if diary.turn is some(turn) and turn.cut_point(seen.now, line.tolerance) is some(cut) {
-      reservations_agree(before, diary, now, turn.item.urgency, turn.stretch_end(cut.segment))
+    if diary.playback is some(playback)
+        and playback.cut_point(seen.now, line.tolerance) is some(cut) {
+      reservations_agree(
+        before,
+        diary,
+        now,
+        playback.item.urgency,
+        playback.stretch_end(cut.segment),
+      )
       prove if update.stop?.reason is some(:interrupted(by)) {
-        seen.item(by) is some(rival) and rival.urgency > turn.item.urgency
+        seen.item(by) is some(rival) and rival.urgency > playback.item.urgency
       }
     }
   }
 
-  proof rules.stops_are_outside_ties(diary.turn, line.now, line.tolerance)
+  proof rules.stops_are_outside_ties(diary.playback, line.now, line.tolerance)
   update
 }
 
@@ -523,7 +531,7 @@ spec fn agrees_on_items(line: Announcer, diary: Diary) -> Bool {
   line.tolerance == diary.tolerance
     and line.now == diary.now
     and line.submitted == diary.items.size
-    and line.turn() == diary.turn
+    and line.playback() == diary.playback
     and line.has_one_per_subject()
     and line.has_distinct_ids()
     and (every id in diary.withdrawn { 0 <= Int(id) < diary.items.size })
@@ -538,9 +546,9 @@ spec fn agrees_on(line: Announcer, diary: Diary, id: Id) -> Bool {
   match diary.standing(id) {
     :absent => line.copies(id) == 0
     :waiting(cut) => diary.item(id) is some(item) and line.is_waiting(id, item, cut)
-    :playing(outdated) => line.turn() is some(turn)
-      and turn.id == id
-      and diary.item(id) == turn.item
+    :playing(outdated) => line.playback() is some(playback)
+      and playback.id == id
+      and diary.item(id) == playback.item
       and line.outdated() == outdated
     :leaving(reason) => line.is_leaving(id, reason)
   }
@@ -612,38 +620,38 @@ proof fn reservations_agree(
   require agrees(line, diary)
 
   spec seen = diary.at(now)
-  spec reserved = line.reserved_at(seen.now)
-  claim if reserved.is_in_the_way(urgency, end) {
+  spec reserving = line.reserving_at(seen.now)
+  claim if reserving.is_in_the_way(urgency, end) {
     any id: Id { seen.is_in_way_of(id, urgency, end) }
   }
 
   claim every id: Id {
-    if reserved.is_most_urgent_blocked(id, urgency, end) { seen.is_in_way_of(id, urgency, end) }
+    if reserving.is_most_urgent_blocked(id, urgency, end) { seen.is_in_way_of(id, urgency, end) }
   }
 
   claim every id: Id {
     if end > rules.micros(seen.now) and seen.is_in_way_of(id, urgency, end) {
-      reserved.is_in_the_way(urgency, end)
+      reserving.is_in_the_way(urgency, end)
     }
   }
 
   queues_agree(line, diary)
-  prove every entry in reserved.entries { seen.reserving(entry.id) == entry.item }
+  prove every entry in reserving.entries { seen.reserving(entry.id) == entry.item }
   prove every id: Id {
     if seen.reserving(id) is some(item) {
-      any entry in reserved.entries { entry.id == id and entry.item == item }
+      any entry in reserving.entries { entry.id == id and entry.item == item }
     }
   } by {
     prove agrees_on(line, diary, id)
   }
 
-  prove every entry in reserved.entries {
-    if reserved.is_in_way_of(entry, urgency, end) { seen.is_in_way_of(entry.id, urgency, end) }
+  prove every entry in reserving.entries {
+    if reserving.is_in_way_of(entry, urgency, end) { seen.is_in_way_of(entry.id, urgency, end) }
   }
 
-  prove every entry in reserved.entries {
+  prove every entry in reserving.entries {
     if end > rules.micros(seen.now) and seen.is_in_way_of(entry.id, urgency, end) {
-      reserved.is_in_way_of(entry, urgency, end)
+      reserving.is_in_way_of(entry, urgency, end)
     }
   }
 }

@@ -7,22 +7,22 @@ import ./update { Id }
 data Reservation { id: Id, urgency: Int, clear_by: MonotonicTime }
 
 // Every waiting item may have to be checked against these, so they're arranged for a binary search.
-internal type Reservations {
+internal type ReservationIndex {
   // These are in order of urgency, and then of the queue. One is left out unless it needs the line
   // sooner than all those before it, since whatever is in its way is in the way of one of them too.
   ranked: List<Reservation>,
 
-  pub readonly all: ProofOnly<Reserved>,
+  pub readonly all: ProofOnly<ReservingEntries>,
 }
   claim is_ranked(@ranked) and is_drawn_from(@ranked, @all) and covers(@ranked, @all)
 
-internal fn Reservations.new(
+internal fn ReservationIndex.new(
   waiting: [Entry],
   now: MonotonicTime,
   tolerance: Duration,
-) -> Reservations {
+) -> ReservationIndex {
   proved require tolerance >= 0s
-  claim result.all == reserved_by(waiting, now, tolerance)
+  claim result.all == reserving_entries(waiting, now, tolerance)
 
   // These are borrowed, since `filter` would copy every wording.
   var standing = List<read Entry>()
@@ -36,7 +36,7 @@ internal fn Reservations.new(
   var timetable = copy standing
   timetable.sort_with(is_listed_before)
 
-  spec all = reserved_by(waiting, now, tolerance)
+  spec all = reserving_entries(waiting, now, tolerance)
   prove lists_all(standing, all) and lists_all(timetable, all)
 
   var ranked = List<Reservation>()
@@ -70,7 +70,7 @@ internal fn Reservations.new(
     ranked.push(Reservation { id: entry.id, urgency: entry.item.urgency, clear_by })
   }
 
-  Reservations { ranked, all: proof_only(all) }
+  ReservationIndex { ranked, all: proof_only(all) }
 }
 
 // A timetable is in order of urgency, and then of when the windows open.
@@ -91,7 +91,7 @@ fn next_opening(timetable: [read Entry], entry: Entry) -> MonotonicTime? {
 
 // Returns the item that a stretch of this urgency is in the way of, if it ends at this time. Of
 // several, it's the most urgent, and of equals the first in the queue.
-internal fn Reservations.first_blocked(self, urgency: Int, end: MonotonicTime) -> Id? {
+internal fn ReservationIndex.first_blocked(self, urgency: Int, end: MonotonicTime) -> Id? {
   claim (result is not none) == @all.is_in_the_way(urgency, rules.micros(end))
   claim if result is some(id) { @all.is_most_urgent_blocked(id, urgency, rules.micros(end)) }
 
@@ -100,7 +100,7 @@ internal fn Reservations.first_blocked(self, urgency: Int, end: MonotonicTime) -
 }
 
 // Whether an entry could start now, but for its first stretch being in the way.
-internal fn Reservations.holds(self, entry: Entry, now: MonotonicTime) -> Bool {
+internal fn ReservationIndex.holds(self, entry: Entry, now: MonotonicTime) -> Bool {
   claim result == (rules.is_ready(entry.item, entry.interrupted_at, now) and @all.holds(entry, now))
 
   not @ranked.is_empty()
@@ -110,18 +110,20 @@ internal fn Reservations.holds(self, entry: Entry, now: MonotonicTime) -> Bool {
 
 // Returns the last boundary that the playing item can reach without being in the way, if it can't
 // reach its end. That's where it has to stop, unless the boundary has already gone by.
-internal fn Reservations.last_chance(self, playing: Playing) -> MonotonicTime? {
+internal fn ReservationIndex.last_chance(self, playing: Playing) -> MonotonicTime? {
   claim if result is some(time) {
-    playing.turn().has_event_at(time)
+    playing.playback().has_event_at(time)
       and @all.is_in_the_way(playing.entry.item.urgency, rules.micros(playing.ends_at))
   }
 
   // No other boundary needs a stop, unless it takes a stretch that's in the way to reach it.
   claim every segment: Int, now: MonotonicTime, tolerance: Duration {
     spec urgency = playing.entry.item.urgency
-    if playing.turn().is_at_boundary(segment, now, tolerance)
-        and @all.is_in_the_way(urgency, playing.turn().stretch_end(segment)) {
-      (result is some(time) and time <= now and playing.turn().is_at_boundary(segment, time, 0s))
+    if playing.playback().is_at_boundary(segment, now, tolerance)
+        and @all.is_in_the_way(urgency, playing.playback().stretch_end(segment)) {
+      (result is some(time)
+          and time <= now
+          and playing.playback().is_at_boundary(segment, time, 0s))
         or @all.is_in_the_way(urgency, rules.micros(now))
     }
   }
@@ -136,20 +138,24 @@ internal fn Reservations.last_chance(self, playing: Playing) -> MonotonicTime? {
 // The claims are written in terms of these definitions, which are never compiled.
 
 // All the entries whose reservations stand at one moment, in the order of the queue.
-internal spec data Reserved { entries: List<Entry>, now: MonotonicTime, tolerance: Duration }
+internal spec data ReservingEntries {
+  entries: List<Entry>,
+  now: MonotonicTime,
+  tolerance: Duration,
+}
 
-internal spec fn reserved_by(
+internal spec fn reserving_entries(
   waiting: [Entry],
   now: MonotonicTime,
   tolerance: Duration,
-) -> Reserved {
+) -> ReservingEntries {
   opaque
 
   claim result.now == now and result.tolerance == tolerance
   claim every entry in result.entries { waiting.has(entry) and stands(entry, now) }
   claim every entry in waiting { result.entries.has(entry) or not stands(entry, now) }
 
-  Reserved { entries: waiting.filter(entry => stands(entry, now)), now, tolerance }
+  ReservingEntries { entries: waiting.filter(entry => stands(entry, now)), now, tolerance }
 }
 
 spec fn stands(entry: Entry, now: MonotonicTime) -> Bool {
@@ -182,7 +188,7 @@ spec fn next_opening_among(others: [Entry], entry: Entry) -> MonotonicTime? {
 }
 
 // Returns the time after which a less urgent stretch is in an entry's way.
-internal spec fn Reserved.clear_by(self, entry: Entry) -> Int {
+internal spec fn ReservingEntries.clear_by(self, entry: Entry) -> Int {
   opaque
 
   claim result >= rules.micros(entry.item.not_before)
@@ -191,18 +197,23 @@ internal spec fn Reserved.clear_by(self, entry: Entry) -> Int {
   rules.clear_by(entry.item, next_opening_among(@entries, entry), @tolerance)
 }
 
-internal spec fn Reserved.is_in_way_of(self, entry: Entry, urgency: Int, end: Int) -> Bool {
+internal spec fn ReservingEntries.is_in_way_of(self, entry: Entry, urgency: Int, end: Int) -> Bool {
   entry.item.urgency > urgency and end > @clear_by(entry)
 }
 
-internal spec fn Reserved.is_in_the_way(self, urgency: Int, end: Int) -> Bool {
+internal spec fn ReservingEntries.is_in_the_way(self, urgency: Int, end: Int) -> Bool {
   opaque
 
   any entry in @entries { @is_in_way_of(entry, urgency, end) }
 }
 
 // Whether a stretch is in the way of this item, and of none that's more urgent.
-internal spec fn Reserved.is_most_urgent_blocked(self, id: Id, urgency: Int, end: Int) -> Bool {
+internal spec fn ReservingEntries.is_most_urgent_blocked(
+  self,
+  id: Id,
+  urgency: Int,
+  end: Int,
+) -> Bool {
   opaque
 
   any entry in @entries {
@@ -213,7 +224,7 @@ internal spec fn Reserved.is_most_urgent_blocked(self, id: Id, urgency: Int, end
 }
 
 // Whether both have the same reservations above this urgency, with the same clear-by times.
-internal spec fn Reserved.agrees_above(self, other: Reserved, lowest: Int) -> Bool {
+internal spec fn ReservingEntries.agrees_above(self, other: ReservingEntries, lowest: Int) -> Bool {
   opaque
 
   (every entry in @entries {
@@ -222,12 +233,12 @@ internal spec fn Reserved.agrees_above(self, other: Reserved, lowest: Int) -> Bo
   }) and every entry in other.entries { entry.item.urgency <= lowest or @entries.has(entry) }
 }
 
-internal spec fn Reserved.holds(self, entry: Entry, now: MonotonicTime) -> Bool {
+internal spec fn ReservingEntries.holds(self, entry: Entry, now: MonotonicTime) -> Bool {
   @is_in_the_way(entry.item.urgency, rules.first_stretch_end(entry.item, entry.interrupted_at, now))
 }
 
 // Clear-by times only change as an equally urgent reservation comes or goes, or a window opens.
-internal proof fn same_clear_by_times(a: Reserved, b: Reserved, lowest: Int) {
+internal proof fn same_clear_by_times(a: ReservingEntries, b: ReservingEntries, lowest: Int) {
   require a.tolerance == b.tolerance
   require every entry in a.entries {
     if entry.item.urgency > lowest {
@@ -240,7 +251,13 @@ internal proof fn same_clear_by_times(a: Reserved, b: Reserved, lowest: Int) {
 }
 
 // Only the more urgent reservations matter to a stretch.
-internal proof fn same_in_the_way(a: Reserved, b: Reserved, lowest: Int, urgency: Int, end: Int) {
+internal proof fn same_in_the_way(
+  a: ReservingEntries,
+  b: ReservingEntries,
+  lowest: Int,
+  urgency: Int,
+  end: Int,
+) {
   about a.agrees_above(b, lowest), a.is_in_the_way(urgency, end)
   claim if a.agrees_above(b, lowest) and urgency >= lowest {
     a.is_in_the_way(urgency, end) == b.is_in_the_way(urgency, end)
@@ -249,8 +266,8 @@ internal proof fn same_in_the_way(a: Reserved, b: Reserved, lowest: Int, urgency
 
 // An item that's stale reserves nothing.
 internal proof fn same_without_stale(waiting: [Entry], now: MonotonicTime, tolerance: Duration) {
-  claim reserved_by(waiting.filter(entry => not entry.is_stale(now)), now, tolerance)
-    == reserved_by(waiting, now, tolerance)
+  claim reserving_entries(waiting.filter(entry => not entry.is_stale(now)), now, tolerance)
+    == reserving_entries(waiting, now, tolerance)
 
   // The search only sometimes finds this induction by itself.
   if waiting.last() is some(last) {
@@ -259,7 +276,7 @@ internal proof fn same_without_stale(waiting: [Entry], now: MonotonicTime, toler
   }
 }
 
-spec fn lists_all(entries: [Entry], all: Reserved) -> Bool {
+spec fn lists_all(entries: [Entry], all: ReservingEntries) -> Bool {
   (every entry in entries { all.entries.has(entry) })
     and every entry in all.entries { entries.has(entry) }
 }
@@ -274,7 +291,7 @@ spec fn is_ranked(ranked: [Reservation]) -> Bool {
 }
 
 // Whether each of these reservations is one that stands.
-spec fn is_drawn_from(reservations: [Reservation], all: Reserved) -> Bool {
+spec fn is_drawn_from(reservations: [Reservation], all: ReservingEntries) -> Bool {
   opaque
 
   every reservation in reservations {
@@ -287,7 +304,7 @@ spec fn is_drawn_from(reservations: [Reservation], all: Reserved) -> Bool {
 }
 
 // Whether each one that stands is matched by one of these, in both urgency and clear-by time.
-spec fn covers(reservations: [Reservation], all: Reserved) -> Bool {
+spec fn covers(reservations: [Reservation], all: ReservingEntries) -> Bool {
   opaque
 
   every entry in all.entries {

@@ -3,7 +3,7 @@ import ./item { Item }
 import ./wording { Wording }
 
 // Each item is given as its urgency and its clear-by time in seconds. Ids count from 0.
-fn standing(items: [(Int, Int)]) -> Reservations {
+fn standing(items: [(Int, Int)]) -> ReservationIndex {
   var waiting = List<Entry>()
   for id, (urgency, seconds) in items {
     not_before = at(seconds * 1s)
@@ -18,7 +18,7 @@ fn standing(items: [(Int, Int)]) -> Reservations {
     waiting.push(Entry(Id(id), Id(id), item))
   }
 
-  Reservations(waiting, at(-1s), 0s)
+  ReservationIndex(waiting, at(-1s), 0s)
 }
 
 test "a stretch is in the way if it ends after the clear-by time of a more urgent item" {
@@ -42,7 +42,7 @@ test "a reservation stands while its item can finish, and needs the line once it
 
   wordings: List<Wording> = [words("a"), words("a b c")]
   item = Item { wordings, urgency: 1, not_before: at(10s), finish_by: at(closes), reserves }
-  reservations = Reservations([Entry(Id(0), Id(0), item)], at(now), 0s)
+  reservations = ReservationIndex([Entry(Id(0), Id(0), item)], at(now), 0s)
   expect (reservations.first_blocked(0, at(end)) is not none) == is_in_the_way
 }
 

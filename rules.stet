@@ -112,7 +112,7 @@ internal spec fn is_reworded_at(item: Item, cut: Position?, time: MonotonicTime)
 }
 
 // Whether this is exactly when a waiting item's window opens, or its time runs out.
-internal spec fn changes_at(item: Item, cut: Position?, time: MonotonicTime) -> Bool {
+internal spec fn opens_or_lapses_at(item: Item, cut: Position?, time: MonotonicTime) -> Bool {
   time == item.not_before or (has_time(item, cut, time - 1us) and not has_time(item, cut, time))
 }
 
@@ -168,23 +168,23 @@ internal spec fn is_right_start(start: Start, item: Item, now: MonotonicTime) ->
 }
 
 // One item's time on the line, from its start to its stop.
-internal spec data Turn { id: Id, item: Item, from: Position, began: MonotonicTime }
+internal spec data Playback { id: Id, item: Item, from: Position, began: MonotonicTime }
 
 // Returns all the segments of the wording that's playing.
-spec fn Turn.segments(self) -> [Segment] {
+spec fn Playback.segments(self) -> [Segment] {
   wording = @item.wordings.get(@from.wording) else return []
   wording.segments
 }
 
 // Returns how long the item still has to play. That's zero or less once its time is up.
-internal spec fn Turn.micros_left(self, now: MonotonicTime) -> Int {
+internal spec fn Playback.micros_left(self, now: MonotonicTime) -> Int {
   first = min(@from.segment, @segments().size)
   playing_time(@segments()[first..]) - (now - @began).micros()
 }
 
 // Whether the item is playing this segment, having reached it by a permitted boundary no more than
 // `tolerance` ago.
-internal spec fn Turn.is_at_boundary(
+internal spec fn Playback.is_at_boundary(
   self,
   segment: Int,
   now: MonotonicTime,
@@ -199,7 +199,7 @@ internal spec fn Turn.is_at_boundary(
 }
 
 // Returns that boundary, which is where an interruption would cut the item.
-internal spec fn Turn.cut_point(self, now: MonotonicTime, tolerance: Duration) -> Position? {
+internal spec fn Playback.cut_point(self, now: MonotonicTime, tolerance: Duration) -> Position? {
   claim if result is some(cut) {
     cut.wording == @from.wording and @is_at_boundary(cut.segment, now, tolerance)
   }
@@ -214,7 +214,7 @@ internal spec fn Turn.cut_point(self, now: MonotonicTime, tolerance: Duration) -
 }
 
 // Returns when the stretch that begins with this segment ends.
-internal spec fn Turn.stretch_end(self, segment: Int) -> Int {
+internal spec fn Playback.stretch_end(self, segment: Int) -> Int {
   opaque
 
   if not (@from.segment <= segment < @segments().size) { return micros(@began) }
@@ -222,13 +222,13 @@ internal spec fn Turn.stretch_end(self, segment: Int) -> Int {
 }
 
 // Whether this is exactly when the item ends, or reaches a permitted boundary.
-internal spec fn Turn.has_event_at(self, time: MonotonicTime) -> Bool {
+internal spec fn Playback.has_event_at(self, time: MonotonicTime) -> Bool {
   @micros_left(time) == 0 or any segment: Int { @is_at_boundary(segment, time, 0s) }
 }
 
 // Whether a tied segment has been heard to its end, and the one that it's tied to hasn't. This
 // doesn't depend on the tolerance, or on which boundaries count as usable.
-internal spec fn Turn.is_inside_tie(self, now: MonotonicTime) -> Bool {
+internal spec fn Playback.is_inside_tie(self, now: MonotonicTime) -> Bool {
   any second in @from.segment + 1..@segments().size {
     not @segments()[second - 1].can_interrupt_after
       and playing_time(@segments()[@from.segment..second])
@@ -238,13 +238,18 @@ internal spec fn Turn.is_inside_tie(self, now: MonotonicTime) -> Bool {
 }
 
 // Neither a usable boundary nor the end is inside a tie.
-internal proof fn stops_are_outside_ties(playing: Turn?, now: MonotonicTime, tolerance: Duration) {
-  claim if playing is some(turn) and turn.is_inside_tie(now) {
-    turn.cut_point(now, tolerance) is none and turn.micros_left(now) > 0
+internal proof fn stops_are_outside_ties(
+  playing: Playback?,
+  now: MonotonicTime,
+  tolerance: Duration,
+) {
+  claim if playing is some(playback) and playback.is_inside_tie(now) {
+    playback.cut_point(now, tolerance) is none and playback.micros_left(now) > 0
   }
 
-  if playing is some(turn) and turn.item.wordings.get(turn.from.wording) is some(wording) {
-    time_only_grows(wording, turn.from.segment)
+  if playing is some(playback)
+      and playback.item.wordings.get(playback.from.wording) is some(wording) {
+    time_only_grows(wording, playback.from.segment)
   }
 }
 

@@ -11,7 +11,7 @@ data Job {
   id: Id,
   item: Item,
   origin: Int,  // The id under which the caller submitted these words.
-  turn: Int,    // Among equally urgent jobs, the lowest goes first.
+  place: Int,   // Among equally urgent jobs, the lowest goes first.
   has_started: Bool = false,
   wording: Size = 0,
   next_segment: Size = 0,
@@ -72,12 +72,12 @@ fn Model.submit(edit self, item: Item) -> Id {
 
 fn Model.queue(edit self, item: Item, origin: Int) -> Id {
   id = Id(@submitted)
-  var turn = @submitted
+  var place = @submitted
   @submitted += 1
   if item.subject is not none {
     for job in copy @jobs {
       if job.item.subject == item.subject {
-        turn = job.turn
+        place = job.place
         @drop(job.id, :replaced(id))
       }
     }
@@ -87,7 +87,7 @@ fn Model.queue(edit self, item: Item, origin: Int) -> Id {
     }
   }
 
-  @jobs.push(Job { id, item, origin, turn })
+  @jobs.push(Job { id, item, origin, place })
   id
 }
 
@@ -162,7 +162,7 @@ fn Model.obstructed(self, urgency: Int, end: MonotonicTime) -> List<Job> {
     })
   })
 
-  found.sorted_by(job => (-job.item.urgency, job.turn))
+  found.sorted_by(job => (-job.item.urgency, job.place))
 }
 
 fn Model.is_held(self, job: Job) -> Bool {
@@ -174,7 +174,7 @@ fn Model.is_held(self, job: Job) -> Bool {
 
 fn Model.favorite(self) -> Job? {
   ready = @jobs.filter(job => job.item.not_before <= @now() and not job.options(@now()).is_empty())
-  ready.filter(job => not @is_held(job)).sorted_by(job => (-job.item.urgency, job.turn)).first()
+  ready.filter(job => not @is_held(job)).sorted_by(job => (-job.item.urgency, job.place)).first()
 }
 
 // Returns the job that the current one would stop for, if it's at a boundary.
@@ -196,7 +196,7 @@ fn Model.stop(edit self) -> Stop? {
   segment = @tape[@played].segment
   if not recent.has(Tick { segment, follows_boundary: true }) { return none }
   job.next_segment = segment
-  job.turn = -@clock
+  job.place = -@clock
   @current = none
   @jobs.push(job)
   if job.item.when_interrupted is :drop or job.outdated is not none {

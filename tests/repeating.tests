@@ -218,7 +218,7 @@ test "no time is taken from a repeat that has no subject, is playing or was with
   expect caller.finish()[2..].any(line => line.contains("drop 2 stale"))
 }
 
-test "pressing again never costs a repeat that's still to come its turn or its wording" (
+test "pressing again never costs a repeat that's still to come its place or its wording" (
   seed: u32,
 ) {
   var rng = random.new(seed)
