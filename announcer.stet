@@ -344,7 +344,7 @@ pub fn Announcer.advance(edit self, now: MonotonicTime) -> Update {
   claim if result.start is some(start) {
     @returning() is some(entry)
       and ((old @waiting).has(entry) or (old self).is_requeued_as(entry, result.stop, @now))
-      and rules.picks_up_right(start, entry.item, entry.interrupted_at, @now)
+      and rules.picks_up_right(start, entry.item, entry.interrupted_at(), @now)
   }
 
   // What starts isn't held, and is judged from the place where it does start.
@@ -384,7 +384,7 @@ pub fn Announcer.advance(edit self, now: MonotonicTime) -> Update {
   // It also stops there for a more urgent item that could start, and isn't held.
   claim if old @playing is some(playing) {
     every rival in old @waiting, segment: Int {
-      if rules.is_ready(rival.item, rival.interrupted_at, @now)
+      if rules.is_ready(rival.item, rival.interrupted_at(), @now)
           and not (old self).reserving_at(@now).holds(rival, @now)
           and rival.item.urgency > playing.entry.item.urgency
           and playing.playback().is_at_boundary(segment, @now, @tolerance) {
@@ -429,7 +429,7 @@ pub fn Announcer.advance(edit self, now: MonotonicTime) -> Update {
 
   // A waiting item is dropped once it can't finish. Until then it keeps its progress.
   claim every entry in old @waiting {
-    if rules.lapse(entry.item, entry.interrupted_at, @now) is some(reason) {
+    if rules.lapse(entry.item, entry.interrupted_at(), @now) is some(reason) {
       result.dropped.has(Drop { id: entry.id, reason })
     } else {
       @waiting.has(entry) or (result.start is not none and @returning() == entry)
@@ -637,10 +637,11 @@ fn Announcer.start_if_free(edit self, reservations: ReservationIndex) -> Start? 
       and (old self).next_up() == playing.entry
       and start.id == playing.entry.id
       and rules.is_right_start(start, playing.entry.item, @now)
-      and rules.picks_up_right(start, playing.entry.item, playing.entry.interrupted_at, @now)
+      and rules.picks_up_right(start, playing.entry.item, playing.entry.interrupted_at(), @now)
       and playing.started_at == @now
       and playing.from == Position { wording: start.wording, segment: start.first_segment }
-      and playing.from == rules.start_point(playing.entry.item, playing.entry.interrupted_at, @now)
+      and playing.from
+        == rules.start_point(playing.entry.item, playing.entry.interrupted_at(), @now)
       and (playing.ends_at - @now).micros() == wording.playing_time(start.segments)
   }
 
@@ -663,7 +664,7 @@ fn Announcer.drop_stale(edit self) {
   claim @reserving_at(@now) == (old self).reserving_at(@now)
   claim @dropped == old @dropped or any entry in old @waiting { entry.is_stale(@now) }
   claim every entry in old @waiting {
-    if rules.lapse(entry.item, entry.interrupted_at, @now) is some(reason) {
+    if rules.lapse(entry.item, entry.interrupted_at(), @now) is some(reason) {
       @dropped.has(Drop { id: entry.id, reason })
     }
   }
@@ -823,7 +824,7 @@ spec fn Announcer.is_over(self, id: Id) -> Bool { 0 <= Int(id) < @submitted and 
 // Whether this item is in the queue, having been cut there.
 internal spec fn Announcer.is_waiting(self, id: Id, item: Item, cut: Position?) -> Bool {
   any entry in @waiting {
-    entry.id == id and entry.item == item and entry.interrupted_at == cut
+    entry.id == id and entry.item == item and entry.interrupted_at() == cut
   }
 }
 
@@ -838,7 +839,7 @@ internal spec fn Announcer.is_quiet_at(self, time: MonotonicTime) -> Bool {
     and rules.is_before(time, @playing?.ends_at)
     and not @must_clear_at(time)
     and every entry in @waiting {
-      rules.has_time(entry.item, entry.interrupted_at, time)
+      rules.has_time(entry.item, entry.interrupted_at(), time)
         and not (entry.item.not_before <= time
           and @is_open_to(entry.item, time)
           and not @reserving_at(time).holds(entry, time))
@@ -877,7 +878,7 @@ internal spec fn Announcer.is_requeued_as(
     and entry.id == stopped.id
     and entry.origin == stopped.origin
     and entry.item == stopped.item
-    and entry.interrupted_at == @playback()?.cut_point(time, @tolerance)
+    and entry.interrupted_at() == @playback()?.cut_point(time, @tolerance)
 }
 
 // Whether this is exactly when the playing item ends or reaches a permitted boundary, or a waiting
@@ -888,20 +889,20 @@ spec fn Announcer.has_event_at(self, time: MonotonicTime) -> Bool {
 }
 
 spec fn Announcer.is_wake_time_for(self, entry: Entry, time: MonotonicTime) -> Bool {
-  rules.opens_or_lapses_at(entry.item, entry.interrupted_at, time)
+  rules.opens_or_lapses_at(entry.item, entry.interrupted_at(), time)
     or (@reserving_at(@now).holds(entry, @now)
-      and rules.is_reworded_at(entry.item, entry.interrupted_at, time))
+      and rules.is_reworded_at(entry.item, entry.interrupted_at(), time))
 }
 
 // Whether an entry won't have opened or gone stale by then, or changed wording if that matters.
 spec fn Announcer.is_unchanged_at(self, entry: Entry, later: MonotonicTime) -> Bool {
   opaque
 
-  rules.has_time(entry.item, entry.interrupted_at, later)
+  rules.has_time(entry.item, entry.interrupted_at(), later)
     and entry.item.has_opened(later) == entry.item.has_opened(@now)
     and if @is_contender(entry) and @reserving_at(@now).holds(entry, @now) {
-      rules.start_point(entry.item, entry.interrupted_at, later)
-        == rules.start_point(entry.item, entry.interrupted_at, @now)
+      rules.start_point(entry.item, entry.interrupted_at(), later)
+        == rules.start_point(entry.item, entry.interrupted_at(), @now)
     } else {
       true
     }
@@ -977,7 +978,7 @@ spec fn first_choice(waiting: [Entry], reserving: ReservingEntries, now: Monoton
 }
 
 spec fn is_free_to_start(entry: Entry, reserving: ReservingEntries, now: MonotonicTime) -> Bool {
-  rules.is_ready(entry.item, entry.interrupted_at, now) and not reserving.holds(entry, now)
+  rules.is_ready(entry.item, entry.interrupted_at(), now) and not reserving.holds(entry, now)
 }
 
 // An entry that's put first in the queue doesn't get ahead of one that's more urgent, or hold it.

@@ -14,44 +14,46 @@ internal type Entry {
   pub readonly origin: Id,
 
   pub readonly item: Item,
-  pub readonly interrupted_at: Position?,
 
-  // How long it takes from there to the end, and to the next permitted boundary. An update may need
-  // these for every item that's waiting, so they're only added up once.
-  rest: Duration = 0s,
-  next_stretch: Duration = 0s,
+  // What's left to play, if it has been interrupted. An update may need its lengths for every item
+  // that's waiting, so they're only added up once.
+  rest: Plan? = none,
 }
-  claim if @interrupted_at is some(position) {
-    is_inside(position, @item)
-      and position.segment > 0
-      and rules.could_fit(@item)
-      and @rest == @item.wordings[position.wording].length_from(position.segment)
-      and @next_stretch == @item.wordings[position.wording].stretch_from(position.segment)
+  claim if @rest is some(rest) {
+    rest.is_right_for(@item) and rest.from.segment > 0 and rules.could_fit(@item)
   }
 
-internal fn Entry.new(id: Id, origin: Id, take item: Item) -> Entry {
-  Entry { id, origin, item, interrupted_at: none }
+// Where an item would start, and how long it would take to reach its end and its first boundary.
+data Plan { from: Position, length: Duration, first_stretch: Duration }
+
+spec fn Plan.is_right_for(self, item: Item) -> Bool {
+  is_inside(@from, item)
+    and @length == item.wordings[@from.wording].length_from(@from.segment)
+    and @first_stretch == item.wordings[@from.wording].stretch_from(@from.segment)
 }
+
+internal fn Entry.new(id: Id, origin: Id, take item: Item) -> Entry { Entry { id, origin, item } }
+
+internal spec fn Entry.interrupted_at(self) -> Position? { @rest?.from }
 
 // Whether withdrawing this id withdraws the entry.
 internal fn Entry.answers_to(self, id: Id) -> Bool { @id == id or @origin == id }
 
 internal fn Entry.is_stale(self, now: MonotonicTime) -> Bool {
-  claim result == not rules.has_time(@item, @interrupted_at, now)
+  claim result == not rules.has_time(@item, @interrupted_at(), now)
 
   time_left = @item.time_left(now)
-  not (@resume_point() is not none and @rest <= time_left)
-    and @item.wordings.all(wording => wording.length > time_left)
+  @rest_within(time_left) is none and @item.wordings.all(wording => wording.length > time_left)
 }
 
 internal fn Entry.can_start(self, now: MonotonicTime) -> Bool {
-  claim result == rules.is_ready(@item, @interrupted_at, now)
+  claim result == rules.is_ready(@item, @interrupted_at(), now)
 
   @item.has_opened(now) and not @is_stale(now)
 }
 
 internal fn Entry.has_reservation(self, now: MonotonicTime) -> Bool {
-  claim result == rules.has_reservation(@item, @interrupted_at, now)
+  claim result == rules.has_reservation(@item, @interrupted_at(), now)
 
   @item.reserves and not @is_stale(now)
 }
@@ -59,7 +61,7 @@ internal fn Entry.has_reservation(self, now: MonotonicTime) -> Bool {
 // Returns when the window opens, or if it has opened, when the entry goes stale.
 internal fn Entry.opening_or_lapse(self, now: MonotonicTime) -> MonotonicTime {
   proved require not @is_stale(now)
-  claim result > now and rules.opens_or_lapses_at(@item, @interrupted_at, result)
+  claim result > now and rules.opens_or_lapses_at(@item, @interrupted_at(), result)
   claim every later: MonotonicTime {
     if now <= later < result {
       not @is_stale(later) and @item.has_opened(later) == @item.has_opened(now)
@@ -71,7 +73,7 @@ internal fn Entry.opening_or_lapse(self, now: MonotonicTime) -> MonotonicTime {
   var shortest = @item.wordings.min_by(wording => wording.length)?.length
     else panic("an item with no wordings is dropped at once")
 
-  if @resume_point() is some(position) { shortest = min(shortest, @length_from(position)) }
+  if @rest_within(shortest) is some(rest) { shortest = rest.length }
   @item.finish_by - shortest + 1us
 }
 
@@ -79,50 +81,45 @@ internal fn Entry.opening_or_lapse(self, now: MonotonicTime) -> MonotonicTime {
 // be able to play right through, or starting it would be wasted.
 internal fn Entry.first_stretch_end(self, now: MonotonicTime) -> MonotonicTime {
   proved require @can_start(now)
-  claim rules.micros(result) == rules.first_stretch_end(@item, @interrupted_at, now)
+  claim rules.micros(result) == rules.first_stretch_end(@item, @interrupted_at(), now)
 
-  from = @plan(now) else panic("an entry that can start has a plan")
-  wording = @item.wordings[from.wording]
-  if @item.when_interrupted is not :resume { return now + wording.length }
-  now + if from.segment == 0 { wording.first_stretch } else { @next_stretch }
+  plan = @plan(now) else panic("an entry that can start has a plan")
+  now + if @item.when_interrupted is :resume { plan.first_stretch } else { plan.length }
 }
 
 // Returns when what it would play now no longer fits, so that it changes wording or goes stale.
 internal fn Entry.plan_expiry(self, now: MonotonicTime) -> MonotonicTime {
   proved require @can_start(now)
-  claim result > now and rules.is_reworded_at(@item, @interrupted_at, result)
+  claim result > now and rules.is_reworded_at(@item, @interrupted_at(), result)
   claim every later: MonotonicTime {
     if now <= later < result {
-      rules.has_time(@item, @interrupted_at, later)
-        and rules.start_point(@item, @interrupted_at, later)
-          == rules.start_point(@item, @interrupted_at, now)
+      rules.has_time(@item, @interrupted_at(), later)
+        and rules.start_point(@item, @interrupted_at(), later)
+          == rules.start_point(@item, @interrupted_at(), now)
     }
   }
 
-  from = @plan(now) else panic("an entry that can start has a plan")
-  @item.finish_by - @length_from(from) + 1us
+  plan = @plan(now) else panic("an entry that can start has a plan")
+  @item.finish_by - plan.length + 1us
 }
 
-// Returns where the item would start from, or none if it can no longer finish in its window.
-fn Entry.plan(self, now: MonotonicTime) -> Position? {
-  claim result == rules.start_point(@item, @interrupted_at, now)
+// Returns what the item would play, or none if it can no longer finish in its window.
+fn Entry.plan(self, now: MonotonicTime) -> Plan? {
+  claim result?.from == rules.start_point(@item, @interrupted_at(), now)
+  claim if result is some(plan) { plan.is_right_for(@item) }
 
-  if @resume_point() is some(position) and @length_from(position) <= @item.time_left(now) {
-    return position
-  }
+  if @rest_within(@item.time_left(now)) is some(rest) { return rest }
 
-  Position { wording: try @item.longest_fitting(now), segment: 0 }
+  index = try @item.longest_fitting(now)
+  wording = @item.wordings[index]
+  from = Position { wording: index, segment: 0 }
+  Plan { from, length: wording.length, first_stretch: wording.first_stretch }
 }
 
-fn Entry.resume_point(self) -> Position? {
-  if @item.when_interrupted is :resume { @interrupted_at } else { none }
-}
-
-fn Entry.length_from(self, position: Position) -> Duration {
-  proved require is_inside(position, @item)
-    and (position.segment == 0 or position == @interrupted_at)
-
-  if position.segment == 0 { @item.wordings[position.wording].length } else { @rest }
+// Returns the rest of an interrupted item, if it asked to resume and the rest fits in this time.
+fn Entry.rest_within(self, time: Duration) -> Plan? {
+  rest = try @rest
+  if @item.when_interrupted is :resume and rest.length <= time { rest } else { none }
 }
 
 internal type Playing {
@@ -151,10 +148,9 @@ internal type Playing {
 internal fn Playing.new(take entry: Entry, now: MonotonicTime) -> Playing {
   proved require entry.can_start(now)
 
-  from = entry.plan(now) else panic("only an entry that can start is played")
-  ends_at = now + entry.length_from(from)
+  Plan { from, length, .. } = entry.plan(now) else panic("only an entry that can start is played")
   boundaries = entry.item.wordings[from.wording].boundaries(from.segment, now)
-  Playing { entry, from, started_at: proof_only(now), ends_at, boundaries }
+  Playing { entry, from, started_at: proof_only(now), ends_at: now + length, boundaries }
 }
 
 internal fn Playing.start_instruction(self) -> Start {
@@ -169,7 +165,7 @@ internal fn Playing.start_instruction(self) -> Start {
 
 fn Playing.start_kind(self) -> StartKind {
   if @from.segment > 0 { return :resumed }
-  if @entry.interrupted_at is none { :first } else { :restarted }
+  if @entry.rest is none { :first } else { :restarted }
 }
 
 internal fn Playing.yields_to(self, rival: Entry) -> Bool {
@@ -229,10 +225,14 @@ internal fn Playing.into_entry(take self) -> Entry { take @entry }
 internal fn Playing.interrupted_before(take self, segment: Size) -> Entry {
   proved require @has_segment_after_first(segment)
 
-  interrupted_at = Position { wording: @from.wording, segment }
   wording = @entry.item.wordings[@from.wording]
-  (rest, next_stretch) = (wording.length_from(segment), wording.stretch_from(segment))
-  Entry { ..take @entry, interrupted_at, rest, next_stretch }
+  rest = Plan {
+    from: Position { wording: @from.wording, segment },
+    length: wording.length_from(segment),
+    first_stretch: wording.stretch_from(segment),
+  }
+
+  Entry { ..take @entry, rest }
 }
 
 internal spec fn Playing.has_segment_after_first(self, segment: Int) -> Bool {

@@ -593,7 +593,7 @@ proof fn origins_agree(line: Announcer, diary: Diary) {
 proof fn queues_agree(line: Announcer, diary: Diary) {
   require agrees(line, diary)
   claim every entry in line.queue() {
-    diary.standing(entry.id) == :waiting(entry.interrupted_at)
+    diary.standing(entry.id) == :waiting(entry.interrupted_at())
       and diary.item(entry.id) == entry.item
       and diary.is_wanted(entry.id)
   } by {

@@ -59,7 +59,7 @@ internal fn ReservationIndex.new(
     clear_by = if entry.item.has_opened(now) {
       entry.item.not_before
     } else {
-      prove rules.has_time(entry.item, entry.interrupted_at, now)
+      prove rules.has_time(entry.item, entry.interrupted_at(), now)
       next_opens = next_opening(timetable, entry)
       prove next_opens == next_opening_among(all.entries, entry)
       entry.item.clear_by(next_opens, tolerance)
@@ -101,7 +101,8 @@ internal fn ReservationIndex.first_blocked(self, urgency: Int, end: MonotonicTim
 
 // Whether an entry could start now, but for its first stretch being in the way.
 internal fn ReservationIndex.holds(self, entry: Entry, now: MonotonicTime) -> Bool {
-  claim result == (rules.is_ready(entry.item, entry.interrupted_at, now) and @all.holds(entry, now))
+  claim result
+    == (rules.is_ready(entry.item, entry.interrupted_at(), now) and @all.holds(entry, now))
 
   not @ranked.is_empty()
     and entry.can_start(now)
@@ -159,7 +160,7 @@ internal spec fn reserving_entries(
 }
 
 spec fn stands(entry: Entry, now: MonotonicTime) -> Bool {
-  rules.has_reservation(entry.item, entry.interrupted_at, now)
+  rules.has_reservation(entry.item, entry.interrupted_at(), now)
 }
 
 // Whether this is the earliest window to open, of the others that an entry leaves room for.
@@ -234,7 +235,10 @@ internal spec fn ReservingEntries.agrees_above(self, other: ReservingEntries, lo
 }
 
 internal spec fn ReservingEntries.holds(self, entry: Entry, now: MonotonicTime) -> Bool {
-  @is_in_the_way(entry.item.urgency, rules.first_stretch_end(entry.item, entry.interrupted_at, now))
+  @is_in_the_way(
+    entry.item.urgency,
+    rules.first_stretch_end(entry.item, entry.interrupted_at(), now),
+  )
 }
 
 // Clear-by times only change as an equally urgent reservation comes or goes, or a window opens.
