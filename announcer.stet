@@ -10,8 +10,9 @@ must only panic explicitly
 
 import ./entry { Entry, Playing }
 import ./item as items { Position }
-import ./reservations {
-  ReservationIndex, ReservingEntries, reserving_entries, same_clear_by_times, same_without_stale,
+import ./reservations { ReservationIndex }
+import ./reserving_entries {
+  ReservingEntries, reserving_entries, same_clear_by_times, same_without_stale,
 }
 import ./rules { Playback }
 import ./update

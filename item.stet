@@ -74,13 +74,3 @@ internal fn Item.longest_fitting(self, now: MonotonicTime) -> Int? {
 }
 
 internal fn Item.could_ever_fit(self) -> Bool { @longest_fitting(@not_before) is not none }
-
-// Returns when the line has to be clear for this item, which has to be over by the next window too.
-internal fn Item.clear_by(self, next_opens: MonotonicTime?, tolerance: Duration) -> MonotonicTime {
-  proved require rules.could_fit(self) and tolerance >= 0s
-  claim rules.micros(result) == rules.clear_by(self, next_opens, tolerance)
-
-  longest = @longest_fitting(@not_before) else panic("only an item that could fit reserves")
-  end = min(@finish_by, next_opens else @finish_by)
-  max(@not_before, end - @wordings[longest].length - tolerance)
-}

@@ -1,7 +1,9 @@
 // The reservations that stand at one moment, and which of them a stretch would be in the way of.
 
 import ./entry { Entry, Playing, boundaries_end_stretches }
+import ./reserving_entries { ReservingEntries, reserving_entries }
 import ./rules
+import ./timetable { Timetable }
 import ./update { Id }
 
 data Reservation { id: Id, urgency: Int, clear_by: MonotonicTime }
@@ -24,21 +26,16 @@ internal fn ReservationIndex.new(
   proved require tolerance >= 0s
   claim result.all == reserving_entries(waiting, now, tolerance)
 
-  // These are borrowed, since `filter` would copy every wording.
-  var standing = List<read Entry>()
-  for index, entry in waiting {
-    invariant every passed in waiting[..index] { standing.has(passed) or not stands(passed, now) }
+  timetable = Timetable(waiting, now, tolerance)
+  ReservationIndex { ranked: rank(timetable), all: timetable.all }
+}
 
-    if entry.has_reservation(now) { standing.push(entry) }
-  }
+// Keeps each reservation that needs the line sooner than all those before it.
+fn rank(timetable: Timetable) -> List<Reservation> {
+  spec all = timetable.all
+  claim is_ranked(result) and is_drawn_from(result, all) and covers(result, all)
 
-  standing.sort_with((a, b) => a.item.urgency > b.item.urgency)
-  var timetable = copy standing
-  timetable.sort_with(is_listed_before)
-
-  spec all = reserving_entries(waiting, now, tolerance)
-  prove lists_all(standing, all) and lists_all(timetable, all)
-
+  standing = timetable.by_urgency
   var ranked = List<Reservation>()
   for index, entry in standing {
     invariant is_ranked(ranked) and is_drawn_from(ranked, all)
@@ -55,38 +52,12 @@ internal fn ReservationIndex.new(
     // A clear-by time is never before the window opens, so most needn't be worked out.
     if ranked.last() is some(last) and last.clear_by <= entry.item.not_before { continue }
 
-    // Once the window is open, the line is already needed, so every stretch ends too late.
-    clear_by = if entry.item.has_opened(now) {
-      entry.item.not_before
-    } else {
-      prove rules.has_time(entry.item, entry.interrupted_at(), now)
-      next_opens = next_opening(timetable, entry)
-      prove next_opens == next_opening_among(all.entries, entry)
-      entry.item.clear_by(next_opens, tolerance)
-    }
-
-    prove all.entries.has(entry) and rules.micros(clear_by) == all.clear_by(entry)
+    clear_by = timetable.clear_by(entry)
     if ranked.last() is some(last) and last.clear_by <= clear_by { continue }
     ranked.push(Reservation { id: entry.id, urgency: entry.item.urgency, clear_by })
   }
 
-  ReservationIndex { ranked, all: proof_only(all) }
-}
-
-// A timetable is in order of urgency, and then of when the windows open.
-fn is_listed_before(a: Entry, b: Entry) -> Bool {
-  a.item.urgency > b.item.urgency
-    or (a.item.urgency == b.item.urgency and a.item.not_before < b.item.not_before)
-}
-
-// Returns the earliest that an equally urgent entry's window opens, at or after this one's.
-fn next_opening(timetable: [read Entry], entry: Entry) -> MonotonicTime? {
-  proved require timetable.sorted(is_listed_before)
-  claim is_next_opening(result, entry, timetable)
-
-  rest = timetable[timetable.partition_point(other => is_listed_before(other, entry))..]
-  next = try rest.first_where(other => other.id != entry.id)
-  if next.item.urgency == entry.item.urgency { next.item.not_before } else { none }
+  ranked
 }
 
 // Returns the item that a stretch of this urgency is in the way of, if it ends at this time. Of
@@ -134,155 +105,6 @@ internal fn ReservationIndex.last_chance(self, playing: Playing) -> MonotonicTim
   urgency = playing.entry.item.urgency
   if @first_blocked(urgency, playing.ends_at) is none { return none }
   playing.boundaries.last_where(boundary => @first_blocked(urgency, boundary.at) is none)?.at
-}
-
-// The claims are written in terms of these definitions, which are never compiled.
-
-// All the entries whose reservations stand at one moment, in the order of the queue.
-internal spec data ReservingEntries {
-  entries: List<Entry>,
-  now: MonotonicTime,
-  tolerance: Duration,
-}
-
-internal spec fn reserving_entries(
-  waiting: [Entry],
-  now: MonotonicTime,
-  tolerance: Duration,
-) -> ReservingEntries {
-  opaque
-
-  claim result.now == now and result.tolerance == tolerance
-  claim every entry in result.entries { waiting.has(entry) and stands(entry, now) }
-  claim every entry in waiting { result.entries.has(entry) or not stands(entry, now) }
-
-  ReservingEntries { entries: waiting.filter(entry => stands(entry, now)), now, tolerance }
-}
-
-spec fn stands(entry: Entry, now: MonotonicTime) -> Bool {
-  rules.has_reservation(entry.item, entry.interrupted_at(), now)
-}
-
-// Whether this is the earliest window to open, of the others that an entry leaves room for.
-spec fn is_next_opening(time: MonotonicTime?, entry: Entry, others: [Entry]) -> Bool {
-  (time is none or any other in others {
-    is_followed_by(entry, other) and other.item.not_before == time
-  })
-    and every other in others {
-      if is_followed_by(entry, other) { time is some(opens) and opens <= other.item.not_before }
-    }
-}
-
-spec fn is_followed_by(entry: Entry, other: Entry) -> Bool {
-  other.id != entry.id and rules.leaves_room_for(entry.item, other.item)
-}
-
-spec fn next_opening_among(others: [Entry], entry: Entry) -> MonotonicTime? {
-  opaque
-
-  claim is_next_opening(result, entry, others)
-
-  last = others.last() else return none
-  earliest = next_opening_among(others[..others.size - 1], entry)
-  if not is_followed_by(entry, last) { return earliest }
-  min(last.item.not_before, earliest else last.item.not_before)
-}
-
-// Returns the time after which a less urgent stretch is in an entry's way.
-internal spec fn ReservingEntries.clear_by(self, entry: Entry) -> Int {
-  opaque
-
-  claim result >= rules.micros(entry.item.not_before)
-
-  if entry.item.not_before <= @now { return rules.micros(entry.item.not_before) }
-  rules.clear_by(entry.item, next_opening_among(@entries, entry), @tolerance)
-}
-
-internal spec fn ReservingEntries.is_in_way_of(self, entry: Entry, urgency: Int, end: Int) -> Bool {
-  entry.item.urgency > urgency and end > @clear_by(entry)
-}
-
-internal spec fn ReservingEntries.is_in_the_way(self, urgency: Int, end: Int) -> Bool {
-  opaque
-
-  any entry in @entries { @is_in_way_of(entry, urgency, end) }
-}
-
-// Whether a stretch is in the way of this item, and of none that's more urgent.
-internal spec fn ReservingEntries.is_most_urgent_blocked(
-  self,
-  id: Id,
-  urgency: Int,
-  end: Int,
-) -> Bool {
-  opaque
-
-  any entry in @entries {
-    entry.id == id
-      and @is_in_way_of(entry, urgency, end)
-      and not @is_in_the_way(entry.item.urgency, end)
-  }
-}
-
-// Whether both have the same reservations above this urgency, with the same clear-by times.
-internal spec fn ReservingEntries.agrees_above(self, other: ReservingEntries, lowest: Int) -> Bool {
-  opaque
-
-  (every entry in @entries {
-    entry.item.urgency <= lowest
-      or (other.entries.has(entry) and @clear_by(entry) == other.clear_by(entry))
-  }) and every entry in other.entries { entry.item.urgency <= lowest or @entries.has(entry) }
-}
-
-internal spec fn ReservingEntries.holds(self, entry: Entry, now: MonotonicTime) -> Bool {
-  @is_in_the_way(
-    entry.item.urgency,
-    rules.first_stretch_end(entry.item, entry.interrupted_at(), now),
-  )
-}
-
-// Clear-by times only change as an equally urgent reservation comes or goes, or a window opens.
-internal proof fn same_clear_by_times(a: ReservingEntries, b: ReservingEntries, lowest: Int) {
-  require a.tolerance == b.tolerance
-  require every entry in a.entries {
-    if entry.item.urgency > lowest {
-      b.entries.has(entry) and (entry.item.not_before <= a.now) == (entry.item.not_before <= b.now)
-    }
-  }
-
-  require every entry in b.entries { entry.item.urgency <= lowest or a.entries.has(entry) }
-  claim a.agrees_above(b, lowest)
-}
-
-// Only the more urgent reservations matter to a stretch.
-internal proof fn same_in_the_way(
-  a: ReservingEntries,
-  b: ReservingEntries,
-  lowest: Int,
-  urgency: Int,
-  end: Int,
-) {
-  about a.agrees_above(b, lowest), a.is_in_the_way(urgency, end)
-  claim if a.agrees_above(b, lowest) and urgency >= lowest {
-    a.is_in_the_way(urgency, end) == b.is_in_the_way(urgency, end)
-  }
-}
-
-// An item that's stale reserves nothing.
-internal proof fn same_without_stale(waiting: [Entry], now: MonotonicTime, tolerance: Duration) {
-  claim reserving_entries(waiting.filter(entry => not entry.is_stale(now)), now, tolerance)
-    == reserving_entries(waiting, now, tolerance)
-
-  // The search only sometimes finds this induction by itself.
-  if waiting.last() is some(last) {
-    same_without_stale(waiting[..waiting.size - 1], now, tolerance)
-    prove not (last.is_stale(now) and stands(last, now))
-  }
-}
-
-spec fn lists_all(entries: [Entry], all: ReservingEntries) -> Bool {
-  (every entry in entries { all.entries.has(entry) })
-    and every entry in all.entries { entries.has(entry) }
 }
 
 spec fn is_ranked(ranked: [Reservation]) -> Bool {

@@ -1,6 +1,5 @@
-import ./helpers { at, words }
+import ./helpers { at, turn, words }
 import ./item { Item }
-import ./wording { Wording }
 
 // Each item is given as its urgency and its clear-by time in seconds. Ids count from 0.
 fn standing(items: [(Int, Int)]) -> ReservationIndex {
@@ -40,8 +39,7 @@ test "a reservation stands while its item can finish, and needs the line once it
     (false, 15s, 10s, 20s, false),
   )
 
-  wordings: List<Wording> = [words("a"), words("a b c")]
-  item = Item { wordings, urgency: 1, not_before: at(10s), finish_by: at(closes), reserves }
+  item = Item { ..turn(10s, closes), reserves }
   reservations = ReservationIndex([Entry(Id(0), Id(0), item)], at(now), 0s)
   expect (reservations.first_blocked(0, at(end)) is not none) == is_in_the_way
 }
