@@ -79,12 +79,7 @@ pub fn Announcer.submit(edit self, take item: Item) -> Id {
   claim result == Id(old @submitted) and @is_waiting(result, old item, none)
   claim @has_origin(result, result)
 
-  if @last is some(last) and last.item.shares_subject(item) { @last = none }
-  if edit @playing is some(playing) and playing.entry.item.shares_subject(item) {
-    playing.is_repeatable = false
-  }
-
-  @enqueue(item, none)
+  @enqueue(item, origin: Id(@submitted))
 }
 
 // Queues the last announcement again, as a new item. A time to finish by takes the place of the
@@ -105,7 +100,6 @@ pub fn Announcer.repeat_last(edit self, finish_by: MonotonicTime? = none) -> Id?
   last = try @last
   prove @has_origin(last.id, last.origin)
 
-  // This isn't newer word, so unlike `submit`, it leaves its subject's items repeatable.
   @enqueue(Item { ..last.item, finish_by: finish_by else @time_to_repeat(last.item) }, last.origin)
 }
 
@@ -126,20 +120,19 @@ internal fn Announcer.time_to_repeat(self, last: Item) -> MonotonicTime {
 }
 
 // Gives an item the next id and a place in the queue, and replaces any older one on its subject.
-// Only a repeat is given an origin.
-fn Announcer.enqueue(edit self, take item: Item, origin: Id?) -> Id {
+// The origin is that same id, unless the item is a repeat.
+fn Announcer.enqueue(edit self, take item: Item, origin: Id) -> Id {
   claim never panics except [out_of_ids]
   claim @playing_id() == (old self).playing_id() and @playback() == (old self).playback()
   claim result == Id(old @submitted) and @submitted == old @submitted + 1
-  claim @last == old @last and @next_to_repeat() == (old self).next_to_repeat()
   claim every id: Id {
     @copies(id) == (old self).copies(id) + if id == result { 1 } else { 0 }
   }
 
-  claim @has_origin(result, origin else result)
+  claim @has_origin(result, origin)
   claim every id: Id, from: Id {
     if @has_origin(id, from) {
-      (old self).has_origin(id, from) or (id == result and from == (origin else result))
+      (old self).has_origin(id, from) or (id == result and from == origin)
     }
   }
 
@@ -166,8 +159,13 @@ fn Announcer.enqueue(edit self, take item: Item, origin: Id?) -> Id {
 
   claim if old @playing is some(playing) {
     spec is_replaced = rules.same_subject(playing.entry.item, old item)
-    @outdated() == if is_replaced { :replaced(result) } else { playing.outdated }
+    @outdated() == if is_replaced { :replaced(result) } else { playing.outdated() }
   }
+
+  // Newer word keeps the older from being repeated. A repeat isn't newer word.
+  claim @last == left_to_repeat(old @last, old item, is_repeat: origin != result)
+  claim @next_to_repeat()
+    == left_to_repeat((old self).next_to_repeat(), old item, is_repeat: origin != result)
 
   // Items on other subjects are left alone.
   claim every entry in old @waiting {
@@ -182,22 +180,29 @@ fn Announcer.enqueue(edit self, take item: Item, origin: Id?) -> Id {
 
   id = Id(@submitted)
   @submitted = @submitted.checked_add(1) else out_of_ids()
-  if edit @playing is some(playing) and playing.entry.item.shares_subject(item) {
-    playing.outdated = :replaced(id)
+  newer = Entry(id, origin, item)
+  if @last is some(last) and last.is_replaced_by(newer) and not newer.is_repeat() { @last = none }
+  if edit @playing is some(playing) and playing.entry.is_replaced_by(newer) {
+    playing.replace_with(newer)
   }
 
   // A replacement keeps the old item's place, or a subject that's often updated might never play.
-  if @waiting.find_where(entry => entry.item.shares_subject(item)) is some(index) {
-    spec subject = item.subject else ""
-    proof only_match(@waiting, index, subject)
+  if @waiting.find_where(entry => entry.is_replaced_by(newer)) is some(index) {
+    proof only_match(@waiting, index, newer.item.subject else "")
 
     @dropped.push(Drop { id: @waiting[index].id, reason: :replaced(id) })
-    @waiting[index] = Entry(id, origin else id, item)
+    @waiting[index] = newer
   } else {
-    @waiting.push(Entry(id, origin else id, item))
+    @waiting.push(newer)
   }
 
   id
+}
+
+// What can still be repeated of this entry, once that item has been queued.
+spec fn left_to_repeat(entry: Entry?, queued: Item, is_repeat: Bool) -> Entry? {
+  older = try entry
+  if is_repeat or not rules.same_subject(older.item, queued) { older } else { none }
 }
 
 fn out_of_ids() -> never { panic("every Id has been used") }
@@ -245,10 +250,7 @@ pub fn Announcer.withdraw(edit self, id: Id) {
   claim every entry in old @waiting { entry.answers_to(id) or @waiting.has(entry) }
 
   if @last is some(last) and last.answers_to(id) { @last = none }
-  if edit @playing is some(playing) and playing.entry.answers_to(id) {
-    playing.outdated = :withdrawn
-    playing.is_repeatable = false
-  }
+  if edit @playing is some(playing) and playing.entry.answers_to(id) { playing.withdraw() }
 
   // An item only has repeats once it has finished, so if it's still waiting, it's the only match.
   index = @waiting.find_where(entry => entry.answers_to(id)) else return
@@ -399,7 +401,7 @@ pub fn Announcer.advance(edit self, now: MonotonicTime) -> Update {
     spec id = stopped.entry.id
     spec item = stopped.entry.item
     spec cut = stopped.playback().cut_point(@now, @tolerance)
-    if rules.reason_not_to_return(item, stopped.outdated, by, cut, @now) is some(reason) {
+    if rules.reason_not_to_return(item, stopped.outdated(), by, cut, @now) is some(reason) {
       result.dropped.has(Drop { id, reason })
     } else {
       @is_waiting(id, item, cut) or result.start?.id == id
@@ -548,7 +550,7 @@ fn Announcer.stop_if_due(edit self, reservations: ReservationIndex) -> Stop? {
 
   claim if result?.reason is some(:interrupted(by)) and old @playing is some(stopped) {
     spec id = stopped.entry.id
-    if stopped.outdated is some(reason) {
+    if stopped.outdated() is some(reason) {
       @dropped.has(Drop { id, reason })
     } else if stopped.entry.item.when_interrupted is :drop {
       @dropped.has(Drop { id, reason: :interrupted(by) })
@@ -578,7 +580,7 @@ fn Announcer.finish(edit self) -> Stop {
 
   playing = @playing.take() else panic("only a playing item can finish")
   stop = Stop { id: playing.entry.id, reason: :finished }
-  @last = if playing.is_repeatable { playing.into_entry() } else { none }
+  @last = if playing.is_repeatable() { playing.into_entry() } else { none }
   stop
 }
 
@@ -602,7 +604,7 @@ fn Announcer.interrupt(edit self, segment: Size, by: Id) -> Stop {
   id = playing.entry.id
   spec urgency = playing.entry.item.urgency
   spec before = (old self).reserving_at(@now)
-  if playing.outdated is some(reason) {
+  if playing.outdated() is some(reason) {
     @dropped.push(Drop { id, reason })
   } else if playing.entry.item.when_interrupted is :drop {
     @dropped.push(Drop { id, reason: :interrupted(by) })
@@ -633,8 +635,8 @@ fn Announcer.start_if_free(edit self, reservations: ReservationIndex) -> Start? 
   claim if result is none { identical(self, old self) }
   claim if result is some(start) {
     @playing is some(playing)
-      and playing.outdated is none
-      and playing.is_repeatable
+      and playing.outdated() is none
+      and playing.is_repeatable()
       and (old self).next_up() == playing.entry
       and start.id == playing.entry.id
       and rules.is_right_start(start, playing.entry.item, @now)
@@ -1004,19 +1006,19 @@ proof fn choice_after_insert(
 // The playing entry, unless it has been replaced or withdrawn.
 spec fn Announcer.returning(self) -> Entry? {
   playing = try @playing
-  if playing.outdated is none { playing.entry } else { none }
+  if playing.outdated() is none { playing.entry } else { none }
 }
 
 // The playing entry, if it could be repeated once it finishes.
 internal spec fn Announcer.next_to_repeat(self) -> Entry? {
   playing = try @playing
-  if playing.is_repeatable { playing.entry } else { none }
+  if playing.is_repeatable() { playing.entry } else { none }
 }
 
 internal spec fn Announcer.playback(self) -> Playback? { (try @playing).playback() }
 
 // Why the playing item won't come back from an interruption, if it was replaced or withdrawn.
-internal spec fn Announcer.outdated(self) -> DropReason? { @playing?.outdated }
+internal spec fn Announcer.outdated(self) -> DropReason? { (try @playing).outdated() }
 
 spec fn Announcer.waiting_on(self, subject: Text) -> Int {
   @waiting.count(entry => entry.item.subject == subject)

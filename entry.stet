@@ -36,6 +36,10 @@ internal fn Entry.new(id: Id, origin: Id, take item: Item) -> Entry { Entry { id
 
 internal spec fn Entry.interrupted_at(self) -> Position? { @rest?.from }
 
+internal fn Entry.is_repeat(self) -> Bool { @origin != @id }
+
+internal fn Entry.is_replaced_by(self, newer: Entry) -> Bool { @item.shares_subject(newer.item) }
+
 // Whether withdrawing this id withdraws the entry.
 internal fn Entry.answers_to(self, id: Id) -> Bool { @id == id or @origin == id }
 
@@ -128,12 +132,7 @@ internal type Playing {
   pub readonly started_at: ProofOnly<MonotonicTime>,
   pub readonly ends_at: MonotonicTime,
   pub readonly boundaries: List<Boundary>,
-
-  // Being replaced or withdrawn doesn't stop an item, but does keep it from coming back.
-  pub outdated: DropReason? = none,
-
-  // It also keeps it from being repeated, unless all that replaced it was another repeat.
-  pub is_repeatable: Bool = true,
+  status: Status = :wanted,
 }
   claim is_inside(@from, @entry.item) and @entry.item.not_before <= @started_at
   claim rules.could_fit(@entry.item)
@@ -144,6 +143,12 @@ internal type Playing {
   }
   claim is_in_order(@boundaries)
   claim has_every_boundary(@boundaries, @entry.item.wordings[@from.wording].segments, @from.segment)
+
+// Being replaced or withdrawn doesn't stop an item, but it limits what can happen to it next.
+type Status =
+  | wanted                  // It can come back from an interruption, and be repeated.
+  | replaced_by_repeat(Id)  // It won't come back, but its words still stand and can be repeated.
+  | retired(DropReason)     // It can do neither, since it was withdrawn or there's newer word.
 
 internal fn Playing.new(take entry: Entry, now: MonotonicTime) -> Playing {
   proved require entry.can_start(now)
@@ -167,6 +172,27 @@ fn Playing.start_kind(self) -> StartKind {
   if @from.segment > 0 { return :resumed }
   if @entry.rest is none { :first } else { :restarted }
 }
+
+internal fn Playing.replace_with(edit self, newer: Entry) {
+  @status = if newer.is_repeat() and @is_repeatable() {
+    :replaced_by_repeat(newer.id)
+  } else {
+    :retired(:replaced(newer.id))
+  }
+}
+
+internal fn Playing.withdraw(edit self) { @status = :retired(:withdrawn) }
+
+// Returns why the item won't come back from an interruption, if it was replaced or withdrawn.
+internal fn Playing.outdated(self) -> DropReason? {
+  match @status {
+    :wanted => none
+    :replaced_by_repeat(id) => :replaced(id)
+    :retired(reason) => reason
+  }
+}
+
+internal fn Playing.is_repeatable(self) -> Bool { @status is not :retired(_) }
 
 internal fn Playing.yields_to(self, rival: Entry) -> Bool {
   rival.item.urgency > @entry.item.urgency
