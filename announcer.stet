@@ -223,8 +223,7 @@ pub fn Announcer.withdraw(edit self, id: Id) {
   }
 
   // That item can't start any more, or be repeated, and nor can its repeats.
-  spec is_sound = (old self).has_distinct_ids() and (old self).only_repeats_what_is_over()
-  claim if is_sound {
+  claim if (old self).has_sound_ids() {
     (every entry in @waiting { not entry.answers_to(id) })
       and every item: Item { not @may_start(id, item) }
   }
@@ -233,7 +232,7 @@ pub fn Announcer.withdraw(edit self, id: Id) {
 
   // Each is dropped as withdrawn. If it's playing, that waits for an interruption.
   claim every drop in old @dropped { @dropped.has(drop) }
-  claim if is_sound {
+  claim if (old self).has_sound_ids() {
     every entry in old @waiting {
       if entry.answers_to(id) { @dropped.has(Drop { id: entry.id, reason: :withdrawn }) }
     }
@@ -252,48 +251,65 @@ pub fn Announcer.withdraw(edit self, id: Id) {
   if @last is some(last) and last.answers_to(id) { @last = none }
   if edit @playing is some(playing) and playing.entry.answers_to(id) { playing.withdraw() }
 
-  // An item only has repeats once it has finished, so if it's still waiting, it's the only match.
   index = @waiting.find_where(entry => entry.answers_to(id)) else return
   if @waiting[index].id == id {
-    prove every other in 0..@waiting.size {
-      if is_sound and other != index { not @waiting[other].answers_to(id) }
-    } by {
-      prove (old self).copies(id) >= 1
-      prove (old self).has_origin(@waiting[other].id, @waiting[other].origin)
-    }
+    // This case is only here for speed, since `drop_where` takes ten times as long in a long queue.
+    // An item has no repeats until it has finished, so if it's still waiting, nothing else matches.
+    proof only_answer(old self, index)
 
     @waiting.remove(index)
     @dropped.push(Drop { id, reason: :withdrawn })
   } else {
-    @drop_withdrawn(id)
+    @drop_where(entry => entry.answers_to(id), _ => :withdrawn)
   }
 }
 
-fn Announcer.drop_withdrawn(edit self, id: Id) {
+proof fn only_answer(line: Announcer, index: Int) {
+  require 0 <= index < line.waiting.size
+
+  spec id = line.waiting[index].id
+  claim every other in 0..line.waiting.size {
+    if line.has_sound_ids() and other != index { not line.waiting[other].answers_to(id) }
+  } by {
+    prove line.copies(id) >= 1
+    prove line.has_origin(line.waiting[other].id, line.waiting[other].origin)
+  }
+}
+
+// Takes some entries out of the queue, for the next Update to report.
+fn Announcer.drop_where(
+  edit self,
+  is_leaving: pure fn(Entry) -> Bool,
+  reason_for: pure fn(Entry) -> DropReason,
+) {
   claim identical(self, Announcer { ..old self, waiting: @waiting, dropped: @dropped })
+  claim @waiting == (old @waiting).filter(entry => not is_leaving(entry))
   claim every subject: Text { @waiting_on(subject) <= (old self).waiting_on(subject) }
-  claim every other: Id { @copies(other) == (old self).copies(other) }
+  claim every id: Id { @copies(id) == (old self).copies(id) }
   claim every drop in old @dropped { @dropped.has(drop) }
-  claim every entry in @waiting { (old @waiting).has(entry) and not entry.answers_to(id) }
+  claim @dropped == old @dropped or any entry in old @waiting { is_leaving(entry) }
+  claim every entry in @waiting { (old @waiting).has(entry) and not is_leaving(entry) }
   claim every entry in old @waiting {
-    if entry.answers_to(id) {
-      @dropped.has(Drop { id: entry.id, reason: :withdrawn })
+    if is_leaving(entry) {
+      @dropped.has(Drop { id: entry.id, reason: reason_for(entry) })
     } else {
       @waiting.has(entry)
     }
   }
 
   for at, entry in @waiting {
-    invariant every other: Id {
-      @dropped.count(drop => drop.id == other)
-        == (old @dropped).count(drop => drop.id == other)
-          + @waiting[..at].count(passed => passed.id == other and passed.answers_to(id))
+    invariant every id: Id {
+      @dropped.count(drop => drop.id == id)
+        == (old @dropped).count(drop => drop.id == id)
+          + @waiting[..at].count(passed => passed.id == id and is_leaving(passed))
     }
 
-    if entry.answers_to(id) { @dropped.push(Drop { id: entry.id, reason: :withdrawn }) }
+    if is_leaving(entry) {
+      @dropped.push(Drop { id: entry.id, reason: reason_for(entry) })
+    }
   }
 
-  @waiting.retain(entry => not entry.answers_to(id))
+  @waiting.retain(entry => not is_leaving(entry))
 }
 
 // Decides what happens now. A time earlier than one already given counts as that later time, since
@@ -658,14 +674,8 @@ fn Announcer.start_if_free(edit self, reservations: ReservationIndex) -> Start? 
 }
 
 fn Announcer.drop_stale(edit self) {
-  claim every subject: Text { @waiting_on(subject) <= (old self).waiting_on(subject) }
-  claim identical(self, Announcer { ..old self, waiting: @waiting, dropped: @dropped })
-  claim every entry in @waiting { (old @waiting).has(entry) and not entry.is_stale(@now) }
-  claim every entry in old @waiting { entry.is_stale(@now) or @waiting.has(entry) }
-  claim every id: Id { @copies(id) == (old self).copies(id) }
-  claim every drop in old @dropped { @dropped.has(drop) }
+  // The claims on `drop_where` say the rest.
   claim @reserving_at(@now) == (old self).reserving_at(@now)
-  claim @dropped == old @dropped or any entry in old @waiting { entry.is_stale(@now) }
   claim every entry in old @waiting {
     if rules.lapse(entry.item, entry.interrupted_at(), @now) is some(reason) {
       @dropped.has(Drop { id: entry.id, reason })
@@ -673,20 +683,11 @@ fn Announcer.drop_stale(edit self) {
   }
 
   now = @now
-  for at, entry in @waiting {
-    invariant every id: Id {
-      @dropped.count(drop => drop.id == id)
-        == (old @dropped).count(drop => drop.id == id)
-          + @waiting[..at].count(other => other.id == id and other.is_stale(now))
-    }
-
-    if not entry.is_stale(now) { continue }
-    reason: DropReason = if entry.item.could_ever_fit() { :stale } else { :window_too_short }
-    @dropped.push(Drop { id: entry.id, reason })
-  }
-
   proof same_without_stale(@waiting, now, @tolerance)
-  @waiting.retain(entry => not entry.is_stale(now))
+  @drop_where(
+    entry => entry.is_stale(now),
+    entry => if entry.item.could_ever_fit() { :stale } else { :window_too_short },
+  )
 }
 
 // Returns the earliest time at which there could be something to report.
@@ -789,6 +790,12 @@ internal spec fn Announcer.copies(self, id: Id) -> Int {
   @waiting.count(entry => entry.id == id)
     + @dropped.count(drop => drop.id == id)
     + if @playing_id() == id { 1 } else { 0 }
+}
+
+// Whether no id is held twice, and no item is held along with a repeat of it. A new announcer is
+// like this, and the claims on the type say that every method keeps it so.
+internal spec fn Announcer.has_sound_ids(self) -> Bool {
+  @has_distinct_ids() and @only_repeats_what_is_over()
 }
 
 // Whether each id is held at most once, and only if it has been given out.

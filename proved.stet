@@ -157,7 +157,7 @@ pub fn withdrawn_items_stay_silent(tolerance: Tolerance, calls: [Call], id: Id) 
 
   var line = Announcer(tolerance), is_submitted = false, is_withdrawn = false
   for call in calls {
-    invariant line.has_distinct_ids() and line.only_repeats_what_is_over()
+    invariant line.has_sound_ids()
     invariant is_submitted == (0 <= Int(id) < line.submitted)
     invariant if is_withdrawn {
       is_submitted and every item: Item { not line.may_start(id, item) }
@@ -185,7 +185,7 @@ pub fn withdrawn_words_stay_silent(tolerance: Tolerance, calls: [Call], id: Id) 
   var line = Announcer(tolerance), last_finished: Id? = none
   var family = List<Id>(), is_withdrawn = false
   for call in calls {
-    invariant line.has_distinct_ids() and line.only_repeats_what_is_over()
+    invariant line.has_sound_ids()
     invariant line.last is none or line.last?.id == last_finished
     invariant every member in family { Int(member) < line.submitted }
     invariant if is_withdrawn or family.size > 0 { Int(id) < line.submitted }
