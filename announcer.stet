@@ -674,7 +674,9 @@ fn Announcer.start_if_free(edit self, reservations: ReservationIndex) -> Start? 
 }
 
 fn Announcer.drop_stale(edit self) {
-  // The claims on `drop_where` say the rest.
+  claim identical(self, Announcer { ..old self, waiting: @waiting, dropped: @dropped })
+  claim every entry in @waiting { (old @waiting).has(entry) and not entry.is_stale(@now) }
+  claim every entry in old @waiting { entry.is_stale(@now) or @waiting.has(entry) }
   claim @reserving_at(@now) == (old self).reserving_at(@now)
   claim every entry in old @waiting {
     if rules.lapse(entry.item, entry.interrupted_at(), @now) is some(reason) {

@@ -69,6 +69,7 @@ internal fn Timetable.clear_by(self, entry: Entry) -> MonotonicTime {
   if item.has_opened(@now) { return item.not_before }
 
   // Until then, its longest wording has to be over in time, and by the next window too.
+  prove rules.has_time(item, entry.interrupted_at(), @now)
   longest = item.longest_fitting(item.not_before) else panic("only an item that could fit reserves")
   end = min(item.finish_by, @next_opening(entry) else item.finish_by)
   max(item.not_before, end - item.wordings[longest].length - @tolerance)
