@@ -18,6 +18,8 @@ import ./rules { Playback }
 import ./update
 import ./wording
 
+part announcer/queue, announcer/line, announcer/choosing, announcer/waking, announcer/terms
+
 pub type Item = items.Item
 pub type Recovery = items.Recovery
 pub type Segment = wording.Segment
@@ -103,110 +105,6 @@ pub fn Announcer.repeat_last(edit self, finish_by: MonotonicTime? = none) -> Id?
   @enqueue(Item { ..last.item, finish_by: finish_by else @time_to_repeat(last.item) }, last.origin)
 }
 
-// Returns when a repeat has to finish by, if the caller doesn't say. One that replaces a waiting
-// repeat has at least as long as that did, or asking twice could give less than asking once.
-internal fn Announcer.time_to_repeat(self, last: Item) -> MonotonicTime {
-  claim if any entry in @waiting { rules.same_subject(entry.item, last) } {
-    any entry in @waiting {
-      rules.same_subject(entry.item, last) and result == max(last.finish_by, entry.item.finish_by)
-    }
-  } else {
-    result == last.finish_by
-  }
-
-  // Anything else on the subject would be newer word, and there would be nothing to repeat.
-  repeat = @waiting.first_where(entry => entry.item.shares_subject(last)) else return last.finish_by
-  max(last.finish_by, repeat.item.finish_by)
-}
-
-// Gives an item the next id and a place in the queue, and replaces any older one on its subject.
-// The origin is that same id, unless the item is a repeat.
-fn Announcer.enqueue(edit self, take item: Item, origin: Id) -> Id {
-  claim never panics except [out_of_ids]
-  claim @playing_id() == (old self).playing_id() and @playback() == (old self).playback()
-  claim result == Id(old @submitted) and @submitted == old @submitted + 1
-  claim every id: Id {
-    @copies(id) == (old self).copies(id) + if id == result { 1 } else { 0 }
-  }
-
-  claim @has_origin(result, origin)
-  claim every id: Id, from: Id {
-    if @has_origin(id, from) {
-      (old self).has_origin(id, from) or (id == result and from == origin)
-    }
-  }
-
-  // The new item is queued, and nothing older on its subject can start any more.
-  claim @is_waiting(result, old item, none)
-  claim if (old self).has_one_per_subject() {
-    every id: Id, other: Item {
-      if @may_start(id, other) {
-        (id == result and other == old item)
-          or ((old self).may_start(id, other) and not rules.same_subject(other, old item))
-      }
-    }
-  }
-
-  // The older item is dropped as replaced. If it's playing, that waits for an interruption.
-  claim every drop in old @dropped { @dropped.has(drop) }
-  claim if (old self).has_one_per_subject() {
-    every entry in old @waiting {
-      if rules.same_subject(entry.item, old item) {
-        @dropped.has(Drop { id: entry.id, reason: :replaced(result) })
-      }
-    }
-  }
-
-  claim if old @playing is some(playing) {
-    spec is_replaced = rules.same_subject(playing.entry.item, old item)
-    @outdated() == if is_replaced { :replaced(result) } else { playing.outdated() }
-  }
-
-  // Newer word keeps the older from being repeated. A repeat isn't newer word.
-  claim @last == left_to_repeat(old @last, old item, is_repeat: origin != result)
-  claim @next_to_repeat()
-    == left_to_repeat((old self).next_to_repeat(), old item, is_repeat: origin != result)
-
-  // Items on other subjects are left alone.
-  claim every entry in old @waiting {
-    rules.same_subject(entry.item, old item) or @waiting.has(entry)
-  }
-
-  claim every id: Id, other: Item {
-    if (old self).may_start(id, other) and not rules.same_subject(other, old item) {
-      @may_start(id, other)
-    }
-  }
-
-  id = Id(@submitted)
-  @submitted = @submitted.checked_add(1) else out_of_ids()
-  newer = Entry(id, origin, item)
-  if @last is some(last) and last.is_replaced_by(newer) and not newer.is_repeat() { @last = none }
-  if edit @playing is some(playing) and playing.entry.is_replaced_by(newer) {
-    playing.replace_with(newer)
-  }
-
-  // A replacement keeps the old item's place, or a subject that's often updated might never play.
-  if @waiting.find_where(entry => entry.is_replaced_by(newer)) is some(index) {
-    proof only_match(@waiting, index, newer.item.subject else "")
-
-    @dropped.push(Drop { id: @waiting[index].id, reason: :replaced(id) })
-    @waiting[index] = newer
-  } else {
-    @waiting.push(newer)
-  }
-
-  id
-}
-
-// What can still be repeated of this entry, once that item has been queued.
-spec fn left_to_repeat(entry: Entry?, queued: Item, is_repeat: Bool) -> Entry? {
-  older = try entry
-  if is_repeat or not rules.same_subject(older.item, queued) { older } else { none }
-}
-
-fn out_of_ids() -> never { panic("every Id has been used") }
-
 // Takes back an item that's no longer wanted. If it's playing, it carries on, but won't come back
 // from an interruption or be repeated. If it has already finished, it can no longer be repeated.
 // Withdrawing an item that was submitted also withdraws every repeat that came from it.
@@ -262,54 +160,6 @@ pub fn Announcer.withdraw(edit self, id: Id) {
   } else {
     @drop_where(entry => entry.answers_to(id), _ => :withdrawn)
   }
-}
-
-proof fn only_answer(line: Announcer, index: Int) {
-  require 0 <= index < line.waiting.size
-
-  spec id = line.waiting[index].id
-  claim every other in 0..line.waiting.size {
-    if line.has_sound_ids() and other != index { not line.waiting[other].answers_to(id) }
-  } by {
-    prove line.copies(id) >= 1
-    prove line.has_origin(line.waiting[other].id, line.waiting[other].origin)
-  }
-}
-
-// Takes some entries out of the queue, for the next Update to report.
-fn Announcer.drop_where(
-  edit self,
-  is_leaving: pure fn(Entry) -> Bool,
-  reason_for: pure fn(Entry) -> DropReason,
-) {
-  claim identical(self, Announcer { ..old self, waiting: @waiting, dropped: @dropped })
-  claim @waiting == (old @waiting).filter(entry => not is_leaving(entry))
-  claim every subject: Text { @waiting_on(subject) <= (old self).waiting_on(subject) }
-  claim every id: Id { @copies(id) == (old self).copies(id) }
-  claim every drop in old @dropped { @dropped.has(drop) }
-  claim @dropped == old @dropped or any entry in old @waiting { is_leaving(entry) }
-  claim every entry in @waiting { (old @waiting).has(entry) and not is_leaving(entry) }
-  claim every entry in old @waiting {
-    if is_leaving(entry) {
-      @dropped.has(Drop { id: entry.id, reason: reason_for(entry) })
-    } else {
-      @waiting.has(entry)
-    }
-  }
-
-  for at, entry in @waiting {
-    invariant every id: Id {
-      @dropped.count(drop => drop.id == id)
-        == (old @dropped).count(drop => drop.id == id)
-          + @waiting[..at].count(passed => passed.id == id and is_leaving(passed))
-    }
-
-    if is_leaving(entry) {
-      @dropped.push(Drop { id: entry.id, reason: reason_for(entry) })
-    }
-  }
-
-  @waiting.retain(entry => not is_leaving(entry))
 }
 
 // Decides what happens now. A time earlier than one already given counts as that later time, since
@@ -512,543 +362,4 @@ pub fn Announcer.advance(edit self, now: MonotonicTime) -> Update {
   dropped = replace(edit @dropped, [])
   prove @is_quiet_at(@now)
   Update { stop, start, dropped, wake_at: @wake_at(reservations) }
-}
-
-// Stops the playing item if it has finished, or if it has to give way at a boundary.
-fn Announcer.stop_if_due(edit self, reservations: ReservationIndex) -> Stop? {
-  proved require reservations.all == @reserving_at(@now)
-  claim @now == old @now and @tolerance == old @tolerance and @submitted == old @submitted
-  claim if result?.reason is some(:interrupted(_)) and old @playing is some(stopped) {
-    reservations.all.agrees_above(@reserving_at(@now), stopped.entry.item.urgency)
-  } else {
-    @waiting == old @waiting
-  }
-
-  claim every id: Id {
-    (old self).copies(id) == @copies(id) + Int(result == Stop { id, reason: :finished })
-  }
-
-  claim @last == if result?.reason == :finished { (old self).next_to_repeat() } else { old @last }
-  claim every subject: Text { @live_on(subject) <= (old self).live_on(subject) }
-  claim every drop in old @dropped { @dropped.has(drop) }
-  claim every entry in old @waiting { @waiting.has(entry) }
-  claim every entry in @waiting {
-    (old @waiting).has(entry) or (old self).is_requeued_as(entry, result, @now)
-  }
-
-  claim if result is none {
-    identical(self, old self)
-      and rules.is_before(@now, @playing?.ends_at)
-      and not @must_clear_at(@now)
-      and (@playing is none or not (@next_up() is some(rival) and @is_open_to(rival.item, @now)))
-  }
-
-  claim if result is some(stop) {
-    @playing is none
-      and old @playing is some(stopped)
-      and stop.id == stopped.entry.id
-      and (stop.reason is :finished) == (stopped.ends_at <= @now)
-  }
-
-  claim if result?.reason is some(:interrupted(by)) and old @playing is some(stopped) {
-    spec urgency = stopped.entry.item.urgency
-    stopped.playback().cut_point(@now, @tolerance) is some(cut)
-      and if @next_up() is some(rival) and rival.item.urgency > urgency {
-        rival.id == by and (old @waiting).has(rival)
-      } else {
-        reservations.all.is_most_urgent_blocked(
-          by,
-          urgency,
-          stopped.playback().stretch_end(cut.segment),
-        )
-      }
-  }
-
-  claim if result?.reason is some(:interrupted(by)) and old @playing is some(stopped) {
-    spec id = stopped.entry.id
-    if stopped.outdated() is some(reason) {
-      @dropped.has(Drop { id, reason })
-    } else if stopped.entry.item.when_interrupted is :drop {
-      @dropped.has(Drop { id, reason: :interrupted(by) })
-    } else {
-      @is_waiting(id, stopped.entry.item, stopped.playback().cut_point(@now, @tolerance))
-    }
-  }
-
-  playing = try @playing
-  if @now >= playing.ends_at { return @finish() }
-
-  segment = try playing.cut_point(@now, @tolerance)
-  if next_in_line(@waiting, reservations, @now) is some(index)
-      and playing.yields_to(@waiting[index]) {
-    return @interrupt(segment, @waiting[index].id)
-  }
-
-  @interrupt(
-    segment,
-    try reservations.first_blocked(playing.entry.item.urgency, playing.stretch_end(@now)),
-  )
-}
-
-// Stops the playing item at its end, and keeps it if it can be repeated.
-fn Announcer.finish(edit self) -> Stop {
-  proved require @playing is not none
-
-  playing = @playing.take() else panic("only a playing item can finish")
-  stop = Stop { id: playing.entry.id, reason: :finished }
-  @last = if playing.is_repeatable() { playing.into_entry() } else { none }
-  stop
-}
-
-// Stops the playing item before this segment, and drops it or queues it ahead of its equals.
-fn Announcer.interrupt(edit self, segment: Size, by: Id) -> Stop {
-  proved require @playing is some(playing)
-    and playing.has_segment_after_first(segment)
-    and playing.entry.item.has_opened(@now)
-  claim every id: Id { @copies(id) == (old self).copies(id) }
-  claim if old @playing is some(stopped) {
-    (old self).reserving_at(@now).agrees_above(@reserving_at(@now), stopped.entry.item.urgency)
-  }
-
-  claim if (old self).next_up() is some(rival)
-      and old @playing is some(stopped)
-      and stopped.yields_to(rival) {
-    @next_up() == rival
-  }
-
-  playing = @playing.take() else panic("only a playing item has a cut point")
-  id = playing.entry.id
-  spec urgency = playing.entry.item.urgency
-  spec before = (old self).reserving_at(@now)
-  if playing.outdated() is some(reason) {
-    @dropped.push(Drop { id, reason })
-  } else if playing.entry.item.when_interrupted is :drop {
-    @dropped.push(Drop { id, reason: :interrupted(by) })
-  } else {
-    @waiting.insert(0, playing.interrupted_before(segment))
-    proof same_clear_by_times(before, @reserving_at(@now), urgency)
-    proof choice_after_insert(@waiting[0], old @waiting, before, @reserving_at(@now), @now)
-  }
-
-  Stop { id, reason: :interrupted(by) }
-}
-
-fn Announcer.start_if_free(edit self, reservations: ReservationIndex) -> Start? {
-  proved require reservations.all == @reserving_at(@now)
-  claim identical(self, Announcer { ..old self, playing: @playing, waiting: @waiting })
-  claim if @playing is some(playing) {
-    reservations.all.agrees_above(@reserving_at(@now), playing.entry.item.urgency)
-  }
-
-  claim every id: Id { @copies(id) == (old self).copies(id) }
-  claim every subject: Text { @live_on(subject) == (old self).live_on(subject) }
-  claim every entry in @waiting { (old @waiting).has(entry) }
-  claim every entry in old @waiting {
-    @waiting.has(entry) or (result is not none and @returning() == entry)
-  }
-
-  claim (result is not none) == (old @playing is none and (old self).next_up() is not none)
-  claim if result is none { identical(self, old self) }
-  claim if result is some(start) {
-    @playing is some(playing)
-      and playing.outdated() is none
-      and playing.is_repeatable()
-      and (old self).next_up() == playing.entry
-      and start.id == playing.entry.id
-      and rules.is_right_start(start, playing.entry.item, @now)
-      and rules.picks_up_right(start, playing.entry.item, playing.entry.interrupted_at(), @now)
-      and playing.started_at == @now
-      and playing.from == Position { wording: start.wording, segment: start.first_segment }
-      and playing.from
-        == rules.start_point(playing.entry.item, playing.entry.interrupted_at(), @now)
-      and (playing.ends_at - @now).micros() == wording.playing_time(start.segments)
-  }
-
-  if @playing is not none { return none }
-  index = try next_in_line(@waiting, reservations, @now)
-  playing = Playing(@waiting.remove(index), @now)
-  start = playing.start_instruction()
-  proof same_clear_by_times(reservations.all, @reserving_at(@now), playing.entry.item.urgency)
-  @playing = playing
-  start
-}
-
-fn Announcer.drop_stale(edit self) {
-  claim identical(self, Announcer { ..old self, waiting: @waiting, dropped: @dropped })
-  claim every entry in @waiting { (old @waiting).has(entry) and not entry.is_stale(@now) }
-  claim every entry in old @waiting { entry.is_stale(@now) or @waiting.has(entry) }
-  claim @reserving_at(@now) == (old self).reserving_at(@now)
-  claim every entry in old @waiting {
-    if rules.lapse(entry.item, entry.interrupted_at(), @now) is some(reason) {
-      @dropped.has(Drop { id: entry.id, reason })
-    }
-  }
-
-  now = @now
-  proof same_without_stale(@waiting, now, @tolerance)
-  @drop_where(
-    entry => entry.is_stale(now),
-    entry => if entry.item.could_ever_fit() { :stale } else { :window_too_short },
-  )
-}
-
-// Returns the earliest time at which there could be something to report.
-fn Announcer.wake_at(self, reservations: ReservationIndex) -> MonotonicTime? {
-  proved require every entry in @waiting { not entry.is_stale(@now) }
-  proved require @can_go_by(reservations.all)
-  claim if @is_quiet_at(@now) { rules.is_before(@now, result) }
-  claim if result is some(time) { @has_event_at(time) }
-  claim if result is none { @playing is none and @waiting.is_empty() }
-  claim every later: MonotonicTime {
-    if @is_quiet_at(@now) and @now <= later and rules.is_before(later, result) {
-      @is_quiet_at(later)
-    }
-  }
-
-  var times = @waiting.map(entry => @wake_time_for(entry, reservations))
-  if @playing is some(playing) { times.push(@next_stop(playing, reservations)) }
-  earliest = times.min()
-
-  prove every later: MonotonicTime {
-    if @is_quiet_at(@now) and @now <= later and rules.is_before(later, earliest) {
-      @is_quiet_at(later)
-    }
-  } by {
-    stays_quiet(self, later)
-  }
-
-  earliest
-}
-
-// Returns when an entry's window opens or it goes stale. If it's held, a change of wording may
-// release it sooner. So may another entry's window, but that entry asks for its own wake time.
-fn Announcer.wake_time_for(self, entry: Entry, reservations: ReservationIndex) -> MonotonicTime {
-  proved require not entry.is_stale(@now) and @can_go_by(reservations.all)
-  claim result > @now and @is_wake_time_for(entry, result)
-  claim every later: MonotonicTime {
-    if @now <= later < result { @is_unchanged_at(entry, later) }
-  }
-
-  is_held = @is_contender(entry) and reservations.holds(entry, @now)
-  if is_held { entry.plan_expiry(@now) } else { entry.opening_or_lapse(@now) }
-}
-
-// Returns when the playing item ends, or the first boundary at which it might have to stop.
-fn Announcer.next_stop(self, playing: Playing, reservations: ReservationIndex) -> MonotonicTime {
-  proved require @playing == playing and @can_go_by(reservations.all)
-  claim result <= playing.ends_at and playing.playback().has_event_at(result)
-  claim if @now < playing.ends_at { @now < result }
-  claim every later: MonotonicTime {
-    if @now <= later < result { @is_playing_on_at(later) }
-  }
-
-  // A contender that reserves takes the next boundary even if it's held.
-  has_rival = @waiting.any(entry => {
-    @is_contender(entry) and (entry.item.reserves or not reservations.holds(entry, @now))
-  })
-
-  if has_rival { return playing.stretch_end(@now) }
-  if reservations.last_chance(playing) is some(at) and at > @now { at } else { playing.ends_at }
-}
-
-// Whether an entry's window is open, and it's more urgent than anything that's playing.
-fn Announcer.is_contender(self, entry: Entry) -> Bool {
-  entry.item.has_opened(@now)
-    and if @playing is some(playing) { playing.yields_to(entry) } else { true }
-}
-
-// Returns the index of the first of the most urgent entries that could start now, and aren't held.
-fn next_in_line(waiting: [Entry], reservations: ReservationIndex, now: MonotonicTime) -> Int? {
-  claim if result is some(index) {
-    0 <= index < waiting.size and first_choice(waiting, reservations.all, now) == waiting[index]
-  } else {
-    first_choice(waiting, reservations.all, now) is none
-  }
-
-  var best: Int? = none
-  for index, entry in waiting {
-    // `best` is the choice among the entries that have been passed.
-    invariant if best is some(other) {
-      0 <= other < index and first_choice(waiting[..index], reservations.all, now) == waiting[other]
-    } else {
-      first_choice(waiting[..index], reservations.all, now) is none
-    }
-
-    if best is some(other) and waiting[other].item.urgency >= entry.item.urgency { continue }
-    if entry.can_start(now) and not reservations.holds(entry, now) { best = index }
-  }
-
-  best
-}
-
-// The claims above are written in terms of these definitions, which are never compiled.
-
-internal spec fn Announcer.queue(self) -> [Entry] { @waiting }
-
-internal spec fn Announcer.playing_entry(self) -> Entry? { @playing?.entry }
-
-// How many times the announcer holds this id, as playing, waiting, or dropped but not yet reported.
-internal spec fn Announcer.copies(self, id: Id) -> Int {
-  @waiting.count(entry => entry.id == id)
-    + @dropped.count(drop => drop.id == id)
-    + if @playing_id() == id { 1 } else { 0 }
-}
-
-// Whether no id is held twice, and no item is held along with a repeat of it. A new announcer is
-// like this, and the claims on the type say that every method keeps it so.
-internal spec fn Announcer.has_sound_ids(self) -> Bool {
-  @has_distinct_ids() and @only_repeats_what_is_over()
-}
-
-// Whether each id is held at most once, and only if it has been given out.
-internal spec fn Announcer.has_distinct_ids(self) -> Bool {
-  @submitted >= 0 and every id: Id { @copies(id) <= Int(0 <= Int(id) < @submitted) }
-}
-
-// Whether this item is held under this id, and could yet start, resume or restart.
-internal spec fn Announcer.may_start(self, id: Id, item: Item) -> Bool {
-  (any entry in @waiting { entry.id == id and entry.item == item })
-    or (@returning() is some(entry) and entry.id == id and entry.item == item)
-}
-
-// Whether this item is held under this id, and could be repeated, now or once it finishes.
-internal spec fn Announcer.may_repeat(self, id: Id, item: Item) -> Bool {
-  (@last is some(entry) and entry.id == id and entry.item == item)
-    or (@next_to_repeat() is some(entry) and entry.id == id and entry.item == item)
-}
-
-// Whether an item that's waiting, playing or the last announcement has this id and this origin.
-internal spec fn Announcer.has_origin(self, id: Id, origin: Id) -> Bool {
-  (any entry in @waiting { entry.id == id and entry.origin == origin })
-    or (@playing is some(playing) and playing.entry.id == id and playing.entry.origin == origin)
-    or (@last is some(last) and last.id == id and last.origin == origin)
-}
-
-// Whether the last announcement, and whatever a repeat came from, have been reported as over.
-internal spec fn Announcer.only_repeats_what_is_over(self) -> Bool {
-  (if @last is some(last) { @is_over(last.id) } else { true }) and every id: Id, origin: Id {
-    if @has_origin(id, origin) { origin == id or @is_over(origin) }
-  }
-}
-
-spec fn Announcer.is_over(self, id: Id) -> Bool { 0 <= Int(id) < @submitted and @copies(id) == 0 }
-
-// Whether this item is in the queue, having been cut there.
-internal spec fn Announcer.is_waiting(self, id: Id, item: Item, cut: Position?) -> Bool {
-  any entry in @waiting {
-    entry.id == id and entry.item == item and entry.interrupted_at() == cut
-  }
-}
-
-// Whether the next Update will report this drop.
-internal spec fn Announcer.is_leaving(self, id: Id, reason: DropReason) -> Bool {
-  @dropped.has(Drop { id, reason })
-}
-
-// Whether there would be nothing to stop, start or drop at this time.
-internal spec fn Announcer.is_quiet_at(self, time: MonotonicTime) -> Bool {
-  @dropped.is_empty()
-    and rules.is_before(time, @playing?.ends_at)
-    and not @must_clear_at(time)
-    and every entry in @waiting {
-      rules.has_time(entry.item, entry.interrupted_at(), time)
-        and not (entry.item.not_before <= time
-          and @is_open_to(entry.item, time)
-          and not @reserving_at(time).holds(entry, time))
-    }
-}
-
-internal spec fn Announcer.reserving_at(self, time: MonotonicTime) -> ReservingEntries {
-  reserving_entries(@waiting, time, @tolerance)
-}
-
-// Whether these match the standing reservations, for the playing item and anything more urgent.
-spec fn Announcer.can_go_by(self, reserving: ReservingEntries) -> Bool {
-  playing = @playing else return reserving == @reserving_at(@now)
-  reserving.agrees_above(@reserving_at(@now), playing.entry.item.urgency)
-}
-
-// Whether the playing item is at a usable boundary, and its next stretch is in the way.
-internal spec fn Announcer.must_clear_at(self, time: MonotonicTime) -> Bool {
-  playback = @playback() else return false
-  any segment: Int {
-    playback.is_at_boundary(segment, time, @tolerance)
-      and @reserving_at(time).is_in_the_way(playback.item.urgency, playback.stretch_end(segment))
-  }
-}
-
-// Whether this stop interrupts the playing item, and leaves it waiting as this entry.
-internal spec fn Announcer.is_requeued_as(
-  self,
-  entry: Entry,
-  stop: Stop?,
-  time: MonotonicTime,
-) -> Bool {
-  stop?.reason is some(:interrupted(_))
-    and @returning() is some(stopped)
-    and stopped.item.when_interrupted is not :drop
-    and entry.id == stopped.id
-    and entry.origin == stopped.origin
-    and entry.item == stopped.item
-    and entry.interrupted_at() == @playback()?.cut_point(time, @tolerance)
-}
-
-// Whether this is exactly when the playing item ends or reaches a permitted boundary, or a waiting
-// item's window opens or its time runs out, or a held item's window forces another wording.
-spec fn Announcer.has_event_at(self, time: MonotonicTime) -> Bool {
-  (@playback() is some(playback) and playback.has_event_at(time))
-    or any entry in @waiting { @is_wake_time_for(entry, time) }
-}
-
-spec fn Announcer.is_wake_time_for(self, entry: Entry, time: MonotonicTime) -> Bool {
-  rules.opens_or_lapses_at(entry.item, entry.interrupted_at(), time)
-    or (@reserving_at(@now).holds(entry, @now)
-      and rules.is_reworded_at(entry.item, entry.interrupted_at(), time))
-}
-
-// Whether an entry won't have opened or gone stale by then, or changed wording if that matters.
-spec fn Announcer.is_unchanged_at(self, entry: Entry, later: MonotonicTime) -> Bool {
-  opaque
-
-  rules.has_time(entry.item, entry.interrupted_at(), later)
-    and entry.item.has_opened(later) == entry.item.has_opened(@now)
-    and if @is_contender(entry) and @reserving_at(@now).holds(entry, @now) {
-      rules.start_point(entry.item, entry.interrupted_at(), later)
-        == rules.start_point(entry.item, entry.interrupted_at(), @now)
-    } else {
-      true
-    }
-}
-
-// Whether the playing item won't have ended by then, or reached a new boundary that matters.
-spec fn Announcer.is_playing_on_at(self, later: MonotonicTime) -> Bool {
-  opaque
-
-  playing = @playing else return true
-  playback = playing.playback()
-  reserving = @reserving_at(@now)
-  later < playing.ends_at and every segment: Int {
-    if playback.is_at_boundary(segment, later, @tolerance)
-        and not playback.is_at_boundary(segment, @now, @tolerance) {
-      (every entry in @waiting {
-        if @is_contender(entry) { reserving.holds(entry, @now) and not entry.item.reserves }
-      })
-        and (not reserving.is_in_the_way(playback.item.urgency, playback.stretch_end(segment))
-          or reserving.is_in_the_way(playback.item.urgency, rules.micros(later)))
-    }
-  }
-}
-
-proof fn stays_quiet(line: Announcer, later: MonotonicTime) {
-  require line.is_quiet_at(line.now) and line.now <= later and line.is_playing_on_at(later)
-  require every entry in line.waiting { line.is_unchanged_at(entry, later) }
-  claim line.is_quiet_at(later)
-
-  before = line.reserving_at(line.now)
-  after = line.reserving_at(later)
-  same_clear_by_times(before, after, Int.min_value())
-  same_clear_by_times(after, before, Int.min_value())
-}
-
-// Whether the line is free, or at a boundary where this item is urgent enough to interrupt.
-spec fn Announcer.is_open_to(self, item: Item, time: MonotonicTime) -> Bool {
-  playing = @playing else return true
-  item.urgency > playing.entry.item.urgency
-    and any segment: Int { playing.playback().is_at_boundary(segment, time, @tolerance) }
-}
-
-// Whether each subject has at most one item that could yet start, resume or restart.
-internal spec fn Announcer.has_one_per_subject(self) -> Bool {
-  every subject: Text { @live_on(subject) <= 1 }
-}
-
-spec fn Announcer.live_on(self, subject: Text) -> Int {
-  @waiting_on(subject) + Int(@returning()?.item.subject == subject)
-}
-
-// The entry that would start if the line were free.
-spec fn Announcer.next_up(self) -> Entry? { first_choice(@waiting, @reserving_at(@now), @now) }
-
-// The first of the most urgent entries that could start, and aren't held.
-spec fn first_choice(waiting: [Entry], reserving: ReservingEntries, now: MonotonicTime) -> Entry? {
-  opaque
-
-  claim if result is some(chosen) {
-    waiting.has(chosen) and is_free_to_start(chosen, reserving, now)
-  }
-
-  claim every entry in waiting {
-    if is_free_to_start(entry, reserving, now) {
-      result is some(chosen) and entry.item.urgency <= chosen.item.urgency
-    }
-  }
-
-  last = waiting.last() else return none
-  best = first_choice(waiting[..waiting.size - 1], reserving, now)
-  is_beaten = best is some(other) and other.item.urgency >= last.item.urgency
-  if is_beaten or not is_free_to_start(last, reserving, now) { best } else { last }
-}
-
-spec fn is_free_to_start(entry: Entry, reserving: ReservingEntries, now: MonotonicTime) -> Bool {
-  rules.is_ready(entry.item, entry.interrupted_at(), now) and not reserving.holds(entry, now)
-}
-
-// An entry that's put first in the queue doesn't get ahead of one that's more urgent, or hold it.
-proof fn choice_after_insert(
-  first: Entry,
-  waiting: [Entry],
-  before: ReservingEntries,
-  after: ReservingEntries,
-  now: MonotonicTime,
-) {
-  require before.agrees_above(after, first.item.urgency)
-  claim if first_choice(waiting, before, now) is some(chosen)
-      and chosen.item.urgency > first.item.urgency {
-    first_choice([first] + waiting, after, now) == chosen
-  }
-
-  if waiting.size > 0 {
-    choice_after_insert(first, waiting[..waiting.size - 1], before, after, now)
-  }
-}
-
-// The playing entry, unless it has been replaced or withdrawn.
-spec fn Announcer.returning(self) -> Entry? {
-  playing = try @playing
-  if playing.outdated() is none { playing.entry } else { none }
-}
-
-// The playing entry, if it could be repeated once it finishes.
-internal spec fn Announcer.next_to_repeat(self) -> Entry? {
-  playing = try @playing
-  if playing.is_repeatable() { playing.entry } else { none }
-}
-
-internal spec fn Announcer.playback(self) -> Playback? { (try @playing).playback() }
-
-// Why the playing item won't come back from an interruption, if it was replaced or withdrawn.
-internal spec fn Announcer.outdated(self) -> DropReason? { (try @playing).outdated() }
-
-spec fn Announcer.waiting_on(self, subject: Text) -> Int {
-  @waiting.count(entry => entry.item.subject == subject)
-}
-
-// An item that's in the queue is nowhere else.
-internal proof fn waits_in_one_place(line: Announcer, id: Id) {
-  require line.has_distinct_ids()
-  claim every entry in line.waiting {
-    if entry.id == id {
-      line.copies(id) == 1
-        and line.playing_id() != id
-        and (every drop in line.dropped { drop.id != id })
-        and every other in line.waiting { other.id != id or other == entry }
-    }
-  }
-}
-
-proof fn only_match(waiting: [Entry], index: Int, subject: Text) {
-  require 0 <= index < waiting.size and waiting[index].item.subject == subject
-  claim if waiting.count(entry => entry.item.subject == subject) <= 1 {
-    every other in 0..waiting.size { other == index or waiting[other].item.subject != subject }
-  }
 }
