@@ -18,7 +18,8 @@ import ./rules { Playback }
 import ./update
 import ./wording
 
-part announcer/queue, announcer/line, announcer/choosing, announcer/waking, announcer/terms
+part announcer/promises, announcer/terms
+part announcer/queue, announcer/line, announcer/choosing, announcer/waking
 
 pub type Item = items.Item
 pub type Recovery = items.Recovery
@@ -167,165 +168,29 @@ pub fn Announcer.withdraw(edit self, id: Id) {
 pub fn Announcer.advance(edit self, now: MonotonicTime) -> Update {
   claim never panics
   claim terminates
-
-  // A stop is for the item that was playing, and nothing starts on top of that item.
-  claim if result.stop is some(stop) { (old self).playing_id() == stop.id }
-  claim if result.stop is none and (old self).playing_id() is not none {
-    result.start is none and @playing_id() == (old self).playing_id()
-  } else {
-    @playing_id() == result.start?.id
-  }
-
-  // What carries on playing isn't touched.
-  claim if result.stop is none and result.start is none {
-    @playback() == (old self).playback() and @outdated() == (old self).outdated()
-  }
-
-  // The caller is asked back no later than the end of what's playing, and gets its stop then.
-  claim if @playing is some(playing) { result.wake_at is some(time) and time <= playing.ends_at }
-  claim if old @playing is some(playing) and now >= playing.ends_at { result.stop is not none }
-
-  // The wake time is in the future, and nothing falls due before it.
-  claim rules.is_before(@now, result.wake_at)
-  claim every later: MonotonicTime {
-    if @now <= later and rules.is_before(later, result.wake_at) { @is_quiet_at(later) }
-  }
-
-  // The caller is only asked back for a reason, so never by an announcer that's empty.
-  claim if result.wake_at is some(time) { @has_event_at(time) }
-
-  claim if (old self).is_quiet_at(@now) {
-    result.stop is none and result.start is none and result.dropped.is_empty()
-  }
-
-  // What starts suits its window, and is timed from now.
   claim @now == max(old @now, now)
-  claim if result.start is some(start) {
-    @playing is some(playing)
-      and rules.is_right_start(start, playing.entry.item, @now)
-      and playing.started_at == @now
-      and playing.from == Position { wording: start.wording, segment: start.first_segment }
-      and (playing.ends_at - @now).micros() == wording.playing_time(start.segments)
-  }
 
-  // What starts was waiting, or has just been interrupted. It resumes from where it was cut if it
-  // can, and otherwise restarts.
-  claim if result.start is some(start) {
-    @returning() is some(entry)
-      and ((old @waiting).has(entry) or (old self).is_requeued_as(entry, result.stop, @now))
-      and rules.picks_up_right(start, entry.item, entry.interrupted_at(), @now)
-  }
+  // announcer/promises.stet spells out each of these.
+  claim pairs_starts_and_stops(old self, self, result)
+  claim stops_for_a_reason(old self, self, result)
+  claim gives_way(old self, self, result)
+  claim requeues_or_drops(old self, self, result)
 
-  // What starts isn't held, and is judged from the place where it does start.
-  claim if result.start is not none and @playing is some(playing) {
-    spec end = rules.micros(@now) + rules.first_stretch(playing.entry.item, playing.from)
-    not @reserving_at(@now).is_in_the_way(playing.entry.item.urgency, end)
-  }
+  claim starts_from_the_queue(old self, self, result)
+  claim starts_in_time(self, result)
+  claim starts_nothing_held(self, result)
+  claim starts_the_most_urgent(self, result)
 
-  // The reservations only change as an item stops or starts.
-  claim if result.stop is none and result.start is none {
-    @reserving_at(@now) == (old self).reserving_at(@now)
-  }
+  claim drops_what_is_due(old self, self, result)
+  claim loses_nothing(old self, self, result)
+  claim revives_nothing(old self, self)
 
-  // An item stops early only at a permitted boundary, for a strictly more urgent one. That starts,
-  // or else it's the most urgent of those whose reservations the next stretch is in the way of.
-  claim if result.stop is some(stop) and old @playing is some(stopped) {
-    match stop.reason {
-      :finished => stopped.ends_at <= @now
-      :interrupted(by) => @now < stopped.ends_at
-        and stopped.playback().cut_point(@now, @tolerance) is some(cut)
-        and if @playing is some(playing)
-            and playing.entry.item.urgency > stopped.entry.item.urgency {
-              result.start?.id == by
-            } else {
-              (old self).reserving_at(@now).is_most_urgent_blocked(
-                by,
-                stopped.entry.item.urgency,
-                stopped.playback().stretch_end(cut.segment),
-              )
-            }
-    }
-  }
+  claim remembers_the_last(old self, self, result)
+  claim otherwise_carries_on(old self, self, result)
 
-  // At a permitted boundary, the playing item does stop if its next stretch is in the way.
-  claim if (old self).must_clear_at(@now) { result.stop is not none }
-
-  // It also stops there for a more urgent item that could start, and isn't held.
-  claim if old @playing is some(playing) {
-    every rival in old @waiting, segment: Int {
-      if rules.is_ready(rival.item, rival.interrupted_at(), @now)
-          and not (old self).reserving_at(@now).holds(rival, @now)
-          and rival.item.urgency > playing.entry.item.urgency
-          and playing.playback().is_at_boundary(segment, @now, @tolerance) {
-        result.stop is not none and result.start is not none
-      }
-    }
-  }
-
-  // An interrupted item waits, from that boundary, unless there's a reason to drop it.
-  claim if result.stop?.reason is some(:interrupted(by)) and old @playing is some(stopped) {
-    spec id = stopped.entry.id
-    spec item = stopped.entry.item
-    spec cut = stopped.playback().cut_point(@now, @tolerance)
-    if rules.reason_not_to_return(item, stopped.outdated(), by, cut, @now) is some(reason) {
-      result.dropped.has(Drop { id, reason })
-    } else {
-      @is_waiting(id, item, cut) or result.start?.id == id
-    }
-  }
-
-  // The line isn't silent while something could start, and nothing more urgent was passed over,
-  // unless it's held.
-  claim if @playing is none or result.start is not none {
-    every entry in @waiting {
-      if entry.item.not_before <= @now and not @reserving_at(@now).holds(entry, @now) {
-        @playing is some(playing) and entry.item.urgency <= playing.entry.item.urgency
-      }
-    }
-  }
-
-  // An item only leaves by being reported, and the caller is asked back while any are left.
-  claim every id: Id {
-    (old self).copies(id) == @copies(id) + rules.endings(result, id)
-  }
-
-  claim if result.wake_at is none {
-    every id: Id { @copies(id) == 0 }
-  }
-
-  // What was replaced or withdrawn since the last call is reported now.
-  claim @dropped.is_empty() and every drop in old @dropped { result.dropped.has(drop) }
-
-  // A waiting item is dropped once it can't finish. Until then it keeps its progress.
-  claim every entry in old @waiting {
-    if rules.lapse(entry.item, entry.interrupted_at(), @now) is some(reason) {
-      result.dropped.has(Drop { id: entry.id, reason })
-    } else {
-      @waiting.has(entry) or (result.start is not none and @returning() == entry)
-    }
-  }
-
-  // What finishes becomes the last announcement, and nothing else changes that.
-  claim @last
-    == if result.stop?.reason == :finished { (old self).next_to_repeat() } else { old @last }
-  claim if result.start is not none {
-    @next_to_repeat() == @returning()
-  } else if result.stop is none {
-    @next_to_repeat() == (old self).next_to_repeat()
-  }
-
-  // What starts was queued under that id, and nothing that was ruled out comes back.
-  claim if result.start is some(start) and @playing is some(playing) {
-    (old self).may_start(start.id, playing.entry.item)
-  }
-
-  claim every id: Id, item: Item {
-    if @may_start(id, item) { (old self).may_start(id, item) }
-  }
-
-  claim every id: Id, origin: Id {
-    if @has_origin(id, origin) { (old self).has_origin(id, origin) }
-  }
+  claim is_empty_if_quiet(old self, self, result)
+  claim misses_nothing(self, result)
+  claim wakes_for_a_reason(self, result)
 
   @now = max(@now, now)
   var reservations = ReservationIndex(@waiting, @now, @tolerance)
