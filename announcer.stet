@@ -195,9 +195,6 @@ pub fn Announcer.advance(edit self, now: MonotonicTime) -> Update {
   @now = max(@now, now)
   var reservations = ReservationIndex(@waiting, @now, @tolerance)
   stop = @stop_if_due(reservations)
-  prove every entry in @waiting {
-    (old @waiting).has(entry) or (old self).is_requeued_as(entry, stop, @now)
-  }
 
   // An interrupted item's reservation stands again. That of an item that starts can be left in,
   // since it only holds items that couldn't interrupt it anyway.
@@ -207,24 +204,8 @@ pub fn Announcer.advance(edit self, now: MonotonicTime) -> Update {
 
   start = @start_if_free(reservations)
 
-  prove if start is not none {
-    @returning() is some(entry)
-      and ((old @waiting).has(entry) or (old self).is_requeued_as(entry, stop, @now))
-  }
-
-  // Only an item that finished has left so far. The proof is slow without this step.
-  prove every id: Id {
-    (old self).copies(id) == @copies(id) + Int(stop == Stop { id, reason: :finished })
-  }
-
-  // If nothing was due, nothing has changed but the time. This too makes the proof quicker.
-  prove if (old self).is_quiet_at(@now) {
-    stop is none and start is none and @waiting == old @waiting and @dropped.is_empty()
-  }
-
   // This comes last, since an item that was just interrupted may already be stale.
   @drop_stale()
   dropped = replace(edit @dropped, [])
-  prove @is_quiet_at(@now)
   Update { stop, start, dropped, wake_at: @wake_at(reservations) }
 }

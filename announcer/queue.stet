@@ -153,6 +153,7 @@ fn Announcer.drop_stale(edit self) {
   claim identical(self, Announcer { ..old self, waiting: @waiting, dropped: @dropped })
   claim every entry in @waiting { (old @waiting).has(entry) and not entry.is_stale(@now) }
   claim every entry in old @waiting { entry.is_stale(@now) or @waiting.has(entry) }
+  claim every subject: Text { @waiting_on(subject) <= (old self).waiting_on(subject) }
   claim @reserving_at(@now) == (old self).reserving_at(@now)
   claim every entry in old @waiting {
     if rules.lapse(entry.item, entry.interrupted_at(), @now) is some(reason) {

@@ -5,29 +5,19 @@ part of announcer
 // Returns the earliest time at which there could be something to report.
 fn Announcer.wake_at(self, reservations: ReservationIndex) -> MonotonicTime? {
   proved require every entry in @waiting { not entry.is_stale(@now) }
-  proved require @can_go_by(reservations.all)
-  claim if @is_quiet_at(@now) { rules.is_before(@now, result) }
+  proved require @can_go_by(reservations.all) and @is_quiet_at(@now)
+  claim rules.is_before(@now, result)
   claim if result is some(time) { @has_event_at(time) }
   claim if result is none { @playing is none and @waiting.is_empty() }
   claim every later: MonotonicTime {
-    if @is_quiet_at(@now) and @now <= later and rules.is_before(later, result) {
-      @is_quiet_at(later)
-    }
-  }
-
-  var times = @waiting.map(entry => @wake_time_for(entry, reservations))
-  if @playing is some(playing) { times.push(@next_stop(playing, reservations)) }
-  earliest = times.min()
-
-  prove every later: MonotonicTime {
-    if @is_quiet_at(@now) and @now <= later and rules.is_before(later, earliest) {
-      @is_quiet_at(later)
-    }
+    if @now <= later and rules.is_before(later, result) { @is_quiet_at(later) }
   } by {
     stays_quiet(self, later)
   }
 
-  earliest
+  var times = @waiting.map(entry => @wake_time_for(entry, reservations))
+  if @playing is some(playing) { times.push(@next_stop(playing, reservations)) }
+  times.min()
 }
 
 // Returns when an entry's window opens or it goes stale. If it's held, a change of wording may
