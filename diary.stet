@@ -212,6 +212,12 @@ internal spec fn Diary.is_right_start(self, id: Id, update: Update) -> Bool {
       and rules.picks_up_right(start, item, cut, @now))
 }
 
+// Whether what starts hasn't been withdrawn, and no later item has its subject.
+internal spec fn Diary.starts_what_is_wanted(self, update: Update) -> Bool {
+  start = update.start else return true
+  @is_wanted(start.id)
+}
+
 // Whether the item's reservation is respected, even if this Update has just interrupted it. Nothing
 // starts with a stretch that's in its way, or carries on into one from a usable boundary.
 internal spec fn Diary.keeps_reservation(self, id: Id, update: Update) -> Bool {

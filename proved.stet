@@ -1,9 +1,7 @@
 // The laws that hold for any series of calls. This file is only here to be proved, and the longer
 // proofs are in proofs/.
 
-import ./announcer {
-  Announcer, Drop, Id, Item, Start, Tolerance, Update, Wording, waits_in_one_place,
-}
+import ./announcer { Announcer, Drop, Id, Item, Tolerance, Update, Wording, waits_in_one_place }
 import ./diary { Diary }
 import ./entry { Entry }
 import ./rules
@@ -11,6 +9,62 @@ import ./rules
 part proofs/agreement, proofs/calls, proofs/updates
 
 pub type Call = submit(Item) | repeat_last(MonotonicTime?) | withdraw(Id) | advance(MonotonicTime)
+
+// An Update, what the caller knew when it asked for it, and what it would have got if it had asked
+// for a repeat instead.
+pub spec data Scene { diary: Diary, update: Update, repeat: Id? }
+
+// Whatever came before, one more Update follows the rules, going only by what the caller has seen.
+// So does one more request for a repeat.
+pub fn updates_follow_the_rules(
+  tolerance: Tolerance,
+  calls: [Call],
+  now: MonotonicTime,
+  watched: Id,
+  new_finish_by: MonotonicTime?,
+) -> ProofOnly<Scene> {
+  claim result.diary.is_right_start(watched, result.update)
+  claim result.diary.starts_what_is_wanted(result.update)
+  claim result.diary.is_not_passed_over(watched, result.update)
+  claim result.diary.keeps_reservation(watched, result.update)
+  claim result.diary.is_right_drop(watched, result.update)
+  claim result.diary.is_right_stop(result.update)
+  claim result.diary.keeps_ties(result.update)
+  claim result.diary.after_update(result.update).is_right_wake(result.update.wake_at)
+  claim result.diary.is_right_repeat(result.repeat)
+
+  var line = Announcer(tolerance)
+  spec var diary = Diary { tolerance }
+  for call in calls {
+    // The diary keeps up with the announcer, whatever the calls are.
+    invariant agrees(line, diary)
+
+    match call {
+      :submit(item) => {
+        submit_with_diary(edit line, item, proof_only(diary))
+        spec diary = diary.after_submit(item)
+      }
+      :repeat_last(finish_by) => {
+        _ = repeat_last_with_diary(edit line, finish_by, proof_only(diary))
+        spec diary = diary.after_repeat(finish_by)
+      }
+      :withdraw(id) => {
+        withdraw_with_diary(edit line, id, proof_only(diary))
+        spec diary = diary.after_withdraw(id)
+      }
+      :advance(time) => {
+        update = advance_with_diary(edit line, time, watched, proof_only(diary))
+        spec diary = diary.at(time).after_update(update)
+      }
+    }
+  }
+
+  var asked = copy line
+  repeat = repeat_last_with_diary(edit asked, new_finish_by, proof_only(diary))
+
+  update = advance_with_diary(edit line, now, watched, proof_only(diary))
+  proof_only(Scene { diary: diary.at(now), update, repeat })
+}
 
 // A speaker that carries out every Update is never told to start while it's sounding, or to stop
 // anything but what it's sounding. So starts and stops alternate, in matching pairs.
@@ -74,47 +128,27 @@ pub fn each_item_ends_once(tolerance: Tolerance, calls: [Call], id: Id) -> Bool 
   true
 }
 
-// The items that were submitted or repeated, in order, the wordings that were last submitted on one
-// subject, and then the time and the start of one more `advance`.
-pub data Outcome {
-  items: List<Item>,
-  latest_word: List<Wording>,
-  now: MonotonicTime,
-  start: Start?,
-}
+// Repeats never bring back old news. Whatever starts on a subject has the wordings that were last
+// submitted on it.
+pub fn starts_have_the_latest_word(tolerance: Tolerance, calls: [Call], subject: Text) -> Bool {
+  claim result
 
-// Whatever came before, a start is right for the item that was submitted under its id, and no later
-// item has that item's subject.
-pub fn starts_are_right_and_current(
-  tolerance: Tolerance,
-  calls: [Call],
-  now: MonotonicTime,
-  subject: Text,
-) -> Outcome {
-  claim if result.start is some(start) {
-    rules.is_current(result.items, start.id)
-      and rules.is_right_start(start, result.items[Int(start.id)], result.now)
-  }
-
-  // Repeats never bring back old news. What starts on a subject has the latest word on it.
-  claim if result.start is some(start) and result.items.get(Int(start.id)) is some(item) {
-    item.subject != subject or item.wordings == result.latest_word
-  }
-
-  var line = Announcer(tolerance), items = List<Item>(), latest = MonotonicTime.distant_past()
+  // An item's index is its id. A repeat is listed as its original, since its time doesn't matter.
+  var line = Announcer(tolerance), items = List<Item>()
   var latest_word = List<Wording>(), last_finished: Id? = none
   for call in calls {
-    invariant line.submitted == items.size and line.now == latest and line.has_one_per_subject()
-    invariant every id: Id, item: Item {
-      if line.may_start(id, item) { rules.is_current(items, id) and items[Int(id)] == item }
-    }
-
+    invariant line.submitted == items.size
     invariant line.last is none or line.last?.id == last_finished
     invariant every id: Id, item: Item {
       if line.may_start(id, item) or line.may_repeat(id, item) {
-        items.get(Int(id)) == item and (item.subject != subject or item.wordings == latest_word)
+        items.get(Int(id)) is some(listed)
+          and listed.subject == item.subject
+          and listed.wordings == item.wordings
+          and (item.subject != subject or item.wordings == latest_word)
       }
     }
+
+    invariant line.has_one_per_subject()
 
     match call {
       :submit(item) => {
@@ -124,38 +158,27 @@ pub fn starts_are_right_and_current(
       }
       :repeat_last(finish_by) => {
         prove if line.last is some(last) { line.may_repeat(last.id, last.item) }
-        before = copy line
         if line.repeat_last(finish_by) is none { continue }
-
-        // Only the time is taken from the announcer. `updates_follow_the_rules` judges that.
-        original = items[Int(last_finished else panic("a repeat has an original"))]
-        item = Item { ..original, finish_by: finish_by else before.time_to_repeat(original) }
-        prove before.last?.item == original
-        prove every id: Id, other: Item {
-          if line.may_start(id, other) {
-            (Int(id) == items.size and other == item)
-              or (before.may_start(id, other) and not rules.same_subject(other, item))
-          }
-        }
-
-        items.push(item)
+        original = items.get(Int(last_finished else return false)) else return false
+        items.push(original)
       }
       :withdraw(id) => line.withdraw(id)
-      :advance(time) => {
-        if line.advance(time).stop is some(stop) and stop.reason is :finished {
-          last_finished = stop.id
+      :advance(now) => {
+        update = line.advance(now)
+        if update.stop is some(stop) and stop.reason is :finished { last_finished = stop.id }
+        if update.start is some(start) {
+          item = items.get(Int(start.id)) else return false
+          if item.subject == subject and item.wordings != latest_word { return false }
         }
-
-        latest = max(latest, time)
       }
     }
   }
 
-  Outcome { items, latest_word, now: max(latest, now), start: line.advance(now).start }
+  true
 }
 
-// Once an item has been withdrawn, it never starts, resumes or restarts.
-pub fn withdrawn_items_stay_silent(tolerance: Tolerance, calls: [Call], id: Id) -> Bool {
+// Once an id has been withdrawn, it never starts, resumes or restarts. It may be a repeat's id.
+pub fn withdrawn_id_never_starts(tolerance: Tolerance, calls: [Call], id: Id) -> Bool {
   claim result
 
   var line = Announcer(tolerance), is_submitted = false, is_withdrawn = false
@@ -180,9 +203,13 @@ pub fn withdrawn_items_stay_silent(tolerance: Tolerance, calls: [Call], id: Id) 
   true
 }
 
-// Once a submitted item has been withdrawn, its words never start, resume or restart under any id.
+// Once a submitted item has been withdrawn, neither it nor any repeat of it starts again.
 // This works out which repeats came from it as a caller would, from what was last said to finish.
-pub fn withdrawn_words_stay_silent(tolerance: Tolerance, calls: [Call], id: Id) -> Bool {
+pub fn repeats_of_a_withdrawn_item_never_start(
+  tolerance: Tolerance,
+  calls: [Call],
+  id: Id,
+) -> Bool {
   claim result
 
   var line = Announcer(tolerance), last_finished: Id? = none
@@ -231,6 +258,7 @@ pub fn withdrawn_words_stay_silent(tolerance: Tolerance, calls: [Call], id: Id) 
   true
 }
 
+// Whether none of these ids could start, or be repeated.
 spec fn is_silenced(line: Announcer, ids: [Id]) -> Bool {
   every id: Id, item: Item {
     if line.may_start(id, item) or line.may_repeat(id, item) { not ids.has(id) }
@@ -278,59 +306,4 @@ pub proof fn reservations_protect_every_wording(
   // The longest wording that fits is the one that would suffer first.
   prove item.longest_fitting(item.not_before) is some(index)
     and rules.fits(item, item.wordings[index].segments, item.not_before)
-}
-
-// An Update, what the caller knew when it asked for it, and what it would have got if it had asked
-// for a repeat instead.
-pub spec data Scene { diary: Diary, update: Update, repeat: Id? }
-
-// Whatever came before, one more Update follows the rules, going only by what the caller has seen.
-// So does one more request for a repeat.
-pub fn updates_follow_the_rules(
-  tolerance: Tolerance,
-  calls: [Call],
-  now: MonotonicTime,
-  watched: Id,
-  new_finish_by: MonotonicTime?,
-) -> ProofOnly<Scene> {
-  claim result.diary.is_right_start(watched, result.update)
-  claim result.diary.is_not_passed_over(watched, result.update)
-  claim result.diary.keeps_reservation(watched, result.update)
-  claim result.diary.is_right_drop(watched, result.update)
-  claim result.diary.is_right_stop(result.update)
-  claim result.diary.keeps_ties(result.update)
-  claim result.diary.after_update(result.update).is_right_wake(result.update.wake_at)
-  claim result.diary.is_right_repeat(result.repeat)
-
-  var line = Announcer(tolerance)
-  spec var diary = Diary { tolerance }
-  for call in calls {
-    // The diary keeps up with the announcer, whatever the calls are.
-    invariant agrees(line, diary)
-
-    match call {
-      :submit(item) => {
-        submit_with_diary(edit line, item, proof_only(diary))
-        spec diary = diary.after_submit(item)
-      }
-      :repeat_last(finish_by) => {
-        _ = repeat_last_with_diary(edit line, finish_by, proof_only(diary))
-        spec diary = diary.after_repeat(finish_by)
-      }
-      :withdraw(id) => {
-        withdraw_with_diary(edit line, id, proof_only(diary))
-        spec diary = diary.after_withdraw(id)
-      }
-      :advance(time) => {
-        update = advance_with_diary(edit line, time, watched, proof_only(diary))
-        spec diary = diary.at(time).after_update(update)
-      }
-    }
-  }
-
-  var asked = copy line
-  repeat = repeat_last_with_diary(edit asked, new_finish_by, proof_only(diary))
-
-  update = advance_with_diary(edit line, now, watched, proof_only(diary))
-  proof_only(Scene { diary: diary.at(now), update, repeat })
 }

@@ -73,6 +73,7 @@ fn advance_with_diary(
   spec seen = diary.at(now)
   claim agrees(line, seen.after_update(result))
   claim seen.is_right_start(watched, result)
+  claim seen.starts_what_is_wanted(result)
   claim seen.is_not_passed_over(watched, result)
   claim seen.keeps_reservation(watched, result)
   claim seen.is_right_drop(watched, result)

@@ -69,6 +69,7 @@ proof fn start_is_right(before: Announcer, after: Announcer, update: Update, dia
   require announcer.starts_from_the_queue(before, after, update)
   require announcer.starts_in_time(after, update)
   claim diary.at(after.now).is_right_start(id, update)
+  claim diary.starts_what_is_wanted(update)
 
   queues_agree(before, diary)
   playing_agrees(before, diary)
