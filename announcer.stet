@@ -18,6 +18,7 @@ import ./rules { Playback }
 import ./update
 import ./wording
 
+// The first two parts are only for claims. The others have the helpers that these methods call.
 part announcer/promises, announcer/terms
 part announcer/queue, announcer/line, announcer/choosing, announcer/waking
 
@@ -152,7 +153,7 @@ pub fn Announcer.withdraw(edit self, id: Id) {
 
   index = @waiting.find_where(entry => entry.answers_to(id)) else return
   if @waiting[index].id == id {
-    // This case is only here for speed, since `drop_where` takes ten times as long in a long queue.
+    // This case is only here for speed, since `drop_where` is much slower in a long queue.
     // An item has no repeats until it has finished, so if it's still waiting, nothing else matches.
     proof only_answer(old self, index)
 

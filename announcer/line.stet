@@ -12,6 +12,7 @@ fn Announcer.stop_if_due(edit self, reservations: ReservationIndex) -> Stop? {
     @waiting == old @waiting
   }
 
+  // Only an item that finishes leaves, and only one that's interrupted joins the queue.
   claim every id: Id {
     (old self).copies(id) == @copies(id) + Int(result == Stop { id, reason: :finished })
   }
@@ -24,6 +25,7 @@ fn Announcer.stop_if_due(edit self, reservations: ReservationIndex) -> Stop? {
     (old @waiting).has(entry) or (old self).is_requeued_as(entry, result, @now)
   }
 
+  // There's a stop if one is due, and it's for the playing item.
   claim if result is none {
     identical(self, old self)
       and rules.is_before(@now, @playing?.ends_at)
@@ -38,6 +40,7 @@ fn Announcer.stop_if_due(edit self, reservations: ReservationIndex) -> Stop? {
       and (stop.reason is :finished) == (stopped.ends_at <= @now)
   }
 
+  // An interruption is at a boundary, for the item that's next up or else for a reservation.
   claim if result?.reason is some(:interrupted(by)) and old @playing is some(stopped) {
     spec urgency = stopped.entry.item.urgency
     stopped.playback().cut_point(@now, @tolerance) is some(cut)
@@ -52,6 +55,7 @@ fn Announcer.stop_if_due(edit self, reservations: ReservationIndex) -> Stop? {
       }
   }
 
+  // The interrupted item is dropped, or waits to carry on from that boundary.
   claim if result?.reason is some(:interrupted(by)) and old @playing is some(stopped) {
     spec id = stopped.entry.id
     if stopped.outdated() is some(reason) {
@@ -153,6 +157,7 @@ fn Announcer.interrupt(edit self, segment: Size, by: Id) -> Stop {
   Stop { id, reason: :interrupted(by) }
 }
 
+// Starts the entry that's next up, if there is one and nothing is playing.
 fn Announcer.start_if_free(edit self, reservations: ReservationIndex) -> Start? {
   proved require reservations.all == @reserving_at(@now)
   claim identical(self, Announcer { ..old self, playing: @playing, waiting: @waiting })

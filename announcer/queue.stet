@@ -90,6 +90,7 @@ spec fn left_to_repeat(entry: Entry?, queued: Item, is_repeat: Bool) -> Entry? {
   if is_repeat or not rules.same_subject(older.item, queued) { older } else { none }
 }
 
+// If at most one entry has this subject, the one that was found is the only one.
 proof fn only_match(waiting: [Entry], index: Int, subject: Text) {
   require 0 <= index < waiting.size and waiting[index].item.subject == subject
   claim if waiting.count(entry => entry.item.subject == subject) <= 1 {
@@ -149,6 +150,7 @@ fn Announcer.drop_where(
   @waiting.retain(entry => not is_leaving(entry))
 }
 
+// Drops each waiting entry that can no longer finish in its window.
 fn Announcer.drop_stale(edit self) {
   claim identical(self, Announcer { ..old self, waiting: @waiting, dropped: @dropped })
   claim every entry in @waiting { (old @waiting).has(entry) and not entry.is_stale(@now) }
@@ -169,6 +171,7 @@ fn Announcer.drop_stale(edit self) {
   )
 }
 
+// Withdrawing a waiting entry by its own id withdraws no other that's waiting.
 proof fn only_answer(line: Announcer, index: Int) {
   require 0 <= index < line.waiting.size
 

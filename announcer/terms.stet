@@ -72,8 +72,8 @@ spec fn Announcer.waiting_on(self, subject: Text) -> Int {
 
 // Which ids are held, and where they came from.
 
-// Whether no id is held twice, and no item is held along with a repeat of it. A new announcer is
-// like this, and the claims on the type say that every method keeps it so.
+// Whether no id is held twice, and whatever a repeat came from is over. A new announcer is like
+// this, and the claims on the type say that every method keeps it so.
 internal spec fn Announcer.has_sound_ids(self) -> Bool {
   @has_distinct_ids() and @only_repeats_what_is_over()
 }

@@ -131,6 +131,7 @@ spec fn Announcer.has_event_at(self, time: MonotonicTime) -> Bool {
     or any entry in @waiting { @is_wake_time_for(entry, time) }
 }
 
+// Whether this is exactly one of those times, for this entry.
 spec fn Announcer.is_wake_time_for(self, entry: Entry, time: MonotonicTime) -> Bool {
   rules.opens_or_lapses_at(entry.item, entry.interrupted_at(), time)
     or (@reserving_at(@now).holds(entry, @now)
