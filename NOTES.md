@@ -10,7 +10,7 @@ README.md says what it means for a boundary to be usable, for a stretch to be in
 5. The line is only silent when everything that could start is held, and the most urgent item that isn't held goes first.
 6. Once there's newer word on a subject, the older word never starts or resumes. Nor does an item that has been withdrawn, or any repeat of a submitted item that has been. None of them can be repeated.
 7. A repeat is of the item that was last reported as finished. It's a new item with its own id, and its original isn't reported again. If there's nothing that can be repeated, asking changes nothing.
-8. If the caller is on time, no item begins a stretch that's in the way of a reservation. So while a reserving item is waiting with its window open, and can still finish, nothing less urgent starts, or plays on from a usable boundary, however late the caller is.
+8. If the caller is on time, no item begins a stretch that's in the way of a reservation. While a reserving item is waiting with its window open, and can still finish, nothing less urgent starts, or plays on from a usable boundary, however late the caller is.
 9. If the caller is on time, equally urgent reserving items that are submitted first are heard just as fully among less urgent items as they are alone.
 10. A caller who sleeps until `wake_at` misses nothing, and never spins: `wake_at` is always later than the time that it gave, and is only set while something is playing or waiting.
 11. With 10,000 items queued and half of them reserving, an update takes under 10 ms, whichever are held. That covers items of up to 10 wordings and 200 segments in all, wherever they were interrupted, and updates that drop at most 500 items.

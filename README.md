@@ -1,8 +1,10 @@
 # announcer
 
-A queue for a single voice or display line. It decides which announcements interrupt, wait, resume, shorten or go stale, and tells you when to start and stop each one. It has no clock and makes no sound: you pass in the time, and carry out what it returns.
+Directions, warnings and news often have to share one voice or one display line. This package is the queue for that line. You submit announcements, and it decides which of them interrupt, wait, resume, shorten or go stale. It has no clock and makes no sound: you pass in the time, and it tells you what to start and stop.
 
-Add it to a Stet project with `stet add DIR local/announcer`, where DIR is this folder.
+## A first program
+
+Add it to a Stet project with `stet add DIR local/announcer`, where DIR is this folder. This program queues some traffic news and a more urgent instruction to turn. Then it asks for updates, and sleeps between them, until nothing is left.
 
 ```stet
 import local/announcer { Announcer, Item, Segment, Wording }
@@ -50,31 +52,71 @@ The turn waits for the end of the first sentence, by when only its short wording
 
 demo/main.stet is a longer example, in which items arrive while others play, and the listener asks for a repeat. Run it with `stet run demo/main.stet`.
 
-## Using it
+## The calls
 
 | Call | What it does |
 |-|-|
-| `Announcer(tolerance)` | Makes an empty queue. A boundary can be used for `tolerance` after it passes, 50 ms by default, or until the next segment ends if that's sooner. Set it above your timer's usual lateness, or interruptions will be put off. That much of the next segment may be heard before the stop. |
+| `Announcer(tolerance)` | Makes an empty queue. The tolerance is how late your timer may be, and is 50 ms if you leave it out. See [Interruptions](#interruptions). |
 | `submit(item)` | Queues an item, and returns its `Id`. |
-| `repeat_last(finish_by)` | Queues the last announcement again, and returns the repeat's `Id`, or none if there's nothing that can be repeated. `finish_by` is optional. See below. |
+| `repeat_last(finish_by)` | Queues the last announcement again, and returns the repeat's `Id`, or none if there's nothing that can be repeated. `finish_by` is optional. See [Saying that again](#saying-that-again). |
 | `withdraw(id)` | Drops a waiting item. One that's playing carries on, but won't come back from an interruption. One that's playing or has finished can no longer be repeated. An item that you submitted takes its repeats with it. |
 | `advance(now)` | Returns an `Update`: a `stop`, a `start`, the `dropped` items and `wake_at`. Carry out the stop before the start. |
 | `playing_id()` | Returns the item that has been started and not yet stopped. |
 
 **Only `advance` starts, stops or reports anything.** Call it after you submit, repeat or withdraw, and again at `wake_at`.
 
-| An `Item` has | Default | Meaning |
+## Items
+
+An announcement is an `Item`. It has one or more **wordings**, and each wording is a series of timed **segments**, such as sentences. Only `wordings` is required.
+
+| Field | Default | Meaning |
 |-|-|-|
-| `wordings` | | The ways to say it, in any order. Each is a series of timed segments. A segment with `can_interrupt_after: false` is tied to the next one. |
-| `urgency` | 0 | Higher is more urgent. Equals play in order of arrival. |
-| `not_before`, `finish_by` | open | Its window. Leave some slack, since an item that fits exactly is lost to a late timer. |
-| `when_interrupted` | `:resume` | `:resume` carries on from the boundary, or restarts in a shorter wording if the rest no longer fits. `:restart` begins again, and `:drop` gives up. |
-| `subject` | none | A newer item with the same subject replaces it. |
-| `reserves` | false | While it waits, less urgent items are kept out of its way. See below. |
+| `wordings` | | These are the ways to say it, in any order. It starts in the longest one that can finish within its window. |
+| `urgency` | 0 | The item with the highest goes first. Equals play in order of arrival, except that an interrupted item goes ahead of them. |
+| `not_before`, `finish_by` | open | These are the ends of its **window**. Leave some slack, since the tolerance doesn't apply to them, and an item that fits exactly is lost to a timer that's 1 µs late. |
+| `when_interrupted` | `:resume` | `:resume` carries on from where it stopped, or restarts in a shorter wording if the rest no longer fits. `:restart` begins again, and `:drop` gives up. |
+| `subject` | none | A newer item with the same subject replaces it. If it's playing, it carries on, but won't come back from an interruption. |
+| `reserves` | false | While it waits, less urgent items are kept out of its way. See [Reserving the line](#reserving-the-line). |
 
-An item is dropped as `:stale`, `:window_too_short` (it could never have fitted), `:interrupted(by)`, `:replaced(by)` or `:withdrawn`. Making a `Wording` fails if it has no segments, or one whose length isn't above zero.
+Making a `Wording` fails if it has no segments, if one's length isn't above zero, or if their total doesn't fit in a `Duration`.
 
-Each call looks through the whole queue. **With 10,000 items queued and half of them reserving, `advance` takes under 10 ms.** That covers items of up to 10 wordings and 200 segments in all, wherever they were interrupted, and updates that drop at most 500 items. Beyond that, everything still works, but may take longer. A typical update with such a queue takes about 1 ms, or 0.2 ms if nothing reserves.
+Every item either finishes, or is dropped for one of these reasons:
+
+- `:stale` means that it's too late for the item to finish. It isn't dropped any sooner because the line looks busy.
+- `:window_too_short` means that it could never have fitted its window.
+- `:interrupted(by)` means that it was interrupted, and had asked to be dropped if so.
+- `:replaced(by)` means that a newer item has its subject.
+- `:withdrawn` means that you withdrew it.
+
+## Interruptions
+
+Only a strictly more urgent item can interrupt, and it has to wait for a **permitted boundary** between two segments. Every such boundary is permitted, unless the first segment has `can_interrupt_after: false`, which **ties** it to the next one.
+
+No timer is exact, so a permitted boundary is **usable** from when it's reached until the tolerance runs out, or until the next segment ends if that's sooner. The playing item stops at the first `advance` that finds it at a usable boundary while a more urgent item can start and isn't held for a reservation. So that much of the next segment may be heard before the stop, even if you're on time.
+
+Set the tolerance above your timer's usual lateness. A call that comes too late has to wait for the next boundary, and a timer that's always too late never interrupts.
+
+## Saying that again
+
+When a listener presses the button, call `repeat_last`, and then `advance` as usual:
+
+```stet
+now = Clock.monotonic()
+if voice.repeat_last(finish_by: now + 10s) is none { Console.print("Nothing to repeat.") }
+update = voice.advance(now)
+```
+
+It repeats **the last announcement**, which is the item that an update most recently reported as finished. That may itself be a repeat. An item that's playing, waiting or was dropped doesn't count.
+
+- **The repeat is a new item,** with the next id and everything else that the original had. It's just as urgent, so it can cost a new announcement its only hearing. It begins afresh, in the longest wording that fits, even if the original had resumed or was shortened.
+- **`finish_by` takes the place of the original's.** Leave it out to keep the old one, so the repeat may be shortened, or dropped as stale. Do that for words that are wrong once their time has passed, such as "Turn left."
+- **It joins the queue** like an item that was submitted at that moment. Each call queues another repeat, and if they have a subject, each replaces the one before, so asking twice before either starts gives one hearing.
+- **Asking again doesn't take time away.** If you leave out `finish_by`, a repeat that replaces a waiting repeat takes the later of that one's time and the last announcement's. A time that you give is always used as given.
+- **But it can cut short a repeat that has already begun,** because the new repeat replaces that one and may then go stale. A repeat that's playing passes on no time, and is dropped as replaced if it's then interrupted. One that's waiting to resume passes on its time but not its progress, so a whole wording may not fit where its rest would have.
+
+**Withdrawing an item that you submitted withdraws its repeats too,** whether they came from it directly or through other repeats, and however long ago it finished. Each is treated as if you'd withdrawn it by its own id. Withdrawing a repeat's id affects that repeat alone.
+
+**Old news isn't repeated.** The call returns none, changes nothing and uses up no id if nothing has finished yet, or the last announcement has been withdrawn, or you've submitted a newer item on its subject. So a repeat of "Arriving at 5:10" can't push "Arriving at 5:25" out of the queue.
 
 ## Reserving the line
 
@@ -90,48 +132,48 @@ _ = voice.submit(Item {
 })
 ```
 
-The reservation **stands** whenever the item is waiting and can still finish, even after an interruption. Its **clear-by time** is the last moment at which it could start in the longest wording that fits its window, less the tolerance, but no earlier than the window opens. Here that's 11.95 s.
+Less urgent items then don't begin anything that would still be playing when the turn needs the line. News that starts at 0, with sentences of 4, 4, 6 and 2 s, stops at 8 s, because its third sentence would run on until 14 s. The turn plays from 10 s to 13 s, and then the news resumes.
 
-It also leaves room for **the next window**, which is the earliest to open, at or after its own, among the other standing reservations of the same urgency. The clear-by time lets the item finish by then, in the same wording and with the tolerance to spare, though it's still no earlier than its own window opens. If another turn's window opened at 14 s, this one's clear-by time would be 10.95 s.
+To get the most from a reservation:
 
-A **stretch** is what an item plays without a chance to stop: from its start or a permitted boundary, to the next one or its end. It's **in the way** if it would end after the clear-by time of a strictly more urgent item's reservation. Once that item's window is open, every less urgent stretch is in its way, however short.
+- **Submit the item well ahead,** by more than the longest that anything plays without a permitted boundary. A reservation can't cut short what's already under way.
+- **Give it both ends of a window.** Without `not_before` it needs the line at once, and without `finish_by` it can wait as long as the next reservation's window lets it.
+- **Give a series of turns the same urgency.** Reservations of different urgencies leave no room for each other. News can delay one of them until it clashes with the other, and the less urgent may then be shortened or lost, though both would have fitted.
+
+### What happens to the other items
+
+Items are judged a **stretch** at a time. That's what an item plays without a chance to stop: from its start or a permitted boundary, to the next one or its end. A stretch is **in the way** if it would end after a strictly more urgent item needs the line for its reservation.
 
 - **A waiting item is held** while its first stretch would be in the way. If it asked to restart or be dropped, its whole wording counts. It neither starts nor interrupts, and whatever isn't held goes ahead of it. It's never shortened to squeeze in, so the line may be silent, and the item may go stale.
 - **The playing item stops** at the boundary before a stretch that's in the way, as `:interrupted` by the reserving item. That one still waits for its window, and may be held itself, so the update may have no start, or a start for something else. The stopped item resumes, restarts or is dropped as usual.
 
-So news that begins at 0, with sentences of 4, 4, 6 and 2 s, stops at 8 s. The turn plays from 10 s to 13 s, and then the news resumes.
+A reservation never holds an item that's as urgent as its own, and a more urgent reservation can hold or stop a reserving item like any other.
 
-**The line may be silent for longer** when a reserving item is itself held for a more urgent one. Nothing less urgent plays until it has finished or been dropped, even if there would have been time.
+### When a reservation needs the line
 
-**A reservation can't cut short a stretch that was already under way.** Submit the item further ahead than your longest stretch. Give it both ends of a window too: without `not_before` it needs the line at once, and without `finish_by` it can wait as long as the next window lets it. It never holds an item that's as urgent as it is, and a more urgent reservation can hold or stop it too.
+A reservation **stands** whenever its item is waiting and can still finish, even after an interruption. Until the item's window opens, it needs the line by its **clear-by time**. That's the last moment at which it could start in the longest wording that fits its window, less the tolerance, but no earlier than the window opens. For the turn above, it's 11.95 s.
 
-**Reservations of different urgencies leave no room for each other.** News can delay one of them until it clashes with the other, and the less urgent may then be shortened or lost, though both would have fitted. So give a series of turns the same urgency.
+The clear-by time also leaves room for **the next window**, which is the earliest to open, at or after the item's own, among the other standing reservations of the same urgency. It lets the item finish by then, in the same wording and with the tolerance to spare, though it's still no earlier than the item's own window opens. If another turn's window opened at 14 s, this one's clear-by time would be 10.95 s.
 
-## Saying that again
+Once the item's window is open, every less urgent stretch is in its way, however short. So if it's held itself for a more urgent one, nothing less urgent plays until it has finished or been dropped, even if there would have been time.
 
-When a listener presses the button, call `repeat_last`, and then `advance` as usual:
+## Speed
 
-```stet
-now = Clock.monotonic()
-if voice.repeat_last(finish_by: now + 10s) is none { Console.print("Nothing to repeat.") }
-update = voice.advance(now)
-```
-
-It repeats **the last announcement**, which is the item that an update most recently reported as finished. That may itself be a repeat. An item that's playing, waiting or was dropped doesn't count.
-
-- **The repeat is a new item,** with the next id and everything else that the original had. It begins afresh, in the longest wording that fits, even if the original had resumed or was shortened.
-- **`finish_by` takes the place of the original's.** Leave it out to keep the old one, so the repeat may be shortened, or dropped as stale. Do that for words that are wrong once their time has passed, such as "Turn left."
-- **It joins the queue** like an item that was submitted at that moment. Each call queues another repeat, and if they have a subject, each replaces the one before.
-- **Asking again doesn't take time away.** If you leave out `finish_by`, a repeat that replaces a waiting repeat takes the later of that one's time and the last announcement's. A time that you give is always used as given.
-- **But it can cut short a repeat that has already begun,** because the new repeat replaces that one and may then go stale. A repeat that's playing passes on no time, and is dropped as replaced if it's then interrupted. One that's waiting to resume passes on its time but not its progress, so a whole wording may not fit where its rest would have.
-
-**Withdrawing an item that you submitted withdraws its repeats too,** whether they came from it directly or through other repeats, and however long ago it finished. Each is treated as if you'd withdrawn it by its own id. Withdrawing a repeat's id affects that repeat alone.
-
-**Old news isn't repeated.** The call returns none, changes nothing and uses up no id if nothing has finished yet, or the last announcement has been withdrawn, or you've submitted a newer item on its subject. So a repeat of "Arriving at 5:10" can't push "Arriving at 5:25" out of the queue.
+Each call looks through the whole queue. **With 10,000 items queued and half of them reserving, `advance` takes under 10 ms.** That covers items of up to 10 wordings and 200 segments in all, wherever they were interrupted, and updates that drop at most 500 items. Beyond that, everything still works, but may take longer. A typical update with such a queue takes about 1 ms, or 0.2 ms if nothing reserves.
 
 ## What's proved
 
-These hold for any items, any tolerance and any series of calls. A repeat counts as an item that was submitted when you asked for it. A permitted boundary is **usable** from when it's reached until the tolerance runs out, or the next segment ends if that's sooner.
+In short, these are proved for any items, any tolerance and any series of calls:
+
+- One item plays at a time, and each start is stopped before the next.
+- An item only starts if it can finish within its window, and the most urgent one that could start and isn't held goes first.
+- An item only stops early at a usable boundary, and for a more urgent one.
+- Nothing starts once it has been withdrawn or replaced, and a repeat is only ever of the latest word on its subject.
+- No item vanishes or is reported twice, and you miss nothing by sleeping until `wake_at`.
+
+The order among equally urgent items, that a reserving item is heard, and the speed are [only tested](#whats-only-tested).
+
+The rest of this section gives the exact statements. In them, a repeat counts as an item that was submitted when you asked for it.
 
 **Starting**
 
@@ -183,8 +225,6 @@ These hold for any items, any tolerance and any series of calls. A repeat counts
 - Making a `Wording` succeeds exactly if it has segments, each is longer than zero, and their total fits in a `Duration`.
 - `submit`, `repeat_last`, `withdraw` and `advance` never panic, short of running out of memory or of ids (there are 2^63).
 
-The claims about a series of calls are in proved.stet. Most go by what a caller has seen (diary.stet), and by the rules as they're worded in rules.stet, which calls none of the code that it judges.
-
 ## Where the proofs stop
 
 - They cover what `advance` returns for the time that you give it. If you call once a boundary is no longer usable, the stop waits for another one, and an item may go stale meanwhile. If the next segment is very short and tied, even a call within the tolerance can be too late.
@@ -207,3 +247,18 @@ These are checked by examples, or by random runs where they say so. The first th
 - Which `InvalidWording` a refusal gives, and its message.
 
 The speeds that are given above were measured by hand. test/speed.stet checks that the median update takes under 10 ms with 10,000 items, half of them reserving, up to the limits on their size and on how many are dropped.
+
+## Where things are
+
+| Files | What they hold |
+|-|-|
+| announcer.stet | It has the public calls. Start with `advance`. |
+| announcer/ | These are its helpers, a file for each job. promises.stet says what's promised of each update. |
+| item.stet, wording.stet, update.stet | These are the types that you pass in and get back. |
+| entry.stet | It follows one item as it waits and plays. |
+| timetable.stet, reservations.stet | They work out the clear-by times, and what's in their way. reserving_entries.stet defines both for the claims. |
+| proved.stet, proofs/ | These are the laws about any series of calls, and their proofs. |
+| rules.stet, diary.stet | They word the rules, and record what a caller has seen, for the laws to judge by. rules.stet calls none of the code that it judges. |
+| helpers.tests, tests/ | The first has the shorthand that all the tests use. tests/model.tests is the slow model. |
+
+NOTES.md lists the rules that must always hold, and a few finer points that aren't given here.
