@@ -225,6 +225,11 @@ pub fn repeats_of_a_withdrawn_item_never_start(
 
     invariant if is_withdrawn { is_silenced(line, family) }
 
+    // The next id isn't in use yet. The proof is slow without this step.
+    prove every other: Id, origin: Id {
+      if line.has_origin(other, origin) { Int(other) < line.submitted }
+    }
+
     match call {
       :submit(item) => {
         if line.submit(item) == id { family.push(id) }

@@ -38,6 +38,7 @@ fn rank(timetable: Timetable) -> List<Reservation> {
   standing = timetable.by_urgency
   var ranked = List<Reservation>()
   for index, entry in standing {
+    // What's been kept is in order, and stands in for all that's been passed.
     invariant is_ranked(ranked) and is_drawn_from(ranked, all)
     invariant every kept in ranked, later in standing[index..] {
       kept.urgency >= later.item.urgency

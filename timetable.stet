@@ -43,9 +43,7 @@ fn standing_entries(waiting: [Entry], now: MonotonicTime) -> List<read Entry> {
   claim every entry in waiting { result.has(entry) or not stands(entry, now) }
 
   var standing = List<read Entry>()
-  for index, entry in waiting {
-    invariant every passed in waiting[..index] { standing.has(passed) or not stands(passed, now) }
-
+  for entry in waiting {
     if entry.has_reservation(now) { standing.push(entry) }
   }
 

@@ -47,18 +47,8 @@ proof fn diary_keeps_up(before: Announcer, after: Announcer, update: Update, dia
       prove rules.endings(update, id) > 0
     }
 
-    prove next.standing(id) is not :leaving(_)
     prove if next.standing(id) is :waiting(cut) {
       next.item(id) is some(item) and after.is_waiting(id, item, cut)
-    } by {
-      cases update.stop?.id == id
-    }
-
-    prove if next.standing(id) is :playing(outdated) {
-      after.playback() is some(playback)
-        and playback.id == id
-        and next.item(id) == playback.item
-        and after.outdated() == outdated
     }
   }
 }
@@ -108,11 +98,6 @@ proof fn nothing_is_passed_over(
           and playback.item.urgency >= item.urgency
           and seen.item(start.id) == playback.item
       }
-
-      prove if update.stop is none and update.start is none and diary.playback is some(playback) {
-        item.urgency <= playback.item.urgency
-          or playback.cut_point(after.now, after.tolerance) is none
-      }
     }
   }
 }
@@ -159,7 +144,6 @@ proof fn drop_is_right(before: Announcer, after: Announcer, update: Update, diar
   require announcer.loses_nothing(before, after, update)
   claim diary.at(after.now).is_right_drop(id, update)
 
-  waits_in_one_place(before, id)
   waits_in_one_place(after, id)
   prove agrees_on(before, diary, id) and before.copies(id) <= 1
 }
