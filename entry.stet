@@ -36,10 +36,6 @@ internal fn Entry.new(id: Id, origin: Id, take item: Item) -> Entry { Entry { id
 
 internal spec fn Entry.interrupted_at(self) -> Position? { @rest?.from }
 
-internal fn Entry.is_repeat(self) -> Bool { @origin != @id }
-
-internal fn Entry.is_replaced_by(self, newer: Entry) -> Bool { @item.shares_subject(newer.item) }
-
 // Whether withdrawing this id withdraws the entry.
 internal fn Entry.answers_to(self, id: Id) -> Bool { @id == id or @origin == id }
 
@@ -173,11 +169,11 @@ fn Playing.start_kind(self) -> StartKind {
   if @entry.rest is none { :first } else { :restarted }
 }
 
-internal fn Playing.replace_with(edit self, newer: Entry) {
-  @status = if newer.is_repeat() and @is_repeatable() {
-    :replaced_by_repeat(newer.id)
+internal fn Playing.replace_with(edit self, newer: Id, is_repeat: Bool) {
+  @status = if is_repeat and @is_repeatable() {
+    :replaced_by_repeat(newer)
   } else {
-    :retired(:replaced(newer.id))
+    :retired(:replaced(newer))
   }
 }
 

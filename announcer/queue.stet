@@ -63,20 +63,20 @@ fn Announcer.enqueue(edit self, take item: Item, origin: Id) -> Id {
 
   id = Id(@submitted)
   @submitted = @submitted.checked_add(1) else out_of_ids()
-  newer = Entry(id, origin, item)
-  if @last is some(last) and last.is_replaced_by(newer) and not newer.is_repeat() { @last = none }
-  if edit @playing is some(playing) and playing.entry.is_replaced_by(newer) {
-    playing.replace_with(newer)
+  is_repeat = origin != id
+  if not is_repeat and @last is some(last) and last.item.shares_subject(item) { @last = none }
+  if edit @playing is some(playing) and playing.entry.item.shares_subject(item) {
+    playing.replace_with(id, is_repeat)
   }
 
   // A replacement keeps the old item's place, or a subject that's often updated might never play.
-  if @waiting.find_where(entry => entry.is_replaced_by(newer)) is some(index) {
-    proof only_match(@waiting, index, newer.item.subject else "")
+  if @waiting.find_where(entry => entry.item.shares_subject(item)) is some(index) {
+    proof only_match(@waiting, index, item.subject else "")
 
     @dropped.push(Drop { id: @waiting[index].id, reason: :replaced(id) })
-    @waiting[index] = newer
+    @waiting[index] = Entry(id, origin, item)
   } else {
-    @waiting.push(newer)
+    @waiting.push(Entry(id, origin, item))
   }
 
   id
